@@ -1,0 +1,137 @@
+// Reads a morning from its JSON file, and refuses one that doesn't make sense.
+import json { Json }
+import time
+import ./morning {
+  Analyzer, FarmId, Level, Liters, Load, LoadId, Minute, Morning, Pickup, Silo, SiloId,
+}
+
+pub data Invalid { message: Text }
+
+type ClockTime { minute: Minute }
+
+ClockTime is Shown {
+  fn text(self) -> Text { morning.clock_time(@minute) }
+}
+
+ClockTime is FromText {
+  misfit = "must be a time such as 06:30"
+
+  fn read(text: Str) -> ClockTime? {
+    if text.size != "HH:MM".size { return none }
+    parsed = try time.TimeOfDay.parse(text)
+    ClockTime { minute: parsed.hour * 60 + parsed.minute }
+  }
+}
+
+fn is_name(text: Str) -> Bool {
+  not text.is_empty()
+    and text == text.trim()
+    and not text.char_list().any(c => c.is_unsafe_to_print())
+}
+
+type Name = Text where is_name(it), "must be printable, with no space at either end"
+
+data MorningFile {
+  opens: ClockTime,
+  closes: ClockTime,
+  limit: Level,
+  analyzers: List<Analyzer>,
+  tankers: List<TankerEntry>,
+}
+
+data TankerEntry { name: Name, arrives: ClockTime, compartments: List<CompartmentEntry> }
+
+data CompartmentEntry { silo: Name, farms: Map<Text, Liters> }
+
+MorningFile is Json
+
+fn refuse(message: Str) -> never { fail Invalid { message } }
+
+fn check_name(what: Str, name: Str) {
+  if not is_name(name) { refuse("{json.quote(name)} can't be the name of {what}") }
+}
+
+fn check_unique(what: Str, names: [Text]) {
+  var seen = Set<Text>()
+  for name in names {
+    if not seen.add(name) { refuse("two {what} are named {name}") }
+  }
+}
+
+fn check_analyzers(analyzers: [Analyzer], limit: Level) {
+  for analyzer in analyzers {
+    check_name("an analyzer", analyzer.name)
+    if analyzer.detects > limit {
+      refuse("{analyzer.name} can't detect residue at the limit, so it could clear no milk")
+    }
+  }
+
+  check_unique("analyzers", analyzers.map(analyzer => analyzer.name))
+}
+
+// Farms and silos aren't declared. Each is added the first time that a compartment names it.
+type Builder {
+  day: Morning,
+  farm_ids: Map<Text, FarmId> = Map(),
+  silo_ids: Map<Text, SiloId> = Map(),
+  liters: Int = 0,
+}
+
+fn Builder.farm_id(edit self, name: Str) -> FarmId {
+  if @farm_ids.get(name) is some(id) { return id }
+  check_name("a farm", name)
+  @day.farms.push(name)
+  id = FarmId.at(@day.farms, @day.farms.size - 1)
+  @farm_ids[name] = id
+  id
+}
+
+fn Builder.silo_id(edit self, name: Str) -> SiloId {
+  if @silo_ids.get(name) is some(id) { return id }
+  @day.silos.push(Silo { name })
+  id = SiloId.at(@day.silos, @day.silos.size - 1)
+  @silo_ids[name] = id
+  id
+}
+
+fn Builder.add_load(edit self, name: Str, arrives: Minute, compartment: CompartmentEntry) {
+  if compartment.farms.is_empty() { refuse("{name} has no farms") }
+  var pickups = List<Pickup>()
+  for farm, liters in compartment.farms {
+    // Every later sum of liters is a part of this one, so none of them can overflow.
+    @liters = @liters.checked_add(liters) else refuse("there are too many liters to add up")
+    pickups.push(Pickup { farm: @farm_id(farm), liters })
+  }
+
+  silo = @silo_id(compartment.silo)
+  @day.loads.push(Load { name, arrives, silo, pickups })
+  @day.silos[silo].loads.push(LoadId.at(@day.loads, @day.loads.size - 1))
+}
+
+pub fn parse(source: [u8]) -> Morning {
+  file = json.decode_strict<MorningFile>(source) catch e { refuse("{e}") }
+  if file.closes.minute <= file.opens.minute { refuse("the lab has to close after it opens") }
+  check_analyzers(file.analyzers, file.limit)
+  check_unique("tankers", file.tankers.map(tanker => tanker.name))
+
+  var builder = Builder {
+    day: Morning {
+      opens: file.opens.minute,
+      closes: file.closes.minute,
+      limit: file.limit,
+      analyzers: file.analyzers,
+      farms: [],
+      loads: [],
+      silos: [],
+    },
+  }
+
+  for tanker in file.tankers.sorted_by(tanker => tanker.arrives.minute) {
+    if tanker.compartments.is_empty() { refuse("{tanker.name} has no compartments") }
+    for at, compartment in tanker.compartments {
+      builder.add_load("{tanker.name}/{at + 1}", tanker.arrives.minute, compartment)
+    }
+  }
+
+  builder.day
+}

@@ -1,0 +1,51 @@
+const valid = `
+  {
+    "opens": "06:00", "closes": "09:00", "limit": 4,
+    "analyzers": [{"name": "Strip", "kind": "quick", "detects": 0.5, "minutes": 5}],
+    "tankers": [
+      {"name": "Late", "arrives": "07:00", "compartments": [
+        {"silo": "North", "farms": {"Byrne": 100}}]},
+      {"name": "Early", "arrives": "06:10", "compartments": [
+        {"silo": "South", "farms": {"Walsh": 2000, "Byrne": 3000}},
+        {"silo": "North", "farms": {"Ó Sé": 400}}]}]
+  }
+  `
+
+// The message for the valid file with one piece changed.
+fn refusal(from: Str, to: Str) -> Text {
+  _ = parse(valid.replace(from, to)) catch e { return e.message }
+  "accepted"
+}
+
+test "loads are in order of arrival, and share their farms and silos" {
+  day = parse(valid)
+  expect day.loads.map(load => load.name) == ["Early/1", "Early/2", "Late/1"]
+  expect day.loads.map(load => load.arrives) == [370, 370, 420]
+  expect day.farms == ["Walsh", "Byrne", "Ó Sé"]
+  expect day.loads[0].pickups[1].farm == day.loads[2].pickups[0].farm
+  expect day.silos[1].name == "North" and day.silos[1].loads.map(id => Int(id)) == [1, 2]
+  expect day.collected() == 5500
+}
+
+test "a morning that doesn't make sense is refused" {
+  expect refusal("09:00", "06:00") == "the lab has to close after it opens"
+  expect refusal("Late", "Early") == "two tankers are named Early"
+  expect refusal(`{"Byrne": 100}`, `{}`) == "Late/1 has no farms"
+  expect refusal(`{"silo": "North", "farms": {"Byrne": 100}}`, "") == "Late has no compartments"
+  expect refusal("Walsh", "Walsh ") == `"Walsh " can't be the name of a farm`
+  expect refusal("Strip", `\u001b`) == `"\u001b" can't be the name of an analyzer`
+  expect refusal("2000", "9223372036854775807") == "there are too many liters to add up"
+  expect refusal("0.5", "4.01")
+    == "Strip can't detect residue at the limit, so it could clear no milk"
+  expect refusal("0.5", "4") == "accepted"
+}
+
+test "a bad value is refused, with where it is" {
+  expect refusal("09:00", each("24:00", "9:00", "09:00:30"))
+    .contains("must be a time such as 06:30")
+  expect refusal("2000", each("0", "-1", "1.5")).contains("tankers[1].compartments[0].farms")
+  expect refusal("Walsh", "Byrne").contains("tankers[1].compartments[0].farms")
+  expect refusal("0.5", each("0", "0.001")).contains("analyzers[0].detects")
+  expect refusal(`"minutes": 5`, `"minutes": 0`).contains("analyzers[0].minutes")
+  expect refusal("limit", "limits").contains("limits")
+}

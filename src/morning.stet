@@ -1,0 +1,58 @@
+// What the laboratory knows before it has run a test: its analyzers, and whose milk is where.
+
+// A concentration of residue, in µg/kg.
+pub type Micrograms = Decimal(2)
+pub type Level = Micrograms where it >= 0
+pub type Liters = Int where it >= 1
+
+pub const minutes_in_day = 24 * 60
+
+// A time of day, in minutes since midnight.
+pub type Minute = Int where 0 <= it < minutes_in_day
+
+// How long a job takes.
+pub type Minutes = Int where 1 <= it <= minutes_in_day
+
+pub type AnalyzerId = index of Morning.analyzers
+pub type FarmId = index of Morning.farms
+pub type LoadId = index of Morning.loads
+pub type SiloId = index of Morning.silos
+
+// A quick analyzer only says whether it detects residue. A conclusive one measures it.
+pub type Kind = quick | conclusive
+
+pub data Analyzer {
+  name: Text,
+  kind: Kind,
+  detects: Level where it > 0,           // The lowest level that it notices.
+  minutes: Minutes,                      // For a sample or for a control.
+  control_every: Int where it >= 1 = 4,  // The most samples that it runs between two controls.
+  repair_minutes: Minutes? = none,       // If none, a failed control ends its morning.
+}
+
+// One farm's part of a load.
+pub data Pickup { farm: FarmId, liters: Liters }
+
+// The milk in one compartment of a tanker.
+pub data Load { name: Text, arrives: Minute, silo: SiloId, pickups: List<Pickup> }
+
+pub fn Load.liters(self) -> Int { @pickups.sum(pickup => pickup.liters) }
+
+// A silo, and the loads that are bound for it.
+pub data Silo { name: Text, loads: List<LoadId> = [] }
+
+pub data Morning {
+  opens: Minute,
+  closes: Minute,
+  limit: Level,  // The most residue that milk may have.
+  analyzers: List<Analyzer>,
+  farms: List<Text>,
+  loads: List<Load>,  // In order of arrival.
+  silos: List<Silo>,
+}
+
+pub fn Morning.collected(self) -> Int { @loads.sum(load => load.liters()) }
+
+pub fn clock_time(minute: Minute) -> Text {
+  "{(minute / 60).zero_pad(2)}:{(minute % 60).zero_pad(2)}"
+}
