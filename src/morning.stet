@@ -51,6 +51,9 @@ pub data Morning {
   silos: List<Silo>,
 }
 
+// Each farm, load and silo has one sample, which can be run more than once.
+pub type Sample = farm(FarmId) | load(LoadId) | silo(SiloId)
+
 pub fn Morning.collected(self) -> Int { @loads.sum(load => load.liters()) }
 
 pub fn clock_time(minute: Minute) -> Text {
