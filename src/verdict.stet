@@ -1,0 +1,124 @@
+// Decides a load or a silo from the trusted readings in the logbook.
+import ./evidence { Finding, Standing }
+import ./logbook { Logbook }
+import ./morning { Level, Load, LoadId, Morning, Sample, SiloId }
+
+pub type Verdict = pass | reject | wait
+
+// A trusted reading of the sample could have detected a problem in `liters` out of its `total`.
+pub spec fn vouches_for(
+  book: Logbook,
+  sample: Sample,
+  liters: Int,
+  total: Int,
+  limit: Level,
+) -> Bool {
+  any entry in book.entries_for(sample) {
+    book.status(entry) is :trusted
+      and entry.reading.ceiling() is some(ceiling)
+      and ceiling.units * total <= limit.units * liters
+  }
+}
+
+pub spec fn is_shown_clean(book: Logbook, sample: Sample, limit: Level) -> Bool {
+  vouches_for(book, sample, 1, 1, limit)
+}
+
+pub spec fn is_shown_over(book: Logbook, sample: Sample, limit: Level) -> Bool {
+  any entry in book.entries_for(sample) {
+    book.status(entry) is :trusted and entry.reading is :measured(level) and level > limit
+  }
+}
+
+// The load's own sample is clean, and so is each farm, by its own sample or by its share.
+pub spec fn has_passed(book: Logbook, id: LoadId, load: Load, limit: Level) -> Bool {
+  is_shown_clean(book, :load(id), limit) and every pickup in load.pickups {
+    is_shown_clean(book, :farm(pickup.farm), limit)
+      or vouches_for(book, :load(id), pickup.liters, load.pickups.sum(each => each.liters), limit)
+  }
+}
+
+pub spec fn is_condemned(book: Logbook, id: LoadId, load: Load, limit: Level) -> Bool {
+  is_shown_over(book, :load(id), limit)
+    or any pickup in load.pickups { is_shown_over(book, :farm(pickup.farm), limit) }
+}
+
+pub fn finding(book: Logbook, sample: Sample, limit: Level) -> Finding {
+  claim (result is :over(_)) == is_shown_over(book, sample, limit)
+  claim if result is :within(level) {
+    level <= limit and any entry in book.entries_for(sample) {
+      book.status(entry) is :trusted and entry.reading.ceiling() == level
+    }
+  }
+
+  evidence.finding(book.trusted(sample), limit)
+}
+
+// Where each of the load's farms stands, in the order of its pickups.
+pub fn standings(book: Logbook, id: LoadId, load: Load, limit: Level) -> List<Standing> {
+  mixture = finding(book, :load(id), limit)
+  total = load.liters()
+  load.pickups.map(
+    pickup => evidence.standing(
+      finding(book, :farm(pickup.farm), limit),
+      mixture,
+      pickup.liters,
+      total,
+      limit,
+    )
+  )
+}
+
+pub fn for_load(book: Logbook, id: LoadId, load: Load, limit: Level) -> Verdict {
+  claim if result is :pass { has_passed(book, id, load, limit) }
+  claim (result is :reject) == is_condemned(book, id, load, limit)
+
+  mixture = finding(book, :load(id), limit)
+  farms = standings(book, id, load, limit)
+  if mixture is :over(_) or farms.has(:over_limit) { return :reject }
+  if mixture is :within(_) and farms.all(farm => farm.is_cleared()) { :pass } else { :wait }
+}
+
+// The silo's loads are judged again, since a farm in one may have come under suspicion through
+// another load since it unloaded.
+pub fn for_silo(book: Logbook, id: SiloId, contents: [LoadId], day: Morning) -> Verdict {
+  claim if result is :pass { is_shown_clean(book, :silo(id), day.limit) }
+  claim if result is :reject {
+    is_shown_over(book, :silo(id), day.limit)
+      or any load in contents { is_condemned(book, load, day.loads[load], day.limit) }
+  }
+
+  mixture = finding(book, :silo(id), day.limit)
+  loads = contents.map(load => for_load(book, load, day.loads[load], day.limit))
+  if mixture is :over(_) or loads.has(:reject) { return :reject }
+  if mixture is :within(_) and not loads.has(:wait) { :pass } else { :wait }
+}
+
+// The harm that all this is for. Whatever residue each farm really has, if the trusted readings
+// are true then a load that has passed holds no milk from a farm that is over the limit.
+pub proof fn no_farm_hides_in_a_mixture(
+  book: Logbook,
+  id: LoadId,
+  load: Load,
+  limit: Level,
+  residues: [Level],
+) {
+  require every pickup in load.pickups { Int(pickup.farm) < residues.size }
+  require every pickup in load.pickups {
+    every entry in book.entries_for(:farm(pickup.farm)) {
+      if book.status(entry) is :trusted and entry.reading.ceiling() is some(ceiling) {
+        residues[Int(pickup.farm)] <= ceiling
+      }
+    }
+  }
+
+  require every entry in book.entries_for(:load(id)) {
+    if book.status(entry) is :trusted and entry.reading.ceiling() is some(ceiling) {
+      load.pickups.sum(pickup => (residues.get(Int(pickup.farm))?.units else 0) * pickup.liters)
+        <= ceiling.units * load.pickups.sum(pickup => pickup.liters)
+    }
+  }
+
+  require has_passed(book, id, load, limit)
+  claim every pickup in load.pickups { residues[Int(pickup.farm)] <= limit }
+}
