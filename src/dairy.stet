@@ -1,0 +1,141 @@
+// Where all the milk is. Only this module can move any, and its claims say on what evidence.
+import ./evidence { Reading }
+import ./logbook { Logbook }
+import ./morning { AnalyzerId, LoadId, Minute, Morning, Sample, SiloId }
+import ./verdict { has_passed, is_condemned, is_shown_clean, is_shown_over }
+
+pub type Place = on_road | waiting | unloaded(Minute) | rejected(Minute)
+
+// A silo is sampled once it's sealed, and takes no more milk after that.
+pub type SiloState = filling | sealed | released(Minute) | rejected(Minute)
+
+pub type Dairy {
+  pub readonly day: Morning,
+  pub readonly book: Logbook,
+  pub readonly places: List<Place>,  // One for each load.
+  pub readonly silos: List<SiloState>,
+}
+  claim @places.size == @day.loads.size and @silos.size == @day.silos.size
+
+  // No load is unloaded or rejected without the evidence for it.
+  claim every id: LoadId {
+    if @places.get(Int(id)) is some(:unloaded(_)) {
+      has_passed(@book, id, @day.loads[id], @day.limit)
+    }
+  }
+  claim every id: LoadId {
+    if @places.get(Int(id)) is some(:rejected(_)) {
+      is_condemned(@book, id, @day.loads[id], @day.limit)
+    }
+  }
+
+  // Nor is a silo released or rejected without it.
+  claim every id: SiloId {
+    if @silos.get(Int(id)) is some(:released(_)) { is_shown_clean(@book, :silo(id), @day.limit) }
+  }
+  claim every id: SiloId {
+    if @silos.get(Int(id)) is some(:rejected(_)) {
+      is_shown_over(@book, :silo(id), @day.limit) or any load in @day.silos[id].loads {
+        @places.get(Int(load)) is some(:unloaded(_))
+          and is_condemned(@book, load, @day.loads[load], @day.limit)
+      }
+    }
+  }
+
+pub fn Dairy.new(take day: Morning) -> Dairy {
+  places = List.filled(day.loads.size, Place.on_road)
+  silos = List.filled(day.silos.size, SiloState.filling)
+  Dairy { day, book: Logbook.new(), places, silos }
+}
+
+pub fn Dairy.place(self, id: LoadId) -> Place { @places[Int(id)] }
+
+pub fn Dairy.silo(self, id: SiloId) -> SiloState { @silos[Int(id)] }
+
+// The loads that have been pumped into a silo.
+pub fn Dairy.contents(self, silo: SiloId) -> List<LoadId> {
+  @day.silos[silo].loads.filter(id => @place(id) is :unloaded(_))
+}
+
+pub fn Dairy.record_reading(edit self, analyzer: AnalyzerId, sample: Sample, reading: Reading) {
+  require if sample is :silo(id) { @silo(id) is not :filling }
+
+  @book.record_reading(analyzer, sample, reading)
+}
+
+pub fn Dairy.record_control(edit self, analyzer: AnalyzerId, is_good: Bool) {
+  @book.record_control(analyzer, is_good)
+}
+
+pub fn Dairy.admit(edit self, id: LoadId) {
+  require @place(id) is :on_road
+
+  @places[Int(id)] = :waiting
+}
+
+// Unloads or rejects a waiting load, if the evidence allows it.
+pub fn Dairy.settle_load(edit self, id: LoadId, now: Minute) {
+  require @place(id) is :waiting
+
+  // Nothing is added to a silo after its sample has been taken.
+  claim if @place(id) is :unloaded(_) { @silo(@day.loads[id].silo) is :filling }
+
+  load = @day.loads[id]
+  match verdict.for_load(@book, id, load, @day.limit) {
+    :pass => if @silo(load.silo) is :filling { @places[Int(id)] = :unloaded(now) }
+    :reject => @places[Int(id)] = :rejected(now)
+    :wait => {}
+  }
+}
+
+pub fn Dairy.seal(edit self, id: SiloId) {
+  require @silo(id) is :filling
+
+  @silos[Int(id)] = :sealed
+}
+
+// Releases or rejects a sealed silo, if the evidence allows it.
+pub fn Dairy.settle_silo(edit self, id: SiloId, now: Minute) {
+  require @silo(id) is :sealed
+
+  match verdict.for_silo(@book, id, @contents(id), @day) {
+    :pass => @silos[Int(id)] = :released(now)
+    :reject => @silos[Int(id)] = :rejected(now)
+    :wait => {}
+  }
+}
+
+pub type Fate = released | rejected | held
+
+// Milk that has unloaded shares the fate of its silo.
+pub fn Dairy.fate(self, id: LoadId) -> Fate {
+  spec load = @day.loads[id]
+  claim if result is :released {
+    has_passed(@book, id, load, @day.limit) and is_shown_clean(@book, :silo(load.silo), @day.limit)
+  }
+
+  match (@place(id), @silo(@day.loads[id].silo)) {
+    (:unloaded(_), :released(_)) => :released
+    (:unloaded(_), :rejected(_)) | (:rejected(_), _) => :rejected
+    (:unloaded(_), :filling | :sealed) | (:on_road | :waiting, _) => :held
+  }
+}
+
+pub data Tally { released: Int = 0, rejected: Int = 0, held: Int = 0 }
+
+pub fn Dairy.tally(self) -> Tally {
+  // Every liter that was collected from a farm is counted once.
+  claim result.released + result.rejected + result.held
+    == @day.loads.sum(load => load.pickups.sum(pickup => pickup.liters))
+
+  var tally = Tally {}
+  for id: LoadId, load in @day.loads {
+    match @fate(id) {
+      :released => tally.released += load.liters()
+      :rejected => tally.rejected += load.liters()
+      :held => tally.held += load.liters()
+    }
+  }
+
+  tally
+}
