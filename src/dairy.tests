@@ -19,7 +19,7 @@ fn Dairy.confirm(edit self, sample: Sample, reading: Reading) {
 
 // The first load is in the silo, which is sealed. The second is rejected, and the third is waiting.
 fn half_done() -> Dairy {
-  var dairy = Dairy.new(input.parse(source))
+  var dairy = Dairy.new(input.parse(source).0)
   dairy.confirm(:load(LoadId(0)), :negative(1))
   dairy.confirm(:load(LoadId(1)), :measured(9))
   for at in 0..3 {

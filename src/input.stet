@@ -2,8 +2,9 @@
 import json { Json }
 import time
 import ./morning {
-  Analyzer, FarmId, Level, Liters, Load, LoadId, Minute, Morning, Pickup, Silo, SiloId,
+  Analyzer, AnalyzerId, FarmId, Level, Liters, Load, LoadId, Minute, Morning, Pickup, Silo, SiloId,
 }
+import ./simulator { Drift, Fault, Truth }
 
 pub data Invalid { message: Text }
 
@@ -31,17 +32,30 @@ fn is_name(text: Str) -> Bool {
 
 type Name = Text where is_name(it), "must be printable, with no space at either end"
 
+// A kilogram can't hold more than a kilogram of residue.
+type Residue = Level where it <= 1_000_000_000
+
 data MorningFile {
   opens: ClockTime,
   closes: ClockTime,
-  limit: Level,
+  limit: Residue,
   analyzers: List<Analyzer>,
   tankers: List<TankerEntry>,
+  simulation: SimulationEntry = SimulationEntry {},
 }
 
 data TankerEntry { name: Name, arrives: ClockTime, compartments: List<CompartmentEntry> }
 
 data CompartmentEntry { silo: Name, farms: Map<Text, Liters> }
+
+data SimulationEntry {
+  farms: Map<Text, Residue> = Map(),
+  loads: Map<Text, Residue> = Map(),
+  silos: Map<Text, Residue> = Map(),
+  faults: List<FaultEntry> = [],
+}
+
+data FaultEntry { analyzer: Text, from: ClockTime, reads: Drift }
 
 MorningFile is Json
 
@@ -108,7 +122,44 @@ fn Builder.add_load(edit self, name: Str, arrives: Minute, compartment: Compartm
   @day.silos[silo].loads.push(LoadId.at(@day.loads, @day.loads.size - 1))
 }
 
-pub fn parse(source: [u8]) -> Morning {
+fn positions(names: [Text]) -> Map<Text, Int> {
+  var by_name = Map<Text, Int>()
+  for at, name in names { by_name[name] = at }
+  by_name
+}
+
+fn find(what: Str, name: Str, by_name: Map<Text, Int>) -> Int {
+  by_name.get(name) else refuse("the simulation names an unknown {what}, {json.quote(name)}")
+}
+
+fn read_truth(entry: SimulationEntry, day: Morning) -> Truth {
+  farms = positions(day.farms)
+  loads = positions(day.loads.map(load => load.name))
+  silos = positions(day.silos.map(silo => silo.name))
+  analyzers = positions(day.analyzers.map(analyzer => analyzer.name))
+
+  var truth = Truth {}
+  for name, level in entry.farms {
+    truth.residues[:farm(FarmId(find("farm", name, farms)))] = level
+  }
+
+  for name, level in entry.loads {
+    truth.residues[:load(LoadId(find("load", name, loads)))] = level
+  }
+
+  for name, level in entry.silos {
+    truth.residues[:silo(SiloId(find("silo", name, silos)))] = level
+  }
+
+  for fault in entry.faults {
+    analyzer = AnalyzerId(find("analyzer", fault.analyzer, analyzers))
+    truth.faults.push(Fault { analyzer, from: fault.from.minute, reads: fault.reads })
+  }
+
+  truth
+}
+
+pub fn parse(source: [u8]) -> (Morning, Truth) {
   file = json.decode_strict<MorningFile>(source) catch e { refuse("{e}") }
   if file.closes.minute <= file.opens.minute { refuse("the lab has to close after it opens") }
   check_analyzers(file.analyzers, file.limit)
@@ -133,5 +184,6 @@ pub fn parse(source: [u8]) -> Morning {
     }
   }
 
-  builder.day
+  truth = read_truth(file.simulation, builder.day)
+  (builder.day, truth)
 }

@@ -18,7 +18,7 @@ fn refusal(from: Str, to: Str) -> Text {
 }
 
 test "loads are in order of arrival, and share their farms and silos" {
-  day = parse(valid)
+  (day, _) = parse(valid)
   expect day.loads.map(load => load.name) == ["Early/1", "Early/2", "Late/1"]
   expect day.loads.map(load => load.arrives) == [370, 370, 420]
   expect day.farms == ["Walsh", "Byrne", "Ó Sé"]

@@ -21,7 +21,7 @@ fn main() -> u8 {
     return io.report(bad_input, "milk: {e}")
   }
 
-  day = input.parse(source) catch e {
+  (day, _) = input.parse(source) catch e {
     return io.report(bad_input, "milk: {system.unquoted_line(e.message)}")
   }
 

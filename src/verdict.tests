@@ -17,7 +17,7 @@ const silo: Sample = :silo(SiloId(0))
 
 // The verdicts on the load and on its silo, after these readings and then a control, if any.
 fn verdicts(readings: [(Sample, Reading)], control: Bool? = true) -> (Verdict, Verdict) {
-  day = input.parse(source)
+  (day, _) = input.parse(source)
   var book = Logbook.new()
   for (sample, reading) in readings { book.record_reading(AnalyzerId(0), sample, reading) }
   if control is some(is_good) { book.record_control(AnalyzerId(0), is_good) }

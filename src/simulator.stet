@@ -1,0 +1,94 @@
+// The simulated milk and analyzers. The lab learns about them only from the analyzers' answers.
+import ./dairy { Dairy }
+import ./evidence { Reading }
+import ./morning { Analyzer, AnalyzerId, Level, LoadId, Minute, Morning, Sample }
+
+// A faulty analyzer sees nothing at all, or sees residue in everything.
+pub type Drift = low | high
+
+// A fault lasts until the analyzer is repaired.
+pub data Fault { analyzer: AnalyzerId, from: Minute, reads: Drift }
+
+pub data Truth {
+  // The residue in a farm's milk, or what a dirty compartment or silo adds to its contents.
+  residues: Map<Sample, Level> = Map(),
+  faults: List<Fault> = [],
+}
+
+// This rounds up, so a mixture reads over the limit exactly when it is.
+fn mix(parts: [(Int, Level)]) -> Level {
+  total = parts.sum(((liters, _)) => i128(liters))
+  residue = parts.sum(((liters, level)) => i128(liters) * i128(level.units))
+  morning.Micrograms.units(Int((residue + total - 1) / total))
+}
+
+fn Truth.own_residue(self, sample: Sample) -> Level { @residues.get(sample) else 0 }
+
+fn Truth.load_level(self, id: LoadId, day: Morning) -> Level {
+  farms =
+    day.loads[id].pickups.map(pickup => (Int(pickup.liters), @own_residue(:farm(pickup.farm))))
+  mix(farms) + @own_residue(:load(id))
+}
+
+// The residue that a sample really has.
+pub fn Truth.level(self, sample: Sample, dairy: Dairy) -> Level {
+  day = dairy.day
+  match sample {
+    :farm(_) => @own_residue(sample)
+    :load(id) => @load_level(id, day)
+    :silo(id) => {
+      loads = dairy.contents(id).map(load => (day.loads[load].liters(), @load_level(load, day)))
+      mix(loads) + @own_residue(sample)
+    }
+  }
+}
+
+pub type Order = check(Level) | control | repair
+pub type Answer = reading(Reading) | control(is_good: Bool) | repaired
+
+pub type Device {
+  analyzer: Analyzer,
+  limit: Level,
+  faults: List<Fault>,  // Those that haven't been repaired, earliest first.
+}
+
+pub fn Truth.devices(self, day: Morning) -> List<Device> {
+  var devices = day.analyzers.map(analyzer => Device { analyzer, limit: day.limit, faults: [] })
+  for fault in @faults.sorted_by(fault => fault.from) {
+    devices[Int(fault.analyzer)].faults.push(fault)
+  }
+
+  devices
+}
+
+fn Device.read(self, level: Level, now: Minute) -> Reading {
+  seen: Level = match @faults.first_where(fault => fault.from <= now)?.reads {
+    none => level
+    some(:low) => 0
+    some(:high) => level + @limit * 2
+  }
+
+  match (@analyzer.kind, seen >= @analyzer.detects) {
+    (:quick, true) => :positive
+    (:quick, false) => :negative(@analyzer.detects)
+    (:conclusive, true) => :measured(seen)
+    (:conclusive, false) => :undetected(@analyzer.detects)
+  }
+}
+
+fn Device.detects(self, level: Level, now: Minute) -> Bool {
+  @read(level, now) is :positive | :measured(_)
+}
+
+// Carries out an order that ends at `now`.
+pub fn Device.perform(edit self, order: Order, now: Minute) -> Answer {
+  match order {
+    :check(level) => :reading(@read(level, now))
+    // A control is a pair of known samples: one clean, and one spiked to the limit.
+    :control => :control(not @detects(0, now) and @detects(@limit, now))
+    :repair => {
+      @faults.retain(fault => fault.from > now)
+      :repaired
+    }
+  }
+}

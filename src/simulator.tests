@@ -1,0 +1,74 @@
+import ./input
+import ./morning { FarmId, SiloId }
+
+const source = `
+  {
+    "opens": "06:00", "closes": "09:00", "limit": 4,
+    "analyzers": [
+      {"name": "Strip", "kind": "quick", "detects": 1, "minutes": 5},
+      {"name": "LC", "kind": "conclusive", "detects": 0.1, "minutes": 20}],
+    "tankers": [{"name": "T1", "arrives": "06:00", "compartments": [
+      {"silo": "North", "farms": {"Byrne": 2000, "Walsh": 1000}},
+      {"silo": "North", "farms": {"Kelly": 1000}}]}],
+    "simulation": {
+      "farms": {"Walsh": 1}, "loads": {"T1/2": 8}, "silos": {"North": 2},
+      "faults": [
+        {"analyzer": "Strip", "from": "08:00", "reads": "high"},
+        {"analyzer": "Strip", "from": "07:00", "reads": "low"}]
+    }
+  }
+  `
+
+test "residue is diluted by volume, and a dirty tank adds its own" {
+  (day, truth) = input.parse(source)
+  var dairy = Dairy.new(day)
+  expect truth.level(:farm(FarmId(1)), dairy) == 1
+  expect truth.level(:load(LoadId(0)), dairy) == 0.34
+  expect truth.level(:load(LoadId(1)), dairy) == 8
+
+  // Only the load that unloads is in the silo's sample.
+  dairy.admit(LoadId(0))
+  dairy.record_reading(AnalyzerId(0), :load(LoadId(0)), :negative(1))
+  dairy.record_control(AnalyzerId(0), true)
+  dairy.settle_load(LoadId(0), 370)
+  expect truth.level(:silo(SiloId(0)), dairy) == 2.34
+}
+
+test "a working analyzer notices exactly its detection level" {
+  (day, truth) = input.parse(source)
+  var devices = truth.devices(day)
+  expect devices[0].perform(:check(0.99), 400) == :reading(:negative(1))
+  expect devices[0].perform(:check(1), 400) == :reading(:positive)
+  expect devices[1].perform(:check(0.09), 500) == :reading(:undetected(0.1))
+  expect devices[1].perform(:check(0.1), 500) == :reading(:measured(0.1))
+}
+
+test "a fault spoils readings and controls until it's repaired" {
+  (day, truth) = input.parse(source)
+  var strip = copy truth.devices(day)[0]
+  expect strip.perform(:control, 419) == :control(true)
+  expect strip.perform(:check(99), 420) == :reading(:negative(1))
+  expect strip.perform(:control, 425) == :control(false)
+  expect strip.perform(:repair, 445) == :repaired
+  expect strip.perform(:control, 450) == :control(true)
+  expect strip.perform(:check(0), 480) == :reading(:positive)
+  expect strip.perform(:control, 485) == :control(false)
+}
+
+test "a slip in the simulation's names is refused, and isn't taken for clean milk" {
+  expect input.parse(source.replace(`"Walsh": 1}`, `"Welsh": 1}`)) fails input.Invalid {
+    message: `the simulation names an unknown farm, "Welsh"`,
+  }
+
+  expect input.parse(source.replace("T1/2", "T1/3")) fails input.Invalid {
+    message: `the simulation names an unknown load, "T1/3"`,
+  }
+
+  expect input.parse(source.replace(`"North": 2`, `"South": 2`)) fails input.Invalid {
+    message: `the simulation names an unknown silo, "South"`,
+  }
+
+  expect input.parse(source.replace(`"analyzer": "Strip"`, `"analyzer": "X"`)) fails input.Invalid {
+    message: `the simulation names an unknown analyzer, "X"`,
+  }
+}
