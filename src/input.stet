@@ -38,6 +38,7 @@ type Residue = Level where it <= 1_000_000_000
 data MorningFile {
   opens: ClockTime,
   closes: ClockTime,
+  seal_by: ClockTime?,
   limit: Residue,
   analyzers: List<Analyzer>,
   tankers: List<TankerEntry>,
@@ -169,6 +170,7 @@ pub fn parse(source: [u8]) -> (Morning, Truth) {
     day: Morning {
       opens: file.opens.minute,
       closes: file.closes.minute,
+      seal_by: file.seal_by?.minute,
       limit: file.limit,
       analyzers: file.analyzers,
       farms: [],

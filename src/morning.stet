@@ -44,7 +44,8 @@ pub data Silo { name: Text, loads: List<LoadId> = [] }
 pub data Morning {
   opens: Minute,
   closes: Minute,
-  limit: Level,  // The most residue that milk may have.
+  seal_by: Minute?,  // From then on, a silo with milk in it stops waiting for more.
+  limit: Level,      // The most residue that milk may have.
   analyzers: List<Analyzer>,
   farms: List<Text>,
   loads: List<Load>,  // In order of arrival.

@@ -1,7 +1,9 @@
 // The simulated milk and analyzers. The lab learns about them only from the analyzers' answers.
 import ./dairy { Dairy }
 import ./evidence { Reading }
+import ./lab { Answer }
 import ./morning { Analyzer, AnalyzerId, Level, LoadId, Minute, Morning, Sample }
+import ./schedule { Job }
 
 // A faulty analyzer sees nothing at all, or sees residue in everything.
 pub type Drift = low | high
@@ -31,7 +33,7 @@ fn Truth.load_level(self, id: LoadId, day: Morning) -> Level {
 }
 
 // The residue that a sample really has.
-pub fn Truth.level(self, sample: Sample, dairy: Dairy) -> Level {
+fn Truth.level(self, sample: Sample, dairy: Dairy) -> Level {
   day = dairy.day
   match sample {
     :farm(_) => @own_residue(sample)
@@ -44,7 +46,15 @@ pub fn Truth.level(self, sample: Sample, dairy: Dairy) -> Level {
 }
 
 pub type Order = check(Level) | control | repair
-pub type Answer = reading(Reading) | control(is_good: Bool) | repaired
+
+// Hands an analyzer its job, with the milk itself in place of a sample's label.
+pub fn Truth.order(self, job: Job, dairy: Dairy) -> Order {
+  match job {
+    :check(sample) => :check(@level(sample, dairy))
+    :control => :control
+    :repair => :repair
+  }
+}
 
 pub type Device {
   analyzer: Analyzer,

@@ -1,0 +1,135 @@
+// One morning in the lab, a minute at a time. It takes in the analyzers' answers, moves the milk
+// that they allow, and says what to run next. It never waits, and never sees the true residues.
+import ./dairy { Dairy, Place, SiloState }
+import ./evidence { Reading }
+import ./morning { AnalyzerId, LoadId, Minute, Morning, Sample, SiloId }
+import ./schedule { Run, Station }
+
+pub type Answer = reading(Reading) | control(is_good: Bool) | repaired
+
+pub type Event =
+  | moved(LoadId, Place)
+  | silo_changed(SiloId, SiloState)
+  | has_read(AnalyzerId, Sample, Reading)
+  | control_passed(AnalyzerId, confirmed: List<Sample>)
+  | control_failed(AnalyzerId, voided: List<Sample>)
+  | repaired(AnalyzerId)
+
+pub type Lab {
+  pub readonly dairy: Dairy,
+  pub readonly now: Minute,
+  stations: List<Station>,
+  events: List<Event> = [],
+}
+
+pub fn Lab.new(take day: Morning) -> Lab {
+  Lab {
+    now: day.opens,
+    stations: List.filled(day.analyzers.size, Station {}),
+    dairy: Dairy.new(day),
+  }
+}
+
+// Returns what has happened since the last call.
+pub fn Lab.take_events(edit self) -> List<Event> { replace(edit @events, []) }
+
+// Does all that can be done at this minute, and returns the runs that the analyzers have to start.
+pub fn Lab.work(edit self) -> List<Run> {
+  @move_loads()
+  @move_silos(is_last_call: @dairy.day.seal_by is some(minute) and @now >= minute)
+  runs = @start_runs()
+  if @next_minute() is not none { return runs }
+
+  // Nothing more will happen to the loads that are waiting, so they mustn't hold up their silos.
+  @move_silos(is_last_call: true)
+  @start_runs()
+}
+
+fn Lab.move_loads(edit self) {
+  for at in 0..@dairy.places.size {
+    id = LoadId(at)
+    if @dairy.place(id) is :on_road and @dairy.day.loads[id].arrives <= @now {
+      @dairy.admit(id)
+      @events.push(:moved(id, :waiting))
+    }
+
+    if @dairy.place(id) is :waiting {
+      @dairy.settle_load(id, @now)
+      if @dairy.place(id) is not :waiting { @events.push(:moved(id, @dairy.place(id))) }
+    }
+  }
+}
+
+fn Lab.may_still_unload(self, id: LoadId) -> Bool {
+  @dairy.place(id) is :on_road | :waiting and @dairy.day.loads[id].arrives <= @dairy.day.closes
+}
+
+fn Lab.move_silos(edit self, is_last_call: Bool) {
+  for at in 0..@dairy.silos.size {
+    id = SiloId(at)
+    match @dairy.silo(id) {
+      :filling => {
+        if not is_last_call and @dairy.day.silos[id].loads.any(load => @may_still_unload(load)) {
+          continue
+        }
+
+        if @dairy.contents(id).is_empty() { continue }
+        @dairy.seal(id)
+        @events.push(:silo_changed(id, :sealed))
+      }
+      :sealed => {
+        @dairy.settle_silo(id, @now)
+        if @dairy.silo(id) is not :sealed { @events.push(:silo_changed(id, @dairy.silo(id))) }
+      }
+      :released(_) | :rejected(_) => {}
+    }
+  }
+}
+
+fn Lab.start_runs(edit self) -> List<Run> {
+  runs = schedule.plan(@dairy, @stations, @now)
+  for run in runs { @stations[Int(run.analyzer)].run = run }
+  runs
+}
+
+// The next time that a run ends, a tanker arrives or the silos are sealed. It's none once no run
+// or tanker is left.
+pub fn Lab.next_minute(self) -> Minute? {
+  var minutes = @stations.filter_map(station => station.run?.ends)
+  arrival = @dairy.day.loads.first_where(load => load.arrives > @now)?.arrives
+  if arrival is some(minute) and minute <= @dairy.day.closes { minutes.push(minute) }
+  next = try minutes.min()
+  if @dairy.day.seal_by is some(minute) and @now < minute < next { minute } else { next }
+}
+
+// Moves the clock on to `next_minute`, and returns the analyzers whose answers are then due. Each
+// has to be passed to `receive` before the next call of `work`.
+pub fn Lab.advance(edit self) -> List<AnalyzerId> {
+  @now = @next_minute() else panic("the morning isn't over")
+  @stations
+    .filter_map(station => station.run)
+    .filter(run => run.ends == @now)
+    .map(run => run.analyzer)
+}
+
+pub fn Lab.receive(edit self, id: AnalyzerId, answer: Answer) {
+  edit station = @stations[Int(id)]
+  match (station.run.take()?.job, answer) {
+    (some(:check(sample)), :reading(reading)) => {
+      @dairy.record_reading(id, sample, reading)
+      station.batch.push(sample)
+      @events.push(:has_read(id, sample, reading))
+    }
+    (some(:control), :control(is_good)) => {
+      @dairy.record_control(id, is_good)
+      station.is_faulty = not is_good
+      batch = replace(edit station.batch, [])
+      @events.push(if is_good { :control_passed(id, batch) } else { :control_failed(id, batch) })
+    }
+    (some(:repair), :repaired) => {
+      station.is_faulty = false
+      @events.push(:repaired(id))
+    }
+    else => panic("an analyzer answers only the job that it was given")
+  }
+}

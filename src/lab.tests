@@ -1,0 +1,150 @@
+import ./dairy { Fate, Tally }
+import ./helpers { Compartment, Machine, Sketch, run_text }
+
+const two_loads = `
+  {
+    "opens": "06:00", "closes": "09:00", "limit": 4,
+    "analyzers": [
+      {"name": "Strip", "kind": "quick", "detects": 1, "minutes": 5, "repair_minutes": 30}],
+    "tankers": [
+      {"name": "T1", "arrives": "06:00", "compartments": [{"silo": "N", "farms": {"Byrne": 100}}]},
+      {"name": "T2", "arrives": "07:00", "compartments": [{"silo": "N", "farms": {"Walsh": 20}}]}],
+    "simulation": {}
+  }
+  `
+
+fn simulating(simulation: Str) -> Text { two_loads.replace(`{}`, simulation) }
+
+test "a clean load unloads after one run and one control, and its silo follows the last load" {
+  (result, _) = run_text(two_loads)
+  expect result.places == [:unloaded(370), :unloaded(430)] and result.silos == [:released(440)]
+}
+
+test "a blind analyzer's pass is voided, and a load that can't be decided doesn't hold up its silo" {
+  (result, events) = run_text(simulating(`
+    {"farms": {"Walsh": 50}, "faults": [{"analyzer": "Strip", "from": "07:01", "reads": "low"}]}
+    `))
+  expect events.has((425, :has_read(AnalyzerId(0), :load(LoadId(1)), :negative(1))))
+  expect events.has((430, :control_failed(AnalyzerId(0), [:load(LoadId(1))])))
+  expect events.has((465, :has_read(AnalyzerId(0), :load(LoadId(1)), :positive)))
+  expect result.tally() == Tally { released: 100, held: 20 }
+}
+
+test "a silo doesn't wait for a tanker that is due after closing time" {
+  (result, _) = run_text(two_loads.replace("07:00", "09:01"))
+  expect result.places == [:unloaded(370), :on_road] and result.silos == [:released(380)]
+}
+
+test "a silo waits for a late tanker, unless it has to be sealed first" {
+  late = two_loads.replace("07:00", "08:55")
+  expect run_text(late).0.tally() == Tally { held: 120 }
+  expect run_text(late.replace(`"limit"`, `"seal_by": "08:00", "limit"`)).0.silos
+    == [:released(490)]
+}
+
+// The rest compares the lab with the true residues, in hundredths of a µg/kg.
+fn Sketch.load_residue(self, load: Compartment) -> Int {
+  farms = load.farms()
+  residue = farms.map((farm, liters) => liters * (@farms[farm]?.hundredths else 0)).sum()
+  residue.ceil_div(farms.values().sum()) + (load.dirt?.hundredths else 0)
+}
+
+fn Sketch.is_bad(self, load: Compartment) -> Bool {
+  @load_residue(load) > 400
+    or load.farms().any((farm, _) => (@farms[farm]?.hundredths else 0) > 400)
+}
+
+fn Sketch.is_silo_bad(self, silo: Int, contents: [Compartment]) -> Bool {
+  liters = contents.sum(load => load.farms().values().sum())
+  residue = contents.sum(load => load.farms().values().sum() * @load_residue(load))
+  residue + liters * (@silos[silo]?.hundredths else 0) > liters * 400
+}
+
+// Each compartment, with where it ended up.
+fn Sketch.outcomes(self, result: Dairy) -> List<(Compartment, Place, Fate)> {
+  var outcomes = List<(Compartment, Place, Fate)>()
+  for at, slot in @compartments {
+    load = slot else continue
+    id = LoadId(
+      result.day.loads.find_where(each => each.name == "T{at}/1") else panic("it was read")
+    )
+    outcomes.push((load, result.place(id), result.fate(id)))
+  }
+
+  outcomes
+}
+
+fn expect_no_harm(sketch: Sketch, result: Dairy) {
+  outcomes = sketch.outcomes(result)
+  for (load, place, fate) in outcomes {
+    if place is :rejected(_) { expect sketch.is_bad(load) }
+    if place is not :unloaded(_) { continue }
+    expect not sketch.is_bad(load)
+    contents = outcomes.filter(other => other.0.silo == load.silo and other.1 is :unloaded(_))
+    is_bad = sketch.is_silo_bad(load.silo, contents.map(other => other.0))
+    if fate is not :held { expect (fate is :rejected) == is_bad }
+  }
+
+  liters = Fate.all.map(
+    fate => outcomes.filter(each => each.2 == fate).sum(each => each.0.farms().values().sum())
+  )
+  expect result.tally() == Tally { released: liters[0], rejected: liters[1], held: liters[2] }
+}
+
+test "whatever fails and however short the morning, no bad milk unloads and no good milk is rejected" (
+  sketch: Sketch,
+  open_for: u8,
+) {
+  (result, events) = run_text(sketch.json(1 + Int(open_for)))
+  expect_no_harm(sketch, result)
+  expect events.all(((minute, _)) => minute <= result.day.closes)
+}
+
+test "with a conclusive analyzer and time, nothing is held and every failed mixture is traced" (
+  given: Sketch,
+  last_resort: Machine,
+) {
+  var sketch = copy given
+  sketch.machines[0] = Machine { ..last_resort, kind: :conclusive, is_repairable: true }
+  (result, events) = run_text(sketch.json(17 * 60))
+  expect_no_harm(sketch, result)
+  expect result.tally().held == 0
+
+  for (_, event) in events {
+    :has_read(_, mixture, reading) = event else continue
+    is_failure = reading is :positive or (reading is :measured(level) and level > 4)
+    if not is_failure or not result.book.trusted(mixture).has(reading) { continue }
+    loads: List<LoadId> = match mixture {
+      :farm(_) => []
+      :load(id) => [id]
+      :silo(id) => result.contents(id)
+    }
+
+    for pickup in loads.flat_map(id => result.day.loads[id].pickups) {
+      expect result.book.trusted(:farm(pickup.farm)).any(own => own is not :positive)
+    }
+  }
+}
+
+test "an analyzer runs a control before its batch is too long, and nothing after a failed one" (
+  sketch: Sketch,
+) {
+  (result, events) = run_text(sketch.json(600))
+  var batches = List.filled(result.day.analyzers.size, 0), faulty = Set<AnalyzerId>()
+  for (_, event) in events {
+    match event {
+      :has_read(id, _, _) => {
+        batches[Int(id)] += 1
+        expect batches[Int(id)] <= result.day.analyzers[id].control_every and not faulty.has(id)
+      }
+      :control_passed(id, samples) | :control_failed(id, samples) => {
+        expect samples.size == replace(edit batches[Int(id)], 0)
+        if event is :control_failed(_, _) { faulty.add(id) }
+      }
+      :repaired(id) => { faulty.swap_remove(id) }
+      :moved(_, _) | :silo_changed(_, _) => {}
+    }
+  }
+
+  expect batches.sum() == 0
+}
