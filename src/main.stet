@@ -1,18 +1,22 @@
 // milk [FILE]
 //
-// Reads a morning's collections, and says how much milk there is to check.
+// Reads a morning's collections, and runs the lab's checks on them.
 import cli
 import io
 import system
 import ./input
+import ./shift
 
 // Checks a morning's milk for residue.
 data Options {
-  file: cli.File?,  // the morning, as JSON (standard input if there's none)
+  file: cli.File?,      // the morning, as JSON (standard input if there's none)
+  pace: Duration = 0s,  // how long a minute in the lab takes, such as 100ms
 }
 
 Options is cli.Cli { file as "FILE" }
 
+const all_released: u8 = 0
+const not_all_released: u8 = 1
 const bad_input: u8 = 2
 
 fn main() -> u8 {
@@ -21,10 +25,11 @@ fn main() -> u8 {
     return io.report(bad_input, "milk: {e}")
   }
 
-  (day, _) = input.parse(source) catch e {
+  (day, truth) = input.parse(source) catch e {
     return io.report(bad_input, "milk: {system.unquoted_line(e.message)}")
   }
 
-  Console.print("{day.collected().with_commas()} L collected")
-  0
+  tally = shift.run(day, truth, options.pace, (_, _) => {}).dairy.tally()
+  Console.print("{tally.released} L released, {tally.rejected} L rejected, {tally.held} L held")
+  if tally.released == day.collected() { all_released } else { not_all_released }
 }

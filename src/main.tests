@@ -16,7 +16,8 @@ fn with_tool(scene: fn()) {
 
 test "the morning comes from a file or from standard input" with scenarios {
   with_tool(() => {
-    expect run_command("one.json") == CommandResult { stdout: "5,000 L collected\n" }
+    expect run_command("one.json")
+      == CommandResult { stdout: "5000 L released, 0 L rejected, 0 L held\n" }
     expect run_command("", input: one_load) == run_command("one.json")
   })
 }
