@@ -5,19 +5,35 @@ import cli
 import io
 import system
 import ./input
+import ./morning { Morning }
+import ./narration
 import ./shift
+import ./simulator { Truth }
 
 // Checks a morning's milk for residue.
 data Options {
   file: cli.File?,      // the morning, as JSON (standard input if there's none)
   pace: Duration = 0s,  // how long a minute in the lab takes, such as 100ms
+  quiet: Bool,          // print only the report
 }
 
-Options is cli.Cli { file as "FILE" }
+Options is cli.Cli { file as "FILE", quiet as "-q --quiet" }
 
 const all_released: u8 = 0
 const not_all_released: u8 = 1
 const bad_input: u8 = 2
+const output_lost: u8 = 3
+
+fn run(day: Morning, truth: Truth, options: Options) -> u8 {
+  result = shift.run(day, truth, options.pace, (state, events) => {
+    if options.quiet { return }
+    io.write_stdout(events.map(event => narration.line(event, state.now, day)).join(""))
+  })
+
+  tally = result.dairy.tally()
+  io.write_stdout("{tally.released} L released, {tally.rejected} L rejected, {tally.held} L held\n")
+  if tally.released == day.collected() { all_released } else { not_all_released }
+}
 
 fn main() -> u8 {
   options = cli.read<Options>("milk") catch e { return cli.report(e) }
@@ -29,7 +45,7 @@ fn main() -> u8 {
     return io.report(bad_input, "milk: {system.unquoted_line(e.message)}")
   }
 
-  tally = shift.run(day, truth, options.pace, (_, _) => {}).dairy.tally()
-  Console.print("{tally.released} L released, {tally.rejected} L rejected, {tally.held} L held")
-  if tally.released == day.collected() { all_released } else { not_all_released }
+  run(day, truth, options) catch e {
+    io.report(output_lost, "milk: the output is incomplete: {e}")
+  }
 }

@@ -1,5 +1,5 @@
 // These tests run the real main on a simulated machine.
-import server/scenarios { CommandResult, run_command }
+import server/scenarios { CommandResult, run_command, start_command }
 
 const one_load = `
   {
@@ -16,9 +16,43 @@ fn with_tool(scene: fn()) {
 
 test "the morning comes from a file or from standard input" with scenarios {
   with_tool(() => {
-    expect run_command("one.json")
+    expect run_command("-q one.json")
       == CommandResult { stdout: "5000 L released, 0 L rejected, 0 L held\n" }
     expect run_command("", input: one_load) == run_command("one.json")
+  })
+}
+
+test "the log follows a load through a failed control to its release" with scenarios {
+  faulty = one_load
+    .replace(`"minutes": 5`, `"minutes": 5, "repair_minutes": 10`)
+    .replace(
+      `"tankers"`,
+      `"simulation": {"faults": [{"analyzer": "Strip", "from": "06:00", "reads": "high"}]}, "tankers"`,
+    )
+    .replace(`"Walsh": 2000, `, "")
+  with_tool(() => {
+    expect run_command("", input: faulty).stdout.lines()[..12].join("\n") == """
+      06:10  Load T1/1 is in the yard with 3,000 L
+      06:15    Strip reads load T1/1: positive
+      06:20    Strip reads farm Byrne: positive
+      06:25    Strip FAILS its control, voiding load T1/1, farm Byrne
+      06:35    Strip is repaired
+      06:40    Strip reads load T1/1: below 1 µg/kg
+      06:45    Strip passes its control, confirming load T1/1
+      06:45  Load T1/1 unloads into silo North
+      06:45  Silo North is sealed and sampled
+      06:50    Strip reads silo North: below 1 µg/kg
+      06:55    Strip passes its control, confirming silo North
+      06:55  Silo North is RELEASED
+      """
+  })
+}
+
+test "a reader that goes away ends the morning with 3" with scenarios {
+  with_tool(() => {
+    process = start_command("one.json --pace 1s")
+    process.close_output()
+    expect process.wait_for_exit(11s) == 3
   })
 }
 
