@@ -1,12 +1,13 @@
 // milk [FILE]
 //
-// Reads a morning's collections, and runs the lab's checks on them.
+// Reads a morning's collections, runs the lab's checks on them, and reports on the milk.
 import cli
 import io
 import system
 import ./input
 import ./morning { Morning }
 import ./narration
+import ./report
 import ./shift
 import ./simulator { Truth }
 
@@ -30,9 +31,9 @@ fn run(day: Morning, truth: Truth, options: Options) -> u8 {
     io.write_stdout(events.map(event => narration.line(event, state.now, day)).join(""))
   })
 
-  tally = result.dairy.tally()
-  io.write_stdout("{tally.released} L released, {tally.rejected} L rejected, {tally.held} L held\n")
-  if tally.released == day.collected() { all_released } else { not_all_released }
+  if not options.quiet { io.write_stdout("\n") }
+  io.write_stdout(report.text(result.dairy, result.now))
+  if result.dairy.tally().released == day.collected() { all_released } else { not_all_released }
 }
 
 fn main() -> u8 {

@@ -16,9 +16,22 @@ fn with_tool(scene: fn()) {
 
 test "the morning comes from a file or from standard input" with scenarios {
   with_tool(() => {
-    expect run_command("-q one.json")
-      == CommandResult { stdout: "5000 L released, 0 L rejected, 0 L held\n" }
+    result = run_command("one.json")
+    expect result.exit_code == 0 and result.stdout.contains("Released   5,000 L")
     expect run_command("", input: one_load) == run_command("one.json")
+  })
+}
+
+const tuesday: [u8] = embed "../examples/tuesday.json"
+const tuesday_report: [u8] = embed "../examples/tuesday.report"
+
+test "the example's report is the same at any pace, and not all of its milk is released"
+    with scenarios {
+  with_tool(() => {
+    for arguments in ["-q", "-q --pace 10ms"] {
+      expect run_command(arguments, input: tuesday.utf8_lossy())
+        == CommandResult { exit_code: 1, stdout: tuesday_report.utf8_lossy() }
+    }
   })
 }
 

@@ -1,0 +1,139 @@
+// The closing report: what became of each load and silo, whose milk it was, and why.
+import unicode
+import ./dairy { Dairy, Fate }
+import ./evidence { Finding, Standing }
+import ./morning { FarmId, LoadId, Minute, Sample, SiloId, clock_time }
+import ./narration { level_text, liters_text }
+import ./verdict
+
+fn finding(dairy: Dairy, sample: Sample) -> Finding {
+  verdict.finding(dairy.book, sample, dairy.day.limit)
+}
+
+fn finding_text(found: Finding) -> Text {
+  match found {
+    :unknown => "has no confirmed result"
+    :suspect => "screened positive, and needs a conclusive test"
+    :within(level) => "has at most {level_text(level)}"
+    :over(level) => "is OVER THE LIMIT at {level_text(level)}"
+  }
+}
+
+fn farm_names(dairy: Dairy, farms: [FarmId]) -> Text {
+  farms.map(farm => dairy.day.farms[farm]).join(", ")
+}
+
+// Says where the residue in rejected milk came from. The tank that held it is blamed only once
+// every farm has been cleared by its own sample.
+fn trace_back(dairy: Dairy, loads: [LoadId], tank: Str) -> Text {
+  farms =
+    Set.of(loads.flat_map(id => dairy.day.loads[id].pickups.map(pickup => pickup.farm))).keys()
+  culprits = farms.filter(farm => finding(dairy, :farm(farm)) is :over(_))
+  if not culprits.is_empty() { return "traced to {farm_names(dairy, culprits)}" }
+  open = farms.filter(farm => finding(dairy, :farm(farm)) is not :within(_))
+  if not open.is_empty() { return "not yet traced, pending {farm_names(dairy, open)}" }
+  "traced to the {tank} itself, since every farm is within the limit"
+}
+
+fn load_status(dairy: Dairy, id: LoadId) -> Text {
+  load = dairy.day.loads[id]
+  silo = dairy.day.silos[load.silo].name
+  match dairy.place(id) {
+    :on_road => "on the road, due at {clock_time(load.arrives)}"
+    :waiting => if verdict.for_load(dairy.book, id, load, dairy.day.limit) is :pass {
+      "on its tanker, having passed after silo {silo} was sealed"
+    } else {
+      "on its tanker since {clock_time(load.arrives)}"
+    }
+    :unloaded(minute) => "unloaded into silo {silo} at {clock_time(minute)}"
+    :rejected(minute) =>
+      "rejected at {clock_time(minute)}, {trace_back(dairy, [id], "compartment")}"
+  }
+}
+
+fn standing_text(standing: Standing, own: Finding, mixture: Finding) -> Text {
+  match standing {
+    :cleared_by_own_sample => "cleared: its own sample {finding_text(own)}"
+    :cleared_by_mixture => "cleared by the mixture"
+    :unproven if mixture is :within(_) => "not cleared: too small a share for the mixture to tell"
+    :unproven => "not cleared: its own sample {finding_text(own)}"
+    :suspect | :over_limit => finding_text(own)
+  }
+}
+
+fn indented_table(rows: [List<Text>], indent: Str) -> Text {
+  lines = unicode.format_table(rows, [:left, :right])
+  lines.lines().map(line => "{indent}{line}\n").join("")
+}
+
+fn load_section(dairy: Dairy, id: LoadId) -> Text {
+  load = dairy.day.loads[id]
+  mixture = finding(dairy, :load(id))
+  var rows: List<List<Text>> = [["(mixture)", liters_text(load.liters()), finding_text(mixture)]]
+  for at, standing in verdict.standings(dairy.book, id, load, dairy.day.limit) {
+    pickup = load.pickups[at]
+    why = standing_text(standing, finding(dairy, :farm(pickup.farm)), mixture)
+    rows.push([dairy.day.farms[pickup.farm], liters_text(pickup.liters), why])
+  }
+
+  "  {load.name}: {load_status(dairy, id)}\n{indented_table(rows, "    ")}"
+}
+
+fn loads_section(dairy: Dairy, title: Str, fate: Fate) -> Text {
+  var loads = ""
+  for id: LoadId, _ in dairy.day.loads {
+    if dairy.fate(id) == fate { loads.add(load_section(dairy, id)) }
+  }
+
+  if loads.is_empty() { "" } else { "\n{title}\n{loads}" }
+}
+
+fn silo_section(dairy: Dairy, id: SiloId) -> Text {
+  name = dairy.day.silos[id].name
+  contents = dairy.contents(id)
+  if contents.is_empty() { return "  {name}: empty\n" }
+  status = match dairy.silo(id) {
+    :filling => "held, not yet sealed"
+    :sealed => "held{doubts(dairy, contents)}"
+    :released(minute) => "released at {clock_time(minute)}"
+    :rejected(minute) => "rejected at {clock_time(minute)}, {trace_back(dairy, contents, "silo")}"
+  }
+
+  loads = contents.map(load => dairy.day.loads[load])
+  sources = loads.map(load => load.name).join(", ")
+  "  {name}: {status}\n    {liters_text(loads.sum(load => load.liters()))} from {sources}\n"
+    + "    Its sample {finding_text(finding(dairy, :silo(id)))}\n"
+}
+
+// Names the loads in a silo that have come into doubt since they unloaded, if any have.
+fn doubts(dairy: Dairy, contents: [LoadId]) -> Text {
+  day = dairy.day
+  doubted =
+    contents.filter(id => verdict.for_load(dairy.book, id, day.loads[id], day.limit) is :wait)
+  if doubted.is_empty() { return "" }
+  ", with a farm in doubt in {doubted.map(id => day.loads[id].name).join(", ")}"
+}
+
+fn totals(dairy: Dairy) -> Text {
+  tally = dairy.tally()
+  indented_table(
+    [
+      ["Released", liters_text(tally.released)],
+      ["Rejected", liters_text(tally.rejected)],
+      ["Held", liters_text(tally.held)],
+      ["Collected", liters_text(dairy.day.collected())],
+    ],
+    "  ",
+  )
+}
+
+pub fn text(dairy: Dairy, now: Minute) -> Text {
+  var report =
+    "The morning's milk at {clock_time(now)}, against a limit of {level_text(dairy.day.limit)}\n"
+  report.add(loads_section(dairy, "Released loads", :released))
+  report.add(loads_section(dairy, "Rejected loads", :rejected))
+  report.add(loads_section(dairy, "Held loads", :held))
+  if not dairy.day.silos.is_empty() { report.add("\nSilos\n") }
+  for id: SiloId, _ in dairy.day.silos { report.add(silo_section(dairy, id)) }
+  report + "\nTotals\n{totals(dairy)}"
+}

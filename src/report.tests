@@ -1,0 +1,106 @@
+import ./helpers { Sketch, run_text }
+
+const source = `
+  {
+    "opens": "06:00", "closes": "12:00", "limit": 4,
+    "analyzers": [
+      {"name": "Strip", "kind": "quick", "detects": 1, "minutes": 5},
+      {"name": "LC", "kind": "conclusive", "detects": 0.1, "minutes": 20}],
+    "tankers": [
+      {"name": "T1", "arrives": "06:00", "compartments": [
+        {"silo": "North", "farms": {"Byrne": 9000, "Walsh": 1000}}]},
+      {"name": "T2", "arrives": "07:00", "compartments": [
+        {"silo": "South", "farms": {"Byrne": 500}}]}],
+    "simulation": {}
+  }
+  `
+
+// The report for the morning above, with this simulation and these other changes.
+fn report_for(simulation: Str, changes: [(Str, Str)] = []) -> Text {
+  var changed = source.replace(`{}`, simulation)
+  for (from, to) in changes { changed = changed.replace(from, to) }
+  result = run_text(changed).0
+  text(result, result.day.closes)
+}
+
+test "a farm that is over the limit is named in every load that it went into" {
+  report = report_for(`{"farms": {"Byrne": 9}}`)
+  expect report.count("traced to Byrne\n") == 2
+  expect report.contains("  North: empty\n  South: empty\n")
+}
+
+test "a dirty compartment is blamed only after its farms are cleared" {
+  dirty = `{"loads": {"T1/1": 9}}`
+  expect report_for(dirty).contains("T1/1: rejected at 06:45, traced to the compartment itself")
+  expect report_for(dirty, [
+    ("12:00", "06:40"),
+    (`"quick"`, `"conclusive"`),
+    (`"minutes": 5`, `"minutes": 20`),
+  ]).contains("T1/1: rejected at 06:40, not yet traced, pending Byrne, Walsh\n")
+}
+
+test "a failed silo is traced back through its loads to their farms" {
+  report = report_for(`{"silos": {"North": 9}}`)
+  expect report.contains("""
+    Rejected loads
+      T1/1: unloaded into silo North at 06:15
+        (mixture)  10,000 L  has at most 1 µg/kg
+        Byrne       9,000 L  cleared: its own sample has at most 1 µg/kg
+        Walsh       1,000 L  cleared: its own sample has at most 1 µg/kg
+
+    Silos
+      North: rejected at 07:00, traced to the silo itself, since every farm is within the limit
+        10,000 L from T1/1
+        Its sample is OVER THE LIMIT at 9 µg/kg
+    """)
+}
+
+test "held milk is listed with what it's waiting for" {
+  expect report_for(`{}`, [("12:00", "06:10")]).contains("""
+    Held loads
+      T1/1: on its tanker since 06:00
+        (mixture)  10,000 L  has at most 1 µg/kg
+        Byrne       9,000 L  cleared by the mixture
+        Walsh       1,000 L  not cleared: too small a share for the mixture to tell
+      T2/1: on the road, due at 07:00
+    """)
+  expect report_for(`{}`, [("South", "North"), (`"limit"`, `"seal_by": "06:30", "limit"`)])
+    .contains("T2/1: on its tanker, having passed after silo North was sealed\n")
+}
+
+test "a silo is held when a farm in it screens positive through another load" {
+  report = report_for(`{"farms": {"Byrne": 1.05}}`, [
+    (`"conclusive"`, `"quick"`),
+    ("0.1", "1"),
+    ("South", "North"),
+  ])
+  expect report.contains("North: held, with a farm in doubt in T1/1\n")
+}
+
+fn first_liters(line: Str) -> Int {
+  line.words().filter_map(word => word.replace(",", "").to_int()).first()
+    else panic("it has liters")
+}
+
+test "the farms listed under each heading add up to its total, and those to what was collected" (
+  sketch: Sketch,
+  open_for: u8,
+) {
+  result = run_text(sketch.json(1 + Int(open_for))).0
+  var listed = Map<Text, Int>(), printed = Map<Text, Int>(), heading = ""
+  for line in text(result, result.day.closes).lines() {
+    word = line.words().first() else continue
+    if not line.starts_with(" ") {
+      heading = word
+    } else if heading == "Totals" {
+      printed[word] = first_liters(line)
+    } else if word.starts_with("F") {
+      listed.get_or_insert(heading, 0) += first_liters(line)
+    }
+  }
+
+  for fate in ["Released", "Rejected", "Held"] { expect printed[fate] == (listed.get(fate) else 0) }
+  collected =
+    sketch.compartments.filter_map(load => load.map(each => each.farms().values().sum())).sum()
+  expect printed["Collected"] == collected and listed.values().sum() == collected
+}
