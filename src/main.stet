@@ -3,7 +3,9 @@
 // Reads a morning's collections, runs the lab's checks on them, and reports on the milk.
 import cli
 import io
+import sockets
 import system
+import tasks
 import ./input
 import ./morning { Morning }
 import ./narration
@@ -25,14 +27,20 @@ const not_all_released: u8 = 1
 const bad_input: u8 = 2
 const output_lost: u8 = 3
 
+// A signal may cut the log short, but the report that follows it is still printed.
+fn print_log(text: Str) {
+  io.write_stdout(text) catch io.Error { reason: :canceled, .. } {}
+}
+
 fn run(day: Morning, truth: Truth, options: Options) -> u8 {
   result = shift.run(day, truth, options.pace, (state, events) => {
     if options.quiet { return }
-    io.write_stdout(events.map(event => narration.line(event, state.now, day)).join(""))
+    print_log(events.map(event => narration.line(event, state.now, day)).join(""))
   })
 
-  if not options.quiet { io.write_stdout("\n") }
-  io.write_stdout(report.text(result.dairy, result.now))
+  gap = if options.quiet { "" } else { "\n" }
+  text = gap + report.text(result.dairy, result.now)
+  tasks.uncanceled(forever, () => io.write_stdout(text))
   if result.dairy.tally().released == day.collected() { all_released } else { not_all_released }
 }
 
@@ -46,7 +54,12 @@ fn main() -> u8 {
     return io.report(bad_input, "milk: {system.unquoted_line(e.message)}")
   }
 
-  run(day, truth, options) catch e {
-    io.report(output_lost, "milk: the output is incomplete: {e}")
-  }
+  (exit_code, received) = sockets.until_signal([:int, :term, :hup], 5s, () => {
+    run(day, truth, options) catch e {
+      io.report(output_lost, "milk: the output is incomplete: {e}")
+    }
+  })
+
+  if received is some(signal) { Signals.exit_with_signal(signal) }
+  exit_code
 }

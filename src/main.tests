@@ -1,5 +1,5 @@
 // These tests run the real main on a simulated machine.
-import server/scenarios { CommandResult, run_command, start_command }
+import server/scenarios { CommandResult, run_command, start_command, wait }
 
 const one_load = `
   {
@@ -58,6 +58,18 @@ test "the log follows a load through a failed control to its release" with scena
       06:55    Strip passes its control, confirming silo North
       06:55  Silo North is RELEASED
       """
+  })
+}
+
+test "Ctrl-C stops the morning, and still reports every liter" with scenarios {
+  with_tool(() => {
+    process = start_command("one.json --pace 1s")
+    wait(22s)
+    expect process.stdout().ends_with("06:20  Silo North is sealed and sampled\n")
+    process.signal(:int)
+    expect process.wait_for_exit(1s) == 130
+    expect process.stdout().contains("The morning's milk at 06:20")
+    expect process.stdout().ends_with("  Held       5,000 L\n  Collected  5,000 L\n")
   })
 }
 
