@@ -18,6 +18,29 @@ expect_text() {
   grep -qF -- "$2" "$1" || { echo "expected '$2' in $1, but got: $(cat "$1")"; exit 1; }
 }
 
+# The largest numbers that a file may have.
+cat > extreme.json <<'END'
+{
+  "opens": "00:00", "closes": "23:59", "limit": 1000000000,
+  "analyzers": [
+    {"name": "A", "kind": "conclusive", "detects": 1000000000, "minutes": 1,
+     "control_every": 9223372036854775807, "repair_minutes": 1},
+    {"name": "B", "kind": "quick", "detects": 0.01, "minutes": 1440}],
+  "tankers": [{"name": "T", "arrives": "00:00", "compartments": [
+    {"silo": "S", "farms": {"Vast": 9223372036854775806, "Tiny": 1}}]}],
+  "simulation": {
+    "farms": {"Vast": 1000000000, "Tiny": 1000000000}, "silos": {"S": 1000000000},
+    "faults": [{"analyzer": "A", "from": "00:00", "reads": "high"}]}
+}
+END
+expect_exit 1 "$PROGRAM" extreme.json
+expect_text out 'Rejected   9,223,372,036,854,775,807 L'
+
+# On the real clock, a pace changes nothing but how long the morning takes.
+mv out unpaced
+expect_exit 1 "$PROGRAM" extreme.json --pace 10ms
+diff unpaced out
+
 expect_exit 2 "$PROGRAM" missing
 expect_text err 'no such file or folder'
 

@@ -1,0 +1,49 @@
+#!/bin/sh
+# Runs a day with 90,000 farms, 3,000 tankers and 250 analyzers, of which 50 go blind.
+# Every 97th farm is over the limit, so exactly the loads that have one have to be rejected.
+set -eu
+
+awk 'BEGIN {
+  printf "{\"opens\": \"00:00\", \"closes\": \"23:59\", \"limit\": 4, \"analyzers\": ["
+  for (a = 0; a < 250; a++) {
+    printf "%s{\"name\": \"A%d\", \"kind\": \"%s\", \"detects\": 0.25, \"minutes\": %d}", \
+      (a ? "," : ""), a, (a < 200 ? "quick" : "conclusive"), (a < 200 ? 2 : 10)
+  }
+
+  printf "], \"tankers\": ["
+  farm = 0
+  for (t = 0; t < 3000; t++) {
+    printf "%s{\"name\": \"T%d\", \"arrives\": \"%02d:%02d\", \"compartments\": [", \
+      (t ? "," : ""), t, t / 180, (t / 3) % 60
+    for (c = 0; c < 3; c++) {
+      printf "%s{\"silo\": \"S%d\", \"farms\": {", (c ? "," : ""), t / 100
+      liters = 0; is_bad = 0
+      for (f = 0; f < 10; f++) {
+        printf "%s\"F%d\": %d", (f ? "," : ""), farm, 100 + farm * 37 % 2000
+        liters += 100 + farm * 37 % 2000
+        if (farm++ % 97 == 0) is_bad = 1
+      }
+      printf "}}"
+      if (is_bad) rejected += liters; else released += liters
+    }
+    printf "]}"
+  }
+
+  printf "], \"simulation\": {\"farms\": {"
+  for (f = 0; f < farm; f += 97) printf "%s\"F%d\": 5", (f ? "," : ""), f
+  printf "}, \"faults\": ["
+  for (a = 0; a < 250; a += 5) {
+    printf "%s{\"analyzer\": \"A%d\", \"from\": \"%02d:00\", \"reads\": \"low\"}", \
+      (a ? "," : ""), a, a % 16
+  }
+  printf "]}}"
+
+  printf "Released %d L\nRejected %d L\nHeld 0 L\nCollected %d L\n", \
+    released, rejected, released + rejected > "expected"
+}' > large.json
+
+code=0
+"$PROGRAM" large.json > out || code=$?
+[ "$code" = 1 ] || { echo "expected exit code 1, but got $code"; exit 1; }
+grep -q 'FAILS its control' out
+tail -n 4 out | tr -d , | awk '{ print $1, $2, $3 }' | diff expected -
