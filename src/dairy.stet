@@ -77,6 +77,9 @@ pub fn Dairy.admit(edit self, id: LoadId) {
 pub fn Dairy.settle_load(edit self, id: LoadId, now: Minute) {
   require @place(id) is :waiting
 
+  // A load that the evidence condemns is never left waiting.
+  claim (@place(id) is :rejected(_)) == is_condemned(@book, id, @day.loads[id], @day.limit)
+
   // Nothing is added to a silo after its sample has been taken.
   claim if @place(id) is :unloaded(_) { @silo(@day.loads[id].silo) is :filling }
 
@@ -113,6 +116,10 @@ pub fn Dairy.fate(self, id: LoadId) -> Fate {
   claim if result is :released {
     has_passed(@book, id, load, @day.limit) and is_shown_clean(@book, :silo(load.silo), @day.limit)
   }
+
+  claim (result is :rejected)
+    == (@place(id) is :rejected(_)
+      or (@place(id) is :unloaded(_) and @silo(load.silo) is :rejected(_)))
 
   match (@place(id), @silo(@day.loads[id].silo)) {
     (:unloaded(_), :released(_)) => :released

@@ -83,10 +83,9 @@ pub fn for_load(book: Logbook, id: LoadId, load: Load, limit: Level) -> Verdict 
 // another load since it unloaded.
 pub fn for_silo(book: Logbook, id: SiloId, contents: [LoadId], day: Morning) -> Verdict {
   claim if result is :pass { is_shown_clean(book, :silo(id), day.limit) }
-  claim if result is :reject {
-    is_shown_over(book, :silo(id), day.limit)
-      or any load in contents { is_condemned(book, load, day.loads[load], day.limit) }
-  }
+  claim (result is :reject)
+    == (is_shown_over(book, :silo(id), day.limit)
+      or any load in contents { is_condemned(book, load, day.loads[load], day.limit) })
 
   mixture = finding(book, :silo(id), day.limit)
   loads = contents.map(load => for_load(book, load, day.loads[load], day.limit))
