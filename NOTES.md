@@ -5,6 +5,7 @@ SPEC.md is a brief, so these were decided here. Where there was a choice, the sa
 - **May milk move on a result that a control could still void?** No. A result counts only once the same analyzer has passed its next control. That costs a tanker a few minutes, and no milk ever has to be recalled.
 - **Is a load a tanker or a compartment?** A compartment. A clean one unloads even if the next one on its tanker is waiting or rejected.
 - **Is a load rejected if one farm is over the limit, but the mixture isn't?** Yes. Dilution doesn't make milk acceptable.
+- **How long does a silo wait for its loads?** Until they're all decided, unless the file gives `seal_by`. So without it, one late tanker can leave a silo of clean milk held at closing time.
 - **When is milk "released"?** When its silo is. Milk that has unloaded into a silo that hasn't passed is still held.
 
 ## Rules that must always hold
@@ -14,4 +15,17 @@ SPEC.md is a brief, so these were decided here. Where there was a choice, the sa
 4. Nobody's milk is rejected without a conclusive result over the limit, for that milk or for a farm in it.
 5. When a mixture fails, every farm that went into it is checked.
 6. Released, rejected and held liters equal the liters collected.
-7. Milk isn't left waiting while there is an analyzer, and time, to decide it.
+7. Given a conclusive analyzer and enough time, no milk is left held, unless it missed its silo's `seal_by`.
+
+## Other rules
+- Milk that is exactly at the limit passes.
+- A farm has one sample for the morning, however many loads its milk is in, and its result counts for all of them. A clean mixture clears a farm for that load only.
+- A farm's own positive screen outranks a clean mixture. Until a conclusive test settles it, it holds that farm's waiting loads, and any unreleased silo that has its milk.
+- Sealed silos are tested first, then loads in order of arrival, and then farms that are only needed for tracing. A sample goes to the analyzer that would answer first, and on a tie to the more sensitive one.
+- Further tests are started on an unconfirmed result, though no milk moves on it.
+- An analyzer runs its control early when it has nothing else to read, and starts no sample that a control couldn't confirm by closing time.
+- A silo doesn't wait for a tanker that is due after closing time, or for undecided loads once the lab has nothing left to run and no tanker to come.
+- A load that passes after its silo was sealed stays on its tanker, and is held. Unloading takes no time, and a silo has no capacity limit.
+- A tanker that hasn't arrived counts as collected and held.
+- A simulated fault lasts until it's repaired, so the next control always catches it.
+- Names are compared exactly. A file is refused if it has an unknown field, a name in `simulation` that isn't in the morning, an empty tanker or compartment, two tankers or analyzers with one name, or an analyzer that can't detect residue at the limit.
