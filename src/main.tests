@@ -1,5 +1,7 @@
 // These tests run the real main on a simulated machine.
 import server/scenarios { CommandResult, run_command, start_command, wait }
+import ./dairy { Fate }
+import ./helpers { Sketch, run_text }
 
 const one_load = `
   {
@@ -19,6 +21,38 @@ test "the morning comes from a file or from standard input" with scenarios {
     result = run_command("one.json")
     expect result.exit_code == 0 and result.stdout.contains("Released   5,000 L")
     expect run_command("", input: one_load) == run_command("one.json")
+  })
+}
+
+test "held milk exits with 1, though none was rejected" with scenarios {
+  // The lab closes with the milk in its silo, on its tanker, or still on the road.
+  closes = each("06:25", "06:15", "06:05")
+  with_tool(() => {
+    result = run_command("", input: one_load.replace("09:00", closes))
+    expect result.exit_code == 1
+    expect result.stdout.contains("  Rejected       0 L\n  Held       5,000 L\n")
+  })
+}
+
+test "rejected milk exits with 1, though none is held" with scenarios {
+  tainted = one_load
+    .replace("quick", "conclusive")
+    .replace(`"tankers"`, `"simulation": {"farms": {"Walsh": 20}}, "tankers"`)
+  with_tool(() => {
+    result = run_command("", input: tainted)
+    expect result.exit_code == 1
+    expect result.stdout.contains("  Rejected   5,000 L\n  Held           0 L\n")
+  })
+}
+
+test "any morning exits with 0 exactly when every load is released" (sketch: Sketch, open_for: u8)
+    with scenarios {
+  source = sketch.json(1 + Int(open_for) * 2)
+  outcome = run_text(source).0
+  fates = List.filled_by(outcome.places.size, at => outcome.fate(morning.LoadId(at)))
+  with_tool(() => {
+    expect run_command("-q", input: source).exit_code
+      == if fates.all(fate => fate == Fate.released) { 0 } else { 1 }
   })
 }
 
