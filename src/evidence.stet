@@ -37,6 +37,22 @@ pub fn finding(readings: [Reading], limit: Level) -> Finding {
     any reading in readings { reading is :undetected(_) | :measured(_) }
   }
 
+  // A positive is in doubt for exactly as long as no conclusive test has been run.
+  claim (result is :suspect)
+    == (readings.has(:positive)
+      and every reading in readings { reading is :negative(_) | :positive })
+
+  // No reading that shows the sample to be clean is overlooked, and the most sensitive one counts.
+  claim every reading in readings {
+    if reading.ceiling() is some(ceiling) {
+      match result {
+        :unknown => ceiling > limit
+        :within(level) => level <= ceiling
+        :suspect | :over(_) => true
+      }
+    }
+  }
+
   for reading in readings {
     if reading is :measured(level) and level > limit { return :over(level) }
   }

@@ -30,7 +30,18 @@ pub spec fn is_shown_over(book: Logbook, sample: Sample, limit: Level) -> Bool {
   }
 }
 
-// The load's own sample is clean, and so is each farm, by its own sample or by its share.
+// It screened positive, and no conclusive test has settled that.
+pub spec fn is_in_doubt(book: Logbook, sample: Sample) -> Bool {
+  (any entry in book.entries_for(sample) {
+    book.status(entry) is :trusted and entry.reading is :positive
+  })
+    and every entry in book.entries_for(sample) {
+      if book.status(entry) is :trusted { entry.reading is :negative(_) | :positive }
+    }
+}
+
+// The load's own sample is clean, and so is each farm, by its own sample or by its share. Once this
+// is true it stays so, whatever is read later, so it's less than `may_unload` asks for.
 pub spec fn has_passed(book: Logbook, id: LoadId, load: Load, limit: Level) -> Bool {
   is_shown_clean(book, :load(id), limit) and every pickup in load.pickups {
     is_shown_clean(book, :farm(pickup.farm), limit)
@@ -43,11 +54,39 @@ pub spec fn is_condemned(book: Logbook, id: LoadId, load: Load, limit: Level) ->
     or any pickup in load.pickups { is_shown_over(book, :farm(pickup.farm), limit) }
 }
 
+// The load has passed, and nothing in the logbook speaks against it or against any farm in it.
+pub spec fn may_unload(book: Logbook, id: LoadId, load: Load, limit: Level) -> Bool {
+  has_passed(book, id, load, limit)
+    and not is_condemned(book, id, load, limit)
+    and not is_in_doubt(book, :load(id))
+    and every pickup in load.pickups { not is_in_doubt(book, :farm(pickup.farm)) }
+}
+
+// The silo's own sample is clean, and each load in it would still be let in now.
+pub spec fn may_release(book: Logbook, id: SiloId, contents: [LoadId], day: Morning) -> Bool {
+  is_shown_clean(book, :silo(id), day.limit)
+    and not is_shown_over(book, :silo(id), day.limit)
+    and not is_in_doubt(book, :silo(id))
+    and every load in contents {
+      day.loads.get(Int(load)) is some(milk) and may_unload(book, load, milk, day.limit)
+    }
+}
+
 pub fn finding(book: Logbook, sample: Sample, limit: Level) -> Finding {
   claim (result is :over(_)) == is_shown_over(book, sample, limit)
+  claim (result is :suspect) == is_in_doubt(book, sample)
+  claim if result is :unknown { not is_shown_clean(book, sample, limit) }
   claim if result is :within(level) {
     level <= limit and any entry in book.entries_for(sample) {
       book.status(entry) is :trusted and entry.reading.ceiling() == level
+    }
+  }
+
+  claim if result is :within(level) {
+    every entry in book.entries_for(sample) {
+      if book.status(entry) is :trusted and entry.reading.ceiling() is some(ceiling) {
+        level <= ceiling
+      }
     }
   }
 
@@ -70,7 +109,7 @@ pub fn standings(book: Logbook, id: LoadId, load: Load, limit: Level) -> List<St
 }
 
 pub fn for_load(book: Logbook, id: LoadId, load: Load, limit: Level) -> Verdict {
-  claim if result is :pass { has_passed(book, id, load, limit) }
+  claim (result is :pass) == may_unload(book, id, load, limit)
   claim (result is :reject) == is_condemned(book, id, load, limit)
 
   mixture = finding(book, :load(id), limit)
@@ -82,7 +121,7 @@ pub fn for_load(book: Logbook, id: LoadId, load: Load, limit: Level) -> Verdict 
 // The silo's loads are judged again, since a farm in one may have come under suspicion through
 // another load since it unloaded.
 pub fn for_silo(book: Logbook, id: SiloId, contents: [LoadId], day: Morning) -> Verdict {
-  claim if result is :pass { is_shown_clean(book, :silo(id), day.limit) }
+  claim (result is :pass) == may_release(book, id, contents, day)
   claim (result is :reject)
     == (is_shown_over(book, :silo(id), day.limit)
       or any load in contents { is_condemned(book, load, day.loads[load], day.limit) })
