@@ -16,6 +16,7 @@ pub type Dairy {
   pub readonly silos: List<SiloState>,
 }
   claim @places.size == @day.loads.size and @silos.size == @day.silos.size
+  claim @day.are_silos_linked()
 
   // No load is unloaded or rejected without the evidence for it.
   claim every id: LoadId {
@@ -43,6 +44,8 @@ pub type Dairy {
   }
 
 pub fn Dairy.new(take day: Morning) -> Dairy {
+  proved require day.are_silos_linked()
+
   places = List.filled(day.loads.size, Place.on_road)
   silos = List.filled(day.silos.size, SiloState.filling)
   Dairy { day, book: Logbook.new(), places, silos }
@@ -52,8 +55,14 @@ pub fn Dairy.place(self, id: LoadId) -> Place { @places[Int(id)] }
 
 pub fn Dairy.silo(self, id: SiloId) -> SiloState { @silos[Int(id)] }
 
+pub spec fn Dairy.is_in_silo(self, id: LoadId, silo: SiloId) -> Bool {
+  @places.get(Int(id)) is some(:unloaded(_)) and @day.loads.get(Int(id))?.silo == silo
+}
+
 // The loads that have been pumped into a silo.
 pub fn Dairy.contents(self, silo: SiloId) -> List<LoadId> {
+  claim every id: LoadId { result.has(id) == @is_in_silo(id, silo) }
+
   @day.silos[silo].loads.filter(id => @place(id) is :unloaded(_))
 }
 

@@ -91,6 +91,7 @@ type Builder {
   silo_ids: Map<Text, SiloId> = Map(),
   liters: Int = 0,
 }
+  claim @day.are_silos_linked()
 
 fn Builder.farm_id(edit self, name: Str) -> FarmId {
   if @farm_ids.get(name) is some(id) { return id }
@@ -161,6 +162,8 @@ fn read_truth(entry: SimulationEntry, day: Morning) -> Truth {
 }
 
 pub fn parse(source: [u8]) -> (Morning, Truth) {
+  claim if succeeds { result.0.are_silos_linked() }
+
   file = json.decode_strict<MorningFile>(source) catch e { refuse("{e}") }
   if file.closes.minute <= file.opens.minute { refuse("the lab has to close after it opens") }
   check_analyzers(file.analyzers, file.limit)

@@ -23,6 +23,8 @@ pub type Lab {
 }
 
 pub fn Lab.new(take day: Morning) -> Lab {
+  proved require day.are_silos_linked()
+
   Lab {
     now: day.opens,
     stations: List.filled(day.analyzers.size, Station {}),

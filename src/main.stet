@@ -33,6 +33,8 @@ fn print_log(text: Str) {
 }
 
 fn run(day: Morning, truth: Truth, options: Options) -> u8 {
+  proved require day.are_silos_linked()
+
   result = shift.run(day, truth, options.pace, (state, events) => {
     if options.quiet { return }
     print_log(events.map(event => narration.line(event, state.now, day)).join(""))

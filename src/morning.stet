@@ -52,6 +52,16 @@ pub data Morning {
   silos: List<Silo>,
 }
 
+// A load is listed under the silo that it's bound for, and under no other.
+pub spec fn Morning.are_silos_linked(self) -> Bool {
+  (every at, load in @loads {
+    @silos.get(Int(load.silo)) is some(silo) and any id in silo.loads { Int(id) == at }
+  })
+    and every at, silo in @silos {
+      every id in silo.loads { @loads.get(Int(id)) is some(load) and Int(load.silo) == at }
+    }
+}
+
 // Each farm, load and silo has one sample, which can be run more than once.
 pub type Sample = farm(FarmId) | load(LoadId) | silo(SiloId)
 

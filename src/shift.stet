@@ -61,6 +61,8 @@ fn direct<E>(edit state: Lab, truth: Truth, pace: Duration, tell: fn(Lab, [Event
 // Each of the lab's minutes takes `pace`, and `tell` is given each minute's events. If it's
 // canceled, this returns the lab as it then stands.
 pub fn run<E>(day: Morning, truth: Truth, pace: Duration, tell: fn(Lab, [Event]) fails E) -> Lab {
+  proved require day.are_silos_linked()
+
   var state = Lab.new(day)
   with Bench = Trays {} {
     tasks.cancel_when(
