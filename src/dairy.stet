@@ -2,7 +2,7 @@
 import ./evidence { Reading }
 import ./logbook { Logbook }
 import ./morning { AnalyzerId, LoadId, Minute, Morning, Sample, SiloId }
-import ./verdict { has_passed, is_condemned, is_shown_clean, is_shown_over }
+import ./verdict { has_passed, is_condemned, is_shown_clean, is_shown_over, may_unload }
 
 pub type Place = on_road | waiting | unloaded(Minute) | rejected(Minute)
 
@@ -43,6 +43,37 @@ pub type Dairy {
     }
   }
 
+  // What was collected never changes, and a decision is never taken back.
+  claim every method { identical(@day, old @day) }
+  claim every method {
+    every at, place in old @places {
+      if place is :unloaded(_) | :rejected(_) { @places.get(at) == place }
+    }
+  }
+  claim every method {
+    every at, state in old @silos {
+      match state {
+        :filling => true
+        :sealed => @silos.get(at) is not some(:filling)
+        :released(_) | :rejected(_) => @silos.get(at) == state
+      }
+    }
+  }
+
+  // Milk doesn't move while there's any doubt about it, and none is added to a sealed silo.
+  claim every method {
+    every id: LoadId, load in @day.loads {
+      if @is_in_silo(id, load.silo) and not (old self).is_in_silo(id, load.silo) {
+        may_unload(@book, id, load, @day.limit) and (old self).is_filling(load.silo)
+      }
+    }
+  }
+  claim every method {
+    every id: SiloId {
+      if @is_released(id) and not (old self).is_released(id) { @may_release(id) }
+    }
+  }
+
 pub fn Dairy.new(take day: Morning) -> Dairy {
   proved require day.are_silos_linked()
 
@@ -57,6 +88,17 @@ pub fn Dairy.silo(self, id: SiloId) -> SiloState { @silos[Int(id)] }
 
 pub spec fn Dairy.is_in_silo(self, id: LoadId, silo: SiloId) -> Bool {
   @places.get(Int(id)) is some(:unloaded(_)) and @day.loads.get(Int(id))?.silo == silo
+}
+
+pub spec fn Dairy.is_filling(self, id: SiloId) -> Bool { @silos.get(Int(id)) is some(:filling) }
+
+spec fn Dairy.is_released(self, id: SiloId) -> Bool { @silos.get(Int(id)) is some(:released(_)) }
+
+// The silo's own sample is clean, and each load in it would still be let in now.
+pub spec fn Dairy.may_release(self, silo: SiloId) -> Bool {
+  verdict.is_clear(@book, :silo(silo), @day.limit) and every id: LoadId, load in @day.loads {
+    if @is_in_silo(id, silo) { may_unload(@book, id, load, @day.limit) }
+  }
 }
 
 // The loads that have been pumped into a silo.
@@ -89,8 +131,9 @@ pub fn Dairy.settle_load(edit self, id: LoadId, now: Minute) {
   // A load that the evidence condemns is never left waiting.
   claim (@place(id) is :rejected(_)) == is_condemned(@book, id, @day.loads[id], @day.limit)
 
-  // Nothing is added to a silo after its sample has been taken.
-  claim if @place(id) is :unloaded(_) { @silo(@day.loads[id].silo) is :filling }
+  // Nor is one that it clears, unless its silo's sample has already been taken.
+  claim (@place(id) is :unloaded(_))
+    == (may_unload(@book, id, @day.loads[id], @day.limit) and @is_filling(@day.loads[id].silo))
 
   load = @day.loads[id]
   match verdict.for_load(@book, id, load, @day.limit) {
@@ -109,6 +152,13 @@ pub fn Dairy.seal(edit self, id: SiloId) {
 // Releases or rejects a sealed silo, if the evidence allows it.
 pub fn Dairy.settle_silo(edit self, id: SiloId, now: Minute) {
   require @silo(id) is :sealed
+
+  // A silo that the evidence decides is never left waiting.
+  claim (@silo(id) is :released(_)) == @may_release(id)
+  claim (@silo(id) is :rejected(_))
+    == (is_shown_over(@book, :silo(id), @day.limit) or any load: LoadId, milk in @day.loads {
+      @is_in_silo(load, id) and is_condemned(@book, load, milk, @day.limit)
+    })
 
   match verdict.for_silo(@book, id, @contents(id), @day) {
     :pass => @silos[Int(id)] = :released(now)

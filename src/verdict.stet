@@ -40,6 +40,13 @@ pub spec fn is_in_doubt(book: Logbook, sample: Sample) -> Bool {
     }
 }
 
+// The sample has a clean result, and none that speaks against it.
+pub spec fn is_clear(book: Logbook, sample: Sample, limit: Level) -> Bool {
+  is_shown_clean(book, sample, limit)
+    and not is_shown_over(book, sample, limit)
+    and not is_in_doubt(book, sample)
+}
+
 // The load's own sample is clean, and so is each farm, by its own sample or by its share. Once this
 // is true it stays so, whatever is read later, so it's less than `may_unload` asks for.
 pub spec fn has_passed(book: Logbook, id: LoadId, load: Load, limit: Level) -> Bool {
@@ -60,16 +67,6 @@ pub spec fn may_unload(book: Logbook, id: LoadId, load: Load, limit: Level) -> B
     and not is_condemned(book, id, load, limit)
     and not is_in_doubt(book, :load(id))
     and every pickup in load.pickups { not is_in_doubt(book, :farm(pickup.farm)) }
-}
-
-// The silo's own sample is clean, and each load in it would still be let in now.
-pub spec fn may_release(book: Logbook, id: SiloId, contents: [LoadId], day: Morning) -> Bool {
-  is_shown_clean(book, :silo(id), day.limit)
-    and not is_shown_over(book, :silo(id), day.limit)
-    and not is_in_doubt(book, :silo(id))
-    and every load in contents {
-      day.loads.get(Int(load)) is some(milk) and may_unload(book, load, milk, day.limit)
-    }
 }
 
 pub fn finding(book: Logbook, sample: Sample, limit: Level) -> Finding {
@@ -121,7 +118,9 @@ pub fn for_load(book: Logbook, id: LoadId, load: Load, limit: Level) -> Verdict 
 // The silo's loads are judged again, since a farm in one may have come under suspicion through
 // another load since it unloaded.
 pub fn for_silo(book: Logbook, id: SiloId, contents: [LoadId], day: Morning) -> Verdict {
-  claim (result is :pass) == may_release(book, id, contents, day)
+  claim (result is :pass)
+    == (is_clear(book, :silo(id), day.limit)
+      and every load in contents { may_unload(book, load, day.loads[load], day.limit) })
   claim (result is :reject)
     == (is_shown_over(book, :silo(id), day.limit)
       or any load in contents { is_condemned(book, load, day.loads[load], day.limit) })
