@@ -18,6 +18,21 @@ pub type Dairy {
   claim @places.size == @day.loads.size and @silos.size == @day.silos.size
   claim @day.are_silos_linked()
 
+  // Only a conclusive analyzer's result can reject milk or settle a positive screen, and no result
+  // shows milk to be cleaner than its analyzer could tell.
+  claim every sample: Sample {
+    every entry in @book.entries_for(sample) {
+      @day.analyzers.get(Int(entry.analyzer)) is some(analyzer)
+        and (entry.reading is :measured(_) | :undetected(_)) == (analyzer.kind is :conclusive)
+        and if entry.reading.ceiling() is some(ceiling) { ceiling >= analyzer.detects }
+    }
+  }
+
+  // A silo has no result from before it was sealed.
+  claim every id: SiloId {
+    if @silos.get(Int(id)) is some(:filling) { @book.entries_for(:silo(id)).is_empty() }
+  }
+
   // No load is unloaded or rejected without the evidence for it.
   claim every id: LoadId {
     if @places.get(Int(id)) is some(:unloaded(_)) {
@@ -109,6 +124,7 @@ pub fn Dairy.contents(self, silo: SiloId) -> List<LoadId> {
 }
 
 pub fn Dairy.record_reading(edit self, analyzer: AnalyzerId, sample: Sample, reading: Reading) {
+  require reading.could_come_from(@day.analyzers[analyzer])
   require if sample is :silo(id) { @silo(id) is not :filling }
 
   @book.record_reading(analyzer, sample, reading)

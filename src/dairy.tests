@@ -1,8 +1,12 @@
 import ./input
+import ./morning { FarmId }
 
 const source = `
   {
-    "opens": "06:00", "closes": "09:00", "limit": 4, "analyzers": [],
+    "opens": "06:00", "closes": "09:00", "limit": 4,
+    "analyzers": [
+      {"name": "Strip", "kind": "quick", "detects": 1, "minutes": 5},
+      {"name": "LC", "kind": "conclusive", "detects": 0.1, "minutes": 20}],
     "tankers": [{"name": "T1", "arrives": "06:00", "compartments": [
       {"silo": "North", "farms": {"Byrne": 100}},
       {"silo": "North", "farms": {"Walsh": 20}},
@@ -11,10 +15,13 @@ const source = `
   `
 
 const north = SiloId(0)
+const strip = AnalyzerId(0)
+const lc = AnalyzerId(1)
 
 fn Dairy.confirm(edit self, sample: Sample, reading: Reading) {
-  @record_reading(AnalyzerId(0), sample, reading)
-  @record_control(AnalyzerId(0), true)
+  analyzer = if reading is :negative(_) | :positive { strip } else { lc }
+  @record_reading(analyzer, sample, reading)
+  @record_control(analyzer, true)
 }
 
 // The first load is in the silo, which is sealed. The second is rejected, and the third is waiting.
@@ -57,4 +64,20 @@ test "a load that passes can't unload into a sealed silo" {
   dairy.confirm(:load(LoadId(2)), :negative(1))
   dairy.settle_load(LoadId(2), 410)
   expect dairy.place(LoadId(2)) == :waiting
+}
+
+test "only a conclusive analyzer settles a positive screen that holds a silo" {
+  byrne: Sample = :farm(FarmId(0))
+  var dairy = half_done()
+  dairy.confirm(:silo(north), :negative(1))
+  dairy.confirm(byrne, :positive)
+  dairy.confirm(byrne, :negative(1))
+  dairy.settle_silo(north, 410)
+  expect dairy.silo(north) == :sealed
+
+  (reading, outcome) =
+    each((Reading.measured(4), SiloState.released(430)), (:measured(4.01), :rejected(430)))
+  dairy.confirm(byrne, reading)
+  dairy.settle_silo(north, 430)
+  expect dairy.silo(north) == outcome
 }

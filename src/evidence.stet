@@ -1,5 +1,5 @@
 // What readings prove about a sample, and how much of that survives dilution.
-import ./morning { Level }
+import ./morning { Analyzer, Level }
 
 pub type Reading =
   | negative(Level)    // A quick test found nothing, so the sample is below this level.
@@ -12,6 +12,16 @@ pub fn Reading.ceiling(self) -> Level? {
   match self {
     :negative(level) | :undetected(level) | :measured(level) => level
     :positive => none
+  }
+}
+
+// A quick analyzer never measures, and no analyzer sees below the level that it detects.
+pub fn Reading.could_come_from(self, analyzer: Analyzer) -> Bool {
+  match self {
+    :negative(level) => analyzer.kind is :quick and level == analyzer.detects
+    :positive => analyzer.kind is :quick
+    :undetected(level) => analyzer.kind is :conclusive and level == analyzer.detects
+    :measured(level) => analyzer.kind is :conclusive and level >= analyzer.detects
   }
 }
 

@@ -41,3 +41,19 @@ test "the largest volumes don't overflow" {
   most = Int.max_value()
   expect is_share_large_enough(most, most, 4, 4) and not is_share_large_enough(most - 1, most, 4, 4)
 }
+
+test "a reading has to fit its analyzer's kind and sensitivity" {
+  strip = Analyzer { name: "Strip", kind: :quick, detects: 1, minutes: 5 }
+  lc = Analyzer { ..strip, kind: :conclusive }
+  readings: List<Reading> = [
+    :positive,
+    :negative(0.99),
+    :negative(1),
+    :undetected(0.99),
+    :undetected(1),
+    :measured(0.99),
+    :measured(1),
+  ]
+  expect readings.filter(each => each.could_come_from(strip)) == [:positive, :negative(1)]
+  expect readings.filter(each => each.could_come_from(lc)) == [:undetected(1), :measured(1)]
+}

@@ -72,6 +72,8 @@ pub fn Truth.devices(self, day: Morning) -> List<Device> {
 }
 
 fn Device.read(self, level: Level, now: Minute) -> Reading {
+  claim result.could_come_from(@analyzer)
+
   seen: Level = match @faults.first_where(fault => fault.from <= now)?.reads {
     none => level
     some(:low) => 0
