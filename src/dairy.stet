@@ -192,6 +192,7 @@ pub fn Dairy.fate(self, id: LoadId) -> Fate {
     has_passed(@book, id, load, @day.limit) and is_shown_clean(@book, :silo(load.silo), @day.limit)
   }
 
+  claim (result is :released) == (@place(id) is :unloaded(_) and @silo(load.silo) is :released(_))
   claim (result is :rejected)
     == (@place(id) is :rejected(_)
       or (@place(id) is :unloaded(_) and @silo(load.silo) is :rejected(_)))
@@ -205,10 +206,23 @@ pub fn Dairy.fate(self, id: LoadId) -> Fate {
 
 pub data Tally { released: Int = 0, rejected: Int = 0, held: Int = 0 }
 
+spec fn Dairy.liters_with(self, fate: Fate) -> Int {
+  range_list(0, @day.loads.size).sum(at => if @fate(LoadId(at)) == fate {
+    @day.loads[at].pickups.sum(pickup => pickup.liters)
+  } else {
+    0
+  })
+}
+
 pub fn Dairy.tally(self) -> Tally {
   // Every liter that was collected from a farm is counted once.
   claim result.released + result.rejected + result.held
     == @day.loads.sum(load => load.pickups.sum(pickup => pickup.liters))
+
+  // And it's counted under its own load's fate.
+  claim result.released == @liters_with(:released)
+  claim result.rejected == @liters_with(:rejected)
+  claim result.held == @liters_with(:held)
 
   var tally = Tally {}
   for id: LoadId, load in @day.loads {
