@@ -4,6 +4,7 @@ import ./dairy { Dairy, Place, SiloState }
 import ./evidence { Reading }
 import ./morning { AnalyzerId, LoadId, Minute, Morning, Sample, SiloId }
 import ./schedule { Run, Station }
+import ./verdict { is_condemned, may_unload }
 
 pub type Answer = reading(Reading) | control(is_good: Bool) | repaired
 
@@ -35,8 +36,27 @@ pub fn Lab.new(take day: Morning) -> Lab {
 // Returns what has happened since the last call.
 pub fn Lab.take_events(edit self) -> List<Event> { replace(edit @events, []) }
 
+// The load has come but hasn't been let in, or it waits although the evidence lets it move.
+spec fn is_load_overdue(dairy: Dairy, id: LoadId, now: Minute) -> Bool {
+  load = dairy.day.loads.get(Int(id)) else return false
+  match dairy.places[Int(id)] {
+    :on_road => load.arrives <= now
+    :waiting => is_condemned(dairy.book, id, load, dairy.day.limit)
+      or (may_unload(dairy.book, id, load, dairy.day.limit) and dairy.is_filling(load.silo))
+    :unloaded(_) | :rejected(_) => false
+  }
+}
+
+spec fn is_release_overdue(dairy: Dairy, id: SiloId) -> Bool {
+  dairy.silos.get(Int(id)) is some(:sealed) and dairy.may_release(id)
+}
+
 // Does all that can be done at this minute, and returns the runs that the analyzers have to start.
 pub fn Lab.work(edit self) -> List<Run> {
+  // Milk moves in the minute that the evidence allows it to.
+  claim every id: LoadId { not is_load_overdue(@dairy, id, @now) }
+  claim every id: SiloId { not is_release_overdue(@dairy, id) }
+
   @move_loads()
   @move_silos(is_last_call: @dairy.day.seal_by is some(minute) and @now >= minute)
   runs = @start_runs()
@@ -48,7 +68,14 @@ pub fn Lab.work(edit self) -> List<Run> {
 }
 
 fn Lab.move_loads(edit self) {
+  claim every id: LoadId { not is_load_overdue(@dairy, id, @now) }
+
   for at in 0..@dairy.places.size {
+    invariant identical(@dairy.day, old @dairy.day)
+    invariant every done: LoadId {
+      if Int(done) < at { not is_load_overdue(@dairy, done, @now) }
+    }
+
     id = LoadId(at)
     if @dairy.place(id) is :on_road and @dairy.day.loads[id].arrives <= @now {
       @dairy.admit(id)
@@ -67,7 +94,22 @@ fn Lab.may_still_unload(self, id: LoadId) -> Bool {
 }
 
 fn Lab.move_silos(edit self, is_last_call: Bool) {
+  claim every id: SiloId { not is_release_overdue(@dairy, id) }
+  claim every id: LoadId {
+    if is_load_overdue(@dairy, id, @now) { is_load_overdue(old @dairy, id, old @now) }
+  }
+
   for at in 0..@dairy.silos.size {
+    invariant identical(@dairy.day, old @dairy.day) and identical(@dairy.book, old @dairy.book)
+    invariant @dairy.places == old @dairy.places
+    invariant every silo: SiloId {
+      if @dairy.is_filling(silo) { (old @dairy).is_filling(silo) }
+    }
+
+    invariant every done: SiloId {
+      if Int(done) < at { not is_release_overdue(@dairy, done) }
+    }
+
     id = SiloId(at)
     match @dairy.silo(id) {
       :filling => {
