@@ -4,7 +4,7 @@ import ./dairy { Dairy, Fate }
 import ./evidence { Finding, Standing }
 import ./morning { FarmId, LoadId, Minute, Sample, SiloId, clock_time }
 import ./narration { level_text, liters_text }
-import ./verdict
+import ./verdict { is_clear, is_shown_over }
 
 fn finding(dairy: Dairy, sample: Sample) -> Finding {
   verdict.finding(dairy.book, sample, dairy.day.limit)
@@ -23,16 +23,55 @@ fn farm_names(dairy: Dairy, farms: [FarmId]) -> Text {
   farms.map(farm => dairy.day.farms[farm]).join(", ")
 }
 
-// Says where the residue in rejected milk came from. The tank that held it is blamed only once
-// every farm has been cleared by its own sample.
-fn trace_back(dairy: Dairy, loads: [LoadId], tank: Str) -> Text {
-  farms =
-    Set.of(loads.flat_map(id => dairy.day.loads[id].pickups.map(pickup => pickup.farm))).keys()
+// Where the residue in rejected milk came from.
+type Source = farms(List<FarmId>) | pending(List<FarmId>) | tank
+
+spec fn has_milk_from(dairy: Dairy, loads: [LoadId], farm: FarmId) -> Bool {
+  any id in loads {
+    dairy.day.loads.get(Int(id)) is some(load)
+      and any pickup in load.pickups { pickup.farm == farm }
+  }
+}
+
+fn farms_in(dairy: Dairy, loads: [LoadId]) -> List<FarmId> {
+  claim every farm: FarmId { result.has(farm) == has_milk_from(dairy, loads, farm) }
+
+  var farms = Set<FarmId>()
+  for at, id in loads {
+    invariant every farm: FarmId { farms.has(farm) == has_milk_from(dairy, loads[..at], farm) }
+
+    farms.extend(dairy.day.loads[id].pickups.map(pickup => pickup.farm))
+  }
+
+  farms.keys()
+}
+
+fn find_source(dairy: Dairy, loads: [LoadId]) -> Source {
+  // A farm is blamed exactly when its milk is there and its own sample measured over the limit.
+  claim every farm: FarmId {
+    (result is :farms(blamed) and blamed.has(farm))
+      == (has_milk_from(dairy, loads, farm)
+        and is_shown_over(dairy.book, :farm(farm), dairy.day.limit))
+  }
+
+  // The tank that held it is blamed exactly when every farm has been cleared by its own sample.
+  claim (result is :tank) == every farm: FarmId {
+    if has_milk_from(dairy, loads, farm) { is_clear(dairy.book, :farm(farm), dairy.day.limit) }
+  }
+
+  farms = farms_in(dairy, loads)
   culprits = farms.filter(farm => finding(dairy, :farm(farm)) is :over(_))
-  if not culprits.is_empty() { return "traced to {farm_names(dairy, culprits)}" }
+  if not culprits.is_empty() { return :farms(culprits) }
   open = farms.filter(farm => finding(dairy, :farm(farm)) is not :within(_))
-  if not open.is_empty() { return "not yet traced, pending {farm_names(dairy, open)}" }
-  "traced to the {tank} itself, since every farm is within the limit"
+  if open.is_empty() { :tank } else { :pending(open) }
+}
+
+fn trace_back(dairy: Dairy, loads: [LoadId], tank: Str) -> Text {
+  match find_source(dairy, loads) {
+    :farms(culprits) => "traced to {farm_names(dairy, culprits)}"
+    :pending(open) => "not yet traced, pending {farm_names(dairy, open)}"
+    :tank => "traced to the {tank} itself, since every farm is within the limit"
+  }
 }
 
 fn load_status(dairy: Dairy, id: LoadId) -> Text {

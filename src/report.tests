@@ -39,6 +39,16 @@ test "a dirty compartment is blamed only after its farms are cleared" {
   ]).contains("T1/1: rejected at 06:40, not yet traced, pending Byrne, Walsh\n")
 }
 
+test "no tank is blamed while one of its farms has an unsettled positive screen" {
+  // The lab closes before the conclusive analyzer has confirmed a result for Walsh.
+  expect report_for(`{"farms": {"Walsh": 90}}`, [("12:00", "06:50")])
+    .contains("T1/1: rejected at 06:45, not yet traced, pending Walsh\n")
+}
+
+test "every farm that is over the limit is named" {
+  expect report_for(`{"farms": {"Byrne": 9, "Walsh": 9}}`).contains("traced to Byrne, Walsh\n")
+}
+
 test "a failed silo is traced back through its loads to their farms" {
   report = report_for(`{"silos": {"North": 9}}`)
   expect report.contains("""
