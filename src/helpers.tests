@@ -2,7 +2,7 @@
 import ./dairy { Dairy }
 import ./input
 import ./lab { Event, Lab }
-import ./morning { Kind, Minute, Morning }
+import ./morning { Kind, LoadId, Minute, Morning }
 import ./simulator { Drift, Truth }
 
 pub fn run_in_turn(day: Morning, truth: Truth) -> (Dairy, List<(Minute, Event)>) {
@@ -22,17 +22,22 @@ pub fn run_in_turn(day: Morning, truth: Truth) -> (Dairy, List<(Minute, Event)>)
   }
 }
 
-// A small world, in which farms share loads and loads share silos. The limit is 4 µg/kg.
+// A small world, in which farms share loads, and loads share tankers and silos. Its levels are in
+// hundredths of a µg/kg, and follow the limit, so that each means the same under any limit.
 type Few = Int where 0 <= it <= 3
 
-pub table Residue | hundredths: Int {
-  clean           | 0
-  also_clean      | 0
-  trace           | 90
-  at_limit        | 400
-  just_over       | 401
-  heavy           | 90_000
+// Minutes after the lab opens, or before it if negative.
+type Offset = Int where -30 <= it <= 255
+
+pub const opens = 6 * 60
+
+pub table Limit | hundredths: Int {
+  usual         | 400
+  strict        | 40
+  lax           | 10_000
 }
+
+pub type Residue = clean | also_clean | trace | at_limit | just_over | heavy
 
 pub table Volume | liters: Int {
   tiny           | 1
@@ -40,10 +45,11 @@ pub table Volume | liters: Int {
   large          | 3000
 }
 
-pub table Sensitivity | level: Str {
-  fine                | "0.1"
-  fair                | "1"
-  coarse              | "4"
+// It detects one part in so many of the limit.
+pub table Sensitivity | parts: Int {
+  fine                | 40
+  fair                | 4
+  coarse              | 1
 }
 
 pub data Machine {
@@ -56,7 +62,8 @@ pub data Machine {
 }
 
 pub data Compartment {
-  arrives: u8,
+  arrives: Offset,
+  is_on_last_tanker: Bool,  // If so, it arrives with the compartment before it.
   silo: Few,
   first: (Few, Volume),
   others: [Volume?; 6],
@@ -64,6 +71,8 @@ pub data Compartment {
 }
 
 pub data Sketch {
+  limit: Limit,
+  seal_by: Offset?,
   machines: [Machine?; 4],
   compartments: [Compartment?; 6],
   farms: [Residue?; 6],
@@ -80,20 +89,46 @@ pub fn Compartment.farms(self) -> Map<Int, Int> {
   farms
 }
 
-fn after_opening(minutes: Int) -> Text { "\"{morning.clock_time(360 + minutes)}\"" }
+fn after_opening(minutes: Int) -> Text { "\"{morning.clock_time(opens + minutes)}\"" }
 
-fn level(residue: Residue?) -> Text { "{morning.Micrograms.units(residue?.hundredths else 0)}" }
+pub fn Sketch.hundredths(self, residue: Residue?) -> Int {
+  limit = @limit.hundredths
+  match residue else :clean {
+    :clean | :also_clean => 0
+    :trace => limit * 9 / 40
+    :at_limit => limit
+    :just_over => limit + 1
+    :heavy => limit * 225
+  }
+}
+
+// The compartments of each tanker. The one at [n][0] is the load "Tn/1".
+pub fn Sketch.tankers(self) -> List<List<Compartment>> {
+  var tankers = List<List<Compartment>>()
+  for load in @compartments.filter_map(slot => slot) {
+    if load.is_on_last_tanker and edit tankers.last() is some(tanker) {
+      tanker.push(Compartment { ..load, arrives: tanker[0].arrives })
+    } else {
+      tankers.push([load])
+    }
+  }
+
+  tankers
+}
+
+fn level(hundredths: Int) -> Text { "{morning.Micrograms.units(hundredths)}" }
 
 fn object(members: [Text]) -> Text { "\{{members.join(", ")}}" }
 
-// Writes the morning's file. The compartment at position n is the load "Tn/1".
+// Writes the morning's file.
 pub fn Sketch.json(self, open_for: Int) -> Text {
   var analyzers = List<Text>(), faults = List<Text>(), tankers = List<Text>()
   var farms = Set<Text>(), loads = List<Text>(), silos = Set<Text>()
   for at, slot in @machines {
     machine = slot else continue
+    detects = level(@limit.hundredths / machine.detects.parts)
     analyzers.push(object([
-      "\"name\": \"A{at}\", \"kind\": \"{machine.kind}\", \"detects\": {machine.detects.level}",
+      "\"name\": \"A{at}\", \"kind\": \"{machine.kind}\", \"detects\": {detects}",
       "\"minutes\": {1 + machine.slowness * 3}, \"control_every\": {1 + machine.batch}",
       "\"repair_minutes\": {if machine.is_repairable { "15" } else { "null" }}",
     ]))
@@ -104,24 +139,30 @@ pub fn Sketch.json(self, open_for: Int) -> Text {
     }
   }
 
-  for at, slot in @compartments {
-    load = slot else continue
-    pickups = object(load.farms().map((farm, liters) => "\"F{farm}\": {liters}"))
+  for number, tanker in @tankers() {
+    var compartments = List<Text>()
+    for at, load in tanker {
+      pickups = object(load.farms().map((farm, liters) => "\"F{farm}\": {liters}"))
+      compartments.push(object(["\"silo\": \"S{load.silo}\", \"farms\": {pickups}"]))
+      for farm, _ in load.farms() { farms.add("\"F{farm}\": {level(@hundredths(@farms[farm]))}") }
+      loads.push("\"T{number}/{at + 1}\": {level(@hundredths(load.dirt))}")
+      silos.add("\"S{load.silo}\": {level(@hundredths(@silos[load.silo]))}")
+    }
+
     tankers.push(object([
-      "\"name\": \"T{at}\", \"arrives\": {after_opening(load.arrives)}",
-      "\"compartments\": [{object(["\"silo\": \"S{load.silo}\", \"farms\": {pickups}"])}]",
+      "\"name\": \"T{number}\", \"arrives\": {after_opening(tanker[0].arrives)}",
+      "\"compartments\": [{compartments.join(", ")}]",
     ]))
-    for farm, _ in load.farms() { farms.add("\"F{farm}\": {level(@farms[farm])}") }
-    loads.push("\"T{at}/1\": {level(load.dirt)}")
-    silos.add("\"S{load.silo}\": {level(@silos[load.silo])}")
   }
 
+  seal_by = @seal_by.map(minutes => after_opening(minutes)) else "null"
   simulation = object([
     "\"farms\": {object(farms.keys())}, \"loads\": {object(loads)}, \"silos\": {object(silos.keys())}",
     "\"faults\": [{faults.join(", ")}]",
   ])
   object([
-    "\"opens\": \"06:00\", \"closes\": {after_opening(open_for)}, \"limit\": 4",
+    "\"opens\": \"06:00\", \"closes\": {after_opening(open_for)}, \"seal_by\": {seal_by}",
+    "\"limit\": {level(@limit.hundredths)}",
     "\"analyzers\": [{analyzers.join(", ")}], \"tankers\": [{tankers.join(", ")}]",
     "\"simulation\": {simulation}",
   ])
@@ -130,4 +171,17 @@ pub fn Sketch.json(self, open_for: Int) -> Text {
 pub fn run_text(source: Str) -> (Dairy, List<(Minute, Event)>) {
   (day, truth) = input.parse(source)
   run_in_turn(day, truth)
+}
+
+// Each compartment, with the id that it was read as.
+pub fn Sketch.loads(self, day: Morning) -> List<(LoadId, Compartment)> {
+  var loads = List<(LoadId, Compartment)>()
+  for number, tanker in @tankers() {
+    for at, load in tanker {
+      id = day.loads.find_where(each => each.name == "T{number}/{at + 1}") else panic("it was read")
+      loads.push((LoadId(id), load))
+    }
+  }
+
+  loads
 }

@@ -1,5 +1,5 @@
 import ./dairy { Fate, Tally }
-import ./helpers { Compartment, Machine, Sketch, run_text }
+import ./helpers { Compartment, Machine, Sketch, opens, run_text }
 
 const two_loads = `
   {
@@ -45,33 +45,24 @@ test "a silo waits for a late tanker, unless it has to be sealed first" {
 // The rest compares the lab with the true residues, in hundredths of a µg/kg.
 fn Sketch.load_residue(self, load: Compartment) -> Int {
   farms = load.farms()
-  residue = farms.map((farm, liters) => liters * (@farms[farm]?.hundredths else 0)).sum()
-  residue.ceil_div(farms.values().sum()) + (load.dirt?.hundredths else 0)
+  residue = farms.map((farm, liters) => liters * @hundredths(@farms[farm])).sum()
+  residue.ceil_div(farms.values().sum()) + @hundredths(load.dirt)
 }
 
 fn Sketch.is_bad(self, load: Compartment) -> Bool {
-  @load_residue(load) > 400
-    or load.farms().any((farm, _) => (@farms[farm]?.hundredths else 0) > 400)
+  @load_residue(load) > @limit.hundredths
+    or load.farms().any((farm, _) => @hundredths(@farms[farm]) > @limit.hundredths)
 }
 
 fn Sketch.is_silo_bad(self, silo: Int, contents: [Compartment]) -> Bool {
   liters = contents.sum(load => load.farms().values().sum())
   residue = contents.sum(load => load.farms().values().sum() * @load_residue(load))
-  residue + liters * (@silos[silo]?.hundredths else 0) > liters * 400
+  residue + liters * @hundredths(@silos[silo]) > liters * @limit.hundredths
 }
 
 // Each compartment, with where it ended up.
 fn Sketch.outcomes(self, result: Dairy) -> List<(Compartment, Place, Fate)> {
-  var outcomes = List<(Compartment, Place, Fate)>()
-  for at, slot in @compartments {
-    load = slot else continue
-    id = LoadId(
-      result.day.loads.find_where(each => each.name == "T{at}/1") else panic("it was read")
-    )
-    outcomes.push((load, result.place(id), result.fate(id)))
-  }
-
-  outcomes
+  @loads(result.day).map(((id, load)) => (load, result.place(id), result.fate(id)))
 }
 
 fn expect_no_harm(sketch: Sketch, result: Dairy) {
@@ -100,19 +91,35 @@ test "whatever fails and however short the morning, no bad milk unloads and no g
   expect events.all(((minute, _)) => minute <= result.day.closes)
 }
 
-test "with a conclusive analyzer and time, nothing is held and every failed mixture is traced" (
+fn sealed_at(events: [(Minute, Event)], silo: SiloId) -> Minute? {
+  events.first_where(((_, event)) => event == :silo_changed(silo, :sealed))?.0
+}
+
+test "with a conclusive analyzer and time, only milk that missed seal_by is held, and failures are traced" (
   given: Sketch,
   last_resort: Machine,
 ) {
-  var sketch = copy given
+  var sketch = Sketch { ..given, seal_by: each(none, given.seal_by) }
   sketch.machines[0] = Machine { ..last_resort, kind: :conclusive, is_repairable: true }
   (result, events) = run_text(sketch.json(17 * 60))
   expect_no_harm(sketch, result)
-  expect result.tally().held == 0
+  if sketch.seal_by is none { expect result.tally().held == 0 }
+  for (id, load) in sketch.loads(result.day) {
+    if result.fate(id) is not :held { continue }
+
+    // It's good milk, which was cleared but found its silo sealed.
+    milk = result.day.loads[id]
+    expect result.place(id) == :waiting and not sketch.is_bad(load)
+    expect verdict.for_load(result.book, id, milk, result.day.limit) == :pass
+    expect sealed_at(events, milk.silo) is some(minute)
+      and sketch.seal_by is some(offset)
+      and minute >= opens + offset
+  }
 
   for (_, event) in events {
     :has_read(_, mixture, reading) = event else continue
-    is_failure = reading is :positive or (reading is :measured(level) and level > 4)
+    is_failure = reading is :positive
+      or (reading is :measured(level) and level.units > sketch.limit.hundredths)
     if not is_failure or not result.book.trusted(mixture).has(reading) { continue }
     loads: List<LoadId> = match mixture {
       :farm(_) => []
