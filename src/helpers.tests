@@ -102,6 +102,14 @@ pub fn Sketch.hundredths(self, residue: Residue?) -> Int {
   }
 }
 
+// Enough minutes to decide any sketch's milk, if it's given an analyzer by `with_conclusive`.
+pub const all_day = 17 * 60
+
+pub fn Sketch.with_conclusive(take self, machine: Machine) -> Sketch {
+  @machines[0] = Machine { ..machine, kind: :conclusive, is_repairable: true }
+  self
+}
+
 // The compartments of each tanker. The one at [n][0] is the load "Tn/1".
 pub fn Sketch.tankers(self) -> List<List<Compartment>> {
   var tankers = List<List<Compartment>>()

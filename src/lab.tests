@@ -1,5 +1,5 @@
 import ./dairy { Fate, Tally }
-import ./helpers { Compartment, Machine, Sketch, opens, run_text }
+import ./helpers { Compartment, Machine, Sketch, all_day, opens, run_text }
 
 const two_loads = `
   {
@@ -14,6 +14,10 @@ const two_loads = `
   `
 
 fn simulating(simulation: Str) -> Text { two_loads.replace(`{}`, simulation) }
+
+fn sealing_by(time: Str) -> Text {
+  two_loads.replace(`"limit"`, "\"seal_by\": \"{time}\", \"limit\"")
+}
 
 test "a clean load unloads after one run and one control, and its silo follows the last load" {
   (result, _) = run_text(two_loads)
@@ -40,6 +44,28 @@ test "a silo waits for a late tanker, unless it has to be sealed first" {
   expect run_text(late).0.tally() == Tally { held: 120 }
   expect run_text(late.replace(`"limit"`, `"seal_by": "08:00", "limit"`)).0.silos
     == [:released(490)]
+}
+
+test "a load that passes at seal_by gets into its silo, and one that passes a minute later doesn't" {
+  expect run_text(sealing_by("07:10")).0.tally() == Tally { released: 120 }
+  (result, _) = run_text(sealing_by("07:09"))
+  expect result.places == [:unloaded(370), :waiting]
+  expect result.tally() == Tally { released: 100, held: 20 }
+}
+
+test "a silo that is empty at seal_by is sealed as soon as it has milk" {
+  (result, _) = run_text(sealing_by(each("05:00", "06:00", "06:09")))
+  expect result.places == [:unloaded(370), :waiting] and result.silos == [:released(380)]
+}
+
+test "a tanker that comes before opening is tested at opening" {
+  (result, _) = run_text(two_loads.replace(`"arrives": "06:00"`, `"arrives": "00:00"`))
+  expect result.places == [:unloaded(370), :unloaded(430)]
+}
+
+test "a tanker that is due exactly at closing time is waited for, and let in" {
+  (result, _) = run_text(two_loads.replace("07:00", "09:00"))
+  expect result.places == [:unloaded(370), :waiting] and result.silos == [:sealed]
 }
 
 // The rest compares the lab with the true residues, in hundredths of a µg/kg.
@@ -99,9 +125,8 @@ test "with a conclusive analyzer and time, only milk that missed seal_by is held
   given: Sketch,
   last_resort: Machine,
 ) {
-  var sketch = Sketch { ..given, seal_by: each(none, given.seal_by) }
-  sketch.machines[0] = Machine { ..last_resort, kind: :conclusive, is_repairable: true }
-  (result, events) = run_text(sketch.json(17 * 60))
+  sketch = Sketch { ..given, seal_by: each(none, given.seal_by) }.with_conclusive(last_resort)
+  (result, events) = run_text(sketch.json(all_day))
   expect_no_harm(sketch, result)
   if sketch.seal_by is none { expect result.tally().held == 0 }
   for (id, load) in sketch.loads(result.day) {
@@ -130,6 +155,52 @@ test "with a conclusive analyzer and time, only milk that missed seal_by is held
     for pickup in loads.flat_map(id => result.day.loads[id].pickups) {
       expect result.book.trusted(:farm(pickup.farm)).any(own => own is not :positive)
     }
+  }
+}
+
+// When the silo has milk, and either all its loads that come today are decided or it's seal_by.
+fn Sketch.sealing_time(self, result: Dairy, silo: SiloId) -> Int? {
+  var unloadings = List<Int>(), decisions = List<Int?>()
+  for (id, load) in @loads(result.day) {
+    if result.day.loads[id].silo != silo or opens + load.arrives > result.day.closes { continue }
+    place = result.place(id)
+    if place is :unloaded(minute) { unloadings.push(minute) }
+    decisions.push(if place is :unloaded(minute) | :rejected(minute) { minute } else { none })
+  }
+
+  first_milk = try unloadings.min()
+  var times = List<Int>()
+  if not decisions.has(none) {
+    times.extend(decisions.filter_map(minute => minute).sorted().last_items(1))
+  }
+
+  if @seal_by is some(offset) { times.push(max(opens + offset, first_milk)) }
+  times.min()
+}
+
+test "tankers are let in on time, and a silo is sealed on time or when the lab can do no more" (
+  sketch: Sketch,
+  open_for: u8,
+) {
+  (result, events) = run_text(sketch.json(1 + Int(open_for)))
+  day = result.day
+  for (id, load) in sketch.loads(day) {
+    arrives = opens + max(load.arrives, 0)
+    admissions = events.filter(((_, event)) => event == :moved(id, :waiting))
+    expect admissions.map(each => Int(each.0)) == if arrives <= day.closes { [arrives] } else { [] }
+  }
+
+  for silo: SiloId, _ in day.silos {
+    sealed = sealed_at(events, silo)
+    expect (sealed is none) == result.contents(silo).is_empty()
+    minute = sealed else continue
+    due = sketch.sealing_time(result, silo)
+    if due == minute { continue }
+
+    // It stopped waiting early, so none of its loads can have had any prospect of unloading.
+    expect due is none or due is some(time) and minute < time
+    expect day.loads.all(load => not minute < load.arrives <= day.closes)
+    expect events.all(((time, event)) => time <= minute or event is not :has_read(_, :load(_), _))
   }
 }
 
