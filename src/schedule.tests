@@ -1,5 +1,5 @@
 import ./input
-import ./morning { FarmId }
+import ./morning { FarmId, Morning }
 
 const source = `
   {
@@ -55,4 +55,86 @@ test "a sample waits for a busy quick analyzer, but not for a long repair" {
 test "no sample is started that its control couldn't confirm by closing time" {
   expect jobs([], [idle, faulty, idle], now: 530) == [:check(mixed), none, none]
   expect jobs([], [idle, faulty, idle], now: 531) == [none, none, none]
+}
+
+test "a repair is started if it ends by closing time" {
+  expect jobs([], [faulty, faulty, faulty], now: 480) == [none, :repair, none]
+  expect jobs([], [faulty, faulty, faulty], now: 481) == [none, none, none]
+}
+
+test "no farm is tested while its mixture is still queued" {
+  busy = Station { run: Run { analyzer: AnalyzerId(0), job: :control, ends: 389 } }
+  expect jobs([], [busy, faulty, idle]) == [none, :repair, none]
+}
+
+const crowded = `
+  {
+    "opens": "06:00", "closes": "09:00", "limit": 4,
+    "analyzers": [
+      {"name": "A", "kind": "conclusive", "detects": 1, "minutes": 5},
+      {"name": "B", "kind": "conclusive", "detects": 1, "minutes": 5},
+      {"name": "C", "kind": "conclusive", "detects": 1, "minutes": 5},
+      {"name": "D", "kind": "conclusive", "detects": 1, "minutes": 5},
+      {"name": "Strip", "kind": "quick", "detects": 1, "minutes": 5}],
+    "tankers": [
+      {"name": "Last", "arrives": "06:03", "compartments": [{"silo": "S", "farms": {"Daly": 1}}]},
+      {"name": "Next", "arrives": "06:02", "compartments": [{"silo": "S", "farms": {"Kelly": 1}}]},
+      {"name": "Good", "arrives": "06:01", "compartments": [{"silo": "N", "farms": {"Byrne": 1}}]},
+      {"name": "Bad", "arrives": "06:00", "compartments": [{"silo": "N", "farms": {"Walsh": 1}}]}]
+  }
+  `
+
+const walsh: Sample = :farm(FarmId(0))
+const byrne: Sample = :farm(FarmId(1))
+const north: Sample = :silo(SiloId(0))
+const next: Sample = :load(LoadId(2))
+const last: Sample = :load(LoadId(3))
+
+fn crowded_day() -> Morning { input.parse(crowded).0 }
+
+// The first load has been rejected, the second is in a sealed silo, and two more are waiting.
+fn crowded_dairy(day: Morning) -> Dairy {
+  var dairy = Dairy.new(day)
+  dairy.record_reading(AnalyzerId(0), :load(LoadId(0)), :measured(9))
+  dairy.record_reading(AnalyzerId(0), :load(LoadId(1)), :undetected(1))
+  dairy.record_control(AnalyzerId(0), true)
+  for at in 0..4 {
+    dairy.admit(LoadId(at))
+    dairy.settle_load(LoadId(at), 370)
+  }
+
+  dairy.seal(SiloId(0))
+  dairy
+}
+
+// The jobs that are started if only the first `working` analyzers are in service.
+fn first_jobs(dairy: Dairy, working: Int) -> List<Job> {
+  plan(dairy, List.filled_by(5, at => if at < working { idle } else { faulty }), 370)
+    .map(run => run.job)
+}
+
+test "sealed silos come first, then loads in order of arrival, and then tracing" {
+  working = each(1..=4)
+  expect first_jobs(crowded_dairy(crowded_day()), working)
+    == [north, next, last, walsh].first_items(working).map(sample => Job.check(sample))
+}
+
+test "a positive screen that holds a silo is settled ahead of the loads" {
+  var dairy = crowded_dairy(crowded_day())
+  dairy.record_reading(AnalyzerId(4), byrne, :positive)
+  expect first_jobs(dairy, 3) == [:check(north), :check(byrne), :check(next)]
+}
+
+test "of two analyzers that would answer together, the more sensitive is chosen" {
+  var day = crowded_day()
+  day.analyzers[2].detects = 0.5
+  runs = plan(crowded_dairy(day), [idle, idle, idle, idle, idle], 370)
+  expect runs[0] == Run { analyzer: AnalyzerId(2), job: :check(north), ends: 375 }
+}
+
+test "a slow analyzer takes a sample once the queue for a quick one is longer than its run" {
+  // A can confirm the silo at 06:20, and then the two loads at 06:25 and 06:30. B takes till 06:28.
+  var day = crowded_day()
+  day.analyzers[1].minutes = 9
+  expect first_jobs(crowded_dairy(day), 2) == [:check(north), :check(last)]
 }
