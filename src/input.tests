@@ -27,9 +27,16 @@ test "loads are in order of arrival, and share their farms and silos" {
   expect day.collected() == 5500
 }
 
+test "by default, an analyzer runs four samples between controls and is never repaired" {
+  strip = parse(valid).0.analyzers[0]
+  expect strip.control_every == 4 and strip.repair_minutes is none
+}
+
 test "a morning that doesn't make sense is refused" {
   expect refusal("09:00", "06:00") == "the lab has to close after it opens"
   expect refusal("Late", "Early") == "two tankers are named Early"
+  strip = `{"name": "Strip", "kind": "quick", "detects": 0.5, "minutes": 5}`
+  expect refusal(strip, "{strip}, {strip}") == "two analyzers are named Strip"
   expect refusal(`{"Byrne": 100}`, `{}`) == "Late/1 has no farms"
   expect refusal(`{"silo": "North", "farms": {"Byrne": 100}}`, "") == "Late has no compartments"
   expect refusal("Walsh", "Walsh ") == `"Walsh " can't be the name of a farm`

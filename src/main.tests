@@ -95,6 +95,36 @@ test "the log follows a load through a failed control to its release" with scena
   })
 }
 
+test "the log gives each measurement, and each load or silo that is rejected" with scenarios {
+  dirty = `
+    {
+      "opens": "06:00", "closes": "09:00", "limit": 4,
+      "analyzers": [{"name": "LC", "kind": "conclusive", "detects": 1, "minutes": 5}],
+      "tankers": [{"name": "T1", "arrives": "06:00", "compartments": [
+        {"silo": "North", "farms": {"Walsh": 2000}},
+        {"silo": "North", "farms": {"Byrne": 3000}}]}],
+      "simulation": {"farms": {"Walsh": 4.5}, "silos": {"North": 7}}
+    }
+    `
+  with_tool(() => {
+    expect run_command("", input: dirty).stdout.cut_text("\n\n").0 == """
+      06:00  Load T1/1 is in the yard with 2,000 L
+      06:00  Load T1/2 is in the yard with 3,000 L
+      06:05    LC reads load T1/1: 4.5 µg/kg
+      06:10    LC reads farm Walsh: 4.5 µg/kg
+      06:15    LC reads load T1/2: below 1 µg/kg
+      06:20    LC passes its control, confirming load T1/1, farm Walsh, load T1/2
+      06:20  Load T1/1 is REJECTED
+      06:20  Load T1/2 unloads into silo North
+      06:20  Silo North is sealed and sampled
+      06:25    LC reads silo North: 7 µg/kg
+      06:30    LC reads farm Byrne: below 1 µg/kg
+      06:35    LC passes its control, confirming silo North, farm Byrne
+      06:35  Silo North is REJECTED
+      """
+  })
+}
+
 test "Ctrl-C stops the morning, and still reports every liter" with scenarios {
   with_tool(() => {
     process = start_command("one.json --pace 1s")
@@ -117,6 +147,7 @@ test "a reader that goes away ends the morning with 3" with scenarios {
 
 test "bad input exits with 2" with scenarios {
   with_tool(() => {
+    expect run_command("one.json --pace fast").exit_code == 2
     expect run_command("x")
       == CommandResult { exit_code: 2, stderr: "milk: \"x\": no such file or folder\n" }
     expect run_command("", input: one_load.replace("09:00", "05:00"))

@@ -1,4 +1,4 @@
-import ./helpers { Sketch, run_text }
+import ./helpers { Machine, Sketch, all_day, run_text }
 
 const source = `
   {
@@ -65,6 +65,16 @@ test "a failed silo is traced back through its loads to their farms" {
     """)
 }
 
+test "a failed silo isn't traced to a farm whose load never reached it" {
+  report = report_for(`{"farms": {"Kelly": 9}, "silos": {"North": 9}}`, [
+    (`"South", "farms": {"Byrne"`, `"North", "farms": {"Kelly"`),
+  ])
+  expect report.contains("traced to Kelly\n    (mixture)")
+  expect report.contains(
+    "traced to the silo itself, since every farm is within the limit\n    10,000 L from T1/1\n"
+  )
+}
+
 test "held milk is listed with what it's waiting for" {
   expect report_for(`{}`, [("12:00", "06:10")]).contains("""
     Held loads
@@ -113,4 +123,37 @@ test "the farms listed under each heading add up to its total, and those to what
   collected =
     sketch.compartments.filter_map(load => load.map(each => each.farms().values().sum())).sum()
   expect printed["Collected"] == collected and listed.values().sum() == collected
+}
+
+// The line of the report that says what became of a load or a silo.
+fn status_of(name: Str, report: Str) -> Text {
+  report.lines().first_where(line => line.starts_with("  {name}: ")) else panic("all are listed")
+}
+
+test "given time, rejected milk is traced to exactly the farms that are really over the limit" (
+  given: Sketch,
+  last_resort: Machine,
+) {
+  sketch = given.with_conclusive(last_resort)
+  result = run_text(sketch.json(all_day)).0
+  report = text(result, result.day.closes)
+  for (id, load) in sketch.loads(result.day) {
+    if result.place(id) is not :rejected(_) { continue }
+    culprits = load.farms()
+      .keys()
+      .filter(farm => sketch.hundredths(sketch.farms[farm]) > sketch.limit.hundredths)
+    expect status_of(result.day.loads[id].name, report).ends_with(
+      if culprits.is_empty() {
+        ", traced to the compartment itself, since every farm is within the limit"
+      } else {
+        ", traced to {culprits.map(farm => "F{farm}").join(", ")}"
+      }
+    )
+  }
+
+  // No bad milk gets into a silo, so one that fails is dirty itself.
+  for id: SiloId, silo in result.day.silos {
+    expect status_of(silo.name, report).contains("traced to the silo itself")
+      == (result.silo(id) is :rejected(_))
+  }
 }

@@ -55,6 +55,13 @@ test "a fault spoils readings and controls until it's repaired" {
   expect strip.perform(:control, 485) == :control(false)
 }
 
+test "a repair mends a fault that began in its last minute" {
+  (day, truth) = input.parse(source)
+  var strip = copy truth.devices(day)[0]
+  expect strip.perform(:repair, 480) == :repaired
+  expect strip.perform(:control, 485) == :control(true)
+}
+
 test "a slip in the simulation's names is refused, and isn't taken for clean milk" {
   expect input.parse(source.replace(`"Walsh": 1}`, `"Welsh": 1}`)) fails input.Invalid {
     message: `the simulation names an unknown farm, "Welsh"`,
