@@ -16,9 +16,7 @@ pub fn run_in_turn(day: Morning, truth: Truth) -> (Dairy, List<(Minute, Event)>)
 
     for event in state.take_events() { events.push((state.now, event)) }
     if state.next_minute() is none { return (state.dairy, events) }
-    for id in state.advance() {
-      state.receive(id, answers[Int(id)].take() else panic("it was started"))
-    }
+    state.advance(state.due().map(id => (id, answers[Int(id)].take() else panic("it was started"))))
   }
 }
 

@@ -146,17 +146,25 @@ pub fn Lab.next_minute(self) -> Minute? {
   if @dairy.day.seal_by is some(minute) and @now < minute < next { minute } else { next }
 }
 
-// Moves the clock on to `next_minute`, and returns the analyzers whose answers are then due. Each
-// has to be passed to `receive` before the next call of `work`.
-pub fn Lab.advance(edit self) -> List<AnalyzerId> {
-  @now = @next_minute() else panic("the morning isn't over")
+// The analyzers whose answers are due at `next_minute`.
+pub fn Lab.due(self) -> List<AnalyzerId> {
+  next = @next_minute()
   @stations
     .filter_map(station => station.run)
-    .filter(run => run.ends == @now)
+    .filter(run => run.ends == next)
     .map(run => run.analyzer)
 }
 
-pub fn Lab.receive(edit self, id: AnalyzerId, answer: Answer) {
+// Moves the clock on to `next_minute`, and takes in the answers of all the analyzers that are
+// `due`.
+pub fn Lab.advance(edit self, answers: [(AnalyzerId, Answer)]) {
+  require answers.map(each => each.0) == @due()
+
+  @now = @next_minute() else panic("the morning isn't over")
+  for (id, answer) in answers { @receive(id, answer) }
+}
+
+fn Lab.receive(edit self, id: AnalyzerId, answer: Answer) {
   edit station = @stations[Int(id)]
   match (station.run.take()?.job, answer) {
     (some(:check(sample)), :reading(reading)) => {

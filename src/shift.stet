@@ -51,10 +51,16 @@ fn direct<E>(edit state: Lab, truth: Truth, pace: Duration, tell: fn(Lab, [Event
     tell(state, events)
     next = state.next_minute() else return
     if tasks.sleep(pace * (next - state.now)) is not :woke { return }
-    for id in state.advance() {
+
+    // The lab gets all of a minute's answers or none, so that a cancel can't leave it with results
+    // that it hasn't acted on.
+    var answers = List<(AnalyzerId, Answer)>()
+    for id in state.due() {
       :ok(answer) = answer_added.wait_for_item(() => Bench.take_answer(id)) else return
-      state.receive(id, answer)
+      answers.push((id, answer))
     }
+
+    state.advance(answers)
   }
 }
 

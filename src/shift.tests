@@ -2,6 +2,7 @@ import sim
 import ./dairy
 import ./helpers { Sketch, run_in_turn }
 import ./input
+import ./report
 
 // All three analyzers start at 06:00, two of them finish together, and one of those is blind.
 const busy = `
@@ -55,4 +56,24 @@ test "a morning that is cut short leaves the undecided milk held" {
   result = tasks.limit_waits(10500ms, () => run(day, truth, 1s, (_, _) => {}))
   expect result.dairy.places == [:unloaded(370), :waiting, :waiting]
   expect result.dairy.tally() == dairy.Tally { held: 123 }
+}
+
+// The report as it would stand at the end of each minute in which something happens.
+fn reports_by_minute(day: Morning, truth: Truth) -> List<Text> {
+  var reports = List<Text>()
+  _ = run(day, truth, 0s, (state, _) => reports.push(report.text(state.dairy, state.now)))
+  reports
+}
+
+test "a morning that is cut short ends between two minutes, and never partway through one" {
+  (day, truth) = input.parse(busy)
+  reports = reports_by_minute(day, truth)
+  simulate(() => {
+    // This is when answers are due, so some of them may be in and others not.
+    stop = 10s + 1ms * Sim.below(20)
+    result = tasks.limit_waits(stop, () => run(day, truth, 1s, (_, _) => {}))
+    text = report.text(result.dairy, result.now)
+    expect not text.contains("having passed after silo N was sealed")
+    expect reports.has(text)
+  })
 }
