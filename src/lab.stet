@@ -2,6 +2,7 @@
 // that they allow, and says what to run next. It never waits, and never sees the true residues.
 import ./dairy { Dairy, Place, SiloState }
 import ./evidence { Reading }
+import ./logbook { Status }
 import ./morning { AnalyzerId, LoadId, Minute, Morning, Sample, SiloId }
 import ./schedule { Run, Station }
 import ./verdict { is_condemned, may_unload }
@@ -165,6 +166,27 @@ pub fn Lab.advance(edit self, answers: [(AnalyzerId, Answer)]) {
 }
 
 fn Lab.receive(edit self, id: AnalyzerId, answer: Answer) {
+  spec before = old @dairy.book
+
+  // A reading is entered as it was given, for the sample that the analyzer was running.
+  claim if answer is :reading(reading) {
+    (old @stations)[Int(id)].run?.job is some(:check(sample))
+      and @dairy.book.entries_for(sample).last() is some(added)
+      and added.analyzer == id
+      and added.reading == reading
+  }
+
+  // Nothing but an analyzer's own control settles its readings, and a failed one voids them.
+  claim every sample: Sample {
+    every entry in @dairy.book.entries_for(sample) {
+      if answer is :control(is_good) and entry.analyzer == id and before.status(entry) is :pending {
+        @dairy.book.status(entry) == if is_good { Status.trusted } else { Status.void }
+      } else {
+        @dairy.book.status(entry) == before.status(entry)
+      }
+    }
+  }
+
   edit station = @stations[Int(id)]
   match (station.run.take()?.job, answer) {
     (some(:check(sample)), :reading(reading)) => {
