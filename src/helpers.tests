@@ -77,6 +77,16 @@ pub data Sketch {
   silos: [Residue?; 4],
 }
 
+// A generated sketch leaves most of its slots empty, so its loads seldom compete for a silo or an
+// analyzer. This fills them.
+pub data Crowd { machines: [Machine; 2], compartments: [Compartment; 6] }
+
+pub fn Sketch.crowded(take self, crowd: Crowd) -> Sketch {
+  for at, machine in crowd.machines { @machines[at] = machine }
+  for at, load in crowd.compartments { @compartments[at] = load }
+  self
+}
+
 // The liters from each farm, by its number.
 pub fn Compartment.farms(self) -> Map<Int, Int> {
   var farms = Map<Int, Int>.of_pairs([(@first.0, @first.1.liters)])

@@ -1,5 +1,5 @@
 import ./dairy { Fate, Tally }
-import ./helpers { Compartment, Machine, Sketch, all_day, opens, run_text }
+import ./helpers { Compartment, Crowd, Machine, Sketch, all_day, opens, run_text }
 
 const two_loads = `
   {
@@ -109,10 +109,12 @@ fn expect_no_harm(sketch: Sketch, result: Dairy) {
 }
 
 test "whatever fails and however short the morning, no bad milk unloads and no good milk is rejected" (
-  sketch: Sketch,
+  given: Sketch,
+  crowd: Crowd,
   open_for: u8,
 ) {
-  (result, events) = run_text(sketch.json(1 + Int(open_for)))
+  sketch = each(given, given.crowded(crowd))
+  (result, events) = run_text(sketch.json(each(1 + Int(open_for), all_day)))
   expect_no_harm(sketch, result)
   expect events.all(((minute, _)) => minute <= result.day.closes)
 }
@@ -123,9 +125,11 @@ fn sealed_at(events: [(Minute, Event)], silo: SiloId) -> Minute? {
 
 test "with a conclusive analyzer and time, only milk that missed seal_by is held, and failures are traced" (
   given: Sketch,
+  crowd: Crowd,
   last_resort: Machine,
 ) {
-  sketch = Sketch { ..given, seal_by: each(none, given.seal_by) }.with_conclusive(last_resort)
+  var sketch = each(given, given.crowded(crowd)).with_conclusive(last_resort)
+  sketch.seal_by = each(none, given.seal_by)
   (result, events) = run_text(sketch.json(all_day))
   expect_no_harm(sketch, result)
   if sketch.seal_by is none { expect result.tally().held == 0 }
@@ -179,10 +183,12 @@ fn Sketch.sealing_time(self, result: Dairy, silo: SiloId) -> Int? {
 }
 
 test "tankers are let in on time, and a silo is sealed on time or when the lab can do no more" (
-  sketch: Sketch,
+  given: Sketch,
+  crowd: Crowd,
   open_for: u8,
 ) {
-  (result, events) = run_text(sketch.json(1 + Int(open_for)))
+  sketch = each(given, given.crowded(crowd))
+  (result, events) = run_text(sketch.json(each(1 + Int(open_for), all_day)))
   day = result.day
   for (id, load) in sketch.loads(day) {
     arrives = opens + max(load.arrives, 0)

@@ -1,4 +1,6 @@
 import ./helpers { Machine, Sketch, all_day, run_text }
+import ./input
+import ./morning { AnalyzerId }
 
 const source = `
   {
@@ -86,6 +88,15 @@ test "held milk is listed with what it's waiting for" {
     """)
   expect report_for(`{}`, [("South", "North"), (`"limit"`, `"seal_by": "06:30", "limit"`)])
     .contains("T2/1: on its tanker, having passed after silo North was sealed\n")
+}
+
+test "a morning that is stopped early can leave milk in a silo that isn't sealed" {
+  var dairy = Dairy.new(input.parse(source).0)
+  dairy.admit(LoadId(1))
+  dairy.record_reading(AnalyzerId(0), :load(LoadId(1)), :negative(1))
+  dairy.record_control(AnalyzerId(0), true)
+  dairy.settle_load(LoadId(1), 430)
+  expect text(dairy, 430).contains("  South: held, not yet sealed\n    500 L from T2/1\n")
 }
 
 test "a silo is held when a farm in it screens positive through another load" {
