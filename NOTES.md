@@ -20,12 +20,14 @@ SPEC.md is a brief, so these were decided here. Where there was a choice, the sa
 ## Other rules
 - Milk that is exactly at the limit passes.
 - A farm has one sample for the morning, however many loads its milk is in, and its result counts for all of them. A clean mixture clears a farm for that load only.
-- A farm's own positive screen outranks a clean mixture. Until a conclusive test settles it, it holds that farm's waiting loads, and any unreleased silo that has its milk.
-- Sealed silos are tested first, then loads in order of arrival, and then farms that are only needed for tracing. A sample goes to the analyzer that would answer first, and on a tie to the more sensitive one.
+- A farm's own positive screen outranks a clean mixture. From the control that confirms it until a conclusive test settles it, it holds that farm's waiting loads, and any unreleased silo that has its milk.
+- Sealed silos are tested first, then loads in order of arrival, and then farms that are only needed for tracing. A farm that holds up a silo or a load is tested with it. A sample goes to the analyzer that would answer first, and on a tie to the more sensitive one.
 - Further tests are started on an unconfirmed result, though no milk moves on it.
 - An analyzer runs its control early when it has nothing else to read, and starts no sample that a control couldn't confirm by closing time.
 - A silo doesn't wait for a tanker that is due after closing time, or for undecided loads once the lab has nothing left to run and no tanker to come.
+- A load that passes in the minute of `seal_by` still unloads. A silo that is empty then is sealed as soon as it has milk.
 - A load that passes after its silo was sealed stays on its tanker, and is held. Unloading takes no time, and a silo has no capacity limit.
-- A tanker that hasn't arrived counts as collected and held.
+- A tanker that comes before opening is let in at opening. One that hasn't arrived counts as collected and held.
+- After Ctrl-C, the report is of the last minute whose work was finished.
 - A simulated fault lasts until it's repaired, so the next control always catches it.
 - Names are compared exactly. A file is refused if it has an unknown field, a name in `simulation` that isn't in the morning, an empty tanker or compartment, two tankers or analyzers with one name, or an analyzer that can't detect residue at the limit.

@@ -33,16 +33,24 @@ It's JSON, like [examples/tuesday.json](examples/tuesday.json). Times are `HH:MM
 
 ## What's proved, and what's tested
 Proved, for every input:
-- No load unloads without confirmed results that clear its own sample and each of its farms. A mixture's result counts for a farm only if the farm's share is large enough. No milk is released unless its silo has a confirmed clean result too.
-- If the confirmed results are true, no load that unloads has milk from a farm that is over the limit.
-- No load or silo is rejected without a confirmed measurement over the limit, of it or of a load or a farm in it.
-- In the logbook, a new result is unconfirmed. A good control confirms that analyzer's unconfirmed results, a failed one voids them, and neither touches any other result.
-- Released, rejected and held liters add up to the liters collected.
+- **Unloading and release.** No load unloads without confirmed results that clear its own sample and each of its farms. A mixture's result counts for a farm only if the farm's share is large enough. No milk is released unless its silo has a confirmed clean result too, and nothing is added to a sealed silo.
+- **Dilution.** If the confirmed results are true, no load that unloads has milk from a farm that is over the limit. That they're true is only tested.
+- **Positive screens.** While a farm has a confirmed positive screen and no confirmed conclusive result, no load with its milk unloads and no silo with its milk is released, however clean the mixture.
+- **Rejection.** No load or silo is rejected without a confirmed measurement over the limit, of it or of a load or a farm in it. That it came from a conclusive analyzer is checked at run time, as below.
+- **No needless wait.** Each time that the lab has done a minute's work, every tanker that has come is let in, every waiting load that the results condemn is rejected, every one that they clear has unloaded unless its silo is sealed, and every sealed silo that they clear is released. Getting those results, and the choice of minutes to work in and to seal a silo, are only tested.
+- **Controls.** The lab enters each reading as it's given, unconfirmed. A good control confirms that analyzer's unconfirmed results, a failed one voids them, and neither touches any other result.
+- **Final decisions.** An unloading, a release or a rejection is never taken back, and no silo is opened again.
+- **Liters.** Each liter is counted once, under its load's fate, so released, rejected and held liters add up to the liters collected. Printing them is only tested.
+- **Blame.** A trace blames exactly the farms in that milk whose own samples have a confirmed measurement over the limit. It blames the tank exactly when every farm is cleared by its own sample. Which loads the report traces, and its wording, are only tested.
 
-Only tested, by examples and on generated mornings that are compared with their true residues:
-- Reading the file, the simulated analyzers, entering their answers in the logbook, and the wording and figures of the log and the report.
-- That milk does get decided, given a conclusive analyzer and enough time, and that every farm in a failed mixture is checked. The schedule is a rule of thumb, and may not be the fastest.
-- That the order and timing of the analyzers' tasks don't change the outcome.
+Only tested, by examples and on generated mornings that are compared with their true residues. Those have up to six loads and six farms, three different limits, shared tankers, early arrivals and `seal_by`.
+- Reading the file, the simulated milk and faults, the wording and figures of the log and the report, and the exit code.
+- That, given a conclusive analyzer and enough time, only milk that missed `seal_by` is held, and every farm in a failed mixture is checked.
+- When tankers are let in and silos are sealed, and the order in which samples are run. The schedule is a rule of thumb, and may not be the fastest.
+- That the order and timing of the analyzers' tasks don't change the outcome, and that Ctrl-C never leaves a minute half done.
 - A day with 90,000 farms and 250 analyzers, which takes a few seconds.
 
-Checked at run time: a silo's result is recorded only after the silo is sealed, and an analyzer's answer fits its job.
+Checked at run time, so that a slip would stop the program:
+- Every reading fits its analyzer: only a conclusive one measures or settles a positive screen, and none reads below the level that it detects. It's proved that no reading gets into the logbook without this check, and that a simulated analyzer's readings fit it.
+- A silo's result is recorded only after the silo is sealed.
+- The answers at each minute are those that are due, and each fits its job.
