@@ -72,7 +72,6 @@ fn Lab.move_loads(edit self) {
   claim every id: LoadId { not is_load_overdue(@dairy, id, @now) }
 
   for at in 0..@dairy.places.size {
-    invariant identical(@dairy.day, old @dairy.day)
     invariant every done: LoadId {
       if Int(done) < at { not is_load_overdue(@dairy, done, @now) }
     }
@@ -101,12 +100,6 @@ fn Lab.move_silos(edit self, is_last_call: Bool) {
   }
 
   for at in 0..@dairy.silos.size {
-    invariant identical(@dairy.day, old @dairy.day) and identical(@dairy.book, old @dairy.book)
-    invariant @dairy.places == old @dairy.places
-    invariant every silo: SiloId {
-      if @dairy.is_filling(silo) { (old @dairy).is_filling(silo) }
-    }
-
     invariant every done: SiloId {
       if Int(done) < at { not is_release_overdue(@dairy, done) }
     }
