@@ -47,6 +47,14 @@ test "a morning that doesn't make sense is refused" {
   expect refusal("0.5", "4") == "accepted"
 }
 
+test "a name can't end in a space of any kind, which would make one farm or silo into two" {
+  space = each(`\u00a0`, `\u2003`, `\u3000`)
+  name = each("{space}X", "X{space}", "{space}")
+  expect refusal("Walsh", name).ends_with("can't be the name of a farm")
+  expect refusal("Strip", name).ends_with("can't be the name of an analyzer")
+  expect refusal(each("South", "Late"), name).ends_with("with no space at either end")
+}
+
 test "a bad value is refused, with where it is" {
   expect refusal("09:00", each("24:00", "9:00", "09:00:30"))
     .contains("must be a time such as 06:30")
