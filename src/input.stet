@@ -1,6 +1,7 @@
 // Reads a morning from its JSON file, and refuses one that doesn't make sense.
 import json { Json }
 import time
+import unicode
 import ./morning {
   Analyzer, AnalyzerId, FarmId, Level, Liters, Load, LoadId, Minute, Morning, Pickup, Silo, SiloId,
 }
@@ -26,7 +27,7 @@ ClockTime is FromText {
 
 fn is_name(text: Str) -> Bool {
   not text.is_empty()
-    and text == text.trim()
+    and text == unicode.trim(text)
     and not text.char_list().any(c => c.is_unsafe_to_print())
 }
 
