@@ -68,6 +68,21 @@ test "a tanker that is due exactly at closing time is waited for, and let in" {
   expect result.places == [:unloaded(370), :waiting] and result.silos == [:sealed]
 }
 
+test "a silo that is a hair under the limit is released" {
+  // The loads have 0.001 and 0.011 µg/kg, so the silo has 3.996.
+  (result, _) = run_text(`
+    {
+      "opens": "06:00", "closes": "09:00", "limit": 4,
+      "analyzers": [{"name": "LC", "kind": "conclusive", "detects": 0.01, "minutes": 1}],
+      "tankers": [{"name": "T1", "arrives": "06:00", "compartments": [
+        {"silo": "N", "farms": {"Byrne": 100, "Kelly": 900}},
+        {"silo": "N", "farms": {"Walsh": 100, "Daly": 900}}]}],
+      "simulation": {"farms": {"Byrne": 0.01, "Walsh": 0.11}, "silos": {"N": 3.99}}
+    }
+    `)
+  expect result.tally() == Tally { released: 2000 }
+}
+
 // The rest compares the lab with the true residues, in hundredths of a µg/kg.
 fn Sketch.load_residue(self, load: Compartment) -> Int {
   farms = load.farms()
