@@ -83,21 +83,22 @@ test "a silo that is a hair under the limit is released" {
   expect result.tally() == Tally { released: 2000 }
 }
 
-// The rest compares the lab with the true residues, in hundredths of a µg/kg.
+// The rest compares the lab with the true residues. This is a load's liters times its level, in
+// hundredths of a µg/kg, so nothing is rounded.
 fn Sketch.load_residue(self, load: Compartment) -> Int {
-  farms = load.farms()
-  residue = farms.map((farm, liters) => liters * @hundredths(@farms[farm])).sum()
-  residue.ceil_div(farms.values().sum()) + @hundredths(load.dirt)
+  load.farms()
+    .map((farm, liters) => liters * (@hundredths(@farms[farm]) + @hundredths(load.dirt)))
+    .sum()
 }
 
 fn Sketch.is_bad(self, load: Compartment) -> Bool {
-  @load_residue(load) > @limit.hundredths
+  @load_residue(load) > load.farms().values().sum() * @limit.hundredths
     or load.farms().any((farm, _) => @hundredths(@farms[farm]) > @limit.hundredths)
 }
 
 fn Sketch.is_silo_bad(self, silo: Int, contents: [Compartment]) -> Bool {
   liters = contents.sum(load => load.farms().values().sum())
-  residue = contents.sum(load => load.farms().values().sum() * @load_residue(load))
+  residue = contents.sum(load => @load_residue(load))
   residue + liters * @hundredths(@silos[silo]) > liters * @limit.hundredths
 }
 

@@ -1,3 +1,4 @@
+import ./helpers { Crowd, Machine, Sketch, all_day, run_in_turn }
 import ./input
 import ./morning { FarmId, SiloId }
 
@@ -32,6 +33,46 @@ test "residue is diluted by volume, and a dirty tank adds its own" {
   dairy.record_control(AnalyzerId(0), true)
   dairy.settle_load(LoadId(0), 370)
   expect truth.level(:silo(SiloId(0)), dairy) == 2.34
+}
+
+test "a mixture reads over any level exactly when it is, however it was poured together" (
+  given: Sketch,
+  crowd: Crowd,
+  last_resort: Machine,
+  hundredths: [u8; 16],
+) {
+  // Clean milk fills the silos, and only then is each farm and tank given a residue.
+  day = input.parse(given.crowded(crowd).with_conclusive(last_resort).json(all_day)).0
+  dairy = run_in_turn(day, Truth {}).0
+  samples = List.filled_by(day.farms.size, at => Sample.farm(FarmId(at)))
+    + List.filled_by(day.loads.size, at => Sample.load(LoadId(at)))
+    + List.filled_by(day.silos.size, at => Sample.silo(SiloId(at)))
+  var truth = Truth {}
+  for at, sample in samples {
+    truth.residues[sample] = morning.Micrograms.units(hundredths[at])
+  }
+
+  for sample in samples {
+    loads: List<LoadId> = match sample {
+      :farm(_) => []
+      :load(id) => [id]
+      :silo(id) => dairy.contents(id)
+    }
+
+    // Each pickup has the residue of its farm, and of every tank that it has been in.
+    var liters = 0, residue = 0
+    for id in loads {
+      for pickup in day.loads[id].pickups {
+        sources = Set.of([Sample.farm(pickup.farm), :load(id), sample]).keys()
+        liters += pickup.liters
+        residue += pickup.liters * sources.sum(from => truth.residues[from].units)
+      }
+    }
+
+    if liters > 0 {
+      expect truth.level(sample, dairy).units == residue.ceil_div(liters)
+    }
+  }
 }
 
 test "a working analyzer notices exactly its detection level" {
