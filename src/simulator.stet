@@ -17,7 +17,8 @@ pub data Truth {
   faults: List<Fault> = [],
 }
 
-// This rounds up, so a mixture reads over the limit exactly when it is.
+// This rounds up, so a mixture reads over the limit exactly when it is, provided that its parts
+// haven't been rounded already.
 fn mix(parts: [(Int, Level)]) -> Level {
   total = parts.sum(((liters, _)) => i128(liters))
   residue = parts.sum(((liters, level)) => i128(liters) * i128(level.units))
@@ -26,10 +27,10 @@ fn mix(parts: [(Int, Level)]) -> Level {
 
 fn Truth.own_residue(self, sample: Sample) -> Level { @residues.get(sample) else 0 }
 
-fn Truth.load_level(self, id: LoadId, day: Morning) -> Level {
-  farms =
-    day.loads[id].pickups.map(pickup => (Int(pickup.liters), @own_residue(:farm(pickup.farm))))
-  mix(farms) + @own_residue(:load(id))
+// The liters from each of a load's farms, and their residue once they've been in its compartment.
+fn Truth.parts(self, id: LoadId, day: Morning) -> List<(Int, Level)> {
+  dirt = @own_residue(:load(id))
+  day.loads[id].pickups.map(pickup => (pickup.liters, @own_residue(:farm(pickup.farm)) + dirt))
 }
 
 // The residue that a sample really has.
@@ -37,11 +38,8 @@ fn Truth.level(self, sample: Sample, dairy: Dairy) -> Level {
   day = dairy.day
   match sample {
     :farm(_) => @own_residue(sample)
-    :load(id) => @load_level(id, day)
-    :silo(id) => {
-      loads = dairy.contents(id).map(load => (day.loads[load].liters(), @load_level(load, day)))
-      mix(loads) + @own_residue(sample)
-    }
+    :load(id) => mix(@parts(id, day))
+    :silo(id) => mix(dairy.contents(id).flat_map(load => @parts(load, day))) + @own_residue(sample)
   }
 }
 
