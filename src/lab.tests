@@ -83,6 +83,21 @@ test "a silo that is a hair under the limit is released" {
   expect result.tally() == Tally { released: 2000 }
 }
 
+test "a load doesn't wait behind another analyzer's control while one that is quicker stands idle" {
+  // A can't confirm a second load before 06:20, since it runs a control after each sample.
+  (result, _) = run_text(`
+    {
+      "opens": "06:00", "closes": "06:18", "limit": 4,
+      "analyzers": [
+        {"name": "A", "kind": "quick", "detects": 1, "minutes": 5, "control_every": 1},
+        {"name": "B", "kind": "quick", "detects": 1, "minutes": 8}],
+      "tankers": [{"name": "T1", "arrives": "06:00", "compartments": [
+        {"silo": "N", "farms": {"Byrne": 100}}, {"silo": "S", "farms": {"Walsh": 20}}]}]
+    }
+    `)
+  expect result.places == [:unloaded(370), :unloaded(376)]
+}
+
 // The rest compares the lab with the true residues. This is a load's liters times its level, in
 // hundredths of a µg/kg, so nothing is rounded.
 fn Sketch.load_residue(self, load: Compartment) -> Int {
