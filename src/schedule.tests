@@ -1,5 +1,7 @@
+import ./helpers { Machine, Sketch, all_day, opens, run_in_turn }
 import ./input
 import ./morning { FarmId, Morning }
+import ./simulator { Truth }
 
 const source = `
   {
@@ -137,4 +139,37 @@ test "a slow analyzer takes a sample once the queue for a quick one is longer th
   var day = crowded_day()
   day.analyzers[1].minutes = 9
   expect first_jobs(crowded_dairy(day), 2) == [:check(north), :check(last)]
+}
+
+type QueueSize = Int where 1 <= it <= 30
+
+test "a queue of loads is answered as early as the analyzers and their controls allow" (
+  sketch: Sketch,
+  machine: Machine,
+  size: QueueSize,
+) {
+  compartments = List.filled_by(size, at => "\{\"silo\": \"S\", \"farms\": \{\"F{at}\": 1}}")
+  var day = input.parse(
+    source.replace(
+      `{"silo": "North", "farms": {"Large": 9000, "Small": 1000}}`,
+      compartments.join(", "),
+    )
+  ).0
+  bench = input.parse(sketch.with_conclusive(machine).json(all_day)).0
+  day = Morning { ..day, analyzers: bench.analyzers, limit: bench.limit, closes: bench.closes }
+
+  // An answer is a reading and one control. These are all that each analyzer could give, flat out.
+  possible = day.analyzers.flat_map(
+    analyzer => List.filled_by(
+      size,
+      earlier => opens + analyzer.minutes * (earlier + earlier / analyzer.control_every + 2),
+    )
+  )
+
+  var answers = List<Int>()
+  for (minute, event) in run_in_turn(day, Truth {}).1 {
+    if event is :has_read(id, :load(_), _) { answers.push(minute + day.analyzers[id].minutes) }
+  }
+
+  expect answers.sorted() == possible.sorted()[..size]
 }
