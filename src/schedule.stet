@@ -20,7 +20,8 @@ pub data Station {
 type Planner {
   dairy: read Dairy,
   now: Minute,
-  free_at: List<Int?>,  // When each analyzer could take another sample, if ever.
+  free_at: List<Int?>,     // When each analyzer could take another sample, if ever.
+  batch_sizes: List<Int>,  // How many samples it would then have read since its last control.
   running: Map<Sample, AnalyzerId> = Map(),
   queued: Set<Sample> = Set(),  // These are left for an analyzer that is busy now.
   started: List<Run> = [],
@@ -28,7 +29,13 @@ type Planner {
 
 // Returns the runs to start now.
 pub fn plan(dairy: Dairy, stations: [Station], now: Minute) -> List<Run> {
-  var planner = Planner { dairy, now, free_at: List.filled(stations.size, none) }
+  var planner = Planner {
+    dairy,
+    now,
+    free_at: List.filled(stations.size, none),
+    batch_sizes: stations.map(station => station.batch.size),
+  }
+
   for at, station in stations { planner.prepare(AnalyzerId(at), station) }
 
   // Silos come first, since one test releases the most milk. Then come the tankers, in order of
@@ -59,7 +66,7 @@ pub fn plan(dairy: Dairy, stations: [Station], now: Minute) -> List<Run> {
 fn Planner.prepare(edit self, id: AnalyzerId, station: Station) {
   analyzer = @dairy.day.analyzers[id]
   if station.run is some(run) {
-    @free_at[Int(id)] = run.ends
+    @reserve(id, run.job, run.ends)
     if run.job is :check(sample) { @running[sample] = id }
   } else if station.is_faulty {
     if analyzer.repair_minutes is some(minutes) and @now + minutes <= @dairy.day.closes {
@@ -72,9 +79,18 @@ fn Planner.prepare(edit self, id: AnalyzerId, station: Station) {
   }
 }
 
+// Counts the analyzer as busy until the job ends, and then for a control if its batch is full.
+fn Planner.reserve(edit self, id: AnalyzerId, job: Job, ends: Int) {
+  analyzer = @dairy.day.analyzers[id]
+  batch_size = if job is :check(_) { @batch_sizes[Int(id)] + 1 } else { 0 }
+  is_full = batch_size >= analyzer.control_every
+  @batch_sizes[Int(id)] = if is_full { 0 } else { batch_size }
+  @free_at[Int(id)] = if is_full { ends + analyzer.minutes } else { ends }
+}
+
 fn Planner.start(edit self, analyzer: AnalyzerId, job: Job, minutes: Int) {
   @started.push(Run { analyzer, job, ends: @now + minutes })
-  @free_at[Int(analyzer)] = @now + minutes
+  @reserve(analyzer, job, @now + minutes)
   if job is :check(sample) { @running[sample] = analyzer }
 }
 
@@ -159,7 +175,7 @@ fn Planner.request(edit self, sample: Sample) {
   if free_at == @now {
     @start(best, :check(sample), minutes)
   } else {
-    @free_at[Int(best)] = free_at + minutes
+    @reserve(best, :check(sample), free_at + minutes)
     @queued.add(sample)
   }
 }
