@@ -40,7 +40,7 @@ test "a silo doesn't wait for a tanker that is due after closing time" {
 }
 
 test "a silo waits for a late tanker, unless it has to be sealed first" {
-  late = two_loads.replace("07:00", "08:55")
+  late = two_loads.replace("07:00", "08:50")
   expect run_text(late).0.tally() == Tally { held: 120 }
   expect run_text(late.replace(`"limit"`, `"seal_by": "08:00", "limit"`)).0.silos
     == [:released(490)]
@@ -63,9 +63,31 @@ test "a tanker that comes before opening is tested at opening" {
   expect result.places == [:unloaded(370), :unloaded(430)]
 }
 
-test "a tanker that is due exactly at closing time is waited for, and let in" {
-  (result, _) = run_text(two_loads.replace("07:00", "09:00"))
-  expect result.places == [:unloaded(370), :waiting] and result.silos == [:sealed]
+test "a tanker that is due too late to be tested is let in, but its silo doesn't wait for it" {
+  (result, _) = run_text(two_loads.replace("07:00", each("08:51", "08:55", "09:00")))
+  expect result.places == [:unloaded(370), :waiting] and result.silos == [:released(380)]
+}
+
+// Walsh is over the limit, and has a load beside Byrne's. Another tanker comes much later.
+const one_bad_farm = `
+  {
+    "opens": "06:00", "closes": "09:00", "limit": 4,
+    "analyzers": [{"name": "A", "kind": "conclusive", "detects": 1, "minutes": 5}],
+    "tankers": [
+      {"name": "T1", "arrives": "06:00", "compartments": [
+        {"silo": "N", "farms": {"Byrne": 100}}, {"silo": "N", "farms": {"Walsh": 20}}]},
+      {"name": "T2", "arrives": "08:50", "compartments": [{"silo": "S", "farms": {"Kelly": 3}}]}],
+    "simulation": {"farms": {"Walsh": 9}}
+  }
+  `
+
+test "a silo doesn't wait for a positive screen that no analyzer can settle" {
+  expect run_text(one_bad_farm.replace("conclusive", "quick")).0.silos[0] == :released(390)
+}
+
+test "a silo doesn't wait for a tanker that is sure to be rejected" {
+  source = one_bad_farm.replace(`"S", "farms": {"Kelly"`, `"N", "farms": {"Walsh"`)
+  expect run_text(source).0.silos == [:released(390)]
 }
 
 test "a silo that is a hair under the limit is released" {
