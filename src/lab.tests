@@ -235,7 +235,7 @@ fn Sketch.sealing_time(self, result: Dairy, silo: SiloId) -> Int? {
   times.min()
 }
 
-test "tankers are let in on time, and a silo is sealed on time or when the lab can do no more" (
+test "tankers are let in on time, and a silo is sealed on time, or earlier if that shuts out nothing" (
   given: Sketch,
   crowd: Crowd,
   open_for: u8,
@@ -256,10 +256,46 @@ test "tankers are let in on time, and a silo is sealed on time or when the lab c
     due = sketch.sealing_time(result, silo)
     if due == minute { continue }
 
-    // It stopped waiting early, so none of its loads can have had any prospect of unloading.
+    // It stopped waiting early, so it mustn't have shut out a load that went on to pass.
     expect due is none or due is some(time) and minute < time
-    expect day.loads.all(load => not minute < load.arrives <= day.closes)
-    expect events.all(((time, event)) => time <= minute or event is not :has_read(_, :load(_), _))
+    for id in day.silos[silo].loads {
+      if result.place(id) is :unloaded(_) { continue }
+      expect verdict.for_load(result.book, id, day.loads[id], day.limit) is not :pass
+    }
+  }
+}
+
+type FarmNumber = Int where 0 <= it <= 6
+type MinutesLeft = Int where 0 <= it <= 30
+
+// Adds a tanker with one farm's milk, which may be a farm that the lab has already tested.
+fn with_tanker(source: Str, arrives: Minute, silo: Int, farm: Int) -> Text {
+  compartment = "\{\"silo\": \"S{silo}\", \"farms\": \{\"F{farm}\": 1}}"
+  times = "\"name\": \"Late\", \"arrives\": \"{morning.clock_time(arrives)}\""
+  source.replace(`"tankers": [`, "\"tankers\": [\{{times}, \"compartments\": [{compartment}]}, ")
+}
+
+fn is_bad_news(event: Event) -> Bool {
+  event is :control_failed(_, _) | :has_read(_, _, :positive | :measured(_))
+}
+
+test "a silo waits for a late tanker only if it unloads, or the lab learns too late that it can't" (
+  given: Sketch,
+  crowd: Crowd,
+  farm: FarmNumber,
+  left: MinutesLeft,
+) {
+  // The rest of the day's work is over long before it comes.
+  sketch = Sketch { ..given.crowded(crowd), seal_by: none }
+  arrives = opens + all_day - left
+  (result, events) = run_text(with_tanker(sketch.json(all_day), arrives, each(0..4), farm))
+  late = LoadId(result.day.loads.size - 1)
+  had_a_chance = result.place(late) is :unloaded(_)
+    or events.any(((minute, event)) => minute > arrives and is_bad_news(event))
+  for (minute, event) in events {
+    if minute >= arrives and event is :silo_changed(silo, :sealed) {
+      expect silo == result.day.loads[late].silo and had_a_chance
+    }
   }
 }
 
