@@ -59,12 +59,7 @@ pub fn Lab.work(edit self) -> List<Run> {
   claim every id: SiloId { not is_release_overdue(@dairy, id) }
 
   @move_loads()
-  @move_silos(is_last_call: @dairy.day.seal_by is some(minute) and @now >= minute)
-  runs = @start_runs()
-  if @next_minute() is not none { return runs }
-
-  // Nothing more will happen to the loads that are waiting, so they mustn't hold up their silos.
-  @move_silos(is_last_call: true)
+  @move_silos()
   @start_runs()
 }
 
@@ -89,16 +84,13 @@ fn Lab.move_loads(edit self) {
   }
 }
 
-fn Lab.may_still_unload(self, id: LoadId) -> Bool {
-  @dairy.place(id) is :on_road | :waiting and @dairy.day.loads[id].arrives <= @dairy.day.closes
-}
-
-fn Lab.move_silos(edit self, is_last_call: Bool) {
+fn Lab.move_silos(edit self) {
   claim every id: SiloId { not is_release_overdue(@dairy, id) }
   claim every id: LoadId {
     if is_load_overdue(@dairy, id, @now) { is_load_overdue(old @dairy, id, old @now) }
   }
 
+  to_seal = schedule.silos_to_seal(@dairy, @stations, @now)
   for at in 0..@dairy.silos.size {
     invariant every done: SiloId {
       if Int(done) < at { not is_release_overdue(@dairy, done) }
@@ -106,12 +98,7 @@ fn Lab.move_silos(edit self, is_last_call: Bool) {
 
     id = SiloId(at)
     match @dairy.silo(id) {
-      :filling => {
-        if not is_last_call and @dairy.day.silos[id].loads.any(load => @may_still_unload(load)) {
-          continue
-        }
-
-        if @dairy.contents(id).is_empty() { continue }
+      :filling => if to_seal.has(id) {
         @dairy.seal(id)
         @events.push(:silo_changed(id, :sealed))
       }

@@ -1,10 +1,12 @@
-// Chooses what each idle analyzer does next. A poor choice can delay milk, but can't release any.
+// Chooses what each idle analyzer does next, and when a silo has waited long enough. A poor choice
+// can delay milk, but can't release any.
 //
 // The plan is made afresh each time, from the logbook. So a void reading needs no special care:
 // its sample looks untested again.
 import ./dairy { Dairy }
 import ./evidence { Reading }
 import ./morning { Analyzer, AnalyzerId, LoadId, Minute, Sample, SiloId }
+import ./verdict
 
 pub type Job = check(Sample) | control | repair
 
@@ -27,8 +29,7 @@ type Planner {
   started: List<Run> = [],
 }
 
-// Returns the runs to start now.
-pub fn plan(dairy: Dairy, stations: [Station], now: Minute) -> List<Run> {
+fn Planner.new(dairy: Dairy, stations: [Station], now: Minute) -> Planner {
   var planner = Planner {
     dairy,
     now,
@@ -37,6 +38,12 @@ pub fn plan(dairy: Dairy, stations: [Station], now: Minute) -> List<Run> {
   }
 
   for at, station in stations { planner.prepare(AnalyzerId(at), station) }
+  planner
+}
+
+// Returns the runs to start now.
+pub fn plan(dairy: Dairy, stations: [Station], now: Minute) -> List<Run> {
+  var planner = Planner.new(dairy, stations, now)
 
   // Silos come first, since one test releases the most milk. Then come the tankers, in order of
   // arrival, and last the checks that only trace a failure.
@@ -60,6 +67,19 @@ pub fn plan(dairy: Dairy, stations: [Station], now: Minute) -> List<Run> {
   }
 
   planner.started
+}
+
+// The open silos that have milk, and either can't get any more or have reached `seal_by`.
+pub fn silos_to_seal(dairy: Dairy, stations: [Station], now: Minute) -> Set<SiloId> {
+  planner = Planner.new(dairy, stations, now)
+  is_last_call = dairy.day.seal_by is some(minute) and now >= minute
+  var silos = Set<SiloId>()
+  for id: SiloId, silo in dairy.day.silos {
+    if dairy.silo(id) is not :filling or dairy.contents(id).is_empty() { continue }
+    if is_last_call or not silo.loads.any(load => planner.may_still_unload(load)) { silos.add(id) }
+  }
+
+  silos
 }
 
 // Works out when the analyzer is free, and starts any repair or control that is due.
@@ -146,9 +166,10 @@ fn Planner.request_for_farms(edit self, id: LoadId) {
   }
 }
 
-// When the analyzer could have read one more sample, and passed the control after it.
-fn Planner.confirmed_by(self, id: AnalyzerId, analyzer: Analyzer) -> Int? {
-  minute = (try @free_at[Int(id)]) + 2 * analyzer.minutes
+// When the analyzer could have read a sample that is ready at `from`, and passed the control after
+// it.
+fn Planner.confirmed_by(self, id: AnalyzerId, analyzer: Analyzer, from: Minute) -> Int? {
+  minute = max(try @free_at[Int(id)], from) + 2 * analyzer.minutes
   if minute <= @dairy.day.closes { minute } else { none }
 }
 
@@ -166,7 +187,7 @@ fn Planner.request(edit self, sample: Sample) {
   var choices = List<(Int, AnalyzerId)>()
   for id: AnalyzerId, analyzer in day.analyzers {
     if needs_conclusive and analyzer.kind is :quick { continue }
-    if @confirmed_by(id, analyzer) is some(minute) { choices.push((minute, id)) }
+    if @confirmed_by(id, analyzer, @now) is some(minute) { choices.push((minute, id)) }
   }
 
   (_, best) = choices.min_by(((minute, id)) => (minute, day.analyzers[id].detects)) else return
@@ -178,4 +199,34 @@ fn Planner.request(edit self, sample: Sample) {
     @reserve(best, :check(sample), free_at + minutes)
     @queued.add(sample)
   }
+}
+
+// Whether the load could unload by closing time, if it had the analyzers to itself and every result
+// that isn't yet confirmed went its way.
+fn Planner.may_still_unload(self, id: LoadId) -> Bool {
+  load = @dairy.day.loads[id]
+  if @dairy.place(id) is :unloaded(_) | :rejected(_) { return false }
+  if not @may_pass(:load(id), from: load.arrives) { return false }
+
+  limit = @dairy.day.limit
+  total = load.liters()
+  mixture = @finding(:load(id))
+  load.pickups.all(pickup => {
+    own = verdict.finding(@dairy.book, :farm(pickup.farm), limit)
+    evidence.standing(own, mixture, pickup.liters, total, limit).is_cleared()
+      or @may_pass(:farm(pickup.farm), from: @now)
+  })
+}
+
+// Whether the sample's passing result is in or on its way, or there's still time to get one.
+fn Planner.may_pass(self, sample: Sample, from: Minute) -> Bool {
+  confirmed = verdict.finding(@dairy.book, sample, @dairy.day.limit)
+  if confirmed is :over(_) { return false }
+  if confirmed is :within(_) or @finding(sample) is :within(_) { return true }
+  for id: AnalyzerId, analyzer in @dairy.day.analyzers {
+    if confirmed is :suspect and analyzer.kind is :quick { continue }
+    if @confirmed_by(id, analyzer, from) is not none { return true }
+  }
+
+  false
 }
