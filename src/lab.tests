@@ -43,7 +43,7 @@ test "a silo waits for a late tanker, unless it has to be sealed first" {
   late = two_loads.replace("07:00", "08:50")
   expect run_text(late).0.tally() == Tally { held: 120 }
   expect run_text(late.replace(`"limit"`, `"seal_by": "08:00", "limit"`)).0.silos
-    == [:released(490)]
+    == [:released(380)]
 }
 
 test "a load that passes at seal_by gets into its silo, and one that passes a minute later doesn't" {
@@ -176,6 +176,21 @@ fn sealed_at(events: [(Minute, Event)], silo: SiloId) -> Minute? {
   events.first_where(((_, event)) => event == :silo_changed(silo, :sealed))?.0
 }
 
+// Whether the results that were confirmed by this minute pass the load.
+fn had_passed(events: [(Minute, Event)], day: Morning, load: LoadId, minute: Minute) -> Bool {
+  var book = logbook.Logbook.new()
+  for (_, event) in events.filter(each => each.0 <= minute) {
+    match event {
+      :has_read(id, sample, reading) => book.record_reading(id, sample, reading)
+      :control_passed(id, _) => book.record_control(id, true)
+      :control_failed(id, _) => book.record_control(id, false)
+      :moved(_, _) | :silo_changed(_, _) | :repaired(_) => {}
+    }
+  }
+
+  verdict.for_load(book, load, day.loads[load], day.limit) is :pass
+}
+
 test "with a conclusive analyzer and time, only milk that missed seal_by is held, and failures are traced" (
   given: Sketch,
   crowd: Crowd,
@@ -193,9 +208,8 @@ test "with a conclusive analyzer and time, only milk that missed seal_by is held
     milk = result.day.loads[id]
     expect result.place(id) == :waiting and not sketch.is_bad(load)
     expect verdict.for_load(result.book, id, milk, result.day.limit) == :pass
-    expect sealed_at(events, milk.silo) is some(minute)
-      and sketch.seal_by is some(offset)
-      and minute >= opens + offset
+    expect result.silo(milk.silo) is not :filling
+    expect result.day.seal_by is some(minute) and not had_passed(events, result.day, id, minute)
   }
 
   for (_, event) in events {
@@ -256,11 +270,11 @@ test "tankers are let in on time, and a silo is sealed on time, or earlier if th
     due = sketch.sealing_time(result, silo)
     if due == minute { continue }
 
-    // It stopped waiting early, so it mustn't have shut out a load that went on to pass.
+    // It stopped waiting early, so it mustn't have shut out a load that passed in time.
     expect due is none or due is some(time) and minute < time
     for id in day.silos[silo].loads {
       if result.place(id) is :unloaded(_) { continue }
-      expect verdict.for_load(result.book, id, day.loads[id], day.limit) is not :pass
+      expect not had_passed(events, day, id, day.seal_by else day.closes)
     }
   }
 }
@@ -285,10 +299,14 @@ test "a silo waits for a late tanker only if it unloads, or the lab learns too l
   farm: FarmNumber,
   left: MinutesLeft,
 ) {
-  // The rest of the day's work is over long before it comes.
+  // It comes just before closing time or seal_by, when the rest of the day's work is long over.
   sketch = Sketch { ..given.crowded(crowd), seal_by: none }
   arrives = opens + all_day - left
-  (result, events) = run_text(with_tanker(sketch.json(all_day), arrives, each(0..4), farm))
+  source = each(
+    sketch.json(all_day),
+    sketch.json(all_day + 30).replace(`"seal_by": null`, `"seal_by": "23:00"`),
+  )
+  (result, events) = run_text(with_tanker(source, arrives, each(0..4), farm))
   late = LoadId(result.day.loads.size - 1)
   had_a_chance = result.place(late) is :unloaded(_)
     or events.any(((minute, event)) => minute > arrives and is_bad_news(event))
