@@ -201,8 +201,8 @@ fn Planner.request(edit self, sample: Sample) {
   }
 }
 
-// Whether the load could unload by closing time, if it had the analyzers to itself and every result
-// that isn't yet confirmed went its way.
+// Whether the load could unload by `seal_by` and closing time, if it had the analyzers to itself
+// and every result that isn't yet confirmed went its way.
 fn Planner.may_still_unload(self, id: LoadId) -> Bool {
   load = @dairy.day.loads[id]
   if @dairy.place(id) is :unloaded(_) | :rejected(_) { return false }
@@ -223,9 +223,11 @@ fn Planner.may_pass(self, sample: Sample, from: Minute) -> Bool {
   confirmed = verdict.finding(@dairy.book, sample, @dairy.day.limit)
   if confirmed is :over(_) { return false }
   if confirmed is :within(_) or @finding(sample) is :within(_) { return true }
+
+  deadline = @dairy.day.seal_by else @dairy.day.closes
   for id: AnalyzerId, analyzer in @dairy.day.analyzers {
     if confirmed is :suspect and analyzer.kind is :quick { continue }
-    if @confirmed_by(id, analyzer, from) is not none { return true }
+    if @confirmed_by(id, analyzer, from) is some(minute) and minute <= deadline { return true }
   }
 
   false
