@@ -141,6 +141,47 @@ test "a slow analyzer takes a sample once the queue for a quick one is longer th
   expect first_jobs(crowded_dairy(day), 2) == [:check(north), :check(last)]
 }
 
+// A is busy until 06:05, and B is idle. Three mixtures have failed, and two of them are Kelly's.
+fn jobs_for_shared_farm(minutes_on_b: Int) -> List<Job> {
+  var day = crowded_day()
+  day.analyzers = [
+    Analyzer { name: "A", kind: :quick, detects: 1, minutes: 5 },
+    Analyzer { name: "B", kind: :quick, detects: 1, minutes: minutes_on_b },
+  ]
+  day.loads[1].pickups = copy day.loads[2].pickups
+  var dairy = Dairy.new(day)
+  for at in 1..4 {
+    dairy.admit(LoadId(at))
+    dairy.record_reading(AnalyzerId(0), :load(LoadId(at)), :positive)
+  }
+
+  busy = Station { run: Run { analyzer: AnalyzerId(0), job: :control, ends: 365 } }
+  plan(dairy, [busy, idle], 360).map(run => run.job)
+}
+
+test "a farm that is in two loads takes one place in the queue" {
+  // A can confirm Kelly at 06:15, and then Daly at 06:20.
+  expect jobs_for_shared_farm(9) == [:check(:farm(FarmId(3)))]
+  expect jobs_for_shared_farm(11) == []
+}
+
+test "a failed silo has only the farms that went into it tested" {
+  // Walsh has the second load rejected, so Kelly's milk never gets there.
+  compartments = `{"Byrne": 100}}, {"silo": "North", "farms": {"Kelly": 900, "Walsh": 1}`
+  (day, truth) = input.parse(
+    source
+      .replace(`{"Large": 9000, "Small": 1000}`, compartments)
+      .replace(
+        `"tankers"`,
+        `"simulation": {"farms": {"Walsh": 9}, "silos": {"North": 9}}, "tankers"`,
+      )
+  )
+  result = run_in_turn(day, truth).0
+  expect result.silos[0] is :rejected(_) and day.farms == ["Byrne", "Kelly", "Walsh"]
+  expect List.filled_by(3, at => result.book.entries_for(:farm(FarmId(at))).is_empty())
+    == [false, true, false]
+}
+
 type QueueSize = Int where 1 <= it <= 30
 
 test "a queue of loads is answered as early as the analyzers and their controls allow" (
