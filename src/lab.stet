@@ -4,7 +4,7 @@ import ./dairy { Dairy, Place, SiloState }
 import ./evidence { Reading }
 import ./logbook { Status }
 import ./morning { AnalyzerId, LoadId, Minute, Morning, Sample, SiloId }
-import ./schedule { Run, Station }
+import ./schedule { Job, Run, Station }
 import ./verdict { is_condemned, may_unload }
 
 pub type Answer = reading(Reading) | control(is_good: Bool) | repaired
@@ -57,6 +57,9 @@ pub fn Lab.work(edit self) -> List<Run> {
   // Milk moves in the minute that the evidence allows it to.
   claim every id: LoadId { not is_load_overdue(@dairy, id, @now) }
   claim every id: SiloId { not is_release_overdue(@dairy, id) }
+
+  // It makes up no evidence, and confirms none.
+  claim identical(@dairy.book, old @dairy.book)
 
   @move_loads()
   @move_silos()
@@ -141,6 +144,19 @@ pub fn Lab.due(self) -> List<AnalyzerId> {
 pub fn Lab.advance(edit self, answers: [(AnalyzerId, Answer)]) {
   require answers.map(each => each.0) == @due()
 
+  // Each answer is taken in once, as it was given.
+  claim before Lab.receive(_, id, answer) { answers.get(Lab.receive.calls.size) == (id, answer) }
+  claim Lab.receive.calls.size == answers.size
+
+  // No earlier result comes to count unless its own analyzer has just passed a control.
+  claim every sample: Sample {
+    every entry in (old @dairy.book).entries_for(sample) {
+      if @dairy.book.status(entry) is :trusted and (old @dairy.book).status(entry) is not :trusted {
+        answers.has((entry.analyzer, Answer.control(true)))
+      }
+    }
+  }
+
   @now = @next_minute() else panic("the morning isn't over")
   for (id, answer) in answers { @receive(id, answer) }
 }
@@ -154,6 +170,17 @@ fn Lab.receive(edit self, id: AnalyzerId, answer: Answer) {
       and @dairy.book.entries_for(sample).last() is some(added)
       and added.analyzer == id
       and added.reading == reading
+  }
+
+  // No other entry is added, changed or lost.
+  claim every sample: Sample {
+    if answer is :reading(_) and (old @stations)[Int(id)].run?.job == Job.check(sample) {
+      @dairy.book.entries_for(sample).last() is some(added)
+        and @dairy.book.entries_for(sample) == before.entries_for(sample) + [added]
+        and @dairy.book.status(added) is :pending
+    } else {
+      @dairy.book.entries_for(sample) == before.entries_for(sample)
+    }
   }
 
   // Nothing but an analyzer's own control settles its readings, and a failed one voids them.
