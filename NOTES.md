@@ -5,7 +5,10 @@ SPEC.md is a brief, so these were decided here. Where there was a choice, the sa
 - **May milk move on a result that a control could still void?** No. A result counts only once the same analyzer has passed its next control. That costs a tanker a few minutes, and no milk ever has to be recalled.
 - **Is a load a tanker or a compartment?** A compartment. A clean one unloads even if the next one on its tanker is waiting or rejected.
 - **Is a load rejected if one farm is over the limit, but the mixture isn't?** Yes. Dilution doesn't make milk acceptable.
-- **How long does a silo wait for its loads?** Until they're all decided, unless the file gives `seal_by`. So without it, one late tanker can leave a silo of clean milk held at closing time.
+- **How long does a silo wait for its loads?** For as long as one of them could still unload, up to `seal_by` if the file gives it. So without it, a tanker that unloads just before closing time can leave a silo of clean milk held. The alternative is to seal each silo while there's still time to test it, and leave that tanker full.
+- **Should an analyzer run its control early when a tanker is waiting for it?** Only if it has nothing else to read. That gets the most samples read, but with a large `control_every` and a steady queue, a clean tanker waits for the whole batch. The alternative is a limit on that wait, which costs more controls.
+- **Does a positive screen hold milk before its control has confirmed it?** No, so a load whose mixture has cleared that farm can still move in those minutes. The alternative is to hold it at once, and let a faulty analyzer delay clean milk.
+- **Are names that differ only in case, or in how an accent is encoded, one farm?** No, they're two, and a result for one doesn't count for the other. The alternative is to refuse such a file.
 - **When is milk "released"?** When its silo is. Milk that has unloaded into a silo that hasn't passed is still held.
 
 ## Rules that must always hold
@@ -21,13 +24,14 @@ SPEC.md is a brief, so these were decided here. Where there was a choice, the sa
 - Milk that is exactly at the limit passes.
 - A farm has one sample for the morning, however many loads its milk is in, and its result counts for all of them. A clean mixture clears a farm for that load only.
 - A farm's own positive screen outranks a clean mixture. From the control that confirms it until a conclusive test settles it, it holds that farm's waiting loads, and any unreleased silo that has its milk.
-- Sealed silos are tested first, then loads in order of arrival, and then farms that are only needed for tracing. A farm that holds up a silo or a load is tested with it. A sample goes to the analyzer that would answer first, and on a tie to the more sensitive one.
+- Sealed silos are tested first, then loads in order of arrival, and then farms that are only needed for tracing. A farm that holds up a silo or a load is tested with it. A sample goes to the analyzer that would answer first, counting the controls that it has to run on the way, and on a tie to the more sensitive one.
 - Further tests are started on an unconfirmed result, though no milk moves on it.
 - An analyzer runs its control early when it has nothing else to read, and starts no sample that a control couldn't confirm by closing time.
-- A silo doesn't wait for a tanker that is due after closing time, or for undecided loads once the lab has nothing left to run and no tanker to come.
+- A silo doesn't wait for a load with a farm that is known to be over the limit, or one that needs a test which no analyzer could confirm by `seal_by` or closing time. Each test is judged alone, as if there were no queue.
 - A load that passes in the minute of `seal_by` still unloads. A silo that is empty then is sealed as soon as it has milk.
 - A load that passes after its silo was sealed stays on its tanker, and is held. Unloading takes no time, and a silo has no capacity limit.
 - A tanker that comes before opening is let in at opening. One that hasn't arrived counts as collected and held.
 - After Ctrl-C, the report is of the last minute whose work was finished.
 - A simulated fault lasts until it's repaired, so the next control always catches it.
-- Names are compared exactly. A file is refused if it has an unknown field, a name in `simulation` that isn't in the morning, an empty tanker or compartment, two tankers or analyzers with one name, or an analyzer that can't detect residue at the limit.
+- A simulated mixture's residue is rounded up to 0.01 µg/kg, once.
+- A file is refused if it has an unknown field, a name with a space of any kind at either end, a name in `simulation` that isn't in the morning, an empty tanker or compartment, two tankers or analyzers with one name, or an analyzer that can't detect residue at the limit.

@@ -16,7 +16,7 @@ It exits with 0 if all the milk was released, 1 if any was rejected or is held, 
 - A result counts once its analyzer has passed the next **control**. A failed control voids the results since the last good one, and those samples are run again.
 - A **load** is one compartment. It unloads when its own sample has passed and every farm in it is cleared. It's rejected if it, or any farm in it, is over the limit.
 - A clean mixture **clears a farm** only if that farm would be within the limit even if all the residue that the test could have missed were its own. With a limit of 4 and a test that detects 1, that takes a quarter of the load. A smaller farm has its own sample tested.
-- A **silo** is sealed and sampled once the loads bound for it are decided. Its milk is released when that sample passes.
+- A **silo** is sealed and sampled once no more of the loads bound for it can unload in time. Its milk is released when that sample passes.
 - When a load or a silo fails, each of its farms is tested. If they're all within the limit, the tank itself is the source.
 
 ## The morning's file
@@ -26,7 +26,7 @@ It's JSON, like [examples/tuesday.json](examples/tuesday.json). Times are `HH:MM
 |-|-|
 | `opens`, `closes` | The lab's hours. Milk that isn't decided by closing time is held. |
 | `limit` | The most residue that milk may have. |
-| `seal_by` (optional) | From this time, a silo with milk in it stops waiting for more. Set it if a late tanker or a long queue shouldn't hold up the rest. |
+| `seal_by` (optional) | A silo with milk in it waits no longer than this for more. Set it if a late tanker or a long queue shouldn't hold up the rest. |
 | `analyzers` | Each has a `name`, a `kind` (`quick` or `conclusive`), the level that it `detects`, and the `minutes` that a sample or a control takes. It runs at most `control_every` samples between controls (4 by default). After a failed control it's back in `repair_minutes`, or never if that's left out. |
 | `tankers` | Each has a `name`, the time that it `arrives`, and `compartments`. A compartment has the `silo` that it's bound for, and the liters from each of its `farms`. Mallow's second compartment is the load `Mallow/2`. |
 | `simulation` (optional) | What the lab has to find out. `farms` gives the residue in a farm's milk, by name. `loads` and `silos` give what a dirty tank adds. Each of the `faults` names an `analyzer` that `reads` `low` or `high`, `from` a time until it's repaired. |
@@ -38,7 +38,7 @@ Proved, for every input:
 - **Positive screens.** While a farm has a confirmed positive screen and no confirmed conclusive result, no load with its milk unloads and no silo with its milk is released, however clean the mixture.
 - **Rejection.** No load or silo is rejected without a confirmed measurement over the limit, of it or of a load or a farm in it. That it came from a conclusive analyzer is checked at run time, as below.
 - **No needless wait.** Each time that the lab has done a minute's work, every tanker that has come is let in, every waiting load that the results condemn is rejected, every one that they clear has unloaded unless its silo is sealed, and every sealed silo that they clear is released. Getting those results, and the choice of minutes to work in and to seal a silo, are only tested.
-- **Controls.** The lab enters each reading as it's given, unconfirmed. A good control confirms that analyzer's unconfirmed results, a failed one voids them, and neither touches any other result.
+- **Controls.** The lab takes in each answer once, as it's given. A reading is entered unconfirmed, for its own sample and no other. A good control confirms that analyzer's unconfirmed results, a failed one voids them, and neither touches any other result. Moving milk and planning tests never change a result. Carrying the answers from the analyzers to the lab is only tested.
 - **Final decisions.** An unloading, a release or a rejection is never taken back, and no silo is opened again.
 - **Liters.** Each liter is counted once, under its load's fate, so released, rejected and held liters add up to the liters collected. Printing them is only tested.
 - **Blame.** A trace blames exactly the farms in that milk whose own samples have a confirmed measurement over the limit. It blames the tank exactly when every farm is cleared by its own sample. Which loads the report traces, and its wording, are only tested.
@@ -46,9 +46,10 @@ Proved, for every input:
 Only tested, by examples and on generated mornings that are compared with their true residues. Those have up to six loads and six farms, three different limits, shared tankers, early arrivals and `seal_by`.
 - Reading the file, the simulated milk and faults, the wording and figures of the log and the report, and the exit code.
 - That, given a conclusive analyzer and enough time, only milk that missed `seal_by` is held, and every farm in a failed mixture is checked.
-- When tankers are let in and silos are sealed, and the order in which samples are run. The schedule is a rule of thumb, and may not be the fastest.
+- When tankers are let in and silos are sealed: a silo doesn't wait for a late tanker that has no chance, and shuts out no load that passes in time.
+- The order in which samples are run. A queue of clean loads is read as early as the analyzers allow, but the schedule is a rule of thumb, and may not be the fastest.
 - That the order and timing of the analyzers' tasks don't change the outcome, and that Ctrl-C never leaves a minute half done.
-- A day with 90,000 farms and 250 analyzers, which takes a few seconds.
+- A day with 90,000 farms and 250 analyzers, which takes a few seconds. It can take half a minute if most of the milk screens positive.
 
 Checked at run time, so that a slip would stop the program:
 - Every reading fits its analyzer: only a conclusive one measures or settles a positive screen, and none reads below the level that it detects. It's proved that no reading gets into the logbook without this check, and that a simulated analyzer's readings fit it.

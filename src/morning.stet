@@ -44,7 +44,7 @@ pub data Silo { name: Text, loads: List<LoadId> = [] }
 pub data Morning {
   opens: Minute,
   closes: Minute,
-  seal_by: Minute?,  // From then on, a silo with milk in it stops waiting for more.
+  seal_by: Minute?,  // A silo with milk in it waits no longer than this for more.
   limit: Level,      // The most residue that milk may have.
   analyzers: List<Analyzer>,
   farms: List<Text>,
