@@ -6,9 +6,7 @@ SPEC.md is a brief, so these were decided here. Where there was a choice, the sa
 - **Is a load a tanker or a compartment?** A compartment. A clean one unloads even if the next one on its tanker is waiting or rejected.
 - **Is a load rejected if one farm is over the limit, but the mixture isn't?** Yes. Dilution doesn't make milk acceptable.
 - **How long does a silo wait for its loads?** For as long as one of them could still unload, up to `seal_by` if the file gives it. So without it, a tanker that unloads just before closing time can leave a silo of clean milk held. The alternative is to seal each silo while there's still time to test it, and leave that tanker full.
-- **Should an analyzer run its control early when a tanker is waiting for it?** Only if it has nothing else to read. That gets the most samples read, but with a large `control_every` and a steady queue, a clean tanker waits for the whole batch. The alternative is a limit on that wait, which costs more controls.
-- **Does a positive screen hold milk before its control has confirmed it?** No, so a load whose mixture has cleared that farm can still move in those minutes. The alternative is to hold it at once, and let a faulty analyzer delay clean milk.
-- **Are names that differ only in case, or in how an accent is encoded, one farm?** No, they're two, and a result for one doesn't count for the other. The alternative is to refuse such a file.
+- **Whose rules say that two names differ only in case?** Unicode's default ones. So "Weiß" and "Weiss" are refused together, since both are "WEISS", while the Turkish "İpek" and "ipek" are two names.
 - **When is milk "released"?** When its silo is. Milk that has unloaded into a silo that hasn't passed is still held.
 
 ## Rules that must always hold
@@ -19,14 +17,17 @@ SPEC.md is a brief, so these were decided here. Where there was a choice, the sa
 5. When a mixture fails, every farm that went into it is checked.
 6. Released, rejected and held liters equal the liters collected.
 7. Given a conclusive analyzer and enough time, no milk is left held, unless it missed its silo's `seal_by`.
+8. No accepted morning has two spellings of one name.
 
 ## Other rules
 - Milk that is exactly at the limit passes.
 - A farm has one sample for the morning, however many loads its milk is in, and its result counts for all of them. A clean mixture clears a farm for that load only.
 - A farm's own positive screen outranks a clean mixture. From the control that confirms it until a conclusive test settles it, it holds that farm's waiting loads, and any unreleased silo that has its milk.
+- A positive screen holds nothing until its control confirms it, so a load whose mixture has cleared that farm can still move in those minutes.
 - Sealed silos are tested first, then loads in order of arrival, and then farms that are only needed for tracing. A farm that holds up a silo or a load is tested with it. A sample goes to the analyzer that would answer first, counting the controls that it has to run on the way, and on a tie to the more sensitive one.
 - Further tests are started on an unconfirmed result, though no milk moves on it.
-- An analyzer runs its control early when it has nothing else to read, and starts no sample that a control couldn't confirm by closing time.
+- An analyzer runs its control early only when it has nothing else to read, and starts no sample that a control couldn't confirm by closing time.
+- A tanker's wait for a control has no limit.
 - A silo doesn't wait for a load with a farm that is known to be over the limit, or one that needs a test which no analyzer could confirm by `seal_by` or closing time. Each test is judged alone, as if there were no queue.
 - A load that passes in the minute of `seal_by` still unloads. A silo that is empty then is sealed as soon as it has milk.
 - A load that passes after its silo was sealed stays on its tanker, and is held. Unloading takes no time, and a silo has no capacity limit.
@@ -35,3 +36,4 @@ SPEC.md is a brief, so these were decided here. Where there was a choice, the sa
 - A simulated fault lasts until it's repaired, so the next control always catches it.
 - A simulated mixture's residue is rounded up to 0.01 µg/kg, once.
 - A file is refused if it has an unknown field, a name with a space of any kind at either end, a name in `simulation` that isn't in the morning, an empty tanker or compartment, two tankers or analyzers with one name, or an analyzer that can't detect residue at the limit.
+- A file is also refused if two farms, two silos, two tankers or two analyzers have names that differ only in case or in how an accent is encoded, and the message gives both spellings. "Sean" and "Seán" are two names, a farm may share its name with a tanker or a silo, and names print as they were written.

@@ -13,7 +13,7 @@ It exits with 0 if all the milk was released, 1 if any was rejected or is held, 
 
 ## How milk is decided
 - A **quick** analyzer says only whether it detects residue. A **conclusive** one measures it. A positive screen holds milk, and only a measurement over the limit rejects it.
-- A result counts once its analyzer has passed the next **control**. A failed control voids the results since the last good one, and those samples are run again.
+- A result counts once its analyzer has passed the next **control**. A failed control voids the results since the last good one, and those samples are run again. With a steady queue, a tanker waits for its analyzer's whole batch, and a lower `control_every` shortens that wait.
 - A **load** is one compartment. It unloads when its own sample has passed and every farm in it is cleared. It's rejected if it, or any farm in it, is over the limit.
 - A clean mixture **clears a farm** only if that farm would be within the limit even if all the residue that the test could have missed were its own. With a limit of 4 and a test that detects 1, that takes a quarter of the load. A smaller farm has its own sample tested.
 - A **silo** is sealed and sampled once no more of the loads bound for it can unload in time. Its milk is released when that sample passes.
