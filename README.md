@@ -20,7 +20,7 @@ It exits with 0 if all the milk was released, 1 if any was rejected or is held, 
 - When a load or a silo fails, each of its farms is tested. If they're all within the limit, the tank itself is the source.
 
 ## The morning's file
-It's JSON, like [examples/tuesday.json](examples/tuesday.json). Times are `HH:MM` on one day, volumes are whole liters, and levels are µg/kg with up to two decimal places.
+It's JSON, like [examples/tuesday.json](examples/tuesday.json). Times are `HH:MM` on one day, volumes are whole liters, and levels are µg/kg with up to two decimal places. A file is refused if two farms, silos, tankers or analyzers have names that differ only in case or in how an accent is encoded.
 
 | Field | What it holds |
 |-|-|
@@ -42,6 +42,7 @@ Proved, for every input:
 - **Final decisions.** An unloading, a release or a rejection is never taken back, and no silo is opened again.
 - **Liters.** Each liter is counted once, under its load's fate, so released, rejected and held liters add up to the liters collected. Printing them is only tested.
 - **Blame.** A trace blames exactly the farms in that milk whose own samples have a confirmed measurement over the limit. It blames the tank exactly when every farm is cleared by its own sample. Which loads the report traces, and its wording, are only tested.
+- **Names.** No accepted morning has two farms, two silos or two analyzers whose names have the same `unicode.name_key`, and that check refuses no other names. That tankers get the same check, and that the key ignores just case and the encoding of accents, are only tested.
 
 Only tested, by examples and on generated mornings that are compared with their true residues. Those have up to six loads and six farms, three different limits, shared tankers, early arrivals and `seal_by`.
 - Reading the file, the simulated milk and faults, the wording and figures of the log and the report, and the exit code.

@@ -67,10 +67,34 @@ fn check_name(what: Str, name: Str) {
   if not is_name(name) { refuse("{json.quote(name)} can't be the name of {what}") }
 }
 
+// No two of the names are the same, apart from case and how their accents are encoded.
+spec fn are_distinct(names: [Text]) -> Bool {
+  every later in 0..names.size {
+    every earlier in 0..later {
+      unicode.name_key(names[earlier]) != unicode.name_key(names[later])
+    }
+  }
+}
+
 fn check_unique(what: Str, names: [Text]) {
-  var seen = Set<Text>()
-  for name in names {
-    if not seen.add(name) { refuse("two {what} are named {name}") }
+  claim succeeds == are_distinct(names)
+
+  var spellings = Map<Text, Text>()
+  for at, name in names {
+    invariant every key, _ in spellings {
+      any earlier in 0..at { unicode.name_key(names[earlier]) == key }
+    }
+
+    key = unicode.name_key(name)
+    if spellings.get(key) is some(first) {
+      if first == name { refuse("two {what} are named {name}") }
+      refuse(
+        "two {what} have names that differ only in case or in how an accent is encoded: "
+          + "\"{first}\" and \"{name}\""
+      )
+    }
+
+    spellings[key] = name
   }
 }
 
@@ -165,6 +189,13 @@ fn read_truth(entry: SimulationEntry, day: Morning) -> Truth {
 pub fn parse(source: [u8]) -> (Morning, Truth) {
   claim if succeeds { result.0.are_silos_linked() }
 
+  // No name has two spellings.
+  claim if succeeds {
+    are_distinct(result.0.farms)
+      and are_distinct(result.0.silos.map(silo => silo.name))
+      and are_distinct(result.0.analyzers.map(analyzer => analyzer.name))
+  }
+
   file = json.decode_strict<MorningFile>(source) catch e { refuse("{e}") }
   if file.closes.minute <= file.opens.minute { refuse("the lab has to close after it opens") }
   check_analyzers(file.analyzers, file.limit)
@@ -190,6 +221,8 @@ pub fn parse(source: [u8]) -> (Morning, Truth) {
     }
   }
 
+  check_unique("farms", builder.day.farms)
+  check_unique("silos", builder.day.silos.map(silo => silo.name))
   truth = read_truth(file.simulation, builder.day)
   (builder.day, truth)
 }

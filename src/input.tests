@@ -55,6 +55,56 @@ test "a name can't end in a space of any kind, which would make one farm or silo
   expect refusal(each("South", "Late"), name).ends_with("with no space at either end")
 }
 
+// The spellings in each row are one name, and no two rows are.
+const spellings: List<List<Text>> = [
+  ["Se\u{e1}n", "Sea\u{301}n", "SE\u{c1}N", "sEA\u{301}N"],
+  ["Sean", "sean"],
+  ["Vi\u{1ec7}t", "Vie\u{323}\u{302}t", "vie\u{302}\u{323}t"],
+  ["Weiß", "WEISS"],
+  ["T2"],
+  ["T²"],
+]
+
+// Two names of each kind in the valid file.
+table Named | first: Str | second: Str {
+  farms     | "Walsh"    | "Ó Sé"
+  silos     | "South"    | "North"
+  tankers   | "Late"     | "Early"
+  analyzers | "Strip"    | "Spare"
+}
+
+fn renamed(kind: Named, first: Str, second: Str) -> Text {
+  spare = `{"name": "Spare", "kind": "quick", "detects": 1, "minutes": 5}`
+  valid
+    .replace(`"minutes": 5}`, "\"minutes\": 5}, {spare}")
+    .replace(kind.first, first)
+    .replace(kind.second, second)
+}
+
+test "two spellings of one name are refused with both, and different names are accepted" {
+  kind = each(Named.all)
+  names = spellings.flat_map(row => row)
+  for first in names {
+    for second in names.filter(name => name != first) {
+      is_one_name = spellings.any(row => row.has(first) and row.has(second))
+      _ = parse(renamed(kind, first, second)) catch e {
+        expect is_one_name
+        expect e.message
+          == "two {kind} have names that differ only in case or in how an accent "
+            + "is encoded: \"{first}\" and \"{second}\""
+        continue
+      }
+
+      expect not is_one_name
+    }
+  }
+}
+
+test "a farm may share its name with a tanker, a silo or an analyzer, and keeps its spelling" {
+  name = each("Early", "EARLY", "North", "north", "strip", "Sea\u{301}n")
+  expect parse(valid.replace("Walsh", name)).0.farms[0] == name
+}
+
 test "a bad value is refused, with where it is" {
   expect refusal("09:00", each("24:00", "9:00", "09:00:30"))
     .contains("must be a time such as 06:30")

@@ -154,3 +154,21 @@ test "bad input exits with 2" with scenarios {
       == CommandResult { exit_code: 2, stderr: "milk: the lab has to close after it opens\n" }
   })
 }
+
+test "two spellings of one name exit with 2, and both are given as written" with scenarios {
+  (kind, first, second, compartments) = each(
+    (
+      "farms",
+      "Se\u{e1}n Walsh",
+      "Sea\u{301}n Walsh",
+      `{"Se\u00e1n Walsh": 3000}}, {"silo": "North", "farms": {"Sea\u0301n Walsh": 2000}`,
+    ),
+    ("silos", "North", "north", `{"Byrne": 3000}}, {"silo": "north", "farms": {"Kelly": 2000}`),
+  )
+  source = one_load.replace(`{"Walsh": 2000, "Byrne": 3000}`, compartments)
+  stderr = "milk: two {kind} have names that differ only in case or in how an accent is encoded: "
+    + "\"{first}\" and \"{second}\"\n"
+  with_tool(() => {
+    expect run_command("-q", input: source) == CommandResult { exit_code: 2, stderr }
+  })
+}
