@@ -39,11 +39,10 @@ test "a silo doesn't wait for a tanker that is due after closing time" {
   expect result.places == [:unloaded(370), :on_road] and result.silos == [:released(380)]
 }
 
-test "a silo waits for a late tanker, unless it has to be sealed first" {
-  late = two_loads.replace("07:00", "08:50")
-  expect run_text(late).0.tally() == Tally { held: 120 }
-  expect run_text(late.replace(`"limit"`, `"seal_by": "08:00", "limit"`)).0.silos
-    == [:released(380)]
+test "a silo doesn't wait for a tanker that would leave no time for its test" {
+  late = each(two_loads, sealing_by("08:00")).replace("07:00", "08:50")
+  result = run_text(late).0
+  expect result.silos == [:released(380)] and result.tally() == Tally { released: 100, held: 20 }
 }
 
 test "a load that passes at seal_by gets into its silo, and one that passes a minute later doesn't" {

@@ -69,6 +69,48 @@ test "the example's report is the same at any pace, and not all of its milk is r
   })
 }
 
+test "a load that comes too late for its silo's test is held on its tanker" with scenarios {
+  source = `
+    {
+      "opens": "06:00", "closes": "09:00", "limit": 4,
+      "analyzers": [{"name": "Strip", "kind": "quick", "detects": 1, "minutes": 5}],
+      "tankers": [
+        {"name": "Mallow", "arrives": "06:00", "compartments": [
+          {"silo": "North", "farms": {"Byrne": 20000}}]},
+        {"name": "Fermoy", "arrives": "08:50", "compartments": [
+          {"silo": "North", "farms": {"Doyle": 1000}}]}]
+    }
+    `
+  stdout = """
+    The morning's milk at 09:00, against a limit of 4 µg/kg
+
+    Released loads
+      Mallow/1: unloaded into silo North at 06:10
+        (mixture)  20,000 L  has at most 1 µg/kg
+        Byrne      20,000 L  cleared by the mixture
+
+    Held loads
+      Fermoy/1: on its tanker, having passed after silo North was sealed
+        (mixture)  1,000 L  has at most 1 µg/kg
+        Doyle      1,000 L  cleared by the mixture
+
+    Silos
+      North: released at 06:20
+        20,000 L from Mallow/1
+        Its sample has at most 1 µg/kg
+
+    Totals
+      Released   20,000 L
+      Rejected        0 L
+      Held        1,000 L
+      Collected  21,000 L
+
+    """
+  with_tool(() => {
+    expect run_command("-q", input: source) == CommandResult { exit_code: 1, stdout }
+  })
+}
+
 test "the log follows a load through a failed control to its release" with scenarios {
   faulty = one_load
     .replace(`"minutes": 5`, `"minutes": 5, "repair_minutes": 10`)
