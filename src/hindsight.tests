@@ -1,0 +1,82 @@
+// Works out from a finished morning's log what the lab had time for at some minute of it. It takes
+// one run at a time, and shares nothing with the schedule.
+import ./lab { Event }
+import ./morning { Analyzer, AnalyzerId, Minute, Morning, Sample, SiloId }
+
+pub data History { day: Morning, events: List<(Minute, Event)> }
+
+pub fn History.first_milk(self, silo: SiloId) -> Minute? {
+  @events
+    .first_where(((_, event)) => event is :moved(id, :unloaded(_)) and @day.loads[id].silo == silo)
+    ?.0
+}
+
+pub fn History.sealed_at(self, silo: SiloId) -> Minute? {
+  @events.first_where(((_, event)) => event == :silo_changed(silo, :sealed))?.0
+}
+
+// The other silos that got milk before this one. In a tie, the one that the morning lists first did.
+pub fn History.earlier_silos(self, silo: SiloId) -> List<SiloId> {
+  own = @first_milk(silo) else panic("it has milk")
+  List.filled_by(@day.silos.size, at => SiloId(at))
+    .filter(other => @first_milk(other) is some(minute) and (minute, Int(other)) < (own, Int(silo)))
+}
+
+// When the first reading of the sample that went on to be confirmed was started.
+pub fn History.tested_at(self, sample: Sample) -> Int? {
+  var pending = Map<AnalyzerId, Int>(), starts = List<Int>()
+  for (minute, event) in @events {
+    match event {
+      :has_read(id, read, _) if read == sample => pending[id] = minute - @day.analyzers[id].minutes
+      :control_passed(id, _) => if pending.swap_remove(id) is some(start) { starts.push(start) }
+      :control_failed(id, _) => { pending.swap_remove(id) }
+      else => {}
+    }
+  }
+
+  starts.min()
+}
+
+// How many samples the analyzer can read and confirm by closing time, if it never stands idle.
+pub fn flat_out(analyzer: Analyzer, from: Int, unconfirmed: Int, closes: Minute) -> Int {
+  var minute = from, batch = unconfirmed, readings = 0
+  while minute + 2 * analyzer.minutes <= closes {
+    if batch >= analyzer.control_every {
+      batch = 0
+    } else {
+      batch += 1
+      readings += 1
+    }
+
+    minute += analyzer.minutes
+  }
+
+  readings
+}
+
+// How many tests could start at `from` or later, if the lab had begun nothing else from `now` on,
+// and no more controls had failed.
+pub fn History.room(self, now: Minute, from: Minute) -> Int {
+  var total = 0
+  for id: AnalyzerId, analyzer in @day.analyzers {
+    var free: Int? = now, batch = 0
+    for (ends, event) in @events {
+      if ends - analyzer.minutes >= now { break }
+      match event {
+        :has_read(by, _, _) if by == id => (free, batch) = (ends, batch + 1)
+        :control_failed(by, _) if by == id and ends <= now =>
+          (free, batch) = (analyzer.repair_minutes.map(minutes => ends + minutes), 0)
+        :control_passed(by, _) | :control_failed(by, _) if by == id => (free, batch) = (ends, 0)
+        else => {}
+      }
+    }
+
+    idle = max(free else continue, now)
+    total += max(
+      flat_out(analyzer, max(idle, from), batch, @day.closes),
+      flat_out(analyzer, max(idle + analyzer.minutes, from), 0, @day.closes),  // After a control.
+    )
+  }
+
+  total
+}
