@@ -1,24 +1,28 @@
 // Works out from a finished morning's log what the lab had time for at some minute of it. It takes
 // one run at a time, and shares nothing with the schedule.
 import ./lab { Event }
-import ./morning { Analyzer, AnalyzerId, Minute, Morning, Sample, SiloId }
+import ./logbook
+import ./morning { Analyzer, AnalyzerId, LoadId, Minute, Morning, Sample, SiloId }
+import ./verdict
 
 pub data History { day: Morning, events: List<(Minute, Event)> }
 
 pub fn History.first_milk(self, silo: SiloId) -> Minute? {
-  @events
-    .first_where(((_, event)) => event is :moved(id, :unloaded(_)) and @day.loads[id].silo == silo)
-    ?.0
+  @events.first_where(
+    ((_, event)) => event is :moved(id, :unloaded(_)) and @day.loads[id].silo == silo
+  )?.0
 }
 
 pub fn History.sealed_at(self, silo: SiloId) -> Minute? {
   @events.first_where(((_, event)) => event == :silo_changed(silo, :sealed))?.0
 }
 
-// The other silos that got milk before this one. In a tie, the one that the morning lists first did.
+// The other silos that got milk before this one. In a tie, the one that the morning lists first
+// did.
 pub fn History.earlier_silos(self, silo: SiloId) -> List<SiloId> {
   own = @first_milk(silo) else panic("it has milk")
-  List.filled_by(@day.silos.size, at => SiloId(at))
+  List
+    .filled_by(@day.silos.size, at => SiloId(at))
     .filter(other => @first_milk(other) is some(minute) and (minute, Int(other)) < (own, Int(silo)))
 }
 
@@ -35,6 +39,21 @@ pub fn History.tested_at(self, sample: Sample) -> Int? {
   }
 
   starts.min()
+}
+
+// Whether the results that were confirmed by this minute pass the load.
+pub fn History.had_passed(self, load: LoadId, minute: Minute) -> Bool {
+  var book = logbook.Logbook.new()
+  for (_, event) in @events.filter(each => each.0 <= minute) {
+    match event {
+      :has_read(id, sample, reading) => book.record_reading(id, sample, reading)
+      :control_passed(id, _) => book.record_control(id, true)
+      :control_failed(id, _) => book.record_control(id, false)
+      :moved(_, _) | :silo_changed(_, _) | :repaired(_) => {}
+    }
+  }
+
+  verdict.for_load(book, load, @day.loads[load], @day.limit) is :pass
 }
 
 // How many samples the analyzer can read and confirm by closing time, if it never stands idle.
@@ -79,4 +98,15 @@ pub fn History.room(self, now: Minute, from: Minute) -> Int {
   }
 
   total
+}
+
+// The last minute until which a silo could have waited, as things stood when it was sealed, if the
+// open silos ahead of it had the latest turns. It's closing time if it had no turn anyway.
+pub fn History.last_minute(self, silo: SiloId) -> Minute {
+  now = @sealed_at(silo) else panic("it was sealed")
+  ahead = @earlier_silos(silo).count(other => @sealed_at(other) is some(minute) and minute > now)
+  var minute = @day.closes
+  if @room(now, from: now) <= ahead { return minute }
+  while @room(now, from: minute) <= ahead { minute -= 1 }
+  minute
 }

@@ -21,6 +21,7 @@ pub type Lab {
   pub readonly dairy: Dairy,
   pub readonly now: Minute,
   stations: List<Station>,
+  last_call: Minute? = none,  // When an open silo next has to be sealed, or lose its test.
   events: List<Event> = [],
 }
 
@@ -117,15 +118,17 @@ fn Lab.move_silos(edit self) {
 fn Lab.start_runs(edit self) -> List<Run> {
   runs = schedule.plan(@dairy, @stations, @now)
   for run in runs { @stations[Int(run.analyzer)].run = run }
+  @last_call = schedule.last_call(@dairy, @stations, @now)
   runs
 }
 
-// The next time that a run ends, a tanker arrives or the silos are sealed. It's none once no run
-// or tanker is left.
+// The next time that a run ends, a tanker arrives or a silo has to be sealed. It's none once no run
+// or tanker is left, and no silo is waiting for its test.
 pub fn Lab.next_minute(self) -> Minute? {
   var minutes = @stations.filter_map(station => station.run?.ends)
   arrival = @dairy.day.loads.first_where(load => load.arrives > @now)?.arrives
   if arrival is some(minute) and minute <= @dairy.day.closes { minutes.push(minute) }
+  if @last_call is some(minute) and minute > @now { minutes.push(minute) }
   next = try minutes.min()
   if @dairy.day.seal_by is some(minute) and @now < minute < next { minute } else { next }
 }

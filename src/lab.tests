@@ -1,5 +1,7 @@
 import ./dairy { Fate, Tally }
 import ./helpers { Compartment, Crowd, Machine, Sketch, all_day, opens, run_text }
+import ./hindsight { History }
+import ./input
 
 const two_loads = `
   {
@@ -65,6 +67,25 @@ test "a tanker that comes before opening is tested at opening" {
 test "a tanker that is due too late to be tested is let in, but its silo doesn't wait for it" {
   (result, _) = run_text(two_loads.replace("07:00", each("08:51", "08:55", "09:00")))
   expect result.places == [:unloaded(370), :waiting] and result.silos == [:released(380)]
+}
+
+test "a silo is sealed in its last minute even if nothing else happens then" {
+  // A slow analyzer's control, which ends at 08:55, could still void a positive screen of T2's
+  // load.
+  var day = input.parse(two_loads).0
+  day.analyzers.push(morning.Analyzer { name: "Slow", kind: :quick, detects: 1, minutes: 20 })
+  (strip, slow) = (AnalyzerId(0), AnalyzerId(1))
+  var state = Lab.new(day)
+  state.now = 515
+  state.dairy.record_reading(strip, :load(LoadId(0)), :negative(1))
+  state.dairy.record_control(strip, true)
+  state.dairy.record_reading(slow, :load(LoadId(1)), :positive)
+  state.dairy.record_reading(slow, :farm(morning.FarmId(1)), :positive)
+  state.stations[1].run = Run { analyzer: slow, job: :control, ends: 535 }
+
+  expect state.work() == [] and state.next_minute() == 530
+  state.advance([])
+  expect state.work() == [Run { analyzer: strip, job: :check(:silo(SiloId(0))), ends: 535 }]
 }
 
 // Walsh is over the limit, and has a load beside Byrne's. Another tanker comes much later.
@@ -171,25 +192,6 @@ test "whatever fails and however short the morning, no bad milk unloads and no g
   expect events.all(((minute, _)) => minute <= result.day.closes)
 }
 
-fn sealed_at(events: [(Minute, Event)], silo: SiloId) -> Minute? {
-  events.first_where(((_, event)) => event == :silo_changed(silo, :sealed))?.0
-}
-
-// Whether the results that were confirmed by this minute pass the load.
-fn had_passed(events: [(Minute, Event)], day: Morning, load: LoadId, minute: Minute) -> Bool {
-  var book = logbook.Logbook.new()
-  for (_, event) in events.filter(each => each.0 <= minute) {
-    match event {
-      :has_read(id, sample, reading) => book.record_reading(id, sample, reading)
-      :control_passed(id, _) => book.record_control(id, true)
-      :control_failed(id, _) => book.record_control(id, false)
-      :moved(_, _) | :silo_changed(_, _) | :repaired(_) => {}
-    }
-  }
-
-  verdict.for_load(book, load, day.loads[load], day.limit) is :pass
-}
-
 test "with a conclusive analyzer and time, only milk that missed seal_by is held, and failures are traced" (
   given: Sketch,
   crowd: Crowd,
@@ -208,7 +210,8 @@ test "with a conclusive analyzer and time, only milk that missed seal_by is held
     expect result.place(id) == :waiting and not sketch.is_bad(load)
     expect verdict.for_load(result.book, id, milk, result.day.limit) == :pass
     expect result.silo(milk.silo) is not :filling
-    expect result.day.seal_by is some(minute) and not had_passed(events, result.day, id, minute)
+    expect result.day.seal_by is some(minute)
+      and not History { day: result.day, events }.had_passed(id, minute)
   }
 
   for (_, event) in events {
@@ -262,8 +265,9 @@ test "tankers are let in on time, and a silo is sealed on time, or earlier if th
     expect admissions.map(each => Int(each.0)) == if arrives <= day.closes { [arrives] } else { [] }
   }
 
+  history = History { day, events }
   for silo: SiloId, _ in day.silos {
-    sealed = sealed_at(events, silo)
+    sealed = history.sealed_at(silo)
     expect (sealed is none) == result.contents(silo).is_empty()
     minute = sealed else continue
     due = sketch.sealing_time(result, silo)
@@ -271,9 +275,10 @@ test "tankers are let in on time, and a silo is sealed on time, or earlier if th
 
     // It stopped waiting early, so it mustn't have shut out a load that passed in time.
     expect due is none or due is some(time) and minute < time
+    deadline = min(day.seal_by else day.closes, history.last_minute(silo))
     for id in day.silos[silo].loads {
       if result.place(id) is :unloaded(_) { continue }
-      expect not had_passed(events, day, id, day.seal_by else day.closes)
+      expect not history.had_passed(id, deadline)
     }
   }
 }

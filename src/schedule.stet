@@ -3,9 +3,13 @@
 //
 // The plan is made afresh each time, from the logbook. So a void reading needs no special care:
 // its sample looks untested again.
+//
+// Each silo with milk is booked for a test, for as long as there's time. An open silo's test is
+// kept for the end of the day, and a sealed one's is run as soon as it can be.
 import ./dairy { Dairy }
 import ./evidence { Reading }
 import ./morning { Analyzer, AnalyzerId, LoadId, Minute, Sample, SiloId }
+import ./turns { Turns }
 import ./verdict
 
 pub type Job = check(Sample) | control | repair
@@ -21,23 +25,30 @@ pub data Station {
 
 type Planner {
   dairy: read Dairy,
+  stations: [Station],
   now: Minute,
   free_at: List<Int?>,     // When each analyzer could take another sample, if ever.
   batch_sizes: List<Int>,  // How many samples it would then have read since its last control.
   running: Map<Sample, AnalyzerId> = Map(),
   queued: Set<Sample> = Set(),  // These are left for an analyzer that is busy now.
   started: List<Run> = [],
+  booked: Set<SiloId> = Set(),  // In order of their first milk.
+  turns: Turns,                 // It keeps one for each booked silo that is still open.
+  unbooked_turns: Int = 0,
 }
 
 fn Planner.new(dairy: Dairy, stations: [Station], now: Minute) -> Planner {
   var planner = Planner {
     dairy,
+    stations,
     now,
     free_at: List.filled(stations.size, none),
     batch_sizes: stations.map(station => station.batch.size),
+    turns: Turns.new(dairy.day, [], 0),
   }
 
   for at, station in stations { planner.prepare(AnalyzerId(at), station) }
+  planner.book_silos()
   planner
 }
 
@@ -62,24 +73,43 @@ pub fn plan(dairy: Dairy, stations: [Station], now: Minute) -> List<Run> {
   // An analyzer with nothing more to read runs its control at once, since milk is waiting for it.
   for at, station in stations {
     if planner.free_at[at] == now and not station.batch.is_empty() {
-      planner.start(AnalyzerId(at), :control, dairy.day.analyzers[at].minutes)
+      planner.request_control(AnalyzerId(at))
     }
   }
 
   planner.started
 }
 
-// The open silos that have milk, and either can't get any more or have reached `seal_by`.
+// The open silos that have milk, and can't get any more by `seal_by` or in time for their own test.
 pub fn silos_to_seal(dairy: Dairy, stations: [Station], now: Minute) -> Set<SiloId> {
   planner = Planner.new(dairy, stations, now)
-  is_last_call = dairy.day.seal_by is some(minute) and now >= minute
   var silos = Set<SiloId>()
-  for id: SiloId, silo in dairy.day.silos {
-    if dairy.silo(id) is not :filling or dairy.contents(id).is_empty() { continue }
-    if is_last_call or not silo.loads.any(load => planner.may_still_unload(load)) { silos.add(id) }
+
+  // A silo may wait until the latest turn that no earlier silo needs. It takes the earliest one
+  // that will do, to leave the later silos as long as it can.
+  var starts = copy planner.turns.kept
+  for id in planner.booked {
+    if dairy.silo(id) is not :filling { continue }
+    if planner.waits_until(id, deadline: starts[0]) is some(minute) {
+      starts.remove(starts.partition_point(start => start >= minute) - 1)
+    } else {
+      silos.add(id)
+    }
+  }
+
+  // A silo that can't be tested in time anyway stays open, so that tankers can empty.
+  for id: SiloId, _ in dairy.day.silos {
+    if dairy.silo(id) is not :filling or planner.booked.has(id) { continue }
+    if dairy.contents(id).is_empty() { continue }
+    if planner.waits_until(id, deadline: dairy.day.closes) is none { silos.add(id) }
   }
 
   silos
+}
+
+// The minute by which one of the open silos has to be sealed, or lose its test.
+pub fn last_call(dairy: Dairy, stations: [Station], now: Minute) -> Minute? {
+  Planner.new(dairy, stations, now).turns.kept.last()
 }
 
 // Works out when the analyzer is free, and starts any repair or control that is due.
@@ -97,6 +127,33 @@ fn Planner.prepare(edit self, id: AnalyzerId, station: Station) {
   } else {
     @free_at[Int(id)] = @now
   }
+}
+
+fn Planner.turns_left(self, id: AnalyzerId) -> Int {
+  from = @free_at[Int(id)] else return 0
+  turns.count(@dairy.day.analyzers[id], from, @batch_sizes[Int(id)], @dairy.day.closes)
+}
+
+fn first_milk(dairy: Dairy, silo: SiloId) -> Minute? {
+  dairy.day.silos[silo].loads
+    .filter_map(id => if dairy.place(id) is :unloaded(minute) { minute } else { none })
+    .min()
+}
+
+// Books the silos that have milk and no reading. If there are too few turns, they go to the silos
+// that got their milk first.
+fn Planner.book_silos(edit self) {
+  var untested = List<(Minute, SiloId)>()
+  for id: SiloId, _ in @dairy.day.silos {
+    if @dairy.silo(id) is :released(_) | :rejected(_) { continue }
+    minute = first_milk(@dairy, id) else continue
+    if @finding(:silo(id)) is :unknown { untested.push((minute, id)) }
+  }
+
+  left = List.filled_by(@stations.size, at => @turns_left(AnalyzerId(at)))
+  @booked = Set.of(untested.sorted_by(each => each.0).first_items(left.sum()).map(each => each.1))
+  @turns = Turns.new(@dairy.day, left, @booked.count(id => @dairy.silo(id) is :filling))
+  @unbooked_turns = left.sum() - @booked.size
 }
 
 // Counts the analyzer as busy until the job ends, and then for a control if its batch is full.
@@ -183,14 +240,20 @@ fn Planner.request(edit self, sample: Sample) {
     :within(_) | :over(_) => return
   }
 
+  is_booked = sample is :silo(silo) and @booked.has(silo)
+  if not is_booked and @unbooked_turns == 0 { return }
+
   day = @dairy.day
   var choices = List<(Int, AnalyzerId)>()
   for id: AnalyzerId, analyzer in day.analyzers {
-    if needs_conclusive and analyzer.kind is :quick { continue }
+    if (needs_conclusive and analyzer.kind is :quick) or not @turns.can_spare(id) { continue }
     if @confirmed_by(id, analyzer, @now) is some(minute) { choices.push((minute, id)) }
   }
 
   (_, best) = choices.min_by(((minute, id)) => (minute, day.analyzers[id].detects)) else return
+  @turns.use(best)
+  if not is_booked { @unbooked_turns -= 1 }
+
   minutes = day.analyzers[best].minutes
   free_at = @free_at[Int(best)] else panic("only an analyzer in service is chosen")
   if free_at == @now {
@@ -201,34 +264,84 @@ fn Planner.request(edit self, sample: Sample) {
   }
 }
 
-// Whether the load could unload by `seal_by` and closing time, if it had the analyzers to itself
-// and every result that isn't yet confirmed went its way.
-fn Planner.may_still_unload(self, id: LoadId) -> Bool {
+// Starts a control before it's due, unless that would cost a silo its turn. The control that
+// follows the silo's test then confirms the whole batch.
+fn Planner.request_control(edit self, id: AnalyzerId) {
+  analyzer = @dairy.day.analyzers[id]
+  if turns.count(analyzer, @now + analyzer.minutes, 0, @dairy.day.closes) < @turns_left(id) {
+    if not @turns.can_spare(id) { return }
+    @turns.use(id)
+  }
+
+  @start(id, :control, analyzer.minutes)
+}
+
+// How long the silo has to stay open, at the least, for the last of its loads that could unload by
+// the deadline. It's none if there's nothing to wait for.
+fn Planner.waits_until(self, id: SiloId, deadline: Minute) -> Int? {
+  seal_by = @dairy.day.seal_by else @dairy.day.closes
+  if @now >= seal_by { return none }
+  for load in reverse @dairy.day.silos[id].loads {
+    if @dairy.day.loads[load].arrives >= min(deadline, seal_by) { continue }
+    if @earliest_unloading(load) is some(minute) and minute <= deadline { return minute }
+  }
+
+  none
+}
+
+// When the load could unload, if it had the analyzers to itself and every result that isn't yet
+// confirmed went its way.
+fn Planner.earliest_unloading(self, id: LoadId) -> Int? {
   load = @dairy.day.loads[id]
-  if @dairy.place(id) is :unloaded(_) | :rejected(_) { return false }
-  if not @may_pass(:load(id), from: load.arrives) { return false }
+  if @dairy.place(id) is :unloaded(_) | :rejected(_) { return none }
+  var minute = max(@now + 1, try @earliest_pass(:load(id), from: load.arrives))
 
   limit = @dairy.day.limit
   total = load.liters()
   mixture = @finding(:load(id))
-  load.pickups.all(pickup => {
+  for pickup in load.pickups {
     own = verdict.finding(@dairy.book, :farm(pickup.farm), limit)
-    evidence.standing(own, mixture, pickup.liters, total, limit).is_cleared()
-      or @may_pass(:farm(pickup.farm), from: @now)
-  })
-}
 
-// Whether the sample's passing result is in or on its way, or there's still time to get one.
-fn Planner.may_pass(self, sample: Sample, from: Minute) -> Bool {
-  confirmed = verdict.finding(@dairy.book, sample, @dairy.day.limit)
-  if confirmed is :over(_) { return false }
-  if confirmed is :within(_) or @finding(sample) is :within(_) { return true }
-
-  deadline = @dairy.day.seal_by else @dairy.day.closes
-  for id: AnalyzerId, analyzer in @dairy.day.analyzers {
-    if confirmed is :suspect and analyzer.kind is :quick { continue }
-    if @confirmed_by(id, analyzer, from) is some(minute) and minute <= deadline { return true }
+    // A mixture that has yet to pass may turn out to clear the farm.
+    if own is :unknown and mixture is not :within(_) { continue }
+    if evidence.standing(own, mixture, pickup.liters, total, limit).is_cleared() { continue }
+    minute = max(minute, try @earliest_pass(:farm(pickup.farm), from: @now))
   }
 
-  false
+  minute
+}
+
+// When the sample could have a confirmed pass. It's none if that takes a test which no analyzer
+// could confirm by `seal_by` and closing time.
+fn Planner.earliest_pass(self, sample: Sample, from: Minute) -> Int? {
+  confirmed = verdict.finding(@dairy.book, sample, @dairy.day.limit)
+  if confirmed is :over(_) { return none }
+  if confirmed is :within(_) { return @now }
+  if @finding(sample) is :within(_) { return @awaited(sample).map(id => @next_control(id)).min() }
+
+  deadline = @dairy.day.seal_by else @dairy.day.closes
+  var earliest = deadline + 1
+  for id: AnalyzerId, analyzer in @dairy.day.analyzers {
+    if confirmed is :suspect and analyzer.kind is :quick { continue }
+    if @confirmed_by(id, analyzer, from) is some(minute) { earliest = min(earliest, minute) }
+  }
+
+  if earliest <= deadline { earliest } else { none }
+}
+
+// The analyzers that are reading the sample, or have a reading of it to confirm.
+fn Planner.awaited(self, sample: Sample) -> List<AnalyzerId> {
+  book = @dairy.book
+  var analyzers = book.entries_for(sample)
+    .filter(entry => book.status(entry) is :pending)
+    .map(entry => entry.analyzer)
+  if @running.get(sample) is some(id) { analyzers.push(id) }
+  analyzers
+}
+
+// The soonest that the analyzer could finish a control.
+fn Planner.next_control(self, id: AnalyzerId) -> Int {
+  minutes = @dairy.day.analyzers[id].minutes
+  run = @stations[Int(id)].run else return @now + minutes
+  if run.job is :control { run.ends } else { run.ends + minutes }
 }

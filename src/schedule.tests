@@ -141,6 +141,30 @@ test "a slow analyzer takes a sample once the queue for a quick one is longer th
   expect first_jobs(crowded_dairy(day), 2) == [:check(north), :check(last)]
 }
 
+// Whether N, which has milk and a load waiting, is sealed at 08:20 while a slow analyzer is reading
+// this sample. A quick one is idle, so its last minute is 08:50.
+fn is_sealed_while_reading(sample: Sample, ends: Minute) -> Bool {
+  var day = crowded_day()
+  day.analyzers[1].minutes = 20
+  var dairy = Dairy.new(day)
+  dairy.record_reading(AnalyzerId(0), :load(LoadId(0)), :undetected(1))
+  dairy.record_control(AnalyzerId(0), true)
+  dairy.admit(LoadId(0))
+  dairy.settle_load(LoadId(0), 370)
+  dairy.admit(LoadId(1))
+  busy = Station { run: Run { analyzer: AnalyzerId(1), job: :check(sample), ends } }
+  silos_to_seal(dairy, [idle, busy, faulty, faulty, faulty], 500).has(SiloId(0))
+}
+
+test "a silo waits for a load that is being read only if its control could be done in time" {
+  expect not is_sealed_while_reading(:load(LoadId(1)), 510)
+  expect is_sealed_while_reading(:load(LoadId(1)), 511)
+}
+
+test "a silo still waits for a load whose mixture could clear a farm sooner than its own sample" {
+  expect not is_sealed_while_reading(byrne, 520)
+}
+
 // A is busy until 06:05, and B is idle. Three mixtures have failed, and two of them are Kelly's.
 fn jobs_for_shared_farm(minutes_on_b: Int) -> List<Job> {
   var day = crowded_day()

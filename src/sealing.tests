@@ -63,6 +63,52 @@ test "a silo whose first milk comes too late for its test still takes loads" {
     == "loads 08:55 08:58, silos held, ends 08:58"
 }
 
+// N waits for a load that the second analyzer passes at 08:50. The first has read two loads for E
+// by 08:47, and is then idle, with a third to come.
+const busy_end: List<(Str, Str)> = [
+  ("06:00", "N"),
+  ("08:37", "E"),
+  ("08:38", "N"),
+  ("08:42", "E"),
+  ("08:48", "E"),
+]
+
+test "neither a load nor an early control takes the time that a silo needs" {
+  expect outcome(morning_of([5, 6], busy_end))
+    == "loads 06:10 09:00 08:50 09:00 held, silos 09:00 held, ends 09:00"
+}
+
+test "an analyzer isn't kept idle for a silo that another could test just as late" {
+  expect outcome(morning_of([5, 5], busy_end))
+    == "loads 06:10 08:52 08:48 08:52 held, silos 08:58 held, ends 08:58"
+}
+
+test "of two silos that would both need the last turn, the one with the later milk doesn't wait" {
+  (first, second) = each(("N", "S"), ("S", "N"))
+  loads = [("06:00", first), ("06:20", second), ("08:40", "N"), ("08:40", "S")]
+  expect outcome(morning_of([5], loads))
+    == "loads 06:10 06:30 late late, silos 09:00 06:40, ends 09:00"
+}
+
+test "a silo may wait for the last turn if the silo ahead of it will be done by then" {
+  expect outcome(morning_of([5], [("06:00", "N"), ("06:20", "S"), ("07:00", "N"), ("08:40", "S")]))
+    == "loads 06:10 06:30 07:10 08:50, silos 07:20 09:00, ends 09:00"
+}
+
+test "a silo that gets its first milk in another's last minute doesn't take its turn" {
+  expect outcome(morning_of([5], [("06:00", "N"), ("08:35", "S"), ("08:36", "N")]))
+    == "loads 06:10 08:50 08:50, silos 09:00 held, ends 09:00"
+}
+
+test "a failed control or a positive screen near closing time can still leave a silo held" {
+  simulation = each(
+    `"simulation": {"faults": [{"analyzer": "A0", "from": "08:51", "reads": "low"}]}, `,
+    `"simulation": {"silos": {"N": 2}}, `,
+  )
+  expect outcome(morning_of([5], [("06:00", "N"), ("08:40", "N")], simulation))
+    == "loads 06:10 08:50, silos held, ends 09:00"
+}
+
 // Each silo gets its test if there was time for it, after those of the silos that got milk earlier,
 // when its first milk came or else when the last control failed.
 fn expect_no_test_lost(source: Str) {
@@ -93,7 +139,9 @@ test "unless a control fails, a silo never loses its test by waiting for more mi
   }
 }
 
-test "no silo loses its test to a long queue of loads or to other silos" (seed: u64) {
+test "on a busy morning, no silo loses its test, and none shuts out a load that passes in time" (
+  seed: u64,
+) {
   var rng = random.new(seed)
   minutes = List.filled_by(1 + rng.below(4), _ => 1 + rng.below(8))
   silos = 1 + rng.below(8)
@@ -102,5 +150,14 @@ test "no silo loses its test to a long queue of loads or to other silos" (seed: 
     1 + rng.below(40),
     _ => (clock_time(first + rng.below(9 * 60 - first)), "S{rng.below(silos)}"),
   )
-  expect_no_test_lost(morning_of(minutes, loads.map(load => (load.0[..], load.1[..]))))
+  source = morning_of(minutes, loads.map(load => (load.0[..], load.1[..])))
+  expect_no_test_lost(source)
+
+  (result, events) = run_text(source)
+  history = History { day: result.day, events }
+  for id: LoadId, load in result.day.loads {
+    if result.place(id) is :waiting and result.silo(load.silo) is not :filling {
+      expect not history.had_passed(id, history.last_minute(load.silo))
+    }
+  }
 }

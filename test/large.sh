@@ -47,3 +47,10 @@ code=0
 [ "$code" = 1 ] || { echo "expected exit code 1, but got $code"; exit 1; }
 grep -q 'FAILS its control' out
 tail -n 4 out | tr -d , | awk '{ print $1, $2, $3 }' | diff expected -
+
+# If the lab closes while tankers are still coming, every silo that has milk is still released.
+sed 's/"23:59"/"04:50"/' large.json > short.json
+code=0
+"$PROGRAM" --quiet short.json > out || code=$?
+[ "$code" = 1 ] || { echo "expected exit code 1, but got $code"; exit 1; }
+[ "$(grep -c '^  S[0-9]*: released' out)" = 9 ] && [ "$(grep -c '^  S[0-9]*: empty' out)" = 21 ]
