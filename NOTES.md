@@ -5,7 +5,8 @@ SPEC.md is a brief, so these were decided here. Where there was a choice, the sa
 - **May milk move on a result that a control could still void?** No. A result counts only once the same analyzer has passed its next control. That costs a tanker a few minutes, and no milk ever has to be recalled.
 - **Is a load a tanker or a compartment?** A compartment. A clean one unloads even if the next one on its tanker is waiting or rejected.
 - **Is a load rejected if one farm is over the limit, but the mixture isn't?** Yes. Dilution doesn't make milk acceptable.
-- **How long does a silo wait for its loads?** For as long as one of them could still unload, up to `seal_by` if the file gives it. So without it, a tanker that unloads just before closing time can leave a silo of clean milk held. The alternative is to seal each silo while there's still time to test it, and leave that tanker full.
+- **When several silos are waiting, which may wait longest?** The one that got its milk first, if it has a load that needs the time. A later silo gets the latest turn that is left, and doesn't wait for a load that would miss it. If two got milk in the same minute, the first is the one whose first tanker came first.
+- **Is time kept for a silo's second test, after a positive screen?** No. It goes ahead of the loads, but can't take the time of another silo's first test. The alternative is to seal every silo early enough for a conclusive test, which shuts out more clean loads.
 - **Whose rules say that two names differ only in case?** Unicode's default ones. So "Weiß" and "Weiss" are refused together, since both are "WEISS", while the Turkish "İpek" and "ipek" are two names.
 - **When is milk "released"?** When its silo is. Milk that has unloaded into a silo that hasn't passed is still held.
 
@@ -18,18 +19,22 @@ SPEC.md is a brief, so these were decided here. Where there was a choice, the sa
 6. Released, rejected and held liters equal the liters collected.
 7. Given a conclusive analyzer and enough time, no milk is left held, unless it missed its silo's `seal_by`.
 8. No accepted morning has two spellings of one name.
+9. Unless a control fails, a silo never loses its own test by waiting for more milk.
+10. Sealing a silo sooner never moves any milk on less evidence.
 
 ## Other rules
 - Milk that is exactly at the limit passes.
 - A farm has one sample for the morning, however many loads its milk is in, and its result counts for all of them. A clean mixture clears a farm for that load only.
 - A farm's own positive screen outranks a clean mixture. From the control that confirms it until a conclusive test settles it, it holds that farm's waiting loads, and any unreleased silo that has its milk.
 - A positive screen holds nothing until its control confirms it, so a load whose mixture has cleared that farm can still move in those minutes.
-- Sealed silos are tested first, then loads in order of arrival, and then farms that are only needed for tracing. A farm that holds up a silo or a load is tested with it. A sample goes to the analyzer that would answer first, counting the controls that it has to run on the way, and on a tie to the more sensitive one.
+- Within the time that isn't kept for silos, sealed silos are tested first, then loads in order of arrival, and then farms that are only needed for tracing. A farm that holds up a silo or a load is tested with it. A sample goes to the analyzer that would answer first, counting the controls that it has to run on the way, and on a tie to the more sensitive one.
 - Further tests are started on an unconfirmed result, though no milk moves on it.
-- An analyzer runs its control early only when it has nothing else to read, and starts no sample that a control couldn't confirm by closing time.
+- An analyzer runs its control early only when it has nothing else to read, and starts no sample that a control couldn't confirm by closing time. If an early control would take a silo's time, the batch waits for the control after that silo's test.
 - A tanker's wait for a control has no limit.
-- A silo doesn't wait for a load with a farm that is known to be over the limit, or one that needs a test which no analyzer could confirm by `seal_by` or closing time. Each test is judged alone, as if there were no queue.
-- A load that passes in the minute of `seal_by` still unloads. A silo that is empty then is sealed as soon as it has milk.
+- A silo's last minute is the last in which it could be read, and that reading confirmed, by closing time. That counts the runs in progress, the controls that are due and the other silos that need a test, and supposes that the controls to come are good and the silo reads clean. No other sample may take that time, nor may a silo that got its first milk later.
+- A silo doesn't wait for a load with a farm that is known to be over the limit, one that needs a test which no analyzer could confirm by `seal_by`, or one that couldn't pass by the silo's last minute. Each test is judged alone, as if there were no queue.
+- A silo that no analyzer could test in time anyway takes loads until `seal_by` or closing time, so that tankers can empty.
+- A load that passes in the minute of `seal_by`, or in its silo's last minute, still unloads. A silo that is empty at `seal_by` is sealed as soon as it has milk.
 - A load that passes after its silo was sealed stays on its tanker, and is held. Unloading takes no time, and a silo has no capacity limit.
 - A tanker that comes before opening is let in at opening. One that hasn't arrived counts as collected and held.
 - After Ctrl-C, the report is of the last minute whose work was finished.

@@ -17,6 +17,7 @@ It exits with 0 if all the milk was released, 1 if any was rejected or is held, 
 - A **load** is one compartment. It unloads when its own sample has passed and every farm in it is cleared. It's rejected if it, or any farm in it, is over the limit.
 - A clean mixture **clears a farm** only if that farm would be within the limit even if all the residue that the test could have missed were its own. With a limit of 4 and a test that detects 1, that takes a quarter of the load. A smaller farm has its own sample tested.
 - A **silo** is sealed and sampled once no more of the loads bound for it can unload in time. Its milk is released when that sample passes.
+- A silo with milk waits for more only while it could still be tested by closing time, and no other sample may take that time from it. A load that passes later is held on its tanker. A failed control or a positive screen near closing time can still leave a silo held, and so can first milk that comes too late for a test.
 - When a load or a silo fails, each of its farms is tested. If they're all within the limit, the tank itself is the source.
 
 ## The morning's file
@@ -26,7 +27,7 @@ It's JSON, like [examples/tuesday.json](examples/tuesday.json). Times are `HH:MM
 |-|-|
 | `opens`, `closes` | The lab's hours. Milk that isn't decided by closing time is held. |
 | `limit` | The most residue that milk may have. |
-| `seal_by` (optional) | A silo with milk in it waits no longer than this for more. Set it if a late tanker or a long queue shouldn't hold up the rest. |
+| `seal_by` (optional) | A silo with milk in it waits no longer than this for more. It can only seal a silo sooner than closing time would. Set it if a late tanker or a long queue shouldn't delay the rest. |
 | `analyzers` | Each has a `name`, a `kind` (`quick` or `conclusive`), the level that it `detects`, and the `minutes` that a sample or a control takes. It runs at most `control_every` samples between controls (4 by default). After a failed control it's back in `repair_minutes`, or never if that's left out. |
 | `tankers` | Each has a `name`, the time that it `arrives`, and `compartments`. A compartment has the `silo` that it's bound for, and the liters from each of its `farms`. Mallow's second compartment is the load `Mallow/2`. |
 | `simulation` (optional) | What the lab has to find out. `farms` gives the residue in a farm's milk, by name. `loads` and `silos` give what a dirty tank adds. Each of the `faults` names an `analyzer` that `reads` `low` or `high`, `from` a time until it's repaired. |
@@ -42,12 +43,13 @@ Proved, for every input:
 - **Final decisions.** An unloading, a release or a rejection is never taken back, and no silo is opened again.
 - **Liters.** Each liter is counted once, under its load's fate, so released, rejected and held liters add up to the liters collected. Printing them is only tested.
 - **Blame.** A trace blames exactly the farms in that milk whose own samples have a confirmed measurement over the limit. It blames the tank exactly when every farm is cleared by its own sample. Which loads the report traces, and its wording, are only tested.
+- **Time left.** The count of how many more samples one analyzer can read and confirm by closing time is exact. Keeping that time for the silos is only tested.
 - **Names.** No accepted morning has two farms, two silos or two analyzers whose names have the same `unicode.name_key`, and that check refuses no other names. That tankers get the same check, and that the key ignores just case and the encoding of accents, are only tested.
 
 Only tested, by examples and on generated mornings that are compared with their true residues. Those have up to six loads and six farms, three different limits, shared tankers, early arrivals and `seal_by`.
 - Reading the file, the simulated milk and faults, the wording and figures of the log and the report, and the exit code.
 - That, given a conclusive analyzer and enough time, only milk that missed `seal_by` is held, and every farm in a failed mixture is checked.
-- When tankers are let in and silos are sealed: a silo doesn't wait for a late tanker that has no chance, and shuts out no load that passes in time.
+- When tankers are let in and silos are sealed: unless a control fails, a silo never loses its test by waiting. It doesn't wait for a late tanker that has no chance, and shuts out no load that passes in time. The first and last of these are also tried on clean mornings with up to 40 tankers and 8 silos.
 - The order in which samples are run. A queue of clean loads is read as early as the analyzers allow, but the schedule is a rule of thumb, and may not be the fastest.
 - That the order and timing of the analyzers' tasks don't change the outcome, and that Ctrl-C never leaves a minute half done.
 - A day with 90,000 farms and 250 analyzers, which takes a few seconds. It can take half a minute if most of the milk screens positive.
