@@ -2,12 +2,11 @@
 
 ## Open questions
 SPEC.md is a brief, so these were decided here. Where there was a choice, the safer one was taken.
+- **Which is a spare's "first tanker", when two silos get their first milk in the same minute?** The one that brought that milk, since none is bound for a spare. The list's order doesn't break the tie.
+- **Is an earlier spare sealed if it gets its first milk in the same minute as a later one takes a load?** Yes, whichever load chose first. What counts is that it has milk once that minute's loads have unloaded.
 - **May milk move on a result that a control could still void?** No. A result counts only once the same analyzer has passed its next control. That costs a tanker a few minutes, and no milk ever has to be recalled.
 - **Is a load a tanker or a compartment?** A compartment. A clean one unloads even if the next one on its tanker is waiting or rejected.
 - **Is a load rejected if one farm is over the limit, but the mixture isn't?** Yes. Dilution doesn't make milk acceptable.
-- **When several silos are waiting, which may wait longest?** The one that got its milk first, if it has a load that needs the time. A later silo gets the latest turn that is left, and doesn't wait for a load that would miss it. If two got milk in the same minute, the first is the one whose first tanker came first.
-- **Is time kept for a silo's second test, after a positive screen?** No. It goes ahead of the loads, but can't take the time of another silo's first test. The alternative is to seal every silo early enough for a conclusive test, which shuts out more clean loads.
-- **Whose rules say that two names differ only in case?** Unicode's default ones. So "Weiß" and "Weiss" are refused together, since both are "WEISS", while the Turkish "İpek" and "ipek" are two names.
 - **When is milk "released"?** When its silo is. Milk that has unloaded into a silo that hasn't passed is still held.
 
 ## Rules that must always hold
@@ -17,10 +16,13 @@ SPEC.md is a brief, so these were decided here. Where there was a choice, the sa
 4. Nobody's milk is rejected without a conclusive result over the limit, for that milk or for a farm in it.
 5. When a mixture fails, every farm that went into it is checked.
 6. Released, rejected and held liters equal the liters collected.
-7. Given a conclusive analyzer and enough time, no milk is left held, unless it missed its silo's `seal_by`.
+7. Given a conclusive analyzer and enough time, no milk is left held, unless it missed its silo's `seal_by` or there was no room for it.
 8. No accepted morning has two spellings of one name.
 9. Unless a control fails, a silo never loses its own test by waiting for more milk.
 10. Sealing a silo sooner never moves any milk on less evidence.
+11. No silo ever holds more than its capacity.
+12. Milk is released, rejected, held in doubt and traced with the silo that it really went into.
+13. A load that has passed is never left on its tanker while a silo that it may use is unsealed and has room for it.
 
 ## Other rules
 - Milk that is exactly at the limit passes.
@@ -32,13 +34,21 @@ SPEC.md is a brief, so these were decided here. Where there was a choice, the sa
 - An analyzer runs its control early only when it has nothing else to read, and starts no sample that a control couldn't confirm by closing time. If an early control would take a silo's time, the batch waits for the control after that silo's test.
 - A tanker's wait for a control has no limit.
 - A silo's last minute is the last in which it could be read, and that reading confirmed, by closing time. That counts the runs in progress, the controls that are due and the other silos that need a test, and supposes that the controls to come are good and the silo reads clean. No other sample may take that time, nor may a silo that got its first milk later.
-- A silo doesn't wait for a load with a farm that is known to be over the limit, one that needs a test which no analyzer could confirm by `seal_by`, or one that couldn't pass by the silo's last minute. Each test is judged alone, as if there were no queue.
+- When several silos are waiting, the one that got its milk first may wait longest, if it has a load that needs the time. A later silo gets the latest turn that is left, and doesn't wait for a load that would miss it. If two got milk in the same minute, the first is the one whose first tanker came first.
+- No time is kept for a silo's second test, after a positive screen. It goes ahead of the loads, but can't take the time of another silo's first test.
+- A silo doesn't wait for a load that no longer fits in it, one with a farm that is known to be over the limit, one that needs a test which no analyzer could confirm by `seal_by`, or one that couldn't pass by the silo's last minute. Each test is judged alone, as if there were no queue.
 - A silo that no analyzer could test in time anyway takes loads until `seal_by` or closing time, so that tankers can empty.
+- A spare is a listed silo that no compartment names. One with milk waits for any load that could still pass and would fit, wherever that load is bound. `seal_by` doesn't apply to it, and the rules about closing time do.
+- When a load goes into a spare, each earlier spare in the list that has milk is sealed in that minute, once that minute's loads have unloaded, even if it's too late to test it. One that is empty stays open.
 - A load that passes in the minute of `seal_by`, or in its silo's last minute, still unloads. A silo that is empty at `seal_by` is sealed as soon as it has milk.
-- A load that passes after its silo was sealed stays on its tanker, and is held. Unloading takes no time, and a silo has no capacity limit.
+- In the minute that a load passes, it unloads into its own silo if that's unsealed and it fits, and otherwise into the first spare in the list that's unsealed and where it fits. With nowhere to go, it's held on its tanker. Unloading takes no time, a load is never split, and a silo is never filled twice.
+- Loads that pass in the same minute choose in order of arrival, and then in the file's order. A load is tested whether or not there's room for it, and no room is kept for one that hasn't passed.
+- Without a list of silos, there's no spare, and a silo has no capacity limit.
 - A tanker that comes before opening is let in at opening. One that hasn't arrived counts as collected and held.
 - After Ctrl-C, the report is of the last minute whose work was finished.
 - A simulated fault lasts until it's repaired, so the next control always catches it.
 - A simulated mixture's residue is rounded up to 0.01 µg/kg, once.
 - A file is refused if it has an unknown field, a name with a space of any kind at either end, a name in `simulation` that isn't in the morning, an empty tanker or compartment, two tankers or analyzers with one name, or an analyzer that can't detect residue at the limit.
+- A file is refused if its list has a silo twice or lacks one that a compartment names, or if a compartment has no `silo` and there's no spare.
 - A file is also refused if two farms, two silos, two tankers or two analyzers have names that differ only in case or in how an accent is encoded, and the message gives both spellings. "Sean" and "Seán" are two names, a farm may share its name with a tanker or a silo, and names print as they were written.
+- Case follows Unicode's default rules. So "Weiß" and "Weiss" are refused together, since both are "WEISS", while the Turkish "İpek" and "ipek" are two names.
