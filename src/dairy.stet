@@ -4,19 +4,29 @@ import ./logbook { Logbook }
 import ./morning { AnalyzerId, LoadId, Minute, Morning, Sample, SiloId }
 import ./verdict { has_passed, is_condemned, is_shown_clean, is_shown_over, may_unload }
 
-pub type Place = on_road | waiting | unloaded(Minute) | rejected(Minute)
+pub type Place = on_road | waiting | unloaded(Minute, into: SiloId) | rejected(Minute)
 
 // A silo is sampled once it's sealed, and takes no more milk after that.
 pub type SiloState = filling | sealed | released(Minute) | rejected(Minute)
+
+// What has been pumped into a silo. The loads are in order of arrival.
+data Stock { loads: List<LoadId> = [] }
 
 pub type Dairy {
   pub readonly day: Morning,
   pub readonly book: Logbook,
   pub readonly places: List<Place>,  // One for each load.
   pub readonly silos: List<SiloState>,
+  stocks: List<Stock>,  // One for each silo.
 }
   claim @places.size == @day.loads.size and @silos.size == @day.silos.size
+  claim @stocks.size == @day.silos.size
   claim @day.are_silos_linked()
+
+  // A silo's stock is the loads that went into it.
+  claim every silo: SiloId, _ in @day.silos {
+    every id: LoadId { @stocks[Int(silo)].loads.has(id) == @is_in_silo(id, silo) }
+  }
 
   // Only a conclusive analyzer's result can reject milk or settle a positive screen, and no result
   // shows milk to be cleaner than its analyzer could tell.
@@ -35,7 +45,7 @@ pub type Dairy {
 
   // No load is unloaded or rejected without the evidence for it.
   claim every id: LoadId {
-    if @places.get(Int(id)) is some(:unloaded(_)) {
+    if @places.get(Int(id)) is some(:unloaded(_, _)) {
       has_passed(@book, id, @day.loads[id], @day.limit)
     }
   }
@@ -51,9 +61,8 @@ pub type Dairy {
   }
   claim every id: SiloId {
     if @silos.get(Int(id)) is some(:rejected(_)) {
-      is_shown_over(@book, :silo(id), @day.limit) or any load in @day.silos[id].loads {
-        @places.get(Int(load)) is some(:unloaded(_))
-          and is_condemned(@book, load, @day.loads[load], @day.limit)
+      is_shown_over(@book, :silo(id), @day.limit) or any load: LoadId, milk in @day.loads {
+        @is_in_silo(load, id) and is_condemned(@book, load, milk, @day.limit)
       }
     }
   }
@@ -62,7 +71,7 @@ pub type Dairy {
   claim every method { identical(@day, old @day) }
   claim every method {
     every at, place in old @places {
-      if place is :unloaded(_) | :rejected(_) { @places.get(at) == place }
+      if place is :unloaded(_, _) | :rejected(_) { @places.get(at) == place }
     }
   }
   claim every method {
@@ -78,8 +87,8 @@ pub type Dairy {
   // Milk doesn't move while there's any doubt about it, and none is added to a sealed silo.
   claim every method {
     every id: LoadId, load in @day.loads {
-      if @is_in_silo(id, load.silo) and not (old self).is_in_silo(id, load.silo) {
-        may_unload(@book, id, load, @day.limit) and (old self).is_filling(load.silo)
+      if @places.get(Int(id)) is some(:unloaded(_, silo)) and not (old self).is_in_silo(id, silo) {
+        may_unload(@book, id, load, @day.limit) and (old self).is_filling(silo)
       }
     }
   }
@@ -94,7 +103,8 @@ pub fn Dairy.new(take day: Morning) -> Dairy {
 
   places = List.filled(day.loads.size, Place.on_road)
   silos = List.filled(day.silos.size, SiloState.filling)
-  Dairy { day, book: Logbook.new(), places, silos }
+  stocks = List.filled(day.silos.size, Stock {})
+  Dairy { day, book: Logbook.new(), places, silos, stocks }
 }
 
 pub fn Dairy.place(self, id: LoadId) -> Place { @places[Int(id)] }
@@ -102,7 +112,7 @@ pub fn Dairy.place(self, id: LoadId) -> Place { @places[Int(id)] }
 pub fn Dairy.silo(self, id: SiloId) -> SiloState { @silos[Int(id)] }
 
 pub spec fn Dairy.is_in_silo(self, id: LoadId, silo: SiloId) -> Bool {
-  @places.get(Int(id)) is some(:unloaded(_)) and @day.loads.get(Int(id))?.silo == silo
+  @places.get(Int(id)) is some(:unloaded(_, into)) and into == silo
 }
 
 pub spec fn Dairy.is_filling(self, id: SiloId) -> Bool { @silos.get(Int(id)) is some(:filling) }
@@ -117,10 +127,10 @@ pub spec fn Dairy.may_release(self, silo: SiloId) -> Bool {
 }
 
 // The loads that have been pumped into a silo.
-pub fn Dairy.contents(self, silo: SiloId) -> List<LoadId> {
+pub fn Dairy.contents(self, silo: SiloId) -> [LoadId] {
   claim every id: LoadId { result.has(id) == @is_in_silo(id, silo) }
 
-  @day.silos[silo].loads.filter(id => @place(id) is :unloaded(_))
+  @stocks[Int(silo)].loads
 }
 
 pub fn Dairy.record_reading(edit self, analyzer: AnalyzerId, sample: Sample, reading: Reading) {
@@ -148,12 +158,16 @@ pub fn Dairy.settle_load(edit self, id: LoadId, now: Minute) {
   claim (@place(id) is :rejected(_)) == is_condemned(@book, id, @day.loads[id], @day.limit)
 
   // Nor is one that it clears, unless its silo's sample has already been taken.
-  claim (@place(id) is :unloaded(_))
+  claim (@place(id) is :unloaded(_, _))
     == (may_unload(@book, id, @day.loads[id], @day.limit) and @is_filling(@day.loads[id].silo))
 
   load = @day.loads[id]
   match verdict.for_load(@book, id, load, @day.limit) {
-    :pass => if @silo(load.silo) is :filling { @places[Int(id)] = :unloaded(now) }
+    :pass => if @silo(load.silo) is :filling {
+      @places[Int(id)] = :unloaded(now, load.silo)
+      edit stock = @stocks[Int(load.silo)]
+      stock.loads.insert(stock.loads.partition_point(other => Int(other) < Int(id)), id)
+    }
     :reject => @places[Int(id)] = :rejected(now)
     :wait => {}
   }
@@ -185,22 +199,28 @@ pub fn Dairy.settle_silo(edit self, id: SiloId, now: Minute) {
 
 pub type Fate = released | rejected | held
 
-// Milk that has unloaded shares the fate of its silo.
+// Milk that has unloaded shares the fate of the silo that it went into.
 pub fn Dairy.fate(self, id: LoadId) -> Fate {
   spec load = @day.loads[id]
   claim if result is :released {
-    has_passed(@book, id, load, @day.limit) and is_shown_clean(@book, :silo(load.silo), @day.limit)
+    has_passed(@book, id, load, @day.limit)
+      and @place(id) is :unloaded(_, silo)
+      and is_shown_clean(@book, :silo(silo), @day.limit)
   }
 
-  claim (result is :released) == (@place(id) is :unloaded(_) and @silo(load.silo) is :released(_))
+  claim (result is :released) == (@place(id) is :unloaded(_, silo) and @silo(silo) is :released(_))
   claim (result is :rejected)
     == (@place(id) is :rejected(_)
-      or (@place(id) is :unloaded(_) and @silo(load.silo) is :rejected(_)))
+      or (@place(id) is :unloaded(_, silo) and @silo(silo) is :rejected(_)))
 
-  match (@place(id), @silo(@day.loads[id].silo)) {
-    (:unloaded(_), :released(_)) => :released
-    (:unloaded(_), :rejected(_)) | (:rejected(_), _) => :rejected
-    (:unloaded(_), :filling | :sealed) | (:on_road | :waiting, _) => :held
+  match @place(id) {
+    :unloaded(_, silo) => match @silo(silo) {
+      :released(_) => :released
+      :rejected(_) => :rejected
+      :filling | :sealed => :held
+    }
+    :rejected(_) => :rejected
+    :on_road | :waiting => :held
   }
 }
 

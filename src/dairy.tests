@@ -41,7 +41,7 @@ fn half_done() -> Dairy {
 test "milk in a silo is held until the silo is decided" {
   var dairy = half_done()
   dairy.settle_silo(north, 410)
-  expect dairy.places == [:unloaded(400), :rejected(400), :waiting]
+  expect dairy.places == [:unloaded(400, north), :rejected(400), :waiting]
   expect dairy.tally() == Tally { rejected: 20, held: 103 }
 }
 

@@ -8,9 +8,7 @@ import ./verdict
 pub data History { day: Morning, events: List<(Minute, Event)> }
 
 pub fn History.first_milk(self, silo: SiloId) -> Minute? {
-  @events.first_where(
-    ((_, event)) => event is :moved(id, :unloaded(_)) and @day.loads[id].silo == silo
-  )?.0
+  @events.first_where(((_, event)) => event is :moved(_, :unloaded(_, into)) and into == silo)?.0
 }
 
 pub fn History.sealed_at(self, silo: SiloId) -> Minute? {

@@ -45,7 +45,7 @@ spec fn is_load_overdue(dairy: Dairy, id: LoadId, now: Minute) -> Bool {
     :on_road => load.arrives <= now
     :waiting => is_condemned(dairy.book, id, load, dairy.day.limit)
       or (may_unload(dairy.book, id, load, dairy.day.limit) and dairy.is_filling(load.silo))
-    :unloaded(_) | :rejected(_) => false
+    :unloaded(_, _) | :rejected(_) => false
   }
 }
 

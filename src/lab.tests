@@ -15,6 +15,8 @@ const two_loads = `
   }
   `
 
+const north = SiloId(0)
+
 fn simulating(simulation: Str) -> Text { two_loads.replace(`{}`, simulation) }
 
 fn sealing_by(time: Str) -> Text {
@@ -23,7 +25,8 @@ fn sealing_by(time: Str) -> Text {
 
 test "a clean load unloads after one run and one control, and its silo follows the last load" {
   (result, _) = run_text(two_loads)
-  expect result.places == [:unloaded(370), :unloaded(430)] and result.silos == [:released(440)]
+  expect result.places == [:unloaded(370, north), :unloaded(430, north)]
+    and result.silos == [:released(440)]
 }
 
 test "a blind analyzer's pass is voided, and a load that can't be decided doesn't hold up its silo" {
@@ -38,7 +41,7 @@ test "a blind analyzer's pass is voided, and a load that can't be decided doesn'
 
 test "a silo doesn't wait for a tanker that is due after closing time" {
   (result, _) = run_text(two_loads.replace("07:00", "09:01"))
-  expect result.places == [:unloaded(370), :on_road] and result.silos == [:released(380)]
+  expect result.places == [:unloaded(370, north), :on_road] and result.silos == [:released(380)]
 }
 
 test "a silo doesn't wait for a tanker that would leave no time for its test" {
@@ -50,23 +53,23 @@ test "a silo doesn't wait for a tanker that would leave no time for its test" {
 test "a load that passes at seal_by gets into its silo, and one that passes a minute later doesn't" {
   expect run_text(sealing_by("07:10")).0.tally() == Tally { released: 120 }
   (result, _) = run_text(sealing_by("07:09"))
-  expect result.places == [:unloaded(370), :waiting]
+  expect result.places == [:unloaded(370, north), :waiting]
   expect result.tally() == Tally { released: 100, held: 20 }
 }
 
 test "a silo that is empty at seal_by is sealed as soon as it has milk" {
   (result, _) = run_text(sealing_by(each("05:00", "06:00", "06:09")))
-  expect result.places == [:unloaded(370), :waiting] and result.silos == [:released(380)]
+  expect result.places == [:unloaded(370, north), :waiting] and result.silos == [:released(380)]
 }
 
 test "a tanker that comes before opening is tested at opening" {
   (result, _) = run_text(two_loads.replace(`"arrives": "06:00"`, `"arrives": "00:00"`))
-  expect result.places == [:unloaded(370), :unloaded(430)]
+  expect result.places == [:unloaded(370, north), :unloaded(430, north)]
 }
 
 test "a tanker that is due too late to be tested is let in, but its silo doesn't wait for it" {
   (result, _) = run_text(two_loads.replace("07:00", each("08:51", "08:55", "09:00")))
-  expect result.places == [:unloaded(370), :waiting] and result.silos == [:released(380)]
+  expect result.places == [:unloaded(370, north), :waiting] and result.silos == [:released(380)]
 }
 
 test "a silo is sealed in its last minute even if nothing else happens then" {
@@ -137,7 +140,7 @@ test "a load doesn't wait behind another analyzer's control while one that is qu
         {"silo": "N", "farms": {"Byrne": 100}}, {"silo": "S", "farms": {"Walsh": 20}}]}]
     }
     `)
-  expect result.places == [:unloaded(370), :unloaded(376)]
+  expect result.places == [:unloaded(370, north), :unloaded(376, SiloId(1))]
 }
 
 // The rest compares the lab with the true residues. This is a load's liters times its level, in
@@ -168,9 +171,9 @@ fn expect_no_harm(sketch: Sketch, result: Dairy) {
   outcomes = sketch.outcomes(result)
   for (load, place, fate) in outcomes {
     if place is :rejected(_) { expect sketch.is_bad(load) }
-    if place is not :unloaded(_) { continue }
-    expect not sketch.is_bad(load)
-    contents = outcomes.filter(other => other.0.silo == load.silo and other.1 is :unloaded(_))
+    :unloaded(_, silo) = place else continue
+    expect not sketch.is_bad(load) and result.day.silos[silo].name == "S{load.silo}"
+    contents = outcomes.filter(other => other.1 is :unloaded(_, into) and into == silo)
     is_bad = sketch.is_silo_bad(load.silo, contents.map(other => other.0))
     if fate is not :held { expect (fate is :rejected) == is_bad }
   }
@@ -237,8 +240,8 @@ fn Sketch.sealing_time(self, result: Dairy, silo: SiloId) -> Int? {
   for (id, load) in @loads(result.day) {
     if result.day.loads[id].silo != silo or opens + load.arrives > result.day.closes { continue }
     place = result.place(id)
-    if place is :unloaded(minute) { unloadings.push(minute) }
-    decisions.push(if place is :unloaded(minute) | :rejected(minute) { minute } else { none })
+    if place is :unloaded(minute, _) { unloadings.push(minute) }
+    decisions.push(if place is :unloaded(minute, _) | :rejected(minute) { minute } else { none })
   }
 
   first_milk = try unloadings.min()
@@ -277,7 +280,7 @@ test "tankers are let in on time, and a silo is sealed on time, or earlier if th
     expect due is none or due is some(time) and minute < time
     deadline = min(day.seal_by else day.closes, history.last_minute(silo))
     for id in day.silos[silo].loads {
-      if result.place(id) is :unloaded(_) { continue }
+      if result.place(id) is :unloaded(_, _) { continue }
       expect not history.had_passed(id, deadline)
     }
   }
@@ -312,7 +315,7 @@ test "a silo waits for a late tanker only if it unloads, or the lab learns too l
   )
   (result, events) = run_text(with_tanker(source, arrives, each(0..4), farm))
   late = LoadId(result.day.loads.size - 1)
-  had_a_chance = result.place(late) is :unloaded(_)
+  had_a_chance = result.place(late) is :unloaded(_, _)
     or events.any(((minute, event)) => minute > arrives and is_bad_news(event))
   for (minute, event) in events {
     if minute >= arrives and event is :silo_changed(silo, :sealed) {

@@ -32,7 +32,7 @@ fn move_text(load: Load, place: Place, day: Morning) -> Text {
   match place {
     :on_road => panic("no load goes back on the road")
     :waiting => "is in the yard with {liters_text(load.liters())}"
-    :unloaded(_) => "unloads into silo {day.silos[load.silo].name}"
+    :unloaded(_, silo) => "unloads into silo {day.silos[silo].name}"
     :rejected(_) => "is REJECTED"
   }
 }

@@ -76,15 +76,15 @@ fn trace_back(dairy: Dairy, loads: [LoadId], tank: Str) -> Text {
 
 fn load_status(dairy: Dairy, id: LoadId) -> Text {
   load = dairy.day.loads[id]
-  silo = dairy.day.silos[load.silo].name
   match dairy.place(id) {
     :on_road => "on the road, due at {clock_time(load.arrives)}"
     :waiting => if verdict.for_load(dairy.book, id, load, dairy.day.limit) is :pass {
-      "on its tanker, having passed after silo {silo} was sealed"
+      "on its tanker, having passed after silo {dairy.day.silos[load.silo].name} was sealed"
     } else {
       "on its tanker since {clock_time(load.arrives)}"
     }
-    :unloaded(minute) => "unloaded into silo {silo} at {clock_time(minute)}"
+    :unloaded(minute, silo) =>
+      "unloaded into silo {dairy.day.silos[silo].name} at {clock_time(minute)}"
     :rejected(minute) =>
       "rejected at {clock_time(minute)}, {trace_back(dairy, [id], "compartment")}"
   }

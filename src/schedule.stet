@@ -67,7 +67,7 @@ pub fn plan(dairy: Dairy, stations: [Station], now: Minute) -> List<Run> {
   }
 
   for at, place in dairy.places {
-    if place is :unloaded(_) | :rejected(_) { planner.request_for_farms(LoadId(at)) }
+    if place is :unloaded(_, _) | :rejected(_) { planner.request_for_farms(LoadId(at)) }
   }
 
   // An analyzer with nothing more to read runs its control at once, since milk is waiting for it.
@@ -135,8 +135,8 @@ fn Planner.turns_left(self, id: AnalyzerId) -> Int {
 }
 
 fn first_milk(dairy: Dairy, silo: SiloId) -> Minute? {
-  dairy.day.silos[silo].loads
-    .filter_map(id => if dairy.place(id) is :unloaded(minute) { minute } else { none })
+  dairy.contents(silo)
+    .filter_map(id => if dairy.place(id) is :unloaded(minute, _) { minute } else { none })
     .min()
 }
 
@@ -215,7 +215,7 @@ fn Planner.request_for_farms(edit self, id: LoadId) {
   total = load.liters()
   mixture = @finding(:load(id))
   is_traced =
-    @has_failed(:load(id)) or (@dairy.place(id) is :unloaded(_) and @has_failed(:silo(load.silo)))
+    @has_failed(:load(id)) or (@dairy.place(id) is :unloaded(_, silo) and @has_failed(:silo(silo)))
   for pickup in load.pickups {
     own = @finding(:farm(pickup.farm))
     standing = evidence.standing(own, mixture, pickup.liters, total, @dairy.day.limit)
@@ -293,7 +293,7 @@ fn Planner.waits_until(self, id: SiloId, deadline: Minute) -> Int? {
 // confirmed went its way.
 fn Planner.earliest_unloading(self, id: LoadId) -> Int? {
   load = @dairy.day.loads[id]
-  if @dairy.place(id) is :unloaded(_) | :rejected(_) { return none }
+  if @dairy.place(id) is :unloaded(_, _) | :rejected(_) { return none }
   var minute = max(@now + 1, try @earliest_pass(:load(id), from: load.arrives))
 
   limit = @dairy.day.limit

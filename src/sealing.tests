@@ -26,7 +26,7 @@ fn morning_of(minutes: [Int], loads: [(Str, Str)], fields: Str = "") -> Text {
 fn outcome(source: Str) -> Text {
   (result, events) = run_text(source)
   loads = List.filled_by(result.places.size, at => {
-    if result.places[at] is :unloaded(minute) { return clock_time(minute) }
+    if result.places[at] is :unloaded(minute, _) { return clock_time(minute) }
     found = verdict.for_load(result.book, LoadId(at), result.day.loads[at], result.day.limit)
     if found is :pass { "late" } else { "held" }
   })
@@ -135,7 +135,7 @@ test "unless a control fails, a silo never loses its test by waiting for more mi
   // The lab closes soon after one of the loads would have unloaded.
   sketch = each(given, given.crowded(crowd))
   for place in run_text(sketch.json(all_day)).0.places {
-    if place is :unloaded(minute) { expect_no_test_lost(sketch.json(minute + slack - opens)) }
+    if place is :unloaded(minute, _) { expect_no_test_lost(sketch.json(minute + slack - opens)) }
   }
 }
 

@@ -54,7 +54,7 @@ test "a morning that is cut short leaves the undecided milk held" {
   sim.set_max_delay(0ms)
   (day, truth) = input.parse(busy)
   result = tasks.limit_waits(10500ms, () => run(day, truth, 1s, (_, _) => {}))
-  expect result.dairy.places == [:unloaded(370), :waiting, :waiting]
+  expect result.dairy.places == [:unloaded(370, morning.SiloId(0)), :waiting, :waiting]
   expect result.dairy.tally() == dairy.Tally { held: 123 }
 }
 
