@@ -1,7 +1,7 @@
 // Where all the milk is. Only this module can move any, and its claims say on what evidence.
 import ./evidence { Reading }
 import ./logbook { Logbook }
-import ./morning { AnalyzerId, LoadId, Minute, Morning, Sample, SiloId }
+import ./morning { AnalyzerId, Load, LoadId, Minute, Morning, Sample, SiloId }
 import ./verdict { has_passed, is_condemned, is_shown_clean, is_shown_over, may_unload }
 
 pub type Place = on_road | waiting | unloaded(Minute, into: SiloId) | rejected(Minute)
@@ -10,7 +10,7 @@ pub type Place = on_road | waiting | unloaded(Minute, into: SiloId) | rejected(M
 pub type SiloState = filling | sealed | released(Minute) | rejected(Minute)
 
 // What has been pumped into a silo. The loads are in order of arrival.
-data Stock { loads: List<LoadId> = [] }
+data Stock { loads: List<LoadId> = [], liters: Int = 0 }
 
 pub type Dairy {
   pub readonly day: Morning,
@@ -26,6 +26,13 @@ pub type Dairy {
   // A silo's stock is the loads that went into it.
   claim every silo: SiloId, _ in @day.silos {
     every id: LoadId { @stocks[Int(silo)].loads.has(id) == @is_in_silo(id, silo) }
+  }
+
+  claim every silo: SiloId, _ in @day.silos { @stocks[Int(silo)].liters == @liters_in(silo) }
+
+  // No silo holds more than its capacity.
+  claim every id: SiloId, silo in @day.silos {
+    if silo.capacity is some(capacity) { @liters_in(id) <= capacity }
   }
 
   // Only a conclusive analyzer's result can reject milk or settle a positive screen, and no result
@@ -115,6 +122,22 @@ pub spec fn Dairy.is_in_silo(self, id: LoadId, silo: SiloId) -> Bool {
   @places.get(Int(id)) is some(:unloaded(_, into)) and into == silo
 }
 
+spec fn Dairy.liters_in(self, silo: SiloId) -> Int {
+  range_list(0, @day.loads.size).sum(at => if @is_in_silo(LoadId(at), silo) {
+    @day.loads[at].pickups.sum(pickup => pickup.liters)
+  } else {
+    0
+  })
+}
+
+// The silo is unsealed, and would hold no more than its capacity with the whole load in it.
+pub spec fn Dairy.can_take(self, silo: SiloId, load: Load) -> Bool {
+  @is_filling(silo)
+    and if @day.silos.get(Int(silo))?.capacity is some(capacity) {
+      @liters_in(silo) + load.pickups.sum(pickup => pickup.liters) <= capacity
+    }
+}
+
 pub spec fn Dairy.is_filling(self, id: SiloId) -> Bool { @silos.get(Int(id)) is some(:filling) }
 
 spec fn Dairy.is_released(self, id: SiloId) -> Bool { @silos.get(Int(id)) is some(:released(_)) }
@@ -131,6 +154,11 @@ pub fn Dairy.contents(self, silo: SiloId) -> [LoadId] {
   claim every id: LoadId { result.has(id) == @is_in_silo(id, silo) }
 
   @stocks[Int(silo)].loads
+}
+
+pub fn Dairy.has_room(self, silo: SiloId, liters: Int) -> Bool {
+  capacity = @day.silos[silo].capacity else return true
+  liters <= capacity - @stocks[Int(silo)].liters
 }
 
 pub fn Dairy.record_reading(edit self, analyzer: AnalyzerId, sample: Sample, reading: Reading) {
@@ -157,16 +185,18 @@ pub fn Dairy.settle_load(edit self, id: LoadId, now: Minute) {
   // A load that the evidence condemns is never left waiting.
   claim (@place(id) is :rejected(_)) == is_condemned(@book, id, @day.loads[id], @day.limit)
 
-  // Nor is one that it clears, unless its silo's sample has already been taken.
+  // Nor is one that it clears, unless its silo is sealed or has no room for it.
   claim (@place(id) is :unloaded(_, _))
-    == (may_unload(@book, id, @day.loads[id], @day.limit) and @is_filling(@day.loads[id].silo))
+    == (may_unload(@book, id, @day.loads[id], @day.limit)
+      and (old self).can_take(@day.loads[id].silo, @day.loads[id]))
 
   load = @day.loads[id]
   match verdict.for_load(@book, id, load, @day.limit) {
-    :pass => if @silo(load.silo) is :filling {
+    :pass => if @silo(load.silo) is :filling and @has_room(load.silo, load.liters()) {
       @places[Int(id)] = :unloaded(now, load.silo)
       edit stock = @stocks[Int(load.silo)]
       stock.loads.insert(stock.loads.partition_point(other => Int(other) < Int(id)), id)
+      stock.liters += load.liters()
     }
     :reject => @places[Int(id)] = :rejected(now)
     :wait => {}

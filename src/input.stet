@@ -42,9 +42,12 @@ data MorningFile {
   seal_by: ClockTime?,
   limit: Residue,
   analyzers: List<Analyzer>,
+  silos: List<SiloEntry>?,
   tankers: List<TankerEntry>,
   simulation: SimulationEntry = SimulationEntry {},
 }
+
+data SiloEntry { name: Name, capacity: Liters }
 
 data TankerEntry { name: Name, arrives: ClockTime, compartments: List<CompartmentEntry> }
 
@@ -109,7 +112,7 @@ fn check_analyzers(analyzers: [Analyzer], limit: Level) {
   check_unique("analyzers", analyzers.map(analyzer => analyzer.name))
 }
 
-// Farms and silos aren't declared. Each is added the first time that a compartment names it.
+// Each farm and silo is added the first time that it's named.
 type Builder {
   day: Morning,
   farm_ids: Map<Text, FarmId> = Map(),
@@ -147,6 +150,22 @@ fn Builder.add_load(edit self, name: Str, arrives: Minute, compartment: Compartm
   silo = @silo_id(compartment.silo)
   @day.loads.push(Load { name, arrives, silo, pickups })
   @day.silos[silo].loads.push(LoadId.at(@day.loads, @day.loads.size - 1))
+}
+
+// Gives the silos their capacities, and adds those that no compartment has named.
+fn Builder.list_silos(edit self, entries: [SiloEntry]) {
+  check_unique("silos", entries.map(entry => entry.name))
+  for entry in entries {
+    id = @silo_id(entry.name)
+    @day.silos[id].capacity = entry.capacity
+    @day.listed.push(id)
+  }
+}
+
+fn check_listed(day: Morning) {
+  if day.silos.first_where(silo => silo.capacity is none) is some(silo) {
+    refuse("a compartment names silo {silo.name}, which isn't in the list of silos")
+  }
 }
 
 fn positions(names: [Text]) -> Map<Text, Int> {
@@ -221,8 +240,10 @@ pub fn parse(source: [u8]) -> (Morning, Truth) {
     }
   }
 
+  if file.silos is some(entries) { builder.list_silos(entries) }
   check_unique("farms", builder.day.farms)
   check_unique("silos", builder.day.silos.map(silo => silo.name))
+  if file.silos is not none { check_listed(builder.day) }
   truth = read_truth(file.simulation, builder.day)
   (builder.day, truth)
 }

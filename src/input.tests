@@ -114,3 +114,29 @@ test "a bad value is refused, with where it is" {
   expect refusal(`"minutes": 5`, `"minutes": 0`).contains("analyzers[0].minutes")
   expect refusal("limit", "limits").contains("limits")
 }
+
+// The message for the valid file with a list of these silos.
+fn refusal_of_list(names: [Str], capacity: Str = "1") -> Text {
+  silos = names.map(name => "\{\"name\": \"{name}\", \"capacity\": {capacity}}")
+  refusal(`"tankers"`, "\"silos\": [{silos.join(", ")}], \"tankers\"")
+}
+
+test "a list has to have every silo that a compartment names" {
+  expect refusal_of_list(["Spare", "North", "South"]) == "accepted"
+  expect refusal_of_list(["Noth", "South"])
+    == "a compartment names silo North, which isn't in the list of silos"
+  expect refusal_of_list([]) == "a compartment names silo South, which isn't in the list of silos"
+}
+
+test "a list can't have a silo twice, or another spelling of one" {
+  name = each("North", "Spare")
+  expect refusal_of_list(["North", "South", "Spare", name]) == "two silos are named {name}"
+  expect refusal_of_list(["North", "South", "Spare", "SPARE"]).ends_with(`"Spare" and "SPARE"`)
+  expect refusal_of_list(["north", "South"]).ends_with(`"North" and "north"`)
+}
+
+test "a listed silo needs a name, and a capacity of at least one whole liter" {
+  expect refusal_of_list(["North", "South"], each("0", "-1", "1.5", "null"))
+    .contains("silos[0].capacity")
+  expect refusal_of_list(["North", "South", each("", "Spare ")]).contains("silos[2].name")
+}

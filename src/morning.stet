@@ -38,8 +38,11 @@ pub data Load { name: Text, arrives: Minute, silo: SiloId, pickups: List<Pickup>
 
 pub fn Load.liters(self) -> Int { @pickups.sum(pickup => pickup.liters) }
 
-// A silo, and the loads that are bound for it.
-pub data Silo { name: Text, loads: List<LoadId> = [] }
+pub data Silo {
+  name: Text,
+  capacity: Liters? = none,  // It has no limit if the file doesn't list the silos.
+  loads: List<LoadId> = [],  // Those that are bound for it.
+}
 
 pub data Morning {
   opens: Minute,
@@ -49,7 +52,8 @@ pub data Morning {
   analyzers: List<Analyzer>,
   farms: List<Text>,
   loads: List<Load>,  // In order of arrival.
-  silos: List<Silo>,
+  silos: List<Silo>,  // In order of the first load that is bound for each, and then the rest.
+  listed: List<SiloId> = [],  // All the silos in the order of the file's list, if it has one.
 }
 
 // A load is listed under the silo that it's bound for, and under no other.

@@ -2,7 +2,7 @@
 import unicode
 import ./dairy { Dairy, Fate }
 import ./evidence { Finding, Standing }
-import ./morning { FarmId, LoadId, Minute, Sample, SiloId, clock_time }
+import ./morning { FarmId, Load, LoadId, Minute, Morning, Sample, SiloId, clock_time }
 import ./narration { level_text, liters_text }
 import ./verdict { is_clear, is_shown_over }
 
@@ -74,12 +74,17 @@ fn trace_back(dairy: Dairy, loads: [LoadId], tank: Str) -> Text {
   }
 }
 
+fn too_late_text(day: Morning, load: Load) -> Text {
+  if not day.listed.is_empty() { return "when no silo could take it" }
+  "after silo {day.silos[load.silo].name} was sealed"
+}
+
 fn load_status(dairy: Dairy, id: LoadId) -> Text {
   load = dairy.day.loads[id]
   match dairy.place(id) {
     :on_road => "on the road, due at {clock_time(load.arrives)}"
     :waiting => if verdict.for_load(dairy.book, id, load, dairy.day.limit) is :pass {
-      "on its tanker, having passed after silo {dairy.day.silos[load.silo].name} was sealed"
+      "on its tanker, having passed {too_late_text(dairy.day, load)}"
     } else {
       "on its tanker since {clock_time(load.arrives)}"
     }
@@ -140,7 +145,9 @@ fn silo_section(dairy: Dairy, id: SiloId) -> Text {
 
   loads = contents.map(load => dairy.day.loads[load])
   sources = loads.map(load => load.name).join(", ")
-  "  {name}: {status}\n    {liters_text(loads.sum(load => load.liters()))} from {sources}\n"
+  var volume = liters_text(loads.sum(load => load.liters()))
+  if dairy.day.silos[id].capacity is some(capacity) { volume.add(" of {liters_text(capacity)}") }
+  "  {name}: {status}\n    {volume} from {sources}\n"
     + "    Its sample {finding_text(finding(dairy, :silo(id)))}\n"
 }
 
@@ -173,6 +180,11 @@ pub fn text(dairy: Dairy, now: Minute) -> Text {
   report.add(loads_section(dairy, "Rejected loads", :rejected))
   report.add(loads_section(dairy, "Held loads", :held))
   if not dairy.day.silos.is_empty() { report.add("\nSilos\n") }
-  for id: SiloId, _ in dairy.day.silos { report.add(silo_section(dairy, id)) }
+  if dairy.day.listed.is_empty() {
+    for id: SiloId, _ in dairy.day.silos { report.add(silo_section(dairy, id)) }
+  } else {
+    for id in dairy.day.listed { report.add(silo_section(dairy, id)) }
+  }
+
   report + "\nTotals\n{totals(dairy)}"
 }

@@ -276,13 +276,14 @@ fn Planner.request_control(edit self, id: AnalyzerId) {
   @start(id, :control, analyzer.minutes)
 }
 
-// How long the silo has to stay open, at the least, for the last of its loads that could unload by
-// the deadline. It's none if there's nothing to wait for.
+// How long the silo has to stay open, at the least, for the last of its loads that would fit and
+// could unload by the deadline. It's none if there's nothing to wait for.
 fn Planner.waits_until(self, id: SiloId, deadline: Minute) -> Int? {
   seal_by = @dairy.day.seal_by else @dairy.day.closes
   if @now >= seal_by { return none }
   for load in reverse @dairy.day.silos[id].loads {
     if @dairy.day.loads[load].arrives >= min(deadline, seal_by) { continue }
+    if not @dairy.has_room(id, @dairy.day.loads[load].liters()) { continue }
     if @earliest_unloading(load) is some(minute) and minute <= deadline { return minute }
   }
 
