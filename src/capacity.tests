@@ -1,14 +1,18 @@
 // Where a load goes when the silos are listed, and how long each waits for more.
+import ./dairy
 import ./helpers { run_text }
 import ./morning { clock_time }
+import ./narration
 import ./report
 
-// A clean morning from 06:00 to 10:00, with one analyzer. A load has a time, a silo and its liters.
+// A clean morning from 06:00 to 10:00, with one analyzer. A load has a time, a silo or "", and its
+// liters.
 fn morning_of(silos: [(Str, Int)], loads: [(Str, Str, Int)], fields: Str = "") -> Text {
   list = silos.map(((name, capacity)) => "\{\"name\": \"{name}\", \"capacity\": {capacity}}")
   tankers = List.filled_by(loads.size, at => {
     (arrives, silo, liters) = loads[at]
-    compartment = "\{\"silo\": \"{silo}\", \"farms\": \{\"F{at}\": {liters}}}"
+    own = if silo.is_empty() { "" } else { "\"silo\": \"{silo}\", " }
+    compartment = "\{{own}\"farms\": \{\"F{at}\": {liters}}}"
     "\{\"name\": \"T{at}\", \"arrives\": \"{arrives}\", \"compartments\": [{compartment}]}"
   })
 
@@ -70,4 +74,31 @@ test "the report has every listed silo, in the list's order, with its capacity" 
       N: released at 06:20
         9 L of 9 L from T0/1
     """)
+}
+
+test "a load that misses its silo takes the first spare where it fits, and never another's silo" {
+  silos = [("S", 99), ("X", 4), ("N", 10), ("Y", 5), ("Z", 99)]
+  loads = [("06:00", "N", 6), ("07:00", each("N", ""), 5), ("08:00", "S", 9)]
+  expect outcome(morning_of(silos, loads)) == "S T2 08:10, X open, N T0 06:10, Y T1 07:10, Z open"
+}
+
+test "the log and the report say when a spare took the place of a load's own silo" {
+  (own, ending) = each(("N", ", instead of N"), ("", ""))
+  source = morning_of([("N", 10), ("X", 10)], [("06:00", "N", 6), ("07:00", own, 5)])
+  (result, events) = run_text(source)
+  log = events.map(((minute, event)) => narration.line(event, minute, result.day))
+  expect log.has("06:10  Load T0/1 unloads into silo N\n")
+  expect log.has("07:10  Load T1/1 unloads into silo X{ending}\n")
+  expect report_of(source).contains("  T1/1: unloaded into silo X at 07:10{ending}\n")
+}
+
+test "milk in a spare is rejected and traced with the spare, and not with its own silo" {
+  silos = [("N", 10), ("X", 10)]
+  loads = [("06:00", "N", 6), ("07:00", "N", 5)]
+  (dirty, released, traced) = each(("N", 5, 0), ("X", 6, 1))
+  result = run_text(morning_of(silos, loads, "\"simulation\": \{\"silos\": \{\"{dirty}\": 9}}, ")).0
+  expect result.tally() == dairy.Tally { released, rejected: 11 - released }
+  for farm in 0..2 {
+    expect result.book.entries_for(:farm(morning.FarmId(farm))).is_empty() == (farm != traced)
+  }
 }

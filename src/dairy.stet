@@ -35,6 +35,11 @@ pub type Dairy {
     if silo.capacity is some(capacity) { @liters_in(id) <= capacity }
   }
 
+  // A load goes into its own silo or a spare, and never into any other.
+  claim every id: LoadId, load in @day.loads {
+    if @places.get(Int(id)) is some(:unloaded(_, silo)) { @day.may_use(load, silo) }
+  }
+
   // Only a conclusive analyzer's result can reject milk or settle a positive screen, and no result
   // shows milk to be cleaner than its analyzer could tell.
   claim every sample: Sample {
@@ -131,11 +136,21 @@ spec fn Dairy.liters_in(self, silo: SiloId) -> Int {
 }
 
 // The silo is unsealed, and would hold no more than its capacity with the whole load in it.
-pub spec fn Dairy.can_take(self, silo: SiloId, load: Load) -> Bool {
+spec fn Dairy.can_take(self, silo: SiloId, load: Load) -> Bool {
   @is_filling(silo)
     and if @day.silos.get(Int(silo))?.capacity is some(capacity) {
       @liters_in(silo) + load.pickups.sum(pickup => pickup.liters) <= capacity
     }
+}
+
+pub spec fn Dairy.has_silo_for(self, load: Load) -> Bool {
+  any silo: SiloId { @day.may_use(load, silo) and @can_take(silo, load) }
+}
+
+// It's the load's own silo if that can take it, and otherwise the first spare in the list that can.
+spec fn Dairy.is_first_choice(self, load: Load, silo: SiloId) -> Bool {
+  if load.silo is some(own) and @can_take(own, load) { return silo == own }
+  @day.listed.first_where(each => @day.may_use(load, each) and @can_take(each, load)) == silo
 }
 
 pub spec fn Dairy.is_filling(self, id: SiloId) -> Bool { @silos.get(Int(id)) is some(:filling) }
@@ -178,6 +193,14 @@ pub fn Dairy.admit(edit self, id: LoadId) {
   @places[Int(id)] = :waiting
 }
 
+fn Dairy.choose_silo(self, load: Load) -> SiloId? {
+  liters = load.liters()
+  if load.silo is some(own) and @silo(own) is :filling and @has_room(own, liters) { return own }
+  @day.listed.first_where(
+    silo => @day.silos[silo].is_spare() and @silo(silo) is :filling and @has_room(silo, liters)
+  )
+}
+
 // Unloads or rejects a waiting load, if the evidence allows it.
 pub fn Dairy.settle_load(edit self, id: LoadId, now: Minute) {
   require @place(id) is :waiting
@@ -185,16 +208,19 @@ pub fn Dairy.settle_load(edit self, id: LoadId, now: Minute) {
   // A load that the evidence condemns is never left waiting.
   claim (@place(id) is :rejected(_)) == is_condemned(@book, id, @day.loads[id], @day.limit)
 
-  // Nor is one that it clears, unless its silo is sealed or has no room for it.
+  // Nor is one that it clears, while a silo that it may use is unsealed and has room.
   claim (@place(id) is :unloaded(_, _))
     == (may_unload(@book, id, @day.loads[id], @day.limit)
-      and (old self).can_take(@day.loads[id].silo, @day.loads[id]))
+      and (old self).has_silo_for(@day.loads[id]))
+  claim if @place(id) is :unloaded(minute, silo) {
+    minute == now and (old self).is_first_choice(@day.loads[id], silo)
+  }
 
   load = @day.loads[id]
   match verdict.for_load(@book, id, load, @day.limit) {
-    :pass => if @silo(load.silo) is :filling and @has_room(load.silo, load.liters()) {
-      @places[Int(id)] = :unloaded(now, load.silo)
-      edit stock = @stocks[Int(load.silo)]
+    :pass => if @choose_silo(load) is some(silo) {
+      @places[Int(id)] = :unloaded(now, silo)
+      edit stock = @stocks[Int(silo)]
       stock.loads.insert(stock.loads.partition_point(other => Int(other) < Int(id)), id)
       stock.liters += load.liters()
     }

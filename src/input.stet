@@ -51,7 +51,7 @@ data SiloEntry { name: Name, capacity: Liters }
 
 data TankerEntry { name: Name, arrives: ClockTime, compartments: List<CompartmentEntry> }
 
-data CompartmentEntry { silo: Name, farms: Map<Text, Liters> }
+data CompartmentEntry { silo: Name?, farms: Map<Text, Liters> }
 
 data SimulationEntry {
   farms: Map<Text, Residue> = Map(),
@@ -147,12 +147,14 @@ fn Builder.add_load(edit self, name: Str, arrives: Minute, compartment: Compartm
     pickups.push(Pickup { farm: @farm_id(farm), liters })
   }
 
-  silo = @silo_id(compartment.silo)
+  silo = compartment.silo.map(own => @silo_id(own))
   @day.loads.push(Load { name, arrives, silo, pickups })
-  @day.silos[silo].loads.push(LoadId.at(@day.loads, @day.loads.size - 1))
+  if silo is some(id) {
+    @day.silos[id].loads.push(LoadId.at(@day.loads, @day.loads.size - 1))
+  }
 }
 
-// Gives the silos their capacities, and adds those that no compartment has named.
+// Gives the silos their capacities, and adds the spares, which no compartment has named.
 fn Builder.list_silos(edit self, entries: [SiloEntry]) {
   check_unique("silos", entries.map(entry => entry.name))
   for entry in entries {
@@ -165,6 +167,13 @@ fn Builder.list_silos(edit self, entries: [SiloEntry]) {
 fn check_listed(day: Morning) {
   if day.silos.first_where(silo => silo.capacity is none) is some(silo) {
     refuse("a compartment names silo {silo.name}, which isn't in the list of silos")
+  }
+}
+
+fn check_spare_exists(day: Morning) {
+  load = day.loads.first_where(each => each.silo is none) else return
+  if not day.silos.any(silo => silo.is_spare()) {
+    refuse("{load.name} has no silo, and there's no spare for it")
   }
 }
 
@@ -244,6 +253,7 @@ pub fn parse(source: [u8]) -> (Morning, Truth) {
   check_unique("farms", builder.day.farms)
   check_unique("silos", builder.day.silos.map(silo => silo.name))
   if file.silos is not none { check_listed(builder.day) }
+  check_spare_exists(builder.day)
   truth = read_truth(file.simulation, builder.day)
   (builder.day, truth)
 }

@@ -140,3 +140,17 @@ test "a listed silo needs a name, and a capacity of at least one whole liter" {
     .contains("silos[0].capacity")
   expect refusal_of_list(["North", "South", each("", "Spare ")]).contains("silos[2].name")
 }
+
+test "a compartment may leave out its silo only if there's a spare" {
+  unbound = valid.replace(`"silo": "South", `, "")
+  north = `{"name": "North", "capacity": 1}`
+  list = each("", "\"silos\": [{north}], ")
+  expect parse(unbound.replace(`"tankers"`, "{list}\"tankers\"")) fails Invalid {
+    message: "Early/1 has no silo, and there's no spare for it",
+  }
+
+  spare = `{"name": "Spare", "capacity": 1}`
+  day = parse(unbound.replace(`"tankers"`, "\"silos\": [{spare}, {north}], \"tankers\"")).0
+  expect day.loads[0].silo is none
+  expect day.listed.map(id => day.silos[id].is_spare()) == [true, false]
+}

@@ -44,7 +44,7 @@ spec fn is_load_overdue(dairy: Dairy, id: LoadId, now: Minute) -> Bool {
   match dairy.places[Int(id)] {
     :on_road => load.arrives <= now
     :waiting => is_condemned(dairy.book, id, load, dairy.day.limit)
-      or (may_unload(dairy.book, id, load, dairy.day.limit) and dairy.can_take(load.silo, load))
+      or (may_unload(dairy.book, id, load, dairy.day.limit) and dairy.has_silo_for(load))
     :unloaded(_, _) | :rejected(_) => false
   }
 }

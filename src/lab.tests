@@ -212,7 +212,7 @@ test "with a conclusive analyzer and time, only milk that missed seal_by is held
     milk = result.day.loads[id]
     expect result.place(id) == :waiting and not sketch.is_bad(load)
     expect verdict.for_load(result.book, id, milk, result.day.limit) == :pass
-    expect result.silo(milk.silo) is not :filling
+    expect milk.silo is some(own) and result.silo(own) is not :filling
     expect result.day.seal_by is some(minute)
       and not History { day: result.day, events }.had_passed(id, minute)
   }

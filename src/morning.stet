@@ -34,7 +34,12 @@ pub data Analyzer {
 pub data Pickup { farm: FarmId, liters: Liters }
 
 // The milk in one compartment of a tanker.
-pub data Load { name: Text, arrives: Minute, silo: SiloId, pickups: List<Pickup> }
+pub data Load {
+  name: Text,
+  arrives: Minute,
+  silo: SiloId?,  // If none, it takes whichever spare has room.
+  pickups: List<Pickup>,
+}
 
 pub fn Load.liters(self) -> Int { @pickups.sum(pickup => pickup.liters) }
 
@@ -44,6 +49,8 @@ pub data Silo {
   loads: List<LoadId> = [],  // Those that are bound for it.
 }
 
+pub fn Silo.is_spare(self) -> Bool { @loads.is_empty() }
+
 pub data Morning {
   opens: Minute,
   closes: Minute,
@@ -52,18 +59,25 @@ pub data Morning {
   analyzers: List<Analyzer>,
   farms: List<Text>,
   loads: List<Load>,  // In order of arrival.
-  silos: List<Silo>,  // In order of the first load that is bound for each, and then the rest.
+  silos: List<Silo>,  // In order of the first load that is bound for each, and then the spares.
   listed: List<SiloId> = [],  // All the silos in the order of the file's list, if it has one.
 }
 
 // A load is listed under the silo that it's bound for, and under no other.
 pub spec fn Morning.are_silos_linked(self) -> Bool {
   (every at, load in @loads {
-    @silos.get(Int(load.silo)) is some(silo) and any id in silo.loads { Int(id) == at }
+    if load.silo is some(own) {
+      @silos.get(Int(own)) is some(silo) and any id in silo.loads { Int(id) == at }
+    }
   })
     and every at, silo in @silos {
-      every id in silo.loads { @loads.get(Int(id)) is some(load) and Int(load.silo) == at }
+      every id in silo.loads { @loads.get(Int(id))?.silo is some(own) and Int(own) == at }
     }
+}
+
+// A load may go into its own silo, or into a listed one that no load is bound for.
+pub spec fn Morning.may_use(self, load: Load, silo: SiloId) -> Bool {
+  load.silo == silo or (@listed.has(silo) and every other in @loads { other.silo != silo })
 }
 
 // Each farm, load and silo has one sample, which can be run more than once.

@@ -2,7 +2,7 @@
 import ./dairy { Place, SiloState }
 import ./evidence { Reading }
 import ./lab { Event }
-import ./morning { Level, Load, Minute, Morning, Sample }
+import ./morning { Level, Load, Minute, Morning, Sample, SiloId }
 
 pub fn liters_text(liters: Int) -> Text { "{liters.with_commas()} L" }
 
@@ -28,11 +28,16 @@ fn reading_text(reading: Reading) -> Text {
   }
 }
 
+// Ends the unloading line of a load that went to a spare in place of its own silo.
+pub fn instead_text(load: Load, into: SiloId, day: Morning) -> Text {
+  if load.silo is some(own) and own != into { ", instead of {day.silos[own].name}" } else { "" }
+}
+
 fn move_text(load: Load, place: Place, day: Morning) -> Text {
   match place {
     :on_road => panic("no load goes back on the road")
     :waiting => "is in the yard with {liters_text(load.liters())}"
-    :unloaded(_, silo) => "unloads into silo {day.silos[silo].name}"
+    :unloaded(_, silo) => "unloads into silo {day.silos[silo].name}{instead_text(load, silo, day)}"
     :rejected(_) => "is REJECTED"
   }
 }

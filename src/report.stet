@@ -3,7 +3,7 @@ import unicode
 import ./dairy { Dairy, Fate }
 import ./evidence { Finding, Standing }
 import ./morning { FarmId, Load, LoadId, Minute, Morning, Sample, SiloId, clock_time }
-import ./narration { level_text, liters_text }
+import ./narration { instead_text, level_text, liters_text }
 import ./verdict { is_clear, is_shown_over }
 
 fn finding(dairy: Dairy, sample: Sample) -> Finding {
@@ -75,8 +75,11 @@ fn trace_back(dairy: Dairy, loads: [LoadId], tank: Str) -> Text {
 }
 
 fn too_late_text(day: Morning, load: Load) -> Text {
-  if not day.listed.is_empty() { return "when no silo could take it" }
-  "after silo {day.silos[load.silo].name} was sealed"
+  if day.listed.is_empty() and load.silo is some(own) {
+    "after silo {day.silos[own].name} was sealed"
+  } else {
+    "when no silo could take it"
+  }
 }
 
 fn load_status(dairy: Dairy, id: LoadId) -> Text {
@@ -90,6 +93,7 @@ fn load_status(dairy: Dairy, id: LoadId) -> Text {
     }
     :unloaded(minute, silo) =>
       "unloaded into silo {dairy.day.silos[silo].name} at {clock_time(minute)}"
+        + instead_text(load, silo, dairy.day)
     :rejected(minute) =>
       "rejected at {clock_time(minute)}, {trace_back(dairy, [id], "compartment")}"
   }

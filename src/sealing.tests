@@ -156,8 +156,9 @@ test "on a busy morning, no silo loses its test, and none shuts out a load that 
   (result, events) = run_text(source)
   history = History { day: result.day, events }
   for id: LoadId, load in result.day.loads {
-    if result.place(id) is :waiting and result.silo(load.silo) is not :filling {
-      expect not history.had_passed(id, history.last_minute(load.silo))
+    silo = load.silo else panic("each load names one")
+    if result.place(id) is :waiting and result.silo(silo) is not :filling {
+      expect not history.had_passed(id, history.last_minute(silo))
     }
   }
 }
