@@ -82,6 +82,50 @@ test "a load that misses its silo takes the first spare where it fits, and never
   expect outcome(morning_of(silos, loads)) == "S T2 08:10, X open, N T0 06:10, Y T1 07:10, Z open"
 }
 
+test "a spare waits for a load that would fit, even one whose own silo has room for it" {
+  (liters, sealed) = each((4, "08:10"), (5, "06:10"))
+  expect outcome(morning_of([("N", 10), ("X", 10)], [("06:00", "", 6), ("08:00", "N", liters)]))
+    == "N T1 08:10, X T0 {sealed}"
+}
+
+test "seal_by doesn't apply to a spare" {
+  loads = [("06:00", "N", 1), ("07:00", "N", 1), ("08:00", "N", 1)]
+  expect outcome(morning_of([("X", 10), ("N", 10)], loads, `"seal_by": "06:30", `))
+    == "X T1 T2 08:10, N T0 06:10"
+}
+
+test "a spare waits only while it could still be tested" {
+  silos = [("X", 10), ("Y", 10)]
+  expect outcome(morning_of(silos, [("06:00", "", 1), ("09:40", "", 1)])) == "X T0 T1 09:50, Y open"
+  expect outcome(morning_of(silos, [("06:00", "", 1), ("09:41", "", 1)]))
+    == "X T0 06:10, Y T1 09:51"
+}
+
+test "a load that goes into a spare seals the earlier ones that have milk, and no others" {
+  silos = [("X", 2), ("Y", 10), ("Z", 20)]
+  loads = [("06:00", "", 6), ("07:00", "", 5), ("08:00", "", 1), ("09:00", "", 2)]
+  expect outcome(morning_of(silos, loads)) == "X T2 08:10, Y T0 07:10, Z T1 T3 09:10"
+}
+
+test "an earlier spare is sealed only once the minute's loads have unloaded" {
+  silos = [("X", 10), ("Y", 20)]
+  loads = [("07:00", "", 11), ("07:00", "", 1), ("08:00", "", 1)]
+  expect outcome(morning_of(silos, loads)) == "X T1 07:15, Y T0 T2 08:10"
+  expect outcome(morning_of(silos, [("06:00", "", 1), loads[0], loads[1], loads[2]]))
+    == "X T0 T2 07:15, Y T1 T3 08:10"
+}
+
+test "of two silos whose milk came together, the one whose tanker came first may wait longest" {
+  (first, second) = each(("N", "S"), ("N", ""), ("", "N"))
+  silos = [("N", 10), ("S", 10)]
+  loads = [("06:00", first, 1), ("06:00", second, 1), ("09:40", first, 1), ("09:40", second, 1)]
+  (result, events) = run_text(morning_of(each(copy silos, silos.reversed()), loads))
+  :unloaded(_, later) = result.place(morning.LoadId(1)) else panic("it has room")
+  expect events.filter(each => each.1 is :silo_changed(_, :sealed)).map(each => each.0)
+    == [375, 590]
+  expect events.has((375, :silo_changed(later, :sealed)))
+}
+
 test "the log and the report say when a spare took the place of a load's own silo" {
   (own, ending) = each(("N", ", instead of N"), ("", ""))
   source = morning_of([("N", 10), ("X", 10)], [("06:00", "N", 6), ("07:00", own, 5)])
@@ -101,4 +145,16 @@ test "milk in a spare is rejected and traced with the spare, and not with its ow
   for farm in 0..2 {
     expect result.book.entries_for(:farm(morning.FarmId(farm))).is_empty() == (farm != traced)
   }
+}
+
+test "a farm in doubt holds the spare that has its milk, and not the silo that it was bound for" {
+  // F1 is diluted in its first load, and screens positive in its second, which nothing can settle.
+  loads = [("06:00", "N", 6), ("06:00", "N", 5), ("07:00", "N", 1)]
+  source = morning_of([("N", 10), ("X", 10)], loads, `"simulation": {"farms": {"F1": 1.5}}, `)
+    .replace("conclusive", "quick")
+    .replace(`{"F1": 5}`, `{"F1": 2, "F9": 3}`)
+    .replace("F2", "F1")
+  report = report_of(source)
+  expect report.contains("  N: released at")
+  expect report.contains("  X: held, with a farm in doubt in T1/1\n")
 }

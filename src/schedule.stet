@@ -80,16 +80,17 @@ pub fn plan(dairy: Dairy, stations: [Station], now: Minute) -> List<Run> {
   planner.started
 }
 
-// The open silos that have milk, and can't get any more by `seal_by` or in time for their own test.
+// The open silos that have milk, and can't get any more by `seal_by` or in time for their own test,
+// and the spares with milk that the dairy has just turned away from.
 pub fn silos_to_seal(dairy: Dairy, stations: [Station], now: Minute) -> Set<SiloId> {
   planner = Planner.new(dairy, stations, now)
-  var silos = Set<SiloId>()
+  var silos = Set.of(overtaken_spares(dairy, now))
 
   // A silo may wait until the latest turn that no earlier silo needs. It takes the earliest one
   // that will do, to leave the later silos as long as it can.
   var starts = copy planner.turns.kept
   for id in planner.booked {
-    if dairy.silo(id) is not :filling { continue }
+    if dairy.silo(id) is not :filling or silos.has(id) { continue }
     if planner.waits_until(id, deadline: starts[0]) is some(minute) {
       starts.remove(starts.partition_point(start => start >= minute) - 1)
     } else {
@@ -105,6 +106,19 @@ pub fn silos_to_seal(dairy: Dairy, stations: [Station], now: Minute) -> Set<Silo
   }
 
   silos
+}
+
+// The open spares with milk that are listed before one that has taken a load in this minute.
+fn overtaken_spares(dairy: Dairy, now: Minute) -> List<SiloId> {
+  spares = dairy.day.listed.filter(
+    id => dairy.day.silos[id].is_spare()
+      and dairy.silo(id) is :filling
+      and not dairy.contents(id).is_empty()
+  )
+  last = spares.find_last_where(
+    id => dairy.contents(id).any(load => dairy.place(load) == :unloaded(now, id))
+  )
+  spares[..last else 0]
 }
 
 // The minute by which one of the open silos has to be sealed, or lose its test.
@@ -134,20 +148,24 @@ fn Planner.turns_left(self, id: AnalyzerId) -> Int {
   turns.count(@dairy.day.analyzers[id], from, @batch_sizes[Int(id)], @dairy.day.closes)
 }
 
-fn first_milk(dairy: Dairy, silo: SiloId) -> Minute? {
-  dairy.contents(silo)
-    .filter_map(id => if dairy.place(id) is :unloaded(minute, _) { minute } else { none })
+// When the silo got its first milk, and to break a tie, the place of its first load in the order of
+// arrival. That's the first one that is bound for it, or for a spare, the one that brought the
+// milk.
+fn first_milk(dairy: Dairy, silo: SiloId) -> (Minute, Int)? {
+  (minute, brought_by) = try dairy.contents(silo)
+    .filter_map(id => if dairy.place(id) is :unloaded(at, _) { (at, Int(id)) } else { none })
     .min()
+  (minute, dairy.day.silos[silo].loads.first().map(id => Int(id)) else brought_by)
 }
 
 // Books the silos that have milk and no reading. If there are too few turns, they go to the silos
 // that got their milk first.
 fn Planner.book_silos(edit self) {
-  var untested = List<(Minute, SiloId)>()
+  var untested = List<((Minute, Int), SiloId)>()
   for id: SiloId, _ in @dairy.day.silos {
     if @dairy.silo(id) is :released(_) | :rejected(_) { continue }
-    minute = first_milk(@dairy, id) else continue
-    if @finding(:silo(id)) is :unknown { untested.push((minute, id)) }
+    rank = first_milk(@dairy, id) else continue
+    if @finding(:silo(id)) is :unknown { untested.push((rank, id)) }
   }
 
   left = List.filled_by(@stations.size, at => @turns_left(AnalyzerId(at)))
@@ -276,15 +294,24 @@ fn Planner.request_control(edit self, id: AnalyzerId) {
   @start(id, :control, analyzer.minutes)
 }
 
-// How long the silo has to stay open, at the least, for the last of its loads that would fit and
-// could unload by the deadline. It's none if there's nothing to wait for.
+// How long the silo has to stay open, at the least, for the last load that would fit and could
+// unload by the deadline. It's none if there's nothing to wait for. A spare waits for loads that
+// are bound anywhere, and `seal_by` doesn't apply to it.
 fn Planner.waits_until(self, id: SiloId, deadline: Minute) -> Int? {
-  seal_by = @dairy.day.seal_by else @dairy.day.closes
+  day = @dairy.day
+  silo = day.silos[id]
+  seal_by = if silo.is_spare() { day.closes } else { day.seal_by else day.closes }
   if @now >= seal_by { return none }
-  for load in reverse @dairy.day.silos[id].loads {
-    if @dairy.day.loads[load].arrives >= min(deadline, seal_by) { continue }
-    if not @dairy.has_room(id, @dairy.day.loads[load].liters()) { continue }
-    if @earliest_unloading(load) is some(minute) and minute <= deadline { return minute }
+  loads = if silo.is_spare() {
+    List.filled_by(day.loads.size, at => LoadId(at))
+  } else {
+    silo.loads
+  }
+
+  for load in reverse loads {
+    if day.loads[load].arrives >= min(deadline, seal_by) { continue }
+    if not @dairy.has_room(id, day.loads[load].liters()) { continue }
+    if @earliest_unloading(load, seal_by) is some(minute) and minute <= deadline { return minute }
   }
 
   none
@@ -292,10 +319,10 @@ fn Planner.waits_until(self, id: SiloId, deadline: Minute) -> Int? {
 
 // When the load could unload, if it had the analyzers to itself and every result that isn't yet
 // confirmed went its way.
-fn Planner.earliest_unloading(self, id: LoadId) -> Int? {
+fn Planner.earliest_unloading(self, id: LoadId, seal_by: Minute) -> Int? {
   load = @dairy.day.loads[id]
   if @dairy.place(id) is :unloaded(_, _) | :rejected(_) { return none }
-  var minute = max(@now + 1, try @earliest_pass(:load(id), from: load.arrives))
+  var minute = max(@now + 1, try @earliest_pass(:load(id), from: load.arrives, seal_by: seal_by))
 
   limit = @dairy.day.limit
   total = load.liters()
@@ -306,7 +333,7 @@ fn Planner.earliest_unloading(self, id: LoadId) -> Int? {
     // A mixture that has yet to pass may turn out to clear the farm.
     if own is :unknown and mixture is not :within(_) { continue }
     if evidence.standing(own, mixture, pickup.liters, total, limit).is_cleared() { continue }
-    minute = max(minute, try @earliest_pass(:farm(pickup.farm), from: @now))
+    minute = max(minute, try @earliest_pass(:farm(pickup.farm), from: @now, seal_by: seal_by))
   }
 
   minute
@@ -314,20 +341,19 @@ fn Planner.earliest_unloading(self, id: LoadId) -> Int? {
 
 // When the sample could have a confirmed pass. It's none if that takes a test which no analyzer
 // could confirm by `seal_by` and closing time.
-fn Planner.earliest_pass(self, sample: Sample, from: Minute) -> Int? {
+fn Planner.earliest_pass(self, sample: Sample, from: Minute, seal_by: Minute) -> Int? {
   confirmed = verdict.finding(@dairy.book, sample, @dairy.day.limit)
   if confirmed is :over(_) { return none }
   if confirmed is :within(_) { return @now }
   if @finding(sample) is :within(_) { return @awaited(sample).map(id => @next_control(id)).min() }
 
-  deadline = @dairy.day.seal_by else @dairy.day.closes
-  var earliest = deadline + 1
+  var earliest = seal_by + 1
   for id: AnalyzerId, analyzer in @dairy.day.analyzers {
     if confirmed is :suspect and analyzer.kind is :quick { continue }
     if @confirmed_by(id, analyzer, from) is some(minute) { earliest = min(earliest, minute) }
   }
 
-  if earliest <= deadline { earliest } else { none }
+  if earliest <= seal_by { earliest } else { none }
 }
 
 // The analyzers that are reading the sample, or have a reading of it to confirm.
