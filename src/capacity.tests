@@ -1,7 +1,9 @@
 // Where a load goes when the silos are listed, and how long each waits for more.
+import random
 import ./dairy
-import ./helpers { run_text }
-import ./morning { clock_time }
+import ./helpers { Crowd, Sketch, Yard, all_day, opens, run_text }
+import ./hindsight { History }
+import ./morning { LoadId, Minute, SiloId, clock_time }
 import ./narration
 import ./report
 
@@ -157,4 +159,130 @@ test "a farm in doubt holds the spare that has its milk, and not the silo that i
   report = report_of(source)
   expect report.contains("  N: released at")
   expect report.contains("  X: held, with a farm in doubt in T1/1\n")
+}
+
+// The rest replays a morning's log against the rules, with none of the dairy's own bookkeeping.
+fn History.fits(self, id: LoadId, silo: SiloId, inside: [(LoadId, Minute, SiloId)]) -> Bool {
+  loads = inside.filter(each => each.2 == silo).map(each => each.0) + [id]
+  capacity = @day.silos[silo].capacity else panic("it's listed")
+  loads.sum(load => @day.loads[load].liters()) <= capacity
+}
+
+fn History.spares(self) -> List<SiloId> { @day.listed.filter(silo => @is_spare(silo)) }
+
+fn History.minutes(self) -> List<Minute> { Set.of(@events.map(each => each.0)).keys() }
+
+fn History.expect_first_come_first_served(self) {
+  var expected = List<(LoadId, Minute, SiloId)>()
+  for now in @minutes() {
+    for id: LoadId, load in @day.loads {
+      if expected.any(each => each.0 == id) or not @had_passed(id, now) { continue }
+      choices = [load.silo].filter_map(own => own) + @spares()
+      silo = choices.first_where(
+        each => not (@sealed_at(each) is some(minute) and minute < now)
+          and @fits(id, each, expected)
+      ) else continue
+      expected.push((id, now, silo))
+    }
+  }
+
+  expect @unloadings(@day.closes) == expected
+}
+
+// A spare later in the list took a load in this minute.
+fn History.is_overtaken(self, silo: SiloId, now: Minute) -> Bool {
+  spares = @spares()
+  at = spares.find(silo) else return false
+  @unloadings(now).any(((_, minute, into)) => minute == now and spares[at + 1..].has(into))
+}
+
+// The undecided loads that may use the silo and would fit, at the end of this minute.
+fn History.candidates(self, silo: SiloId, now: Minute) -> List<LoadId> {
+  inside = @unloadings(now)
+  List
+    .filled_by(@day.loads.size, at => LoadId(at))
+    .filter(
+      id => (@day.loads[id].silo == silo or @is_spare(silo))
+        and @fits(id, silo, inside)
+        and not @events.any(
+          ((minute, event)) => minute <= now
+            and event is :moved(moved, place)
+            and moved == id
+            and place is not :waiting
+        )
+    )
+}
+
+fn History.expect_sealed_on_time(self, silo: SiloId) {
+  expect (@first_milk(silo) is none) == (@sealed_at(silo) is none)
+  first = @first_milk(silo) else return
+  sealed = @sealed_at(silo) else return
+  seal_by =
+    min(@day.closes, if @is_spare(silo) { @day.closes } else { @day.seal_by else @day.closes })
+
+  // It was open only while it had something to wait for.
+  expect sealed <= max(first, seal_by)
+  for now in @minutes().filter(minute => first <= minute < sealed) {
+    expect not @is_overtaken(silo, now) and not @candidates(silo, now).is_empty()
+  }
+
+  // And unless a later spare had taken over, it shut out no load that passed in time.
+  if @is_overtaken(silo, sealed) { return }
+  deadline = min(seal_by, @last_minute(silo))
+  for id in @candidates(silo, sealed) { expect not @had_passed(id, deadline) }
+}
+
+fn expect_rules_kept(source: Str) {
+  (result, events) = run_text(source)
+  history = History { day: result.day, events }
+  history.expect_first_come_first_served()
+  for silo in result.day.listed {
+    history.expect_sealed_on_time(silo)
+    inside = history.unloadings(result.day.closes).filter(each => each.2 == silo)
+    expect result.contents(silo) == inside.map(each => each.0).sorted_by(id => Int(id))
+  }
+}
+
+test "loads go where the rules say, and each silo waits as long as they say" (
+  given: Sketch,
+  crowd: Crowd,
+  yard: Yard,
+  open_for: u8,
+) {
+  sketch = each(given, given.crowded(crowd))
+  expect_rules_kept(sketch.json(each(1 + Int(open_for), all_day), yard))
+}
+
+test "so they do on a busy morning, with up to 24 tankers and 8 silos" (seed: u64) {
+  var rng = random.new(seed)
+  names = ["A", "B", "C", "D", "E", "F", "G", "H"].first_items(1 + rng.below(8))
+  var silos = names.map(name => (name, 1 + rng.below(30)))
+  rng.shuffle(edit silos)
+  choices = [""] + names[..rng.below(names.size)]
+  first = opens + rng.below(200)
+  loads = List.filled_by(
+    1 + rng.below(24),
+    _ => (
+      clock_time(first + rng.below(10 * 60 - first)),
+      choices[rng.below(choices.size)],
+      1 + rng.below(9),
+    ),
+  )
+  seal_by = each("", "\"seal_by\": \"{clock_time(first + rng.below(60))}\", ")
+  expect_rules_kept(morning_of(silos, loads.map(load => (load.0[..], load.1, load.2)), seal_by))
+}
+
+test "listing ample silos, in any order and with no spare, changes nothing in the log" (
+  given: Sketch,
+  crowd: Crowd,
+  open_for: u8,
+  seed: u64,
+) {
+  source = given.crowded(crowd).json(each(1 + Int(open_for), all_day))
+  (result, events) = run_text(source)
+  var list = result.day.silos.map(silo => "\{\"name\": \"{silo.name}\", \"capacity\": 1000000}")
+  var rng = random.new(seed)
+  rng.shuffle(edit list)
+  listed = run_text(source.replace(`"silos": null`, "\"silos\": [{list.join(", ")}]"))
+  expect listed.1 == events and listed.0.day.listed.size == list.size
 }

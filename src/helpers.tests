@@ -87,6 +87,21 @@ pub fn Sketch.crowded(take self, crowd: Crowd) -> Sketch {
   self
 }
 
+// These are around the sizes of a sketch's loads, so some are filled exactly.
+pub table Capacity | liters: Int {
+  one_large        | 3000
+  roomy            | 7001
+  ample            | 1_000_000
+  two_small        | 2000
+  two_tiny         | 2
+}
+
+// With `is_spare`, the compartments that were bound for it leave out their silo.
+pub data Listing { capacity: Capacity, is_spare: Bool, position: Few }
+
+// A list of the sketch's four silos.
+pub data Yard { silos: [Listing; 4] }
+
 // The liters from each farm, by its number.
 pub fn Compartment.farms(self) -> Map<Int, Int> {
   var farms = Map<Int, Int>.of_pairs([(@first.0, @first.1.liters)])
@@ -137,7 +152,7 @@ fn level(hundredths: Int) -> Text { "{morning.Micrograms.units(hundredths)}" }
 fn object(members: [Text]) -> Text { "\{{members.join(", ")}}" }
 
 // Writes the morning's file.
-pub fn Sketch.json(self, open_for: Int) -> Text {
+pub fn Sketch.json(self, open_for: Int, yard: Yard? = none) -> Text {
   var analyzers = List<Text>(), faults = List<Text>(), tankers = List<Text>()
   var farms = Set<Text>(), loads = List<Text>(), silos = Set<Text>()
   for at, slot in @machines {
@@ -159,7 +174,9 @@ pub fn Sketch.json(self, open_for: Int) -> Text {
     var compartments = List<Text>()
     for at, load in tanker {
       pickups = object(load.farms().map((farm, liters) => "\"F{farm}\": {liters}"))
-      compartments.push(object(["\"silo\": \"S{load.silo}\", \"farms\": {pickups}"]))
+      is_bound = not (yard is some(given) and given.silos[load.silo].is_spare)
+      own = if is_bound { "\"silo\": \"S{load.silo}\", " } else { "" }
+      compartments.push(object(["{own}\"farms\": {pickups}"]))
       for farm, _ in load.farms() { farms.add("\"F{farm}\": {level(@hundredths(@farms[farm]))}") }
       loads.push("\"T{number}/{at + 1}\": {level(@hundredths(load.dirt))}")
       silos.add("\"S{load.silo}\": {level(@hundredths(@silos[load.silo]))}")
@@ -171,6 +188,16 @@ pub fn Sketch.json(self, open_for: Int) -> Text {
     ]))
   }
 
+  var list = "null"
+  if yard is some(given) {
+    numbers = [0, 1, 2, 3].sorted_by(at => given.silos[at].position)
+    entries = numbers.map(at => object([
+      "\"name\": \"S{at}\", \"capacity\": {given.silos[at].capacity.liters}",
+    ]))
+    list = "[{entries.join(", ")}]"
+    for at in numbers { silos.add("\"S{at}\": {level(@hundredths(@silos[at]))}") }
+  }
+
   seal_by = @seal_by.map(minutes => after_opening(minutes)) else "null"
   simulation = object([
     "\"farms\": {object(farms.keys())}, \"loads\": {object(loads)}, \"silos\": {object(silos.keys())}",
@@ -178,7 +205,7 @@ pub fn Sketch.json(self, open_for: Int) -> Text {
   ])
   object([
     "\"opens\": \"06:00\", \"closes\": {after_opening(open_for)}, \"seal_by\": {seal_by}",
-    "\"limit\": {level(@limit.hundredths)}",
+    "\"limit\": {level(@limit.hundredths)}, \"silos\": {list}",
     "\"analyzers\": [{analyzers.join(", ")}], \"tankers\": [{tankers.join(", ")}]",
     "\"simulation\": {simulation}",
   ])

@@ -15,13 +15,38 @@ pub fn History.sealed_at(self, silo: SiloId) -> Minute? {
   @events.first_where(((_, event)) => event == :silo_changed(silo, :sealed))?.0
 }
 
-// The other silos that got milk before this one. In a tie, the one that the morning lists first
-// did.
+pub fn History.is_spare(self, silo: SiloId) -> Bool { @day.loads.all(load => load.silo != silo) }
+
+// The loads that had unloaded by the end of this minute, with when and where.
+pub fn History.unloadings(self, until: Minute) -> List<(LoadId, Minute, SiloId)> {
+  @events.filter_map(
+    ((_, event)) => if event is :moved(id, :unloaded(minute, silo)) and minute <= until {
+      (id, minute, silo)
+    } else {
+      none
+    }
+  )
+}
+
+// The first load that was bound for the silo, or else the first that went into it.
+fn History.first_load(self, silo: SiloId) -> Int {
+  if @day.loads.find_where(load => load.silo == silo) is some(at) { return at }
+  (id, _, _) =
+    @unloadings(@day.closes).first_where(each => each.2 == silo) else panic("it has milk")
+  Int(id)
+}
+
+// The other silos that got milk before this one. In a tie, the one whose first load came first did,
+// and if that's one load, the silo that it was bound for.
 pub fn History.earlier_silos(self, silo: SiloId) -> List<SiloId> {
   own = @first_milk(silo) else panic("it has milk")
   List
     .filled_by(@day.silos.size, at => SiloId(at))
-    .filter(other => @first_milk(other) is some(minute) and (minute, Int(other)) < (own, Int(silo)))
+    .filter(
+      other => @first_milk(other) is some(minute)
+        and (minute, @first_load(other), @is_spare(other))
+          < (own, @first_load(silo), @is_spare(silo))
+    )
 }
 
 // When the first reading of the sample that went on to be confirmed was started.

@@ -1,5 +1,5 @@
 import ./dairy { Fate, Tally }
-import ./helpers { Compartment, Crowd, Machine, Sketch, all_day, opens, run_text }
+import ./helpers { Compartment, Crowd, Machine, Sketch, Yard, all_day, opens, run_text }
 import ./hindsight { History }
 import ./input
 
@@ -172,9 +172,10 @@ fn expect_no_harm(sketch: Sketch, result: Dairy) {
   for (load, place, fate) in outcomes {
     if place is :rejected(_) { expect sketch.is_bad(load) }
     :unloaded(_, silo) = place else continue
-    expect not sketch.is_bad(load) and result.day.silos[silo].name == "S{load.silo}"
+    number = result.day.silos[silo].name[1..].to_int() else panic("it's S and a number")
+    expect not sketch.is_bad(load) and (number == load.silo or result.day.silos[silo].is_spare())
     contents = outcomes.filter(other => other.1 is :unloaded(_, into) and into == silo)
-    is_bad = sketch.is_silo_bad(load.silo, contents.map(other => other.0))
+    is_bad = sketch.is_silo_bad(number, contents.map(other => other.0))
     if fate is not :held { expect (fate is :rejected) == is_bad }
   }
 
@@ -187,10 +188,11 @@ fn expect_no_harm(sketch: Sketch, result: Dairy) {
 test "whatever fails and however short the morning, no bad milk unloads and no good milk is rejected" (
   given: Sketch,
   crowd: Crowd,
+  yard: Yard,
   open_for: u8,
 ) {
   sketch = each(given, given.crowded(crowd))
-  (result, events) = run_text(sketch.json(each(1 + Int(open_for), all_day)))
+  (result, events) = run_text(sketch.json(each(1 + Int(open_for), all_day), each(none, yard)))
   expect_no_harm(sketch, result)
   expect events.all(((minute, _)) => minute <= result.day.closes)
 }
@@ -217,6 +219,34 @@ test "with a conclusive analyzer and time, only milk that missed seal_by is held
       and not History { day: result.day, events }.had_passed(id, minute)
   }
 
+  expect_failures_traced(sketch, result, events)
+}
+
+test "with a list as well, milk is held only for lack of room, and failures are traced" (
+  given: Sketch,
+  crowd: Crowd,
+  yard: Yard,
+  last_resort: Machine,
+) {
+  sketch = each(given, given.crowded(crowd)).with_conclusive(last_resort)
+  (result, events) = run_text(sketch.json(all_day, yard))
+  expect_no_harm(sketch, result)
+  expect_failures_traced(sketch, result, events)
+  history = History { day: result.day, events }
+  for id: LoadId, load in result.day.loads {
+    if result.fate(id) is not :held { continue }
+    expect result.place(id) == :waiting and history.had_passed(id, result.day.closes)
+
+    // If it would have fitted in its own silo, it missed seal_by.
+    own = load.silo else continue
+    liters = result.contents(own).sum(other => result.day.loads[other].liters()) + load.liters()
+    if result.day.silos[own].capacity is some(capacity) and liters <= capacity {
+      expect result.day.seal_by is some(minute) and not history.had_passed(id, minute)
+    }
+  }
+}
+
+fn expect_failures_traced(sketch: Sketch, result: Dairy, events: [(Minute, Event)]) {
   for (_, event) in events {
     :has_read(_, mixture, reading) = event else continue
     is_failure = reading is :positive

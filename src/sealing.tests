@@ -1,6 +1,6 @@
 // When a silo stops waiting for milk, so that it can still be tested by closing time.
 import random
-import ./helpers { Crowd, Sketch, all_day, opens, run_text }
+import ./helpers { Crowd, Sketch, Yard, all_day, opens, run_text }
 import ./hindsight { History }
 import ./verdict
 import ./morning { LoadId, SiloId, clock_time }
@@ -130,12 +130,16 @@ type Slack = Int where 0 <= it <= 30
 test "unless a control fails, a silo never loses its test by waiting for more milk" (
   given: Sketch,
   crowd: Crowd,
+  yard: Yard,
   slack: Slack,
 ) {
   // The lab closes soon after one of the loads would have unloaded.
   sketch = each(given, given.crowded(crowd))
-  for place in run_text(sketch.json(all_day)).0.places {
-    if place is :unloaded(minute, _) { expect_no_test_lost(sketch.json(minute + slack - opens)) }
+  list: Yard? = each(none, yard)
+  for place in run_text(sketch.json(all_day, list)).0.places {
+    if place is :unloaded(minute, _) {
+      expect_no_test_lost(sketch.json(minute + slack - opens, list))
+    }
   }
 }
 
