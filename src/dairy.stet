@@ -28,11 +28,13 @@ pub type Dairy {
     every id: LoadId { @stocks[Int(silo)].loads.has(id) == @is_in_silo(id, silo) }
   }
 
-  claim every silo: SiloId, _ in @day.silos { @stocks[Int(silo)].liters == @liters_in(silo) }
+  claim every silo: SiloId, _ in @day.silos {
+    @stocks[Int(silo)].liters == liters_in(silo, @day.loads, @places)
+  }
 
   // No silo holds more than its capacity.
   claim every id: SiloId, silo in @day.silos {
-    if silo.capacity is some(capacity) { @liters_in(id) <= capacity }
+    if silo.capacity is some(capacity) { liters_in(id, @day.loads, @places) <= capacity }
   }
 
   // A load goes into its own silo or a spare, and never into any other.
@@ -127,19 +129,39 @@ pub spec fn Dairy.is_in_silo(self, id: LoadId, silo: SiloId) -> Bool {
   @places.get(Int(id)) is some(:unloaded(_, into)) and into == silo
 }
 
-spec fn Dairy.liters_in(self, silo: SiloId) -> Int {
-  range_list(0, @day.loads.size).sum(at => if @is_in_silo(LoadId(at), silo) {
-    @day.loads[at].pickups.sum(pickup => pickup.liters)
-  } else {
-    0
-  })
+// How much of one load is in a silo, given where each load is.
+spec fn share_in(silo: SiloId, loads: [Load], places: [Place], at: Int) -> Int {
+  load = loads.get(at) else return 0
+  is_inside = places.get(at) is some(:unloaded(_, into)) and into == silo
+  if is_inside { load.pickups.sum(pickup => pickup.liters) } else { 0 }
+}
+
+spec fn liters_in(silo: SiloId, loads: [Load], places: [Place]) -> Int {
+  range_list(0, loads.size).sum(at => share_in(silo, loads, places, at))
+}
+
+// Moving one load changes what each silo holds by that load's share of it.
+proof fn one_load_moves(loads: [Load], before: [Place], after: [Place], moved: Int) {
+  require 0 <= moved < loads.size
+  require every at in 0..loads.size { at == moved or before.get(at) == after.get(at) }
+  claim every silo: SiloId {
+    liters_in(silo, loads, after) - share_in(silo, loads, after, moved)
+      == liters_in(silo, loads, before) - share_in(silo, loads, before, moved)
+  } by {
+    sum_differs_at(
+      range_list(0, loads.size),
+      moved,
+      at => share_in(silo, loads, after, at),
+      at => share_in(silo, loads, before, at),
+    )
+  }
 }
 
 // The silo is unsealed, and would hold no more than its capacity with the whole load in it.
 spec fn Dairy.can_take(self, silo: SiloId, load: Load) -> Bool {
   @is_filling(silo)
     and if @day.silos.get(Int(silo))?.capacity is some(capacity) {
-      @liters_in(silo) + load.pickups.sum(pickup => pickup.liters) <= capacity
+      liters_in(silo, @day.loads, @places) + load.pickups.sum(pickup => pickup.liters) <= capacity
     }
 }
 
@@ -194,6 +216,11 @@ pub fn Dairy.admit(edit self, id: LoadId) {
 }
 
 fn Dairy.choose_silo(self, load: Load) -> SiloId? {
+  claim (result is not none) == @has_silo_for(load)
+  claim if result is some(silo) {
+    @day.may_use(load, silo) and @can_take(silo, load) and @is_first_choice(load, silo)
+  }
+
   liters = load.liters()
   if load.silo is some(own) and @silo(own) is :filling and @has_room(own, liters) { return own }
   @day.listed.first_where(
@@ -227,6 +254,8 @@ pub fn Dairy.settle_load(edit self, id: LoadId, now: Minute) {
     :reject => @places[Int(id)] = :rejected(now)
     :wait => {}
   }
+
+  proof one_load_moves(@day.loads, old @places, @places, Int(id))
 }
 
 pub fn Dairy.seal(edit self, id: SiloId) {
@@ -256,6 +285,15 @@ pub fn Dairy.settle_silo(edit self, id: SiloId, now: Minute) {
 pub type Fate = released | rejected | held
 
 // Milk that has unloaded shares the fate of the silo that it went into.
+spec fn Dairy.fate_at(self, at: Int) -> Fate {
+  match @places.get(at) {
+    some(:rejected(_)) => :rejected
+    some(:unloaded(_, silo)) if @silos.get(Int(silo)) is some(:rejected(_)) => :rejected
+    some(:unloaded(_, silo)) if @is_released(silo) => :released
+    else => :held
+  }
+}
+
 pub fn Dairy.fate(self, id: LoadId) -> Fate {
   spec load = @day.loads[id]
   claim if result is :released {
@@ -264,10 +302,7 @@ pub fn Dairy.fate(self, id: LoadId) -> Fate {
       and is_shown_clean(@book, :silo(silo), @day.limit)
   }
 
-  claim (result is :released) == (@place(id) is :unloaded(_, silo) and @silo(silo) is :released(_))
-  claim (result is :rejected)
-    == (@place(id) is :rejected(_)
-      or (@place(id) is :unloaded(_, silo) and @silo(silo) is :rejected(_)))
+  claim result == @fate_at(Int(id))
 
   match @place(id) {
     :unloaded(_, silo) => match @silo(silo) {
@@ -283,7 +318,7 @@ pub fn Dairy.fate(self, id: LoadId) -> Fate {
 pub data Tally { released: Int = 0, rejected: Int = 0, held: Int = 0 }
 
 spec fn Dairy.liters_with(self, fate: Fate) -> Int {
-  range_list(0, @day.loads.size).sum(at => if @fate(LoadId(at)) == fate {
+  range_list(0, @day.loads.size).sum(at => if @fate_at(at) == fate {
     @day.loads[at].pickups.sum(pickup => pickup.liters)
   } else {
     0
