@@ -54,3 +54,19 @@ code=0
 "$PROGRAM" --quiet short.json > out || code=$?
 [ "$code" = 1 ] || { echo "expected exit code 1, but got $code"; exit 1; }
 [ "$(grep -c '^  S[0-9]*: released' out)" = 9 ] && [ "$(grep -c '^  S[0-9]*: empty' out)" = 21 ]
+
+# With a list, and room for a third of each silo's milk, the rest fills some of 300 spares.
+awk 'BEGIN {
+  printf "{\"silos\": ["
+  for (s = 0; s < 330; s++) {
+    printf "%s{\"name\": \"S%d\", \"capacity\": %d}", (s ? "," : ""), s, (s < 30 ? 1000000 : 300000)
+  }
+  printf "],"
+}' > listed.json
+cut -c 2- large.json >> listed.json
+code=0
+"$PROGRAM" --quiet listed.json > out || code=$?
+[ "$code" = 1 ] || { echo "expected exit code 1, but got $code"; exit 1; }
+grep -q ', instead of S29$' out
+tail -n 4 out | tr -d , | awk '{ print $1, $2, $3 }' | diff expected -
+tr -d , < out | awk '$3 == "of" { silos++; if ($1 > $4) over++ } END { exit over || silos <= 30 }'

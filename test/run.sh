@@ -41,6 +41,14 @@ mv out unpaced
 expect_exit 1 "$PROGRAM" extreme.json --pace 10ms
 diff unpaced out
 
+# The largest load fits the largest spare exactly.
+most=9223372036854775807
+list="{\"name\": \"S\", \"capacity\": 1}, {\"name\": \"X\", \"capacity\": $most}"
+sed "s/\"tankers\"/\"silos\": [$list], &/" extreme.json > listed.json
+sed 's/"Vast": 1000000000, "Tiny": 1000000000//' listed.json > clean.json
+expect_exit 0 "$PROGRAM" clean.json
+expect_text out '9,223,372,036,854,775,807 L of 9,223,372,036,854,775,807 L from T/1'
+
 expect_exit 2 "$PROGRAM" missing
 expect_text err 'no such file or folder'
 
