@@ -2,7 +2,7 @@
 
 ## Open questions
 SPEC.md is a brief, so these were decided here. Where there was a choice, the safer one was taken.
-- **Which is a spare's "first tanker", when two silos get their first milk in the same minute?** The one that brought that milk, since none is bound for a spare. The list's order doesn't break the tie.
+- **Which is a spare's "first tanker", when two silos get their first milk in the same minute?** The one that brought that milk, since none is bound for a spare. If that same load was the first bound for the other silo, the other silo goes first. The list's order doesn't break the tie.
 - **Is an earlier spare sealed if it gets its first milk in the same minute as a later one takes a load?** Yes, whichever load chose first. What counts is that it has milk once that minute's loads have unloaded.
 - **May milk move on a result that a control could still void?** No. A result counts only once the same analyzer has passed its next control. That costs a tanker a few minutes, and no milk ever has to be recalled.
 - **Is a load a tanker or a compartment?** A compartment. A clean one unloads even if the next one on its tanker is waiting or rejected.

@@ -17,8 +17,18 @@ It exits with 0 if all the milk was released, 1 if any was rejected or is held, 
 - A **load** is one compartment. It unloads when its own sample has passed and every farm in it is cleared. It's rejected if it, or any farm in it, is over the limit.
 - A clean mixture **clears a farm** only if that farm would be within the limit even if all the residue that the test could have missed were its own. With a limit of 4 and a test that detects 1, that takes a quarter of the load. A smaller farm has its own sample tested.
 - A **silo** is sealed and sampled once no more of the loads bound for it can unload in time. Its milk is released when that sample passes.
-- A silo with milk waits for more only while it could still be tested by closing time, and no other sample may take that time from it. A load that passes later is held on its tanker. A failed control or a positive screen near closing time can still leave a silo held, and so can first milk that comes too late for a test.
+- A silo with milk waits for more only while it could still be tested by closing time, and no other sample may take that time from it. A load that passes later is held on its tanker, unless a spare can take it. A failed control or a positive screen near closing time can still leave a silo held, and so can first milk that comes too late for a test.
 - When a load or a silo fails, each of its farms is tested. If they're all within the limit, the tank itself is the source.
+
+## Capacities and spares
+The file may list the dairy's silos. A listed silo that no compartment names is a **spare**.
+
+    "silos": [{"name": "North", "capacity": 20000}, {"name": "Spare", "capacity": 30000}]
+
+- In the minute that a load passes, it unloads into its own silo, if that's unsealed and the whole load fits. Otherwise it goes to the first spare in the list that's unsealed and where it fits, and the log and the report add `, instead of North`. With nowhere to go, it's held on its tanker.
+- Loads that pass in the same minute choose in order of arrival, and then in the file's order. No room is kept for a load that hasn't passed, and no load is split. **This is first come, first served, so a load can be held although another packing had room for it.**
+- No silo waits for a load that no longer fits in it. A spare with milk waits for any load that could still pass and would fit, wherever that load is bound. `seal_by` doesn't apply to spares, but the rules about closing time do.
+- When a load goes into a spare, each earlier spare in the list that has milk is sealed, once that minute's loads have unloaded. A silo is never filled twice in a morning.
 
 ## The morning's file
 It's JSON, like [examples/tuesday.json](examples/tuesday.json). Times are `HH:MM` on one day, volumes are whole liters, and levels are µg/kg with up to two decimal places. A file is refused if two farms, silos, tankers or analyzers have names that differ only in case or in how an accent is encoded.
@@ -27,18 +37,20 @@ It's JSON, like [examples/tuesday.json](examples/tuesday.json). Times are `HH:MM
 |-|-|
 | `opens`, `closes` | The lab's hours. Milk that isn't decided by closing time is held. |
 | `limit` | The most residue that milk may have. |
-| `seal_by` (optional) | A silo with milk in it waits no longer than this for more. It can only seal a silo sooner than closing time would. Set it if a late tanker or a long queue shouldn't delay the rest. |
+| `seal_by` (optional) | A silo with milk in it waits no longer than this for more, unless it's a spare. It can only seal a silo sooner than closing time would. Set it if a late tanker or a long queue shouldn't delay the rest. |
 | `analyzers` | Each has a `name`, a `kind` (`quick` or `conclusive`), the level that it `detects`, and the `minutes` that a sample or a control takes. It runs at most `control_every` samples between controls (4 by default). After a failed control it's back in `repair_minutes`, or never if that's left out. |
-| `tankers` | Each has a `name`, the time that it `arrives`, and `compartments`. A compartment has the `silo` that it's bound for, and the liters from each of its `farms`. Mallow's second compartment is the load `Mallow/2`. |
-| `simulation` (optional) | What the lab has to find out. `farms` gives the residue in a farm's milk, by name. `loads` and `silos` give what a dirty tank adds. Each of the `faults` names an `analyzer` that `reads` `low` or `high`, `from` a time until it's repaired. |
+| `silos` (optional) | Each has a `name`, and a `capacity` of at least 1 L. The list has to have every silo that a compartment names, and none twice. The report follows its order. Without it, silos have no limit. |
+| `tankers` | Each has a `name`, the time that it `arrives`, and `compartments`. A compartment has the `silo` that it's bound for, and the liters from each of its `farms`. If there's a spare, it may leave out `silo`, to take whichever spare has room. Mallow's second compartment is the load `Mallow/2`. |
+| `simulation` (optional) | What the lab has to find out. `farms` gives the residue in a farm's milk, by name. `loads` and `silos` give what a dirty tank adds, which may be a spare. Each of the `faults` names an `analyzer` that `reads` `low` or `high`, `from` a time until it's repaired. |
 
 ## What's proved, and what's tested
 Proved, for every input:
-- **Unloading and release.** No load unloads without confirmed results that clear its own sample and each of its farms. A mixture's result counts for a farm only if the farm's share is large enough. No milk is released unless its silo has a confirmed clean result too, and nothing is added to a sealed silo.
+- **Unloading and release.** No load unloads without confirmed results that clear its own sample and each of its farms. A mixture's result counts for a farm only if the farm's share is large enough. No milk is released unless the silo that it went into has a confirmed clean result too, and nothing is added to a sealed silo.
+- **Capacities and spares.** No silo ever holds more than its capacity. A load goes into its own silo if that's unsealed and has room, or else into the first listed spare that is and has, and never into any other. A silo's contents are exactly the loads that went into it, and they share its fate. Reading the list, and the order in which one minute's loads choose, are only tested.
 - **Dilution.** If the confirmed results are true, no load that unloads has milk from a farm that is over the limit. That they're true is only tested.
 - **Positive screens.** While a farm has a confirmed positive screen and no confirmed conclusive result, no load with its milk unloads and no silo with its milk is released, however clean the mixture.
 - **Rejection.** No load or silo is rejected without a confirmed measurement over the limit, of it or of a load or a farm in it. That it came from a conclusive analyzer is checked at run time, as below.
-- **No needless wait.** Each time that the lab has done a minute's work, every tanker that has come is let in, every waiting load that the results condemn is rejected, every one that they clear has unloaded unless its silo is sealed, and every sealed silo that they clear is released. Getting those results, and the choice of minutes to work in and to seal a silo, are only tested.
+- **No needless wait.** Each time that the lab has done a minute's work, every tanker that has come is let in, every waiting load that the results condemn is rejected, every one that they clear has unloaded unless every silo that it may use is sealed or lacks the room, and every sealed silo that they clear is released. Getting those results, and the choice of minutes to work in and to seal a silo, are only tested.
 - **Controls.** The lab takes in each answer once, as it's given. A reading is entered unconfirmed, for its own sample and no other. A good control confirms that analyzer's unconfirmed results, a failed one voids them, and neither touches any other result. Moving milk and planning tests never change a result. Carrying the answers from the analyzers to the lab is only tested.
 - **Final decisions.** An unloading, a release or a rejection is never taken back, and no silo is opened again.
 - **Liters.** Each liter is counted once, under its load's fate, so released, rejected and held liters add up to the liters collected. Printing them is only tested.
@@ -46,13 +58,14 @@ Proved, for every input:
 - **Time left.** The count of how many more samples one analyzer can read and confirm by closing time is exact. Keeping that time for the silos is only tested.
 - **Names.** No accepted morning has two farms, two silos or two analyzers whose names have the same `unicode.name_key`, and that check refuses no other names. That tankers get the same check, and that the key ignores just case and the encoding of accents, are only tested.
 
-Only tested, by examples and on generated mornings that are compared with their true residues. Those have up to six loads and six farms, three different limits, shared tankers, early arrivals and `seal_by`.
+Only tested, by examples and on generated mornings that are compared with their true residues. Those have up to six loads and six farms, three different limits, shared tankers, early arrivals, `seal_by`, and lists with spares.
 - Reading the file, the simulated milk and faults, the wording and figures of the log and the report, and the exit code.
-- That, given a conclusive analyzer and enough time, only milk that missed `seal_by` is held, and every farm in a failed mixture is checked.
+- That, given a conclusive analyzer and enough time, only milk that missed `seal_by` or found no room is held, and every farm in a failed mixture is checked.
 - When tankers are let in and silos are sealed: unless a control fails, a silo never loses its test by waiting. It doesn't wait for a late tanker that has no chance, and shuts out no load that passes in time. The first and last of these are also tried on clean mornings with up to 40 tankers and 8 silos.
+- With a list, where each load goes and when each silo is sealed, against a replay of the log. That's also tried on clean mornings with up to 24 tankers and 8 silos.
 - The order in which samples are run. A queue of clean loads is read as early as the analyzers allow, but the schedule is a rule of thumb, and may not be the fastest.
 - That the order and timing of the analyzers' tasks don't change the outcome, and that Ctrl-C never leaves a minute half done.
-- A day with 90,000 farms and 250 analyzers, which takes a few seconds. It can take half a minute if most of the milk screens positive.
+- A day with 90,000 farms and 250 analyzers, which takes a few seconds, with or without 300 spares. It can take a minute or more if most of the milk screens positive, or if thousands of loads fit none of thousands of spares.
 
 Checked at run time, so that a slip would stop the program:
 - Every reading fits its analyzer: only a conclusive one measures or settles a positive screen, and none reads below the level that it detects. It's proved that no reading gets into the logbook without this check, and that a simulated analyzer's readings fit it.
