@@ -39,7 +39,7 @@ fn outcome(source: Str) -> Text {
 
 fn report_of(source: Str) -> Text {
   result = run_text(source).0
-  report.text(result, result.day.closes)
+  report.text(result, [], result.day.closes)
 }
 
 test "a silo waits for a load that would fill it exactly, and not for one that is a liter larger" {

@@ -115,6 +115,17 @@ test "a bad value is refused, with where it is" {
   expect refusal("limit", "limits").contains("limits")
 }
 
+test "kits are a whole number, 0 or more, and without them there's no limit" {
+  expect parse(valid).0.analyzers[0].kits is none
+  kits = each("null", "0", "40", "9223372036854775807")
+  expect parse(valid.replace("0.5", "0.5, \"kits\": {kits}")).0.analyzers[0].kits == kits.to_int()
+}
+
+test "any other number of kits is refused" {
+  kits = each("-1", "1.5", `"40"`, "true", "[]", "9223372036854775808")
+  expect refusal("0.5", "0.5, \"kits\": {kits}").contains("analyzers[0].kits")
+}
+
 // The message for the valid file with a list of these silos.
 fn refusal_of_list(names: [Str], capacity: Str = "1") -> Text {
   silos = names.map(name => "\{\"name\": \"{name}\", \"capacity\": {capacity}}")

@@ -38,6 +38,9 @@ pub fn Lab.new(take day: Morning) -> Lab {
 // Returns what has happened since the last call.
 pub fn Lab.take_events(edit self) -> List<Event> { replace(edit @events, []) }
 
+// How many samples and controls each analyzer has started.
+pub fn Lab.kits_used(self) -> List<Int> { @stations.map(station => station.kits_used) }
+
 // The load has come but hasn't been let in, or it waits although the evidence lets it move.
 spec fn is_load_overdue(dairy: Dairy, id: LoadId, now: Minute) -> Bool {
   load = dairy.day.loads.get(Int(id)) else return false
@@ -117,7 +120,12 @@ fn Lab.move_silos(edit self) {
 
 fn Lab.start_runs(edit self) -> List<Run> {
   runs = schedule.plan(@dairy, @stations, @now)
-  for run in runs { @stations[Int(run.analyzer)].run = run }
+  for run in runs {
+    edit station = @stations[Int(run.analyzer)]
+    station.run = run
+    if run.job is not :repair { station.kits_used += 1 }
+  }
+
   @last_call = schedule.last_call(@dairy, @stations, @now)
   runs
 }

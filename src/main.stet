@@ -41,7 +41,7 @@ fn run(day: Morning, truth: Truth, options: Options) -> u8 {
   })
 
   gap = if options.quiet { "" } else { "\n" }
-  text = gap + report.text(result.dairy, result.now)
+  text = gap + report.text(result.dairy, result.kits_used(), result.now)
   tasks.uncanceled(forever, () => io.write_stdout(text))
   if result.dairy.tally().released == day.collected() { all_released } else { not_all_released }
 }

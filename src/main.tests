@@ -179,6 +179,17 @@ test "Ctrl-C stops the morning, and still reports every liter" with scenarios {
   })
 }
 
+test "after Ctrl-C, the run that was cut short has used a kit" with scenarios {
+  with_tool(() => {
+    scenarios.write_file("kits.json", one_load.replace(`"minutes": 5`, `"minutes": 5, "kits": 9`))
+    process = start_command("kits.json --pace 1s")
+    wait(22s)
+    process.signal(:int)
+    expect process.wait_for_exit(1s) == 130
+    expect process.stdout().contains("\nKits\n  Strip: 3 of 9 used\n")
+  })
+}
+
 test "a reader that goes away ends the morning with 3" with scenarios {
   with_tool(() => {
     process = start_command("one.json --pace 1s")
@@ -537,4 +548,101 @@ test "a load with no silo and no spare exits with 2" with scenarios {
     `
   stderr = "milk: Fermoy/1 has no silo, and there's no spare for it\n"
   expect_result(source, CommandResult { exit_code: 2, stderr })
+}
+
+test "the report says how many kits each analyzer used" with scenarios {
+  source = `
+    {
+      "opens": "06:00", "closes": "12:00", "limit": 4,
+      "analyzers": [
+        {"name": "Strip", "kind": "quick", "detects": 1, "minutes": 5, "kits": 1000},
+        {"name": "LC-MS", "kind": "conclusive", "detects": 0.1, "minutes": 20, "kits": 6}],
+      "tankers": [
+        {"name": "Mallow", "arrives": "06:00", "compartments": [
+          {"silo": "North", "farms": {"Byrne": 6500, "Walsh": 500}}]}]
+    }
+    `
+  stdout = """
+    The morning's milk at 06:25, against a limit of 4 µg/kg
+
+    Released loads
+      Mallow/1: unloaded into silo North at 06:15
+        (mixture)  7,000 L  has at most 1 µg/kg
+        Byrne      6,500 L  cleared by the mixture
+        Walsh        500 L  cleared: its own sample has at most 1 µg/kg
+
+    Silos
+      North: released at 06:25
+        7,000 L from Mallow/1
+        Its sample has at most 1 µg/kg
+
+    Kits
+      Strip: 5 of 1,000 used
+      LC-MS: 0 of 6 used
+
+    Totals
+      Released   7,000 L
+      Rejected       0 L
+      Held           0 L
+      Collected  7,000 L
+
+    """
+  expect_result(source, CommandResult { exit_code: 0, stdout })
+}
+
+test "a failed control and a voided sample use kits, and a repair uses none" with scenarios {
+  source = `
+    {
+      "opens": "06:00", "closes": "12:00", "limit": 4,
+      "analyzers": [
+        {"name": "Strip", "kind": "quick", "detects": 1, "minutes": 5,
+          "repair_minutes": 10, "kits": 10}],
+      "tankers": [
+        {"name": "Mallow", "arrives": "06:00", "compartments": [
+          {"silo": "North", "farms": {"Byrne": 4000, "Walsh": 3000}}]}],
+      "simulation": {"faults": [{"analyzer": "Strip", "reads": "low", "from": "06:00"}]}
+    }
+    `
+  stdout = """
+    The morning's milk at 06:40, against a limit of 4 µg/kg
+
+    Released loads
+      Mallow/1: unloaded into silo North at 06:30
+        (mixture)  7,000 L  has at most 1 µg/kg
+        Byrne      4,000 L  cleared by the mixture
+        Walsh      3,000 L  cleared by the mixture
+
+    Silos
+      North: released at 06:40
+        7,000 L from Mallow/1
+        Its sample has at most 1 µg/kg
+
+    Kits
+      Strip: 6 of 10 used
+
+    Totals
+      Released   7,000 L
+      Rejected       0 L
+      Held           0 L
+      Collected  7,000 L
+
+    """
+  expect_result(source, CommandResult { exit_code: 0, stdout })
+}
+
+test "a negative number of kits exits with 2" with scenarios {
+  source = `
+    {
+      "opens": "06:00", "closes": "12:00", "limit": 4,
+      "analyzers": [
+        {"name": "Strip", "kind": "quick", "detects": 1, "minutes": 5, "kits": -1}],
+      "tankers": [
+        {"name": "Mallow", "arrives": "06:00", "compartments": [
+          {"silo": "North", "farms": {"Byrne": 4000, "Walsh": 3000}}]}]
+    }
+    `
+  with_tool(() => {
+    result = run_command("-q", input: source)
+    expect result.exit_code == 2 and result.stdout == "" and result.stderr.contains("kits")
+  })
 }

@@ -13,6 +13,9 @@ pub type Minute = Int where 0 <= it < minutes_in_day
 // How long a job takes.
 pub type Minutes = Int where 1 <= it <= minutes_in_day
 
+// Each sample and each control uses up one test kit.
+pub type Kits = Int where it >= 0
+
 pub type AnalyzerId = index of Morning.analyzers
 pub type FarmId = index of Morning.farms
 pub type LoadId = index of Morning.loads
@@ -28,6 +31,7 @@ pub data Analyzer {
   minutes: Minutes,                      // For a sample or for a control.
   control_every: Int where it >= 1 = 4,  // The most samples that it runs between two controls.
   repair_minutes: Minutes? = none,       // If none, a failed control ends its morning.
+  kits: Kits? = none,                    // How many it starts with. If none, there's no limit.
 }
 
 // One farm's part of a load.

@@ -164,6 +164,16 @@ fn doubts(dairy: Dairy, contents: [LoadId]) -> Text {
   ", with a farm in doubt in {doubted.map(id => day.loads[id].name).join(", ")}"
 }
 
+fn kits_section(day: Morning, kits_used: [Int]) -> Text {
+  var lines = ""
+  for at, analyzer in day.analyzers {
+    kits = analyzer.kits else continue
+    lines.add("  {analyzer.name}: {kits_used[at].with_commas()} of {kits.with_commas()} used\n")
+  }
+
+  if lines.is_empty() { "" } else { "\nKits\n{lines}" }
+}
+
 fn totals(dairy: Dairy) -> Text {
   tally = dairy.tally()
   indented_table(
@@ -177,7 +187,7 @@ fn totals(dairy: Dairy) -> Text {
   )
 }
 
-pub fn text(dairy: Dairy, now: Minute) -> Text {
+pub fn text(dairy: Dairy, kits_used: [Int], now: Minute) -> Text {
   var report =
     "The morning's milk at {clock_time(now)}, against a limit of {level_text(dairy.day.limit)}\n"
   report.add(loads_section(dairy, "Released loads", :released))
@@ -190,5 +200,6 @@ pub fn text(dairy: Dairy, now: Minute) -> Text {
     for id in dairy.day.listed { report.add(silo_section(dairy, id)) }
   }
 
+  report.add(kits_section(dairy.day, kits_used))
   report + "\nTotals\n{totals(dairy)}"
 }

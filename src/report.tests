@@ -22,7 +22,7 @@ fn report_for(simulation: Str, changes: [(Str, Str)] = []) -> Text {
   var changed = source.replace(`{}`, simulation)
   for (from, to) in changes { changed = changed.replace(from, to) }
   result = run_text(changed).0
-  text(result, result.day.closes)
+  text(result, [], result.day.closes)
 }
 
 test "a farm that is over the limit is named in every load that it went into" {
@@ -96,7 +96,7 @@ test "a morning that is stopped early can leave milk in a silo that isn't sealed
   dairy.record_reading(AnalyzerId(0), :load(LoadId(1)), :negative(1))
   dairy.record_control(AnalyzerId(0), true)
   dairy.settle_load(LoadId(1), 430)
-  expect text(dairy, 430).contains("  South: held, not yet sealed\n    500 L from T2/1\n")
+  expect text(dairy, [], 430).contains("  South: held, not yet sealed\n    500 L from T2/1\n")
 }
 
 test "a silo is held when a farm in it screens positive through another load" {
@@ -119,7 +119,7 @@ test "the farms listed under each heading add up to its total, and those to what
 ) {
   result = run_text(sketch.json(1 + Int(open_for))).0
   var listed = Map<Text, Int>(), printed = Map<Text, Int>(), heading = ""
-  for line in text(result, result.day.closes).lines() {
+  for line in text(result, [], result.day.closes).lines() {
     word = line.words().first() else continue
     if not line.starts_with(" ") {
       heading = word
@@ -147,7 +147,7 @@ test "given time, rejected milk is traced to exactly the farms that are really o
 ) {
   sketch = given.with_conclusive(last_resort)
   result = run_text(sketch.json(all_day)).0
-  report = text(result, result.day.closes)
+  report = text(result, [], result.day.closes)
   for (id, load) in sketch.loads(result.day) {
     if result.place(id) is not :rejected(_) { continue }
     culprits = load.farms()

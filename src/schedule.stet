@@ -21,6 +21,7 @@ pub data Station {
   run: Run? = none,
   batch: List<Sample> = [],  // What it has read since its last control.
   is_faulty: Bool = false,   // Its last control failed, and it hasn't been repaired.
+  kits_used: Size = 0,       // This counts the run in progress.
 }
 
 type Planner {

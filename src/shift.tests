@@ -61,7 +61,12 @@ test "a morning that is cut short leaves the undecided milk held" {
 // The report as it would stand at the end of each minute in which something happens.
 fn reports_by_minute(day: Morning, truth: Truth) -> List<Text> {
   var reports = List<Text>()
-  _ = run(day, truth, 0s, (state, _) => reports.push(report.text(state.dairy, state.now)))
+  _ = run(
+    day,
+    truth,
+    0s,
+    (state, _) => reports.push(report.text(state.dairy, state.kits_used(), state.now)),
+  )
   reports
 }
 
@@ -72,7 +77,7 @@ test "a morning that is cut short ends between two minutes, and never partway th
     // This is when answers are due, so some of them may be in and others not.
     stop = 10s + 1ms * Sim.below(20)
     result = tasks.limit_waits(stop, () => run(day, truth, 1s, (_, _) => {}))
-    text = report.text(result.dairy, result.now)
+    text = report.text(result.dairy, result.kits_used(), result.now)
     expect not text.contains("having passed after silo N was sealed")
     expect reports.has(text)
   })
