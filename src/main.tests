@@ -646,3 +646,204 @@ test "a negative number of kits exits with 2" with scenarios {
     expect result.exit_code == 2 and result.stdout == "" and result.stderr.contains("kits")
   })
 }
+
+test "four kits are just enough for a load and its silo" with scenarios {
+  source = `
+    {
+      "opens": "06:00", "closes": "12:00", "limit": 4,
+      "analyzers": [
+        {"name": "Strip", "kind": "quick", "detects": 1, "minutes": 5, "kits": 4}],
+      "tankers": [
+        {"name": "Mallow", "arrives": "06:00", "compartments": [
+          {"silo": "North", "farms": {"Byrne": 4000, "Walsh": 3000}}]}]
+    }
+    `
+  stdout = """
+    The morning's milk at 06:20, against a limit of 4 µg/kg
+
+    Released loads
+      Mallow/1: unloaded into silo North at 06:10
+        (mixture)  7,000 L  has at most 1 µg/kg
+        Byrne      4,000 L  cleared by the mixture
+        Walsh      3,000 L  cleared by the mixture
+
+    Silos
+      North: released at 06:20
+        7,000 L from Mallow/1
+        Its sample has at most 1 µg/kg
+
+    Kits
+      Strip: 4 of 4 used
+
+    Totals
+      Released   7,000 L
+      Rejected       0 L
+      Held           0 L
+      Collected  7,000 L
+
+    """
+  expect_result(source, CommandResult { exit_code: 0, stdout })
+}
+
+test "another analyzer takes over from one that runs out" with scenarios {
+  source = `
+    {
+      "opens": "06:00", "closes": "12:00", "limit": 4,
+      "analyzers": [
+        {"name": "Strip", "kind": "quick", "detects": 1, "minutes": 5, "kits": 2},
+        {"name": "LC-MS", "kind": "conclusive", "detects": 0.1, "minutes": 20}],
+      "tankers": [
+        {"name": "Mallow", "arrives": "06:00", "compartments": [
+          {"silo": "North", "farms": {"Byrne": 4000, "Walsh": 3000}}]}]
+    }
+    `
+  stdout = """
+    The morning's milk at 06:50, against a limit of 4 µg/kg
+
+    Released loads
+      Mallow/1: unloaded into silo North at 06:10
+        (mixture)  7,000 L  has at most 1 µg/kg
+        Byrne      4,000 L  cleared by the mixture
+        Walsh      3,000 L  cleared by the mixture
+
+    Silos
+      North: released at 06:50
+        7,000 L from Mallow/1
+        Its sample has at most 0.1 µg/kg
+
+    Kits
+      Strip: 2 of 2 used
+
+    Totals
+      Released   7,000 L
+      Rejected       0 L
+      Held           0 L
+      Collected  7,000 L
+
+    """
+  expect_result(source, CommandResult { exit_code: 0, stdout })
+}
+
+test "a load that comes after the last kit is held" with scenarios {
+  source = `
+    {
+      "opens": "06:00", "closes": "12:00", "limit": 4,
+      "analyzers": [
+        {"name": "Strip", "kind": "quick", "detects": 1, "minutes": 5, "kits": 4}],
+      "tankers": [
+        {"name": "Mallow", "arrives": "06:00", "compartments": [
+          {"silo": "North", "farms": {"Byrne": 4000, "Walsh": 3000}}]},
+        {"name": "Fermoy", "arrives": "07:00", "compartments": [
+          {"silo": "South", "farms": {"Kelly": 5000}}]}]
+    }
+    `
+  stdout = """
+    The morning's milk at 07:00, against a limit of 4 µg/kg
+
+    Released loads
+      Mallow/1: unloaded into silo North at 06:10
+        (mixture)  7,000 L  has at most 1 µg/kg
+        Byrne      4,000 L  cleared by the mixture
+        Walsh      3,000 L  cleared by the mixture
+
+    Held loads
+      Fermoy/1: on its tanker since 07:00
+        (mixture)  5,000 L  has no confirmed result
+        Kelly      5,000 L  not cleared: its own sample has no confirmed result
+
+    Silos
+      North: released at 06:20
+        7,000 L from Mallow/1
+        Its sample has at most 1 µg/kg
+      South: empty
+
+    Kits
+      Strip: 4 of 4 used
+
+    Totals
+      Released    7,000 L
+      Rejected        0 L
+      Held        5,000 L
+      Collected  12,000 L
+
+    """
+  expect_result(source, CommandResult { exit_code: 1, stdout })
+}
+
+test "a positive screen is held if the conclusive analyzer has no kits" with scenarios {
+  source = `
+    {
+      "opens": "06:00", "closes": "12:00", "limit": 4,
+      "analyzers": [
+        {"name": "Strip", "kind": "quick", "detects": 1, "minutes": 5, "kits": 20},
+        {"name": "LC-MS", "kind": "conclusive", "detects": 0.1, "minutes": 20, "kits": 0}],
+      "tankers": [
+        {"name": "Mallow", "arrives": "06:00", "compartments": [
+          {"silo": "North", "farms": {"Byrne": 4000, "Walsh": 3000}}]}],
+      "simulation": {"farms": {"Walsh": 30}}
+    }
+    `
+  stdout = """
+    The morning's milk at 06:20, against a limit of 4 µg/kg
+
+    Held loads
+      Mallow/1: on its tanker since 06:00
+        (mixture)  7,000 L  screened positive, and needs a conclusive test
+        Byrne      4,000 L  cleared: its own sample has at most 1 µg/kg
+        Walsh      3,000 L  screened positive, and needs a conclusive test
+
+    Silos
+      North: empty
+
+    Kits
+      Strip: 4 of 20 used
+      LC-MS: 0 of 0 used
+
+    Totals
+      Released       0 L
+      Rejected       0 L
+      Held       7,000 L
+      Collected  7,000 L
+
+    """
+  expect_result(source, CommandResult { exit_code: 1, stdout })
+}
+
+test "an analyzer that starts with no kits is passed over" with scenarios {
+  source = `
+    {
+      "opens": "06:00", "closes": "12:00", "limit": 4,
+      "analyzers": [
+        {"name": "Strip", "kind": "quick", "detects": 1, "minutes": 5, "kits": 0},
+        {"name": "LC-MS", "kind": "conclusive", "detects": 0.1, "minutes": 20}],
+      "tankers": [
+        {"name": "Mallow", "arrives": "06:00", "compartments": [
+          {"silo": "North", "farms": {"Byrne": 4000, "Walsh": 3000}}]}]
+    }
+    `
+  stdout = """
+    The morning's milk at 07:20, against a limit of 4 µg/kg
+
+    Released loads
+      Mallow/1: unloaded into silo North at 06:40
+        (mixture)  7,000 L  has at most 0.1 µg/kg
+        Byrne      4,000 L  cleared by the mixture
+        Walsh      3,000 L  cleared by the mixture
+
+    Silos
+      North: released at 07:20
+        7,000 L from Mallow/1
+        Its sample has at most 0.1 µg/kg
+
+    Kits
+      Strip: 0 of 0 used
+
+    Totals
+      Released   7,000 L
+      Rejected       0 L
+      Held           0 L
+      Collected  7,000 L
+
+    """
+  expect_result(source, CommandResult { exit_code: 0, stdout })
+}

@@ -30,6 +30,7 @@ type Planner {
   now: Minute,
   free_at: List<Int?>,     // When each analyzer could take another sample, if ever.
   batch_sizes: List<Int>,  // How many samples it would then have read since its last control.
+  kits: List<Int?>,        // How many it would then have left, if it has a limit.
   running: Map<Sample, AnalyzerId> = Map(),
   queued: Set<Sample> = Set(),  // These are left for an analyzer that is busy now.
   started: List<Run> = [],
@@ -45,6 +46,10 @@ fn Planner.new(dairy: Dairy, stations: [Station], now: Minute) -> Planner {
     now,
     free_at: List.filled(stations.size, none),
     batch_sizes: stations.map(station => station.batch.size),
+    kits: List.filled_by(
+      stations.size,
+      at => dairy.day.analyzers[at].kits.map(kits => kits - stations[at].kits_used),
+    ),
     turns: Turns.new(dairy.day, [], 0),
   }
 
@@ -139,14 +144,24 @@ fn Planner.prepare(edit self, id: AnalyzerId, station: Station) {
     }
   } else if station.batch.size >= analyzer.control_every {
     @start(id, :control, analyzer.minutes)
-  } else {
+  } else if not station.batch.is_empty() or @turns_in_kits(id) != 0 {
     @free_at[Int(id)] = @now
   }
 }
 
-fn Planner.turns_left(self, id: AnalyzerId) -> Int {
+fn Planner.turns_in_time(self, id: AnalyzerId) -> Int {
   from = @free_at[Int(id)] else return 0
   turns.count(@dairy.day.analyzers[id], from, @batch_sizes[Int(id)], @dairy.day.closes)
+}
+
+// How many more samples the analyzer has the kits to read and confirm, if it has a limit.
+fn Planner.turns_in_kits(self, id: AnalyzerId) -> Int? {
+  turns.readings_in(@dairy.day.analyzers[id], try @kits[Int(id)], @batch_sizes[Int(id)])
+}
+
+fn Planner.turns_left(self, id: AnalyzerId) -> Int {
+  in_time = @turns_in_time(id)
+  min(in_time, @turns_in_kits(id) else in_time)
 }
 
 // When the silo got its first milk, and to break a tie, the place of its first load in the order of
@@ -176,12 +191,16 @@ fn Planner.book_silos(edit self) {
 }
 
 // Counts the analyzer as busy until the job ends, and then for a control if its batch is full.
+// It sets aside the kits for both.
 fn Planner.reserve(edit self, id: AnalyzerId, job: Job, ends: Int) {
   analyzer = @dairy.day.analyzers[id]
   batch_size = if job is :check(_) { @batch_sizes[Int(id)] + 1 } else { 0 }
   is_full = batch_size >= analyzer.control_every
   @batch_sizes[Int(id)] = if is_full { 0 } else { batch_size }
   @free_at[Int(id)] = if is_full { ends + analyzer.minutes } else { ends }
+  if job is not :repair and edit @kits[Int(id)] is some(kits) {
+    kits -= if is_full { 2 } else { 1 }
+  }
 }
 
 fn Planner.start(edit self, analyzer: AnalyzerId, job: Job, minutes: Int) {
@@ -243,8 +262,9 @@ fn Planner.request_for_farms(edit self, id: LoadId) {
 }
 
 // When the analyzer could have read a sample that is ready at `from`, and passed the control after
-// it.
+// it. It's none if there's no time for that, or too few kits.
 fn Planner.confirmed_by(self, id: AnalyzerId, analyzer: Analyzer, from: Minute) -> Int? {
+  if @turns_in_kits(id) == 0 { return none }
   minute = max(try @free_at[Int(id)], from) + 2 * analyzer.minutes
   if minute <= @dairy.day.closes { minute } else { none }
 }

@@ -5,9 +5,14 @@
 // analyzer reads a sample, it uses up its earliest turn.
 import ./morning { Analyzer, AnalyzerId, Minute, Morning }
 
+// The runs that it takes to read `readings` more samples and confirm them all.
+spec fn runs_for(analyzer: Analyzer, batch: Size, readings: Int) -> Int {
+  readings + (batch + readings).ceil_div(analyzer.control_every)
+}
+
 // The minute by which an analyzer could have read `readings` more samples and confirmed them all.
 spec fn finished_by(analyzer: Analyzer, from: Int, batch: Size, readings: Int) -> Int {
-  from + analyzer.minutes * (readings + (batch + readings).ceil_div(analyzer.control_every))
+  from + analyzer.minutes * runs_for(analyzer, batch, readings)
 }
 
 // How many turns an analyzer has left if it's free at `from`, with `batch` readings unconfirmed.
@@ -17,7 +22,17 @@ pub fn count(analyzer: Analyzer, from: Int, batch: Size, closes: Minute) -> Int 
   claim finished_by(analyzer, from, batch, result + 1) > closes
 
   if from >= closes { return 0 }
-  runs = batch + (closes - from) / analyzer.minutes
+  readings_in(analyzer, (closes - from) / analyzer.minutes, batch)
+}
+
+// How many more samples an analyzer can read and confirm, if it has the time or the kits for
+// `allowed` more runs.
+pub fn readings_in(analyzer: Analyzer, allowed: Int, batch: Size) -> Int {
+  // They all fit, and one more wouldn't.
+  claim result == 0 or (result > 0 and runs_for(analyzer, batch, result) <= allowed)
+  claim runs_for(analyzer, batch, result + 1) > allowed
+
+  runs = batch + allowed
   controls = if runs <= analyzer.control_every {
     1
   } else {
