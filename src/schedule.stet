@@ -191,20 +191,22 @@ fn Planner.book_silos(edit self) {
 }
 
 // Counts the analyzer as busy until the job ends, and then for a control if its batch is full.
-// It sets aside the kits for both.
 fn Planner.reserve(edit self, id: AnalyzerId, job: Job, ends: Int) {
   analyzer = @dairy.day.analyzers[id]
   batch_size = if job is :check(_) { @batch_sizes[Int(id)] + 1 } else { 0 }
   is_full = batch_size >= analyzer.control_every
   @batch_sizes[Int(id)] = if is_full { 0 } else { batch_size }
   @free_at[Int(id)] = if is_full { ends + analyzer.minutes } else { ends }
-  if job is not :repair and edit @kits[Int(id)] is some(kits) {
-    kits -= if is_full { 2 } else { 1 }
-  }
+  if is_full { @spend_kit(id) }
+}
+
+fn Planner.spend_kit(edit self, id: AnalyzerId) {
+  if edit @kits[Int(id)] is some(kits) { kits -= 1 }
 }
 
 fn Planner.start(edit self, analyzer: AnalyzerId, job: Job, minutes: Int) {
   @started.push(Run { analyzer, job, ends: @now + minutes })
+  if job is not :repair { @spend_kit(analyzer) }
   @reserve(analyzer, job, @now + minutes)
   if job is :check(sample) { @running[sample] = analyzer }
 }
@@ -298,6 +300,7 @@ fn Planner.request(edit self, sample: Sample) {
   if free_at == @now {
     @start(best, :check(sample), minutes)
   } else {
+    @spend_kit(best)
     @reserve(best, :check(sample), free_at + minutes)
     @queued.add(sample)
   }

@@ -7,7 +7,7 @@ import ./morning { LoadId, SiloId, clock_time }
 
 // A clean morning from 06:00 to 09:00. It has a quick analyzer for each of `minutes`, and a load
 // for each time and silo, which has one farm.
-fn morning_of(minutes: [Int], loads: [(Str, Str)], fields: Str = "") -> Text {
+pub fn morning_of(minutes: [Int], loads: [(Str, Str)], fields: Str = "") -> Text {
   analyzers = List.filled_by(
     minutes.size,
     at => "\{\"name\": \"A{at}\", \"kind\": \"quick\", \"detects\": 1, \"minutes\": {minutes[at]}}",
@@ -23,7 +23,7 @@ fn morning_of(minutes: [Int], loads: [(Str, Str)], fields: Str = "") -> Text {
 }
 
 // When each load unloaded and each silo was released, and when the morning's work ended.
-fn outcome(source: Str) -> Text {
+pub fn outcome(source: Str) -> Text {
   (result, events) = run_text(source)
   loads = List.filled_by(result.places.size, at => {
     if result.places[at] is :unloaded(minute, _) { return clock_time(minute) }
