@@ -30,3 +30,22 @@ test "a repair goes ahead with no kits left, and brings none" {
     morning_of([5], [("06:00", "N")], fault).replace(`"kind"`, `"repair_minutes": 10, "kind"`)
   expect run_text(with_kits(source, [2])).1.last() is some((380, :repaired(_)))
 }
+
+const two_loads: List<(Str, Str)> = [("06:00", "N"), ("07:00", "N")]
+
+test "a load can have the last kits if another analyzer can test its silo" {
+  expect outcome(with_kits(morning_of([5, 20], two_loads), [each(4, 5), each(none, 2)]))
+    == "loads 06:10 07:10, silos 07:50, ends 07:50"
+}
+
+test "but not if the other analyzer would then have no time for it" {
+  source = morning_of([5, 20], [("06:00", "N"), (each("08:11", "08:20", "08:30"), "N")])
+  result = run_text(with_kits(source, [4])).0
+  expect result.places[1] == :waiting and result.silos[0] is :released(_)
+}
+
+test "a queue of loads leaves the kits for its own control, and for its silo" {
+  source = morning_of([5], two_loads + [("07:00", "N"), ("07:00", "N")])
+  expect run_text(with_kits(source, [6])).0.tally().released == 2000
+  expect run_text(with_kits(source, [7])).0.tally().released == 3000
+}

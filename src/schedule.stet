@@ -5,7 +5,8 @@
 // its sample looks untested again.
 //
 // Each silo with milk is booked for a test, for as long as there's time. An open silo's test is
-// kept for the end of the day, and a sealed one's is run as soon as it can be.
+// kept for the end of the day, and a sealed one's is run as soon as it can be. A test takes kits
+// as well as time, so an analyzer has only as many turns as it has both for.
 import ./dairy { Dairy }
 import ./evidence { Reading }
 import ./morning { Analyzer, AnalyzerId, LoadId, Minute, Sample, SiloId }
@@ -164,6 +165,50 @@ fn Planner.turns_left(self, id: AnalyzerId) -> Int {
   min(in_time, @turns_in_kits(id) else in_time)
 }
 
+// The analyzer would run out of kits before it ran out of time.
+fn Planner.is_short_of_kits(self, id: AnalyzerId) -> Bool {
+  @turns_in_kits(id) is some(left) and left < @turns_in_time(id)
+}
+
+// How many turns the analyzer would have the kits for, once it had read `readings` more samples and
+// confirmed its batch.
+fn Planner.turns_after_control(self, id: AnalyzerId, readings: Int) -> Int? {
+  controls = min(@batch_sizes[Int(id)] + readings, 1)
+  turns.readings_in(@dairy.day.analyzers[id], (try @kits[Int(id)]) - readings - controls, 0)
+}
+
+// Whether the kits for those readings and that control, which would be done at `minute`, can go
+// without costing any of so many silos its test. Another analyzer may have to take a silo on.
+fn Planner.can_afford(self, id: AnalyzerId, readings: Int, minute: Int, silos: Int) -> Bool {
+  var left = @turns_after_control(id, readings) else return true
+  if left >= min(silos, @turns_left(id)) { return true }
+  for other: AnalyzerId, analyzer in @dairy.day.analyzers {
+    if other == id { continue }
+    left += min(@turns_left(other), turns.count(analyzer, minute, 0, @dairy.day.closes))
+    if left >= silos { return true }
+  }
+
+  false
+}
+
+// Whether the analyzer can use a turn without taking the time that is kept for a silo. One that is
+// short of kits has time to spare, so there it's enough that it can afford them.
+fn Planner.can_spare(self, id: AnalyzerId, readings: Int, minute: Int) -> Bool {
+  @turns.can_spare(id)
+    or (@is_short_of_kits(id) and @can_afford(id, readings, minute, @turns.kept.size))
+}
+
+// Accounts for a job that the analyzer has just been given. If that took the kits for a kept turn,
+// the next latest turn is kept in its place.
+fn Planner.use_turn(edit self, id: AnalyzerId) {
+  if @turns.can_spare(id) {
+    @turns.use(id)
+  } else {
+    left = List.filled_by(@stations.size, at => @turns_left(AnalyzerId(at)))
+    @turns = Turns.new(@dairy.day, left, @turns.kept.size)
+  }
+}
+
 // When the silo got its first milk, and to break a tie, the place of its first load in the order of
 // arrival. That's the first one that is bound for it, or for a spare, the one that brought the
 // milk.
@@ -287,12 +332,15 @@ fn Planner.request(edit self, sample: Sample) {
   day = @dairy.day
   var choices = List<(Int, AnalyzerId)>()
   for id: AnalyzerId, analyzer in day.analyzers {
-    if (needs_conclusive and analyzer.kind is :quick) or not @turns.can_spare(id) { continue }
-    if @confirmed_by(id, analyzer, @now) is some(minute) { choices.push((minute, id)) }
+    if needs_conclusive and analyzer.kind is :quick { continue }
+    minute = @confirmed_by(id, analyzer, @now) else continue
+    if not @can_spare(id, readings: 1, minute: minute) { continue }
+
+    // A batch that had to share a silo's control would be confirmed too late to unload into it.
+    if is_booked or @can_afford(id, 1, minute, @turns.kept.size) { choices.push((minute, id)) }
   }
 
   (_, best) = choices.min_by(((minute, id)) => (minute, day.analyzers[id].detects)) else return
-  @turns.use(best)
   if not is_booked { @unbooked_turns -= 1 }
 
   minutes = day.analyzers[best].minutes
@@ -304,18 +352,20 @@ fn Planner.request(edit self, sample: Sample) {
     @reserve(best, :check(sample), free_at + minutes)
     @queued.add(sample)
   }
+
+  @use_turn(best)
 }
 
 // Starts a control before it's due, unless that would cost a silo its turn. The control that
 // follows the silo's test then confirms the whole batch.
 fn Planner.request_control(edit self, id: AnalyzerId) {
   analyzer = @dairy.day.analyzers[id]
-  if turns.count(analyzer, @now + analyzer.minutes, 0, @dairy.day.closes) < @turns_left(id) {
-    if not @turns.can_spare(id) { return }
-    @turns.use(id)
-  }
-
+  ends = @now + analyzer.minutes
+  in_time = turns.count(analyzer, ends, 0, @dairy.day.closes)
+  costs_turn = min(in_time, @turns_after_control(id, readings: 0) else in_time) < @turns_left(id)
+  if costs_turn and not @can_spare(id, readings: 0, minute: ends) { return }
   @start(id, :control, analyzer.minutes)
+  if costs_turn { @use_turn(id) }
 }
 
 // How long the silo has to stay open, at the least, for the last load that would fit and could
