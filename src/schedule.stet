@@ -98,7 +98,8 @@ pub fn silos_to_seal(dairy: Dairy, stations: [Station], now: Minute) -> Set<Silo
   var starts = copy planner.turns.kept
   for id in planner.booked {
     if dairy.silo(id) is not :filling or silos.has(id) { continue }
-    if planner.waits_until(id, deadline: starts[0]) is some(minute) {
+    waiting = planner.turns.kept.size - starts.size + 1
+    if planner.waits_until(id, deadline: starts[0], silos: waiting) is some(minute) {
       starts.remove(starts.partition_point(start => start >= minute) - 1)
     } else {
       silos.add(id)
@@ -109,7 +110,7 @@ pub fn silos_to_seal(dairy: Dairy, stations: [Station], now: Minute) -> Set<Silo
   for id: SiloId, _ in dairy.day.silos {
     if dairy.silo(id) is not :filling or planner.booked.has(id) { continue }
     if dairy.contents(id).is_empty() { continue }
-    if planner.waits_until(id, deadline: dairy.day.closes) is none { silos.add(id) }
+    if planner.waits_until(id, deadline: dairy.day.closes, silos: 0) is none { silos.add(id) }
   }
 
   silos
@@ -370,8 +371,9 @@ fn Planner.request_control(edit self, id: AnalyzerId) {
 
 // How long the silo has to stay open, at the least, for the last load that would fit and could
 // unload by the deadline. It's none if there's nothing to wait for. A spare waits for loads that
-// are bound anywhere, and `seal_by` doesn't apply to it.
-fn Planner.waits_until(self, id: SiloId, deadline: Minute) -> Int? {
+// are bound anywhere, and `seal_by` doesn't apply to it. The load has to leave the kits to test so
+// many `silos`.
+fn Planner.waits_until(self, id: SiloId, deadline: Minute, silos: Int) -> Int? {
   day = @dairy.day
   silo = day.silos[id]
   seal_by = if silo.is_spare() { day.closes } else { day.seal_by else day.closes }
@@ -385,7 +387,9 @@ fn Planner.waits_until(self, id: SiloId, deadline: Minute) -> Int? {
   for load in reverse loads {
     if day.loads[load].arrives >= min(deadline, seal_by) { continue }
     if not @dairy.has_room(id, day.loads[load].liters()) { continue }
-    if @earliest_unloading(load, seal_by) is some(minute) and minute <= deadline { return minute }
+    if @earliest_unloading(load, seal_by, silos) is some(minute) and minute <= deadline {
+      return minute
+    }
   }
 
   none
@@ -393,10 +397,10 @@ fn Planner.waits_until(self, id: SiloId, deadline: Minute) -> Int? {
 
 // When the load could unload, if it had the analyzers to itself and every result that isn't yet
 // confirmed went its way.
-fn Planner.earliest_unloading(self, id: LoadId, seal_by: Minute) -> Int? {
+fn Planner.earliest_unloading(self, id: LoadId, seal_by: Minute, silos: Int) -> Int? {
   load = @dairy.day.loads[id]
   if @dairy.place(id) is :unloaded(_, _) | :rejected(_) { return none }
-  var minute = max(@now + 1, try @earliest_pass(:load(id), from: load.arrives, seal_by: seal_by))
+  var minute = max(@now + 1, try @earliest_pass(:load(id), load.arrives, seal_by, silos))
 
   limit = @dairy.day.limit
   total = load.liters()
@@ -407,24 +411,31 @@ fn Planner.earliest_unloading(self, id: LoadId, seal_by: Minute) -> Int? {
     // A mixture that has yet to pass may turn out to clear the farm.
     if own is :unknown and mixture is not :within(_) { continue }
     if evidence.standing(own, mixture, pickup.liters, total, limit).is_cleared() { continue }
-    minute = max(minute, try @earliest_pass(:farm(pickup.farm), from: @now, seal_by: seal_by))
+    minute = max(minute, try @earliest_pass(:farm(pickup.farm), @now, seal_by, silos))
   }
 
   minute
 }
 
 // When the sample could have a confirmed pass. It's none if that takes a test which no analyzer
-// could confirm by `seal_by` and closing time.
-fn Planner.earliest_pass(self, sample: Sample, from: Minute, seal_by: Minute) -> Int? {
+// could confirm by `seal_by` and closing time, or kits that so many `silos` need.
+fn Planner.earliest_pass(self, sample: Sample, from: Minute, seal_by: Minute, silos: Int) -> Int? {
   confirmed = verdict.finding(@dairy.book, sample, @dairy.day.limit)
   if confirmed is :over(_) { return none }
   if confirmed is :within(_) { return @now }
-  if @finding(sample) is :within(_) { return @awaited(sample).map(id => @next_control(id)).min() }
+  if @finding(sample) is :within(_) {
+    return @awaited(sample)
+      .filter(id => @can_afford(id, 0, @next_control(id), silos))
+      .map(id => @next_control(id))
+      .min()
+  }
 
   var earliest = seal_by + 1
   for id: AnalyzerId, analyzer in @dairy.day.analyzers {
     if confirmed is :suspect and analyzer.kind is :quick { continue }
-    if @confirmed_by(id, analyzer, from) is some(minute) { earliest = min(earliest, minute) }
+    if @unbooked_turns == 0 and @is_short_of_kits(id) { continue }
+    minute = @confirmed_by(id, analyzer, from) else continue
+    if minute < earliest and @can_afford(id, 1, minute, silos) { earliest = minute }
   }
 
   if earliest <= seal_by { earliest } else { none }
