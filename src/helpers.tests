@@ -6,6 +6,11 @@ import ./morning { Kind, LoadId, Minute, Morning }
 import ./simulator { Drift, Truth }
 
 pub fn run_in_turn(day: Morning, truth: Truth) -> (Dairy, List<(Minute, Event)>) {
+  (state, events) = run_lab(day, truth)
+  (state.dairy, events)
+}
+
+pub fn run_lab(day: Morning, truth: Truth) -> (Lab, List<(Minute, Event)>) {
   var state = Lab.new(day), devices = truth.devices(day), events = List<(Minute, Event)>()
   var answers = List<lab.Answer?>.filled(devices.size, none)
   loop {
@@ -15,7 +20,7 @@ pub fn run_in_turn(day: Morning, truth: Truth) -> (Dairy, List<(Minute, Event)>)
     }
 
     for event in state.take_events() { events.push((state.now, event)) }
-    if state.next_minute() is none { return (state.dairy, events) }
+    if state.next_minute() is none { return (state, events) }
     state.advance(state.due().map(id => (id, answers[Int(id)].take() else panic("it was started"))))
   }
 }

@@ -80,9 +80,18 @@ pub fn History.had_passed(self, load: LoadId, minute: Minute) -> Bool {
 }
 
 // How many samples the analyzer can read and confirm by closing time, if it never stands idle.
-pub fn flat_out(analyzer: Analyzer, from: Int, unconfirmed: Int, closes: Minute) -> Int {
-  var minute = from, batch = unconfirmed, readings = 0
+// It has already `used` so many kits.
+pub fn flat_out(
+  analyzer: Analyzer,
+  from: Int,
+  unconfirmed: Int,
+  closes: Minute,
+  used: Int = 0,
+) -> Int {
+  var minute = from, batch = unconfirmed, readings = 0, runs = used
   while minute + 2 * analyzer.minutes <= closes {
+    if analyzer.kits is some(kits) and runs + 2 > kits { break }
+    runs += 1
     if batch >= analyzer.control_every {
       batch = 0
     } else {
@@ -96,14 +105,20 @@ pub fn flat_out(analyzer: Analyzer, from: Int, unconfirmed: Int, closes: Minute)
   readings
 }
 
+// The event is the end of a sample or a control on this analyzer.
+pub fn used_kit(event: Event, id: AnalyzerId) -> Bool {
+  event is :has_read(by, _, _) | :control_passed(by, _) | :control_failed(by, _) and by == id
+}
+
 // How many tests could start at `from` or later, if the lab had begun nothing else from `now` on,
 // and no more controls had failed.
 pub fn History.room(self, now: Minute, from: Minute) -> Int {
   var total = 0
   for id: AnalyzerId, analyzer in @day.analyzers {
-    var free: Int? = now, batch = 0
+    var free: Int? = now, batch = 0, used = 0
     for (ends, event) in @events {
       if ends - analyzer.minutes >= now { break }
+      if used_kit(event, id) { used += 1 }
       match event {
         :has_read(by, _, _) if by == id => (free, batch) = (ends, batch + 1)
         :control_failed(by, _) if by == id and ends <= now =>
@@ -115,8 +130,9 @@ pub fn History.room(self, now: Minute, from: Minute) -> Int {
 
     idle = max(free else continue, now)
     total += max(
-      flat_out(analyzer, max(idle, from), batch, @day.closes),
-      flat_out(analyzer, max(idle + analyzer.minutes, from), 0, @day.closes),  // After a control.
+      flat_out(analyzer, max(idle, from), batch, @day.closes, used),
+      // After a control.
+      flat_out(analyzer, max(idle + analyzer.minutes, from), 0, @day.closes, used + 1),
     )
   }
 

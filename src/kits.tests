@@ -1,6 +1,12 @@
 // What the lab does as its analyzers run out of kits.
-import ./helpers { run_text }
-import ./sealing { morning_of, outcome }
+import random
+import ./helpers { Crowd, Machine, Sketch, Yard, all_day, opens, run_lab, run_text }
+import ./hindsight { used_kit }
+import ./input
+import ./lab { expect_failures_traced, expect_no_harm }
+import ./morning { AnalyzerId, LoadId, SiloId, clock_time }
+import ./report
+import ./sealing { expect_no_test_lost, morning_of, outcome }
 
 // Gives kits to the analyzers A0, A1 and so on.
 fn with_kits(source: Str, kits: [Int?]) -> Text {
@@ -78,4 +84,130 @@ test "two silos share the last control, and neither waits" {
 test "no kits are saved for a silo that is still empty" {
   source = morning_of([5], [("06:00", "N"), ("06:00", "N")])
   expect outcome(with_kits(source, [4])) == "loads 06:15 06:15, silos held, ends 06:15"
+}
+
+// The rest tries generated mornings. Three analyzers in four have a limit, of at most 24 kits.
+fn few_kits(seed: u64) -> List<Int?> {
+  var rng = random.new(seed)
+  most = 4 + rng.below(21)
+  List.filled_by(4, _ => if rng.below(4) == 0 { none } else { rng.below(most + 1) })
+}
+
+fn expect_kits_counted(source: Str) {
+  (day, truth) = input.parse(source)
+  (state, events) = run_lab(day, truth)
+  var lines = ""
+  for id: AnalyzerId, analyzer in day.analyzers {
+    kits = analyzer.kits else continue
+    runs = events.map(each => each.1).filter(event => used_kit(event, id))
+    expect runs.size <= kits and runs.last() is not some(:has_read(_, _, _))
+    lines.add("  {analyzer.name}: {runs.size} of {kits} used\n")
+  }
+
+  text = report.text(state.dairy, state.kits_used(), state.now)
+  expect text.contains("Kits") == not lines.is_empty()
+  expect lines.is_empty() or text.contains("\n\nKits\n{lines}\nTotals\n")
+}
+
+test "the report counts the log's runs, which are within the kits and leave no reading unsettled" (
+  given: Sketch,
+  crowd: Crowd,
+  yard: Yard,
+  open_for: u8,
+  seed: u64,
+) {
+  sketch = each(given, given.crowded(crowd))
+  source =
+    with_kits(sketch.json(each(1 + Int(open_for), all_day), each(none, yard)), few_kits(seed))
+  expect_kits_counted(source)
+}
+
+test "however few the kits, no bad milk unloads, and no silo loses its test by waiting" (
+  given: Sketch,
+  crowd: Crowd,
+  yard: Yard,
+  open_for: u8,
+  seed: u64,
+) {
+  sketch = each(given, given.crowded(crowd))
+  source =
+    with_kits(sketch.json(each(1 + Int(open_for), all_day), each(none, yard)), few_kits(seed))
+  expect_no_harm(sketch, run_text(source).0)
+  expect_no_test_lost(source)
+}
+
+test "if one conclusive analyzer has no limit, the others' running out holds no milk" (
+  given: Sketch,
+  crowd: Crowd,
+  last_resort: Machine,
+  seed: u64,
+) {
+  sketch = Sketch {
+    ..each(given, given.crowded(crowd)).with_conclusive(last_resort),
+    seal_by: none,
+  }
+
+  var kits = few_kits(seed)
+  kits[0] = none
+  (result, events) = run_text(with_kits(sketch.json(all_day), kits))
+  expect result.tally().held == 0
+  expect_failures_traced(sketch, result, events)
+}
+
+// A clean morning, with up to 20 tankers and 6 silos.
+fn busy_morning(seed: u64) -> Text {
+  var rng = random.new(seed)
+  minutes = List.filled_by(1 + rng.below(4), _ => 1 + rng.below(12))
+  silos = 1 + rng.below(6)
+  first = opens + rng.below(150)
+  loads = List.filled_by(
+    1 + rng.below(20),
+    _ => (clock_time(first + rng.below(9 * 60 - first)), "S{rng.below(silos)}"),
+  )
+  morning_of(minutes, loads.map(load => (load.0[..], load.1[..])))
+    .replace(`"kind"`, "\"control_every\": {1 + rng.below(4)}, \"kind\"")
+}
+
+test "no silo loses its test when time and kits run out together" (seed: u64, kits_seed: u64) {
+  source = with_kits(busy_morning(seed), few_kits(kits_seed))
+  expect_no_test_lost(source)
+  expect_kits_counted(source)
+}
+
+test "given all day, the lab goes on until the kits run out, and waits for nothing after that" (
+  seed: u64,
+  kits_seed: u64,
+) {
+  source = with_kits(busy_morning(seed), few_kits(kits_seed)).replace("09:00", "23:00")
+  (day, truth) = input.parse(source)
+  state = run_lab(day, truth).0
+  expect state.now < 20 * 60
+  for id: SiloId, _ in day.silos {
+    expect (state.dairy.silo(id) is :filling) == state.dairy.contents(id).is_empty()
+  }
+
+  for id: LoadId, _ in day.loads {
+    if not state.dairy.book.trusted(:load(id)).is_empty() { continue }
+    for at, used in state.kits_used() {
+      expect day.analyzers[at].kits is some(kits) and kits - used < 2
+    }
+  }
+}
+
+test "kits that couldn't run out by closing time change nothing in the log" (
+  given: Sketch,
+  crowd: Crowd,
+  yard: Yard,
+  seed: u64,
+) {
+  source = each(given.crowded(crowd).json(180, yard), busy_morning(seed))
+  kits = List<Int?>.filled(4, each(180, Int.max_value()))
+  expect run_text(with_kits(source, kits)).1 == run_text(source).1
+}
+
+test "given all day, nor does having just the kits that a clean morning used" (seed: u64) {
+  source = busy_morning(seed).replace("09:00", "23:00")
+  (day, truth) = input.parse(source)
+  (state, events) = run_lab(day, truth)
+  expect run_text(with_kits(source, state.kits_used().map(used => some(used)))).1 == events
 }

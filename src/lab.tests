@@ -167,7 +167,7 @@ fn Sketch.outcomes(self, result: Dairy) -> List<(Compartment, Place, Fate)> {
   @loads(result.day).map(((id, load)) => (load, result.place(id), result.fate(id)))
 }
 
-fn expect_no_harm(sketch: Sketch, result: Dairy) {
+pub fn expect_no_harm(sketch: Sketch, result: Dairy) {
   outcomes = sketch.outcomes(result)
   for (load, place, fate) in outcomes {
     if place is :rejected(_) { expect sketch.is_bad(load) }
@@ -246,7 +246,7 @@ test "with a list as well, milk is held only for lack of room, and failures are 
   }
 }
 
-fn expect_failures_traced(sketch: Sketch, result: Dairy, events: [(Minute, Event)]) {
+pub fn expect_failures_traced(sketch: Sketch, result: Dairy, events: [(Minute, Event)]) {
   for (_, event) in events {
     :has_read(_, mixture, reading) = event else continue
     is_failure = reading is :positive

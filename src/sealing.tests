@@ -109,9 +109,9 @@ test "a failed control or a positive screen near closing time can still leave a 
     == "loads 06:10 08:50, silos held, ends 09:00"
 }
 
-// Each silo gets its test if there was time for it, after those of the silos that got milk earlier,
-// when its first milk came or else when the last control failed.
-fn expect_no_test_lost(source: Str) {
+// Each silo gets its test if there were time and kits for it, after those of the silos that got
+// milk earlier, when its first milk came or else when the last control failed.
+pub fn expect_no_test_lost(source: Str) {
   (result, events) = run_text(source)
   history = History { day: result.day, events }
   last_failure = events.last_where(((_, event)) => event is :control_failed(_, _))?.0 else opens
