@@ -1,12 +1,14 @@
 // What the lab does as its analyzers run out of kits.
 import random
+import ./dairy { Dairy }
 import ./helpers { Crowd, Machine, Sketch, Yard, all_day, opens, run_lab, run_text }
 import ./hindsight { used_kit }
 import ./input
 import ./lab { expect_failures_traced, expect_no_harm }
-import ./morning { AnalyzerId, LoadId, SiloId, clock_time }
+import ./morning { AnalyzerId, LoadId, Morning, SiloId, clock_time }
 import ./report
 import ./sealing { expect_no_test_lost, morning_of, outcome }
+import ./simulator { Truth }
 
 // Gives kits to the analyzers A0, A1 and so on.
 fn with_kits(source: Str, kits: [Int?]) -> Text {
@@ -205,9 +207,25 @@ test "kits that couldn't run out by closing time change nothing in the log" (
   expect run_text(with_kits(source, kits)).1 == run_text(source).1
 }
 
-test "given all day, nor does having just the kits that a clean morning used" (seed: u64) {
-  source = busy_morning(seed).replace("09:00", "23:00")
-  (day, truth) = input.parse(source)
-  (state, events) = run_lab(day, truth)
-  expect run_text(with_kits(source, state.kits_used().map(used => some(used)))).1 == events
+// Runs the morning with no limits, and then with just the kits that each analyzer used.
+fn rerun_with_kits_used(day: Morning) -> (Dairy, Bool) {
+  (state, events) = run_lab(day, Truth {})
+  var stocked = copy day
+  for at, used in state.kits_used() { stocked.analyzers[at].kits = used }
+  (again, events_again) = run_lab(stocked, Truth {})
+  (again.dairy, events_again == events)
+}
+
+test "given all day, nor does a lone analyzer's having just the kits that it used" (seed: u64) {
+  var day = input.parse(busy_morning(seed).replace("09:00", "23:00")).0
+  day.analyzers.truncate(1)
+  (_, is_same_log) = rerun_with_kits_used(day)
+  expect is_same_log
+}
+
+test "two batches of loads don't each count on the other's last kits for their silo" {
+  day = input.parse(busy_morning(15144931601374687731).replace("09:00", "23:00")).0
+  expect rerun_with_kits_used(day).0.tally().held == 0
+  source = morning_of([5, 5], two_loads + [("07:00", "N")])
+  expect outcome(with_kits(source, [5, 3])) == "loads 06:10 07:15 07:15, silos 07:25, ends 07:25"
 }

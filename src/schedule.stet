@@ -185,7 +185,10 @@ fn Planner.can_afford(self, id: AnalyzerId, readings: Int, minute: Int, silos: I
   if left >= min(silos, @turns_left(id)) { return true }
   for other: AnalyzerId, analyzer in @dairy.day.analyzers {
     if other == id { continue }
-    left += min(@turns_left(other), turns.count(analyzer, minute, 0, @dairy.day.closes))
+    late = min(@turns_left(other), turns.count(analyzer, minute, 0, @dairy.day.closes))
+
+    // A new reading doesn't count on the kit that another batch is waiting for.
+    left += if readings == 0 { late } else { min(late, @turns_after_control(other, 0) else late) }
     if left >= silos { return true }
   }
 
