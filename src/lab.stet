@@ -24,9 +24,12 @@ pub type Lab {
   last_call: Minute? = none,  // When an open silo next has to be sealed, or lose its test.
   events: List<Event> = [],
 }
+  // No analyzer starts more samples and controls than it has kits.
+  claim schedule.are_within_kits(@dairy.day.analyzers, @stations)
 
 pub fn Lab.new(take day: Morning) -> Lab {
   proved require day.are_silos_linked()
+  claim every station in result.stations { station.kits_used == 0 }
 
   Lab {
     now: day.opens,
@@ -56,6 +59,14 @@ spec fn is_release_overdue(dairy: Dairy, id: SiloId) -> Bool {
   dairy.silos.get(Int(id)) is some(:sealed) and dairy.may_release(id)
 }
 
+spec fn are_counted(runs: [Run], before: [Station], after: [Station]) -> Bool {
+  after.size == before.size and every at, station in after {
+    station.kits_used
+      == before[at].kits_used
+        + runs.count(run => Int(run.analyzer) == at and run.job is :check(_) | :control)
+  }
+}
+
 // Does all that can be done at this minute, and returns the runs that the analyzers have to start.
 pub fn Lab.work(edit self) -> List<Run> {
   // Milk moves in the minute that the evidence allows it to.
@@ -64,6 +75,9 @@ pub fn Lab.work(edit self) -> List<Run> {
 
   // It makes up no evidence, and confirms none.
   claim identical(@dairy.book, old @dairy.book)
+
+  // Each sample or control that it starts is counted once, and nothing else is.
+  claim are_counted(result, old @stations, @stations)
 
   @move_loads()
   @move_silos()
@@ -119,6 +133,8 @@ fn Lab.move_silos(edit self) {
 }
 
 fn Lab.start_runs(edit self) -> List<Run> {
+  claim are_counted(result, old @stations, @stations)
+
   runs = schedule.plan(@dairy, @stations, @now)
   for run in runs {
     edit station = @stations[Int(run.analyzer)]
@@ -158,6 +174,9 @@ pub fn Lab.advance(edit self, answers: [(AnalyzerId, Answer)]) {
   // Each answer is taken in once, as it was given.
   claim before Lab.receive(_, id, answer) { answers.get(Lab.receive.calls.size) == (id, answer) }
   claim Lab.receive.calls.size == answers.size
+
+  // No answer uses a kit, or gives one back.
+  claim are_counted([], old @stations, @stations)
 
   // No earlier result comes to count unless its own analyzer has just passed a control.
   claim every sample: Sample {

@@ -9,7 +9,7 @@
 // as well as time, so an analyzer has only as many turns as it has both for.
 import ./dairy { Dairy }
 import ./evidence { Reading }
-import ./morning { Analyzer, AnalyzerId, LoadId, Minute, Sample, SiloId }
+import ./morning { Analyzer, AnalyzerId, LoadId, Minute, Minutes, Sample, SiloId }
 import ./turns { Turns }
 import ./verdict
 
@@ -23,6 +23,44 @@ pub data Station {
   batch: List<Sample> = [],  // What it has read since its last control.
   is_faulty: Bool = false,   // Its last control failed, and it hasn't been repaired.
   kits_used: Size = 0,       // This counts the run in progress.
+}
+
+// The analyzer has the kits to start the job, and for a sample, to run a control after it.
+pub spec fn has_kits_for(analyzer: Analyzer, used: Int, job: Job) -> Bool {
+  kits = analyzer.kits else return true
+  match job {
+    :check(_) => used + 2 <= kits
+    :control => used + 1 <= kits
+    :repair => used <= kits
+  }
+}
+
+// No analyzer has used more kits than it has, and each has one left for any control that it owes.
+pub spec fn are_within_kits(analyzers: [Analyzer], stations: [Station]) -> Bool {
+  stations.size == analyzers.size and every at, station in stations {
+    if analyzers[at].kits is some(kits) {
+      station.kits_used <= kits and if station.owes_control() { station.kits_used < kits }
+    }
+  }
+}
+
+pub spec fn Station.owes_control(self) -> Bool {
+  match @run?.job {
+    some(:check(_)) => true
+    some(:control) => false
+    else => not @batch.is_empty()
+  }
+}
+
+// Each run is for an idle analyzer that has the kits for it, and no two are for the same one.
+pub spec fn can_all_start(runs: [Run], analyzers: [Analyzer], stations: [Station]) -> Bool {
+  every at, run in runs {
+    analyzers.get(Int(run.analyzer)) is some(analyzer)
+      and stations.get(Int(run.analyzer)) is some(station)
+      and station.run is none
+      and has_kits_for(analyzer, station.kits_used, run.job)
+      and every earlier in 0..at { runs[earlier].analyzer != run.analyzer }
+  }
 }
 
 type Planner {
@@ -39,8 +77,23 @@ type Planner {
   turns: Turns,                 // It keeps one for each booked silo that is still open.
   unbooked_turns: Int = 0,
 }
+  claim @free_at.size == @stations.size and @kits.size == @stations.size
+  claim are_within_kits(@dairy.day.analyzers, @stations)
+  claim can_all_start(@started, @dairy.day.analyzers, @stations)
+  claim every run in @started {
+    @free_at.get(Int(run.analyzer)) is some(some(minute)) and minute > @now
+  }
+
+  // It never counts on more kits than there are.
+  claim every at, station in @stations {
+    if @dairy.day.analyzers[at].kits is some(kits) {
+      @kits[at] is some(left) and left <= kits - station.kits_used
+    }
+  }
 
 fn Planner.new(dairy: Dairy, stations: [Station], now: Minute) -> Planner {
+  proved require are_within_kits(dairy.day.analyzers, stations)
+
   var planner = Planner {
     dairy,
     stations,
@@ -61,6 +114,9 @@ fn Planner.new(dairy: Dairy, stations: [Station], now: Minute) -> Planner {
 
 // Returns the runs to start now.
 pub fn plan(dairy: Dairy, stations: [Station], now: Minute) -> List<Run> {
+  proved require are_within_kits(dairy.day.analyzers, stations)
+  claim can_all_start(result, dairy.day.analyzers, stations)
+
   var planner = Planner.new(dairy, stations, now)
 
   // Silos come first, since one test releases the most milk. Then come the tankers, in order of
@@ -90,6 +146,8 @@ pub fn plan(dairy: Dairy, stations: [Station], now: Minute) -> List<Run> {
 // The open silos that have milk, and can't get any more by `seal_by` or in time for their own test,
 // and the spares with milk that the dairy has just turned away from.
 pub fn silos_to_seal(dairy: Dairy, stations: [Station], now: Minute) -> Set<SiloId> {
+  proved require are_within_kits(dairy.day.analyzers, stations)
+
   planner = Planner.new(dairy, stations, now)
   var silos = Set.of(overtaken_spares(dairy, now))
 
@@ -131,11 +189,17 @@ fn overtaken_spares(dairy: Dairy, now: Minute) -> List<SiloId> {
 
 // The minute by which one of the open silos has to be sealed, or lose its test.
 pub fn last_call(dairy: Dairy, stations: [Station], now: Minute) -> Minute? {
+  proved require are_within_kits(dairy.day.analyzers, stations)
+
   Planner.new(dairy, stations, now).turns.kept.last()
 }
 
 // Works out when the analyzer is free, and starts any repair or control that is due.
 fn Planner.prepare(edit self, id: AnalyzerId, station: Station) {
+  proved require @stations.get(Int(id)) == station
+  proved require every run in @started { Int(run.analyzer) < Int(id) }
+  claim every run in @started { Int(run.analyzer) <= Int(id) }
+
   analyzer = @dairy.day.analyzers[id]
   if station.run is some(run) {
     @reserve(id, run.job, run.ends)
@@ -241,6 +305,8 @@ fn Planner.book_silos(edit self) {
 
 // Counts the analyzer as busy until the job ends, and then for a control if its batch is full.
 fn Planner.reserve(edit self, id: AnalyzerId, job: Job, ends: Int) {
+  proved require ends > @now or every run in @started { run.analyzer != id }
+
   analyzer = @dairy.day.analyzers[id]
   batch_size = if job is :check(_) { @batch_sizes[Int(id)] + 1 } else { 0 }
   is_full = batch_size >= analyzer.control_every
@@ -253,10 +319,18 @@ fn Planner.spend_kit(edit self, id: AnalyzerId) {
   if edit @kits[Int(id)] is some(kits) { kits -= 1 }
 }
 
-fn Planner.start(edit self, analyzer: AnalyzerId, job: Job, minutes: Int) {
-  @started.push(Run { analyzer, job, ends: @now + minutes })
+fn Planner.start(edit self, analyzer: AnalyzerId, job: Job, minutes: Minutes) {
+  require @stations[Int(analyzer)].run is none
+  proved require every run in @started { run.analyzer != analyzer }
+  proved require has_kits_for(
+    @dairy.day.analyzers[analyzer],
+    @stations[Int(analyzer)].kits_used,
+    job,
+  )
+
   if job is not :repair { @spend_kit(analyzer) }
   @reserve(analyzer, job, @now + minutes)
+  @started.push(Run { analyzer, job, ends: @now + minutes })
   if job is :check(sample) { @running[sample] = analyzer }
 }
 
@@ -363,6 +437,9 @@ fn Planner.request(edit self, sample: Sample) {
 // Starts a control before it's due, unless that would cost a silo its turn. The control that
 // follows the silo's test then confirms the whole batch.
 fn Planner.request_control(edit self, id: AnalyzerId) {
+  require @free_at[Int(id)] == @now and @stations[Int(id)].run is none
+  require not @stations[Int(id)].batch.is_empty()
+
   analyzer = @dairy.day.analyzers[id]
   ends = @now + analyzer.minutes
   in_time = turns.count(analyzer, ends, 0, @dairy.day.closes)
