@@ -70,3 +70,18 @@ code=0
 grep -q ', instead of S29$' out
 tail -n 4 out | tr -d , | awk '{ print $1, $2, $3 }' | diff expected -
 tr -d , < out | awk '$3 == "of" { silos++; if ($1 > $4) over++ } END { exit over || silos <= 30 }'
+
+# With 0 to 249 kits each, the analyzers run out, and the report counts the runs in the log.
+awk '{
+  for (a = 0; a < 250; a++) sub("\"name\": \"A" a "\"", "&, \"kits\": " a)
+  print
+}' large.json > kits.json
+code=0
+"$PROGRAM" kits.json > out || code=$?
+[ "$code" = 1 ] || { echo "expected exit code 1, but got $code"; exit 1; }
+grep -q '^Held loads$' out
+awk '
+  $3 == "reads" || $5 == "control," { runs[$2 ":"]++ }
+  $5 == "used" { analyzers++; if ($2 != runs[$1] + 0 || $2 > $4) wrong++ }
+  END { exit wrong || analyzers != 250 }
+' out

@@ -49,6 +49,11 @@ sed 's/"Vast": 1000000000, "Tiny": 1000000000//' listed.json > clean.json
 expect_exit 0 "$PROGRAM" clean.json
 expect_text out '9,223,372,036,854,775,807 L of 9,223,372,036,854,775,807 L from T/1'
 
+# The most kits there can be, with the longest batch.
+sed "s/\"kind\"/\"kits\": $most, &/" clean.json > kits.json
+expect_exit 0 "$PROGRAM" kits.json
+expect_text out 'B: 0 of 9,223,372,036,854,775,807 used'
+
 expect_exit 2 "$PROGRAM" missing
 expect_text err 'no such file or folder'
 
