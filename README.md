@@ -30,6 +30,16 @@ The file may list the dairy's silos. A listed silo that no compartment names is 
 - No silo waits for a load that no longer fits in it. A spare with milk waits for any load that could still pass and would fit, wherever that load is bound. `seal_by` doesn't apply to spares, but the rules about closing time do.
 - When a load goes into a spare, each earlier spare in the list that has milk is sealed, once that minute's loads have unloaded. A silo is never filled twice in a morning.
 
+## Kits
+An analyzer may have `kits`, the number that it starts with. Each sample and each control uses one as it starts, and a repair uses none. The report then has a line for it, just before the totals:
+
+    Kits
+      Strip: 5 of 1,000 used
+
+- An analyzer starts no sample without a kit for the control that would confirm it, so **it can stop with one kit unused.** The others then take its work as far as they can, and milk that is still undecided is held.
+- Kits are kept for the test of each silo that has milk. A load gets them only if another analyzer could still test that silo, and a silo doesn't wait for a load that there are no kits to spare for.
+- **No kits are saved for a silo that is still empty, or for a later tanker or positive screen.** So a queue of loads can use them all and unload into a silo that is then held, although another order would have released some milk.
+
 ## The morning's file
 It's JSON, like [examples/tuesday.json](examples/tuesday.json). Times are `HH:MM` on one day, volumes are whole liters, and levels are µg/kg with up to two decimal places. A file is refused if two farms, silos, tankers or analyzers have names that differ only in case or in how an accent is encoded.
 
@@ -38,7 +48,7 @@ It's JSON, like [examples/tuesday.json](examples/tuesday.json). Times are `HH:MM
 | `opens`, `closes` | The lab's hours. Milk that isn't decided by closing time is held. |
 | `limit` | The most residue that milk may have. |
 | `seal_by` (optional) | A silo with milk in it waits no longer than this for more, unless it's a spare. It can only seal a silo sooner than closing time would. Set it if a late tanker or a long queue shouldn't delay the rest. |
-| `analyzers` | Each has a `name`, a `kind` (`quick` or `conclusive`), the level that it `detects`, and the `minutes` that a sample or a control takes. It runs at most `control_every` samples between controls (4 by default). After a failed control it's back in `repair_minutes`, or never if that's left out. |
+| `analyzers` | Each has a `name`, a `kind` (`quick` or `conclusive`), the level that it `detects`, and the `minutes` that a sample or a control takes. It runs at most `control_every` samples between controls (4 by default). After a failed control it's back in `repair_minutes`, or never if that's left out. Its `kits` are a whole number, 0 or more, with no limit if that's left out or null. |
 | `silos` (optional) | Each has a `name`, and a `capacity` of at least 1 L. The list has to have every silo that a compartment names, and none twice. The report follows its order. Without it, silos have no limit. |
 | `tankers` | Each has a `name`, the time that it `arrives`, and `compartments`. A compartment has the `silo` that it's bound for, and the liters from each of its `farms`. If there's a spare, it may leave out `silo`, to take whichever spare has room. Mallow's second compartment is the load `Mallow/2`. |
 | `simulation` (optional) | What the lab has to find out. `farms` gives the residue in a farm's milk, by name. `loads` and `silos` give what a dirty tank adds, which may be a spare. Each of the `faults` names an `analyzer` that `reads` `low` or `high`, `from` a time until it's repaired. |
@@ -55,19 +65,22 @@ Proved, for every input:
 - **Final decisions.** An unloading, a release or a rejection is never taken back, and no silo is opened again.
 - **Liters.** Each liter is counted once, under its load's fate, so released, rejected and held liters add up to the liters collected. Printing them is only tested.
 - **Blame.** A trace blames exactly the farms in that milk whose own samples have a confirmed measurement over the limit. It blames the tank exactly when every farm is cleared by its own sample. Which loads the report traces, and its wording, are only tested.
-- **Time left.** The count of how many more samples one analyzer can read and confirm by closing time is exact. Keeping that time for the silos is only tested.
+- **Kits.** The lab never starts more samples and controls on an analyzer than it has kits, and always leaves it one for the control of what it has read. The lab's count is exactly the samples and controls that it has started. Carrying those jobs to the analyzers, and printing the count, are only tested.
+- **Time and kits left.** The count of how many more samples one analyzer can read and confirm, by closing time or with so many kits, is exact. Keeping that time and those kits for the silos is only tested.
 - **Names.** No accepted morning has two farms, two silos or two analyzers whose names have the same `unicode.name_key`, and that check refuses no other names. That tankers get the same check, and that the key ignores just case and the encoding of accents, are only tested.
 
 Only tested, by examples and on generated mornings that are compared with their true residues. Those have up to six loads and six farms, three different limits, shared tankers, early arrivals, `seal_by`, and lists with spares.
 - Reading the file, the simulated milk and faults, the wording and figures of the log and the report, and the exit code.
-- That, given a conclusive analyzer and enough time, only milk that missed `seal_by` or found no room is held, and every farm in a failed mixture is checked.
+- That, given a conclusive analyzer with enough time and no limit on its kits, only milk that missed `seal_by` or found no room is held, and every farm in a failed mixture is checked.
 - When tankers are let in and silos are sealed: unless a control fails, a silo never loses its test by waiting. It doesn't wait for a late tanker that has no chance, and shuts out no load that passes in time. The first and last of these are also tried on clean mornings with up to 40 tankers and 8 silos.
 - With a list, where each load goes and when each silo is sealed, against a replay of the log. That's also tried on clean mornings with up to 24 tankers and 8 silos.
+- With few kits, that no silo loses its test by waiting, and that the report's counts match the log. On clean mornings with up to 20 tankers and time to spare, that a load is left untested only when no analyzer has two kits.
 - The order in which samples are run. A queue of clean loads is read as early as the analyzers allow, but the schedule is a rule of thumb, and may not be the fastest.
 - That the order and timing of the analyzers' tasks don't change the outcome, and that Ctrl-C never leaves a minute half done.
-- A day with 90,000 farms and 250 analyzers, which takes a few seconds, with or without 300 spares. It can take a minute or more if most of the milk screens positive, or if thousands of loads fit none of thousands of spares.
+- A day with 90,000 farms and 250 analyzers, which takes a few seconds, with or without 300 spares or kits. It can take a minute or more if most of the milk screens positive, or if thousands of loads fit none of thousands of spares.
 
 Checked at run time, so that a slip would stop the program:
 - Every reading fits its analyzer: only a conclusive one measures or settles a positive screen, and none reads below the level that it detects. It's proved that no reading gets into the logbook without this check, and that a simulated analyzer's readings fit it.
+- An analyzer is given a job only when it's idle.
 - A silo's result is recorded only after the silo is sealed.
 - The answers at each minute are those that are due, and each fits its job.
