@@ -54,20 +54,20 @@ It's JSON, like [examples/tuesday.json](examples/tuesday.json). Times are `HH:MM
 | `simulation` (optional) | What the lab has to find out. `farms` gives the residue in a farm's milk, by name. `loads` and `silos` give what a dirty tank adds, which may be a spare. Each of the `faults` names an `analyzer` that `reads` `low` or `high`, `from` a time until it's repaired. |
 
 ## What's proved, and what's tested
-Proved, for every input:
+These rules are proved for every morning. The proofs cover the lab's own records and decisions. Reading the file (apart from the check on names), passing jobs and answers between the lab and its analyzers, and printing the log and the report are only tested.
 - **Unloading and release.** No load unloads without confirmed results that clear its own sample and each of its farms. A mixture's result counts for a farm only if the farm's share is large enough. No milk is released unless the silo that it went into has a confirmed clean result too, and nothing is added to a sealed silo.
-- **Capacities and spares.** No silo ever holds more than its capacity. A load goes into its own silo if that's unsealed and has room, or else into the first listed spare that is and has, and never into any other. A silo's contents are exactly the loads that went into it, and they share its fate. Reading the list, and the order in which one minute's loads choose, are only tested.
+- **Capacities and spares.** No silo ever holds more than its capacity. A load goes into its own silo if that's unsealed and has room, or else into the first listed spare that is and has, and never into any other. A silo's contents are exactly the loads that went into it, and they share its fate. The order in which one minute's loads choose is only tested.
 - **Dilution.** If the confirmed results are true, no load that unloads has milk from a farm that is over the limit. That they're true is only tested.
 - **Positive screens.** While a farm has a confirmed positive screen and no confirmed conclusive result, no load with its milk unloads and no silo with its milk is released, however clean the mixture.
 - **Rejection.** No load or silo is rejected without a confirmed measurement over the limit, of it or of a load or a farm in it. That it came from a conclusive analyzer is checked at run time, as below.
-- **No needless wait.** Each time that the lab has done a minute's work, every tanker that has come is let in, every waiting load that the results condemn is rejected, every one that they clear has unloaded unless every silo that it may use is sealed or lacks the room, and every sealed silo that they clear is released. Getting those results, and the choice of minutes to work in and to seal a silo, are only tested.
-- **Controls.** The lab takes in each answer once, as it's given. A reading is entered unconfirmed, for its own sample and no other. A good control confirms that analyzer's unconfirmed results, a failed one voids them, and neither touches any other result. Moving milk and planning tests never change a result. Carrying the answers from the analyzers to the lab is only tested.
+- **No needless wait.** Whenever the lab acts, it lets in every tanker that has come, rejects every waiting load that the results condemn, and releases every sealed silo that they clear. It unloads every load that they clear, if a silo that the load may use is unsealed and has room. That the tests get run, that the lab acts in the right minutes, and when it seals a silo are only tested.
+- **Controls.** The lab takes in each answer once, as it's given. A reading is entered unconfirmed, for its own sample and no other. A good control confirms that analyzer's unconfirmed results, a failed one voids them, and neither touches any other result. Moving milk and planning tests never change a result. That controls come as often as `control_every` says, and that an analyzer reads nothing between a failed control and its repair, are only tested.
 - **Final decisions.** An unloading, a release or a rejection is never taken back, and no silo is opened again.
-- **Liters.** Each liter is counted once, under its load's fate, so released, rejected and held liters add up to the liters collected. Printing them is only tested.
-- **Blame.** A trace blames exactly the farms in that milk whose own samples have a confirmed measurement over the limit. It blames the tank exactly when every farm is cleared by its own sample. Which loads the report traces, and its wording, are only tested.
-- **Kits.** The lab never starts more samples and controls on an analyzer than it has kits, and always leaves it one for the control of what it has read. The lab's count is exactly the samples and controls that it has started. Carrying those jobs to the analyzers, and printing the count, are only tested.
-- **Time and kits left.** The count of how many more samples one analyzer can read and confirm, by closing time or with so many kits, is exact. Keeping that time and those kits for the silos is only tested.
-- **Names.** No accepted morning has two farms, two silos or two analyzers whose names have the same `unicode.name_key`, and that check refuses no other names. That tankers get the same check, and that the key ignores just case and the encoding of accents, are only tested.
+- **Liters.** Each liter is counted once, under its load's fate, so released, rejected and held liters add up to the liters collected.
+- **Blame.** A trace blames exactly the farms in that milk whose own samples have a confirmed measurement over the limit. So if time or kits run out, it can name one farm and miss another that was never measured. It blames the tank exactly when every farm is cleared by its own sample. Which loads the report traces is only tested.
+- **Kits.** The lab never starts more samples and controls on an analyzer than it has kits, and always leaves it one for the control of what it has read. The lab's count is exactly the samples and controls that it has started. Nothing proves that the kits get used: near closing time, milk can be held although there were enough to test it (see [REVIEWS.md](REVIEWS.md)).
+- **Time and kits left.** The formula for how many more samples an analyzer can read and confirm, in so much time or with so many kits, is exact. That the schedule gives it the right time and kits, and keeps enough of both for the silos, is only tested.
+- **Names.** No accepted morning has two farms, two silos or two analyzers whose names match, and no names are refused as matching unless they do. That matching ignores just case and how accents are encoded is only tested, and so is the check on tankers. Names that differ by a curly apostrophe or an invisible character don't match, so they count as two.
 
 Only tested, by examples and on generated mornings that are compared with their true residues. Those have up to six loads and six farms, three different limits, shared tankers, early arrivals, `seal_by`, and lists with spares.
 - Reading the file, the simulated milk and faults, the wording and figures of the log and the report, and the exit code.
