@@ -38,3 +38,33 @@ These follow the rules as written, but could cost a user. Strip and LC-MS are as
 - **Is first come, first served good enough?** North holds 10,000 L and a spare 5,000 L. Loads of 4,000 L and then 10,000 L pass in one minute, and the second is held, although both would have fitted.
 
 The two slow cases that README.md names took 27 s, with all 90,000 farms screening positive, and 10 s, with 8,000 loads that fit none of 3,000 spares.
+
+## 2027-01-09, at 960fecb
+This looked where the review above didn't: at the order of the queue, at dirty silos, and at analyzers that stand idle with no limit on kits. The code is the same, so the two bugs above still stand.
+
+Tried 90,000 random mornings, with slow analyzers and many dirty silos. None had a panic, or a silo that lost its first test with time to spare and no failed control. Also tried a byte order mark, UTF-16, Latin-1, odd times and decimals, control characters in names, empty lists, and the largest `control_every` with the largest `kits`. Eight large days of other shapes, such as 5,000 silos, 2,000 analyzers or 28,800 faults, each took under 3 s. SIGINT, SIGTERM and SIGHUP each print the report, unless the output then goes unread for 5 s, when the program says that it gave up.
+
+### Bug 3: when a silo screens positive, tracing its farms goes ahead of the waiting tankers, and clean milk is held
+    {"opens": "06:00", "closes": "08:00", "limit": 4,
+     "analyzers": [{"name": "Strip", "kind": "quick", "detects": 1, "minutes": 5},
+       {"name": "LC-MS", "kind": "conclusive", "detects": 0.1, "minutes": 20}],
+     "tankers": [
+       {"name": "Mallow", "arrives": "06:00", "compartments": [
+         {"silo": "North", "farms": {"A": 2000, "B": 2000, "C": 2000, "D": 2000}},
+         {"silo": "North", "farms": {"E": 2000, "F": 2000, "G": 2000, "H": 2000}},
+         {"silo": "North", "farms": {"I": 2000, "J": 2000, "K": 2000, "L": 2000}},
+         {"silo": "North", "farms": {"M": 2000, "N": 2000, "O": 2000, "P": 2000}}]},
+       {"name": "Fermoy", "arrives": "06:40", "compartments": [{"silo": "South", "farms": {"Kelly": 20000}}]}],
+     "simulation": {"silos": {"North": 2}}}
+
+**Right answer:** Strip reads Fermoy/1 from 06:40, it unloads at 06:50, and all 52,000 L are released. NOTES.md puts "loads in order of arrival, and then farms that are only needed for tracing", unless a farm "holds up a silo or a load". Farms A to P hold up nothing. Their mixtures cleared them at 06:25, and North waits only for its own conclusive test. The program itself releases North at 07:50, with no confirmed result for N, O or P.
+
+**What it did:** from 06:40 to 07:50, the two analyzers started 13 of those farms while Fermoy/1 stood untested. It was read at 07:55 and unloaded at 08:00, too late for South's test, so its 20,000 L are held. The result is the same with North at 9 µg/kg, and with Fermoy in the yard from 06:15.
+
+It doesn't take an early closing time. Close at 12:00, and give Strip 16 kits and LC-MS 2. Tracing then uses the kits while Fermoy/1 waits, and it's never tested. In NOTES.md's order, those kits release all 52,000 L.
+
+### For the owner to decide
+These follow the rules as written, but could cost a user. Strip and LC-MS are as above, and the lab opens at 06:00.
+- **Should a trace say when the farms that it blames can't explain the residue?** A load has 9,700 L from a clean farm and 300 L from Kelly at 5 µg/kg, and its compartment adds 50. The mixture measures 50.15, of which Kelly explains 0.15. The report says just "traced to Kelly", so nobody is told to wash the compartment.
+- **Should tracing delay a control that milk is waiting for?** LC-MS is alone, takes 10 minutes, and the lab closes at 07:30. A load from eight farms comes at 06:00 in a compartment that adds 9 µg/kg, and 20,000 clean liters come for another silo at 06:30. They read clean at 07:00, but two farms of the rejected load are read before the control, so they unload at 07:30 and are held. A control at 07:00 would have released them.
+- **Should a slow analyzer stay idle while a sample waits for a quicker one?** LC-MS has `control_every` 1, a second conclusive analyzer detects 1 and takes 30 minutes, and the lab closes at 07:30. A clean load comes at 06:10, and one at 30 µg/kg for another silo at 06:30. The second waits for LC-MS, loses that turn to the first one's silo, and is held untested. The other analyzer never runs, and could have rejected it. About 1 in 200 of the mornings checked for this left a load untested in such a way.
