@@ -847,3 +847,151 @@ test "an analyzer that starts with no kits is passed over" with scenarios {
     """
   expect_result(source, CommandResult { exit_code: 0, stdout })
 }
+
+test "the last kits go to a waiting tanker, and not to tracing a silo" with scenarios {
+  source = `
+    {
+      "opens": "06:00", "closes": "12:00", "limit": 4,
+      "analyzers": [
+        {"name": "Strip", "kind": "quick", "detects": 1, "minutes": 5, "kits": 16},
+        {"name": "LC-MS", "kind": "conclusive", "detects": 0.1, "minutes": 20, "kits": 2}],
+      "tankers": [
+        {"name": "Mallow", "arrives": "06:00", "compartments": [
+          {"silo": "North", "farms": {"A": 2000, "B": 2000, "C": 2000, "D": 2000}},
+          {"silo": "North", "farms": {"E": 2000, "F": 2000, "G": 2000, "H": 2000}},
+          {"silo": "North", "farms": {"I": 2000, "J": 2000, "K": 2000, "L": 2000}},
+          {"silo": "North", "farms": {"M": 2000, "N": 2000, "O": 2000, "P": 2000}}]},
+        {"name": "Fermoy", "arrives": "06:40", "compartments": [
+          {"silo": "South", "farms": {"Kelly": 20000}}]}],
+      "simulation": {"silos": {"North": 2}}
+    }
+    `
+  stdout = """
+    The morning's milk at 07:20, against a limit of 4 µg/kg
+
+    Released loads
+      Mallow/1: unloaded into silo North at 06:25
+        (mixture)  8,000 L  has at most 1 µg/kg
+        A          2,000 L  cleared: its own sample has at most 1 µg/kg
+        B          2,000 L  cleared: its own sample has at most 1 µg/kg
+        C          2,000 L  cleared: its own sample has at most 1 µg/kg
+        D          2,000 L  cleared: its own sample has at most 1 µg/kg
+      Mallow/2: unloaded into silo North at 06:25
+        (mixture)  8,000 L  has at most 1 µg/kg
+        E          2,000 L  cleared: its own sample has at most 1 µg/kg
+        F          2,000 L  cleared by the mixture
+        G          2,000 L  cleared by the mixture
+        H          2,000 L  cleared by the mixture
+      Mallow/3: unloaded into silo North at 06:25
+        (mixture)  8,000 L  has at most 1 µg/kg
+        I          2,000 L  cleared by the mixture
+        J          2,000 L  cleared by the mixture
+        K          2,000 L  cleared by the mixture
+        L          2,000 L  cleared by the mixture
+      Mallow/4: unloaded into silo North at 06:25
+        (mixture)  8,000 L  has at most 1 µg/kg
+        M          2,000 L  cleared by the mixture
+        N          2,000 L  cleared by the mixture
+        O          2,000 L  cleared by the mixture
+        P          2,000 L  cleared by the mixture
+      Fermoy/1: unloaded into silo South at 06:50
+        (mixture)  20,000 L  has at most 1 µg/kg
+        Kelly      20,000 L  cleared by the mixture
+
+    Silos
+      North: released at 07:10
+        32,000 L from Mallow/1, Mallow/2, Mallow/3, Mallow/4
+        Its sample has at most 2 µg/kg
+      South: released at 07:00
+        20,000 L from Fermoy/1
+        Its sample has at most 1 µg/kg
+
+    Kits
+      Strip: 16 of 16 used
+      LC-MS: 2 of 2 used
+
+    Totals
+      Released   52,000 L
+      Rejected        0 L
+      Held            0 L
+      Collected  52,000 L
+
+    """
+  expect_result(source, CommandResult { exit_code: 0, stdout })
+}
+
+test "a waiting tanker is tested before a failed silo is traced" with scenarios {
+  source = `
+    {
+      "opens": "06:00", "closes": "12:00", "limit": 4,
+      "analyzers": [
+        {"name": "Strip", "kind": "quick", "detects": 1, "minutes": 5},
+        {"name": "LC-MS", "kind": "conclusive", "detects": 1, "minutes": 20}],
+      "tankers": [
+        {"name": "Mallow", "arrives": "06:00", "compartments": [
+          {"silo": "North", "farms": {"A": 2000, "B": 2000, "C": 2000, "D": 2000}},
+          {"silo": "North", "farms": {"E": 2000, "F": 2000, "G": 2000, "H": 2000}},
+          {"silo": "North", "farms": {"I": 2000, "J": 2000, "K": 2000, "L": 2000}},
+          {"silo": "North", "farms": {"M": 2000, "N": 2000, "O": 2000, "P": 2000}}]},
+        {"name": "Fermoy", "arrives": "06:40", "compartments": [
+          {"silo": "South", "farms": {"Kelly": 20000}}]},
+        {"name": "Kanturk", "arrives": "10:00", "compartments": [
+          {"silo": "East", "farms": {"Ryan": 5000}}]}],
+      "simulation": {"silos": {"North": 2}}
+    }
+    `
+  stdout = """
+    The morning's milk at 10:20, against a limit of 4 µg/kg
+
+    Released loads
+      Mallow/1: unloaded into silo North at 06:25
+        (mixture)  8,000 L  has at most 1 µg/kg
+        A          2,000 L  cleared: its own sample has at most 1 µg/kg
+        B          2,000 L  cleared: its own sample has at most 1 µg/kg
+        C          2,000 L  cleared: its own sample has at most 1 µg/kg
+        D          2,000 L  cleared: its own sample has at most 1 µg/kg
+      Mallow/2: unloaded into silo North at 06:25
+        (mixture)  8,000 L  has at most 1 µg/kg
+        E          2,000 L  cleared: its own sample has at most 1 µg/kg
+        F          2,000 L  cleared: its own sample has at most 1 µg/kg
+        G          2,000 L  cleared: its own sample has at most 1 µg/kg
+        H          2,000 L  cleared: its own sample has at most 1 µg/kg
+      Mallow/3: unloaded into silo North at 06:25
+        (mixture)  8,000 L  has at most 1 µg/kg
+        I          2,000 L  cleared: its own sample has at most 1 µg/kg
+        J          2,000 L  cleared: its own sample has at most 1 µg/kg
+        K          2,000 L  cleared: its own sample has at most 1 µg/kg
+        L          2,000 L  cleared: its own sample has at most 1 µg/kg
+      Mallow/4: unloaded into silo North at 06:25
+        (mixture)  8,000 L  has at most 1 µg/kg
+        M          2,000 L  cleared: its own sample has at most 1 µg/kg
+        N          2,000 L  cleared: its own sample has at most 1 µg/kg
+        O          2,000 L  cleared: its own sample has at most 1 µg/kg
+        P          2,000 L  cleared: its own sample has at most 1 µg/kg
+      Fermoy/1: unloaded into silo South at 06:50
+        (mixture)  20,000 L  has at most 1 µg/kg
+        Kelly      20,000 L  cleared by the mixture
+      Kanturk/1: unloaded into silo East at 10:10
+        (mixture)  5,000 L  has at most 1 µg/kg
+        Ryan       5,000 L  cleared by the mixture
+
+    Silos
+      North: released at 07:10
+        32,000 L from Mallow/1, Mallow/2, Mallow/3, Mallow/4
+        Its sample has at most 2 µg/kg
+      South: released at 07:00
+        20,000 L from Fermoy/1
+        Its sample has at most 1 µg/kg
+      East: released at 10:20
+        5,000 L from Kanturk/1
+        Its sample has at most 1 µg/kg
+
+    Totals
+      Released   57,000 L
+      Rejected        0 L
+      Held            0 L
+      Collected  57,000 L
+
+    """
+  expect_result(source, CommandResult { exit_code: 0, stdout })
+}
