@@ -1,4 +1,5 @@
 // Builds mornings for tests, and runs them one step after another, with no tasks.
+import random
 import ./dairy { Dairy }
 import ./input
 import ./lab { Event, Lab }
@@ -232,4 +233,78 @@ pub fn Sketch.loads(self, day: Morning) -> List<(LoadId, Compartment)> {
   }
 
   loads
+}
+
+fn pick(edit rng: random.Rng, choices: [Int]) -> Int { choices[rng.below(choices.size)] }
+
+// Gives one name in `odds` a residue, which is either within the limit of 4 or over it.
+fn taint(edit rng: random.Rng, names: [Text], odds: Int) -> Text {
+  var members = List<Text>()
+  for name in names {
+    if rng.below(odds) == 0 { members.push("\"{name}\": {pick(edit rng, [2, 30])}") }
+  }
+
+  object(members)
+}
+
+// A short morning with much to trace, whose farms are seldom in two loads, as a sketch's mostly
+// are. It has up to three analyzers, of which the last is conclusive, and most have few kits.
+fn dirty_morning(edit rng: random.Rng) -> Text {
+  open_for = pick(edit rng, [60, 90, 120, 180, 240])
+  var analyzers = List<Text>(), faults = List<Text>(), tankers = List<Text>()
+  count = 1 + rng.below(3)
+  for at in 0..count {
+    is_quick = at < count - 1 and rng.below(4) > 0
+    minutes = pick(edit rng, if is_quick { [3, 5, 8] } else { [5, 10, 20] })
+    most_kits = if is_quick or count == 1 { 24 } else { 4 }
+    kits = if rng.below(3) == 0 { "null" } else { "{2 + rng.below(most_kits)}" }
+    analyzers.push(object([
+      "\"name\": \"A{at}\", \"kind\": \"{if is_quick { "quick" } else { "conclusive" }}\"",
+      "\"detects\": 1, \"minutes\": {minutes}, \"control_every\": {pick(edit rng, [1, 2, 4, 4])}",
+      "\"repair_minutes\": 10, \"kits\": {kits}",
+    ]))
+    if rng.below(8) == 0 {
+      from = after_opening(rng.below(open_for))
+      reads = if rng.below(2) == 0 { "low" } else { "high" }
+      faults.push(object(["\"analyzer\": \"A{at}\", \"from\": {from}, \"reads\": \"{reads}\""]))
+    }
+  }
+
+  var farms = Set<Text>(), loads = List<Text>(), silos = Set<Text>()
+  for number in 0..2 + rng.below(5) {
+    var pickups = Map<Text, Int>()
+    for _ in 0..pick(edit rng, [1, 2, 4, 6]) {
+      farm = "F{rng.below(60)}"
+      pickups[farm] = pick(edit rng, [300, 3000, 3000, 3000])
+    }
+
+    silo = "S{rng.below(3)}"
+    members = object(pickups.map((farm, liters) => "\"{farm}\": {liters}"))
+    arrives = after_opening(if number == 0 { 0 } else { rng.below(open_for) })
+    tankers.push(object([
+      "\"name\": \"T{number}\", \"arrives\": {arrives}",
+      "\"compartments\": [{object(["\"silo\": \"{silo}\", \"farms\": {members}"])}]",
+    ]))
+    farms.extend(pickups.keys())
+    loads.push("T{number}/1")
+    silos.add(silo)
+  }
+
+  simulation = object([
+    "\"farms\": {taint(edit rng, farms.keys(), 10)}",
+    "\"loads\": {taint(edit rng, loads, 5)}",
+    "\"silos\": {taint(edit rng, silos.keys(), 2)}",
+    "\"faults\": [{faults.join(", ")}]",
+  ])
+  object([
+    "\"opens\": \"06:00\", \"closes\": {after_opening(open_for)}, \"limit\": 4",
+    "\"analyzers\": [{analyzers.join(", ")}], \"tankers\": [{tankers.join(", ")}]",
+    "\"simulation\": {simulation}",
+  ])
+}
+
+// Few of them have the same two things competing for an analyzer, so each seed gives several.
+pub fn dirty_mornings(seed: u64) -> List<Text> {
+  var rng = random.new(seed)
+  List.filled_by(10, _ => dirty_morning(edit rng))
 }

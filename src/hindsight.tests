@@ -1,7 +1,8 @@
 // Works out from a finished morning's log what the lab had time for at some minute of it. It takes
 // one run at a time, and shares nothing with the schedule.
+import ./dairy { SiloState }
 import ./lab { Event }
-import ./logbook
+import ./logbook { Logbook }
 import ./morning { Analyzer, AnalyzerId, LoadId, Minute, Morning, Sample, SiloId }
 import ./verdict
 
@@ -64,9 +65,9 @@ pub fn History.tested_at(self, sample: Sample) -> Int? {
   starts.min()
 }
 
-// Whether the results that were confirmed by this minute pass the load.
-pub fn History.had_passed(self, load: LoadId, minute: Minute) -> Bool {
-  var book = logbook.Logbook.new()
+// The logbook as it stood in this minute.
+pub fn History.book_at(self, minute: Int) -> Logbook {
+  var book = Logbook.new()
   for (_, event) in @events.filter(each => each.0 <= minute) {
     match event {
       :has_read(id, sample, reading) => book.record_reading(id, sample, reading)
@@ -76,7 +77,41 @@ pub fn History.had_passed(self, load: LoadId, minute: Minute) -> Bool {
     }
   }
 
-  verdict.for_load(book, load, @day.loads[load], @day.limit) is :pass
+  book
+}
+
+// Whether the results that were confirmed by this minute pass the load.
+pub fn History.had_passed(self, load: LoadId, minute: Minute) -> Bool {
+  verdict.for_load(@book_at(minute), load, @day.loads[load], @day.limit) is :pass
+}
+
+// The loads that were in the yard at the end of this minute.
+pub fn History.waiting_at(self, minute: Int) -> List<LoadId> {
+  var loads = List<LoadId>()
+  for (_, event) in @events.filter(each => each.0 <= minute) {
+    :moved(id, place) = event else continue
+    if place is :waiting { loads.push(id) } else { loads.retain(other => other != id) }
+  }
+
+  loads
+}
+
+pub fn History.state_at(self, silo: SiloId, minute: Int) -> SiloState {
+  change = @events.last_where(
+    ((at, event)) => at <= minute and event is :silo_changed(id, _) and id == silo
+  )
+  if change?.1 is some(:silo_changed(_, state)) { state } else { :filling }
+}
+
+pub data Check { analyzer: AnalyzerId, sample: Sample, starts: Minute, ends: Minute }
+
+// Every sample that was run.
+pub fn History.checks(self) -> List<Check> {
+  @events.filter_map(((ends, event)) => if event is :has_read(analyzer, sample, _) {
+    Check { analyzer, sample, starts: ends - @day.analyzers[analyzer].minutes, ends }
+  } else {
+    none
+  })
 }
 
 // How many samples the analyzer can read and confirm by closing time, if it never stands idle.
