@@ -5,6 +5,7 @@ SPEC.md is a brief, so these were decided here. Where there was a choice, the sa
 - **May a sample use an analyzer's last kit?** No, since no control could confirm it. So an analyzer can stop with one kit unused.
 - **Who gets the last kits, a silo with milk or a load?** The silo, or it would lose its test by waiting (rule 9). A load may have them if another analyzer could still test the silo afterward.
 - **Are kits saved for work that hasn't come up yet?** No: not for a silo that is still empty, a later tanker, or a positive screen to come. So a queue of loads can use every kit and unload into a silo that is then held, and tracing and early controls use kits as they always did.
+- **Is a farm only needed for tracing if it's also in a waiting load that can pass without it?** No, since the owner said that any farm in a load in the yard is tested as before. So a failed silo's farm goes ahead of the loads if it's in one of them.
 - **May milk move on a result that a control could still void?** No. A result counts only once the same analyzer has passed its next control. That costs a tanker a few minutes, and no milk ever has to be recalled.
 - **Is a load a tanker or a compartment?** A compartment. A clean one unloads even if the next one on its tanker is waiting or rejected.
 - **Is a load rejected if one farm is over the limit, but the mixture isn't?** Yes. Dilution doesn't make milk acceptable.
@@ -32,7 +33,7 @@ SPEC.md is a brief, so these were decided here. Where there was a choice, the sa
 - A farm has one sample for the morning, however many loads its milk is in, and its result counts for all of them. A clean mixture clears a farm for that load only.
 - A farm's own positive screen outranks a clean mixture. From the control that confirms it until a conclusive test settles it, it holds that farm's waiting loads, and any unreleased silo that has its milk.
 - A positive screen holds nothing until its control confirms it, so a load whose mixture has cleared that farm can still move in those minutes.
-- Within the time that isn't kept for silos, sealed silos are tested first, then loads in order of arrival, and then farms that are only needed for tracing. A farm that holds up a silo or a load is tested with it. A sample goes to the analyzer that would answer first, counting the controls that it has to run on the way, and on a tie to the more sensitive one.
+- Within the time that isn't kept for silos, sealed silos are tested first, then loads in order of arrival, and then farms that are only needed for tracing. A farm that holds up a silo or a load is tested with it, and so is every farm of a waiting load that has failed. A sample goes to the analyzer that would answer first, counting the controls that it has to run on the way, and on a tie to the more sensitive one.
 - Further tests are started on an unconfirmed result, though no milk moves on it.
 - An analyzer runs its control early only when it has nothing else to read, and starts no sample that a control couldn't confirm by closing time. If an early control would take a silo's time, the batch waits for the control after that silo's test.
 - A tanker's wait for a control has no limit.

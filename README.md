@@ -18,7 +18,7 @@ It exits with 0 if all the milk was released, 1 if any was rejected or is held, 
 - A clean mixture **clears a farm** only if that farm would be within the limit even if all the residue that the test could have missed were its own. With a limit of 4 and a test that detects 1, that takes a quarter of the load. A smaller farm has its own sample tested.
 - A **silo** is sealed and sampled once no more of the loads bound for it can unload in time. Its milk is released when that sample passes.
 - A silo with milk waits for more only while it could still be tested by closing time, and no other sample may take that time from it. A load that passes later is held on its tanker, unless a spare can take it. A failed control or a positive screen near closing time can still leave a silo held, and so can first milk that comes too late for a test.
-- When a load or a silo fails, each of its farms is tested. If they're all within the limit, the tank itself is the source.
+- When a load or a silo fails, each of its farms is tested. Those that are only needed for this **tracing** come after every waiting load. If all its farms are within the limit, the tank itself is the source.
 
 ## Capacities and spares
 The file may list the dairy's silos. A listed silo that no compartment names is a **spare**.

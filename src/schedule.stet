@@ -7,9 +7,9 @@
 // Each silo with milk is booked for a test, for as long as there's time. An open silo's test is
 // kept for the end of the day, and a sealed one's is run as soon as it can be. A test takes kits
 // as well as time, so an analyzer has only as many turns as it has both for.
-import ./dairy { Dairy }
+import ./dairy { Dairy, SiloState }
 import ./evidence { Reading }
-import ./morning { Analyzer, AnalyzerId, LoadId, Minute, Minutes, Sample, SiloId }
+import ./morning { Analyzer, AnalyzerId, FarmId, LoadId, Minute, Minutes, Sample, SiloId }
 import ./turns { Turns }
 import ./verdict
 
@@ -73,8 +73,10 @@ type Planner {
   running: Map<Sample, AnalyzerId> = Map(),
   queued: Set<Sample> = Set(),  // These are left for an analyzer that is busy now.
   started: List<Run> = [],
-  booked: Set<SiloId> = Set(),  // In order of their first milk.
-  turns: Turns,                 // It keeps one for each booked silo that is still open.
+  in_yard: Set<FarmId> = Set(),   // These have milk in a waiting load.
+  to_trace: Set<FarmId> = Set(),  // These are left until all else has been requested.
+  booked: Set<SiloId> = Set(),    // In order of their first milk.
+  turns: Turns,                   // It keeps one for each booked silo that is still open.
   unbooked_turns: Int = 0,
 }
   claim @free_at.size == @stations.size and @kits.size == @stations.size
@@ -118,6 +120,7 @@ pub fn plan(dairy: Dairy, stations: [Station], now: Minute) -> List<Run> {
   claim can_all_start(result, dairy.day.analyzers, stations)
 
   var planner = Planner.new(dairy, stations, now)
+  planner.in_yard = farms_in_yard(dairy)
 
   // Silos come first, since one test releases the most milk. Then come the tankers, in order of
   // arrival, and last the checks that only trace a failure.
@@ -133,6 +136,8 @@ pub fn plan(dairy: Dairy, stations: [Station], now: Minute) -> List<Run> {
     if place is :unloaded(_, _) | :rejected(_) { planner.request_for_farms(LoadId(at)) }
   }
 
+  for farm in planner.to_trace.keys() { planner.request(:farm(farm)) }
+
   // An analyzer with nothing more to read runs its control at once, since milk is waiting for it.
   for at, station in stations {
     if planner.free_at[at] == now and not station.batch.is_empty() {
@@ -141,6 +146,15 @@ pub fn plan(dairy: Dairy, stations: [Station], now: Minute) -> List<Run> {
   }
 
   planner.started
+}
+
+fn farms_in_yard(dairy: Dairy) -> Set<FarmId> {
+  var farms = Set<FarmId>()
+  for id: LoadId, load in dairy.day.loads {
+    if dairy.place(id) is :waiting { farms.extend(load.pickups.map(pickup => pickup.farm)) }
+  }
+
+  farms
 }
 
 // The open silos that have milk, and can't get any more by `seal_by` or in time for their own test,
@@ -371,7 +385,8 @@ fn Planner.request_for_load(edit self, id: LoadId) {
   if @finding(:load(id)) is not :unknown { @request_for_farms(id) }
 }
 
-// Requests every farm of a mixture that failed, and otherwise those that it doesn't clear.
+// Requests every farm of a mixture that failed, and otherwise those that it doesn't clear. Those
+// that are only needed for tracing are put off.
 fn Planner.request_for_farms(edit self, id: LoadId) {
   if not @has_idle_analyzer() { return }
   load = @dairy.day.loads[id]
@@ -379,10 +394,22 @@ fn Planner.request_for_farms(edit self, id: LoadId) {
   mixture = @finding(:load(id))
   is_traced =
     @has_failed(:load(id)) or (@dairy.place(id) is :unloaded(_, silo) and @has_failed(:silo(silo)))
+  state: SiloState? = if @dairy.place(id) is :unloaded(_, silo) { @dairy.silo(silo) } else { none }
+  is_ahead_of_tracing = @dairy.place(id) is :waiting or state is some(:sealed)
   for pickup in load.pickups {
     own = @finding(:farm(pickup.farm))
+    if own is :within(_) | :over(_) { continue }
     standing = evidence.standing(own, mixture, pickup.liters, total, @dairy.day.limit)
-    if is_traced or not standing.is_cleared() { @request(:farm(pickup.farm)) }
+    if standing.is_cleared() and not is_traced { continue }
+    holds_up_silo = state is some(:filling | :sealed) and not standing.is_cleared()
+
+    // A farm that is also in the yard isn't put off, but nor does it overtake one that has been.
+    keeps_place = @in_yard.has(pickup.farm) and (is_ahead_of_tracing or @to_trace.is_empty())
+    if holds_up_silo or keeps_place {
+      @request(:farm(pickup.farm))
+    } else {
+      @to_trace.add(pickup.farm)
+    }
   }
 }
 

@@ -127,6 +127,23 @@ test "a positive screen that holds a silo is settled ahead of the loads" {
   expect first_jobs(dairy, 3) == [:check(north), :check(byrne), :check(next)]
 }
 
+test "a failed silo's farm is traced after the loads, unless it's also in one of them" {
+  var day = crowded_day()
+  is_in_yard = each(false, true)
+  if is_in_yard { day.loads[3].pickups = copy day.loads[1].pickups }
+  var dairy = crowded_dairy(day)
+  dairy.record_reading(AnalyzerId(4), north, :positive)
+  order = if is_in_yard { [north, byrne, next, last] } else { [north, next, last, byrne] }
+  expect first_jobs(dairy, 4) == order.map(sample => Job.check(sample))
+}
+
+test "a farm in the yard doesn't overtake an earlier one that is being traced" {
+  var day = crowded_day()
+  day.loads[0].pickups.extend(copy day.loads[3].pickups)
+  expect first_jobs(crowded_dairy(day), 4)
+    == [north, next, last, walsh].map(sample => Job.check(sample))
+}
+
 test "of two analyzers that would answer together, the more sensitive is chosen" {
   var day = crowded_day()
   day.analyzers[2].detects = 0.5
