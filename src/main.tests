@@ -995,3 +995,54 @@ test "a waiting tanker is tested before a failed silo is traced" with scenarios 
     """
   expect_result(source, CommandResult { exit_code: 0, stdout })
 }
+
+test "a clean load's control is run before more farms are traced" with scenarios {
+  source = `
+    {
+      "opens": "06:00", "closes": "07:30", "limit": 4,
+      "analyzers": [
+        {"name": "LC-MS", "kind": "conclusive", "detects": 0.1, "minutes": 10}],
+      "tankers": [
+        {"name": "Mallow", "arrives": "06:00", "compartments": [
+          {"silo": "North", "farms": {"A": 1000, "B": 1000, "C": 1000, "D": 1000,
+            "E": 1000, "F": 1000, "G": 1000, "H": 1000}}]},
+        {"name": "Fermoy", "arrives": "06:50", "compartments": [
+          {"silo": "South", "farms": {"Kelly": 20000}}]}],
+      "simulation": {"loads": {"Mallow/1": 9}}
+    }
+    `
+  stdout = """
+    The morning's milk at 07:30, against a limit of 4 µg/kg
+
+    Released loads
+      Fermoy/1: unloaded into silo South at 07:10
+        (mixture)  20,000 L  has at most 0.1 µg/kg
+        Kelly      20,000 L  cleared by the mixture
+
+    Rejected loads
+      Mallow/1: rejected at 06:50, not yet traced, pending D, E, F, G, H
+        (mixture)  8,000 L  is OVER THE LIMIT at 9 µg/kg
+        A          1,000 L  cleared: its own sample has at most 0.1 µg/kg
+        B          1,000 L  cleared: its own sample has at most 0.1 µg/kg
+        C          1,000 L  cleared: its own sample has at most 0.1 µg/kg
+        D          1,000 L  not cleared: its own sample has no confirmed result
+        E          1,000 L  not cleared: its own sample has no confirmed result
+        F          1,000 L  not cleared: its own sample has no confirmed result
+        G          1,000 L  not cleared: its own sample has no confirmed result
+        H          1,000 L  not cleared: its own sample has no confirmed result
+
+    Silos
+      North: empty
+      South: released at 07:30
+        20,000 L from Fermoy/1
+        Its sample has at most 0.1 µg/kg
+
+    Totals
+      Released   20,000 L
+      Rejected    8,000 L
+      Held            0 L
+      Collected  28,000 L
+
+    """
+  expect_result(source, CommandResult { exit_code: 1, stdout })
+}
