@@ -1,7 +1,9 @@
 // Tracing a failure doesn't hold up other milk.
 import ./helpers { dirty_mornings, run_text }
 import ./hindsight { Check, History }
-import ./morning { FarmId, LoadId, Minute, Sample }
+import ./logbook { Logbook }
+import ./morning { AnalyzerId, FarmId, LoadId, Minute, Sample, SiloId }
+import ./verdict { Verdict }
 
 fn history_of(source: Str) -> History {
   (result, events) = run_text(source)
@@ -43,6 +45,53 @@ test "the quickest analyzer traces no farm while a load in the yard is untested"
       for load in history.waiting_at(check.starts) {
         expect history.is_under_way(:load(load), check.starts)
       }
+    }
+  }
+}
+
+// What the book says of each load that was waiting in this minute, and of each sealed silo.
+fn History.verdicts(self, book: Logbook, now: Minute) -> List<(Sample, Verdict)> {
+  var verdicts = @waiting_at(now)
+    .map(id => (Sample.load(id), verdict.for_load(book, id, @day.loads[id], @day.limit)))
+  for id: SiloId, _ in @day.silos {
+    if @state_at(id, now) is not :sealed { continue }
+    contents = @unloadings(now).filter(each => each.2 == id).map(each => each.0)
+    verdicts.push((:silo(id), verdict.for_silo(book, id, contents, @day)))
+  }
+
+  verdicts
+}
+
+// Supposing that the other analyzers pass their controls, this one's would pass some milk, or at
+// least its mixture.
+fn History.is_control_awaited(self, id: AnalyzerId, now: Minute) -> Bool {
+  var without = @book_at(now)
+  for other: AnalyzerId, _ in @day.analyzers {
+    if other != id { without.record_control(other, true) }
+  }
+
+  var confirmed = copy without
+  confirmed.record_control(id, true)
+  before = @verdicts(without, now)
+  for at, (mixture, after) in @verdicts(confirmed, now) {
+    if after is :pass and before[at].1 is not :pass { return true }
+    if after is :wait
+        and verdict.finding(confirmed, mixture, @day.limit) is :within(_)
+        and verdict.finding(without, mixture, @day.limit) is not :within(_) {
+      return true
+    }
+  }
+
+  false
+}
+
+test "no analyzer traces a farm while it owes a control that clean milk is waiting for" (
+  seed: u64,
+) {
+  for source in dirty_mornings(seed) {
+    history = history_of(source)
+    for check in history.tracing() {
+      expect not history.is_control_awaited(check.analyzer, check.starts)
     }
   }
 }
