@@ -27,15 +27,17 @@ SPEC.md is a brief, so these were decided here. Where there was a choice, the sa
 13. A load that has passed is never left on its tanker while a silo that it may use is unsealed and has room for it.
 14. No analyzer starts more samples and controls than it has kits.
 15. The report's count for an analyzer is exactly the samples and controls that it started.
+16. No analyzer starts a farm that's only needed for tracing while it owes a control that clean milk is waiting for.
 
 ## Other rules
 - Milk that is exactly at the limit passes.
 - A farm has one sample for the morning, however many loads its milk is in, and its result counts for all of them. A clean mixture clears a farm for that load only.
 - A farm's own positive screen outranks a clean mixture. From the control that confirms it until a conclusive test settles it, it holds that farm's waiting loads, and any unreleased silo that has its milk.
 - A positive screen holds nothing until its control confirms it, so a load whose mixture has cleared that farm can still move in those minutes.
-- Within the time that isn't kept for silos, sealed silos are tested first, then loads in order of arrival, and then farms that are only needed for tracing. A farm that holds up a silo or a load is tested with it, and so is every farm of a waiting load that has failed. A sample goes to the analyzer that would answer first, counting the controls that it has to run on the way, and on a tie to the more sensitive one.
+- Within the time that isn't kept for silos, sealed silos are tested first, then loads in order of arrival, and then farms that are only needed for tracing. A farm that holds up a silo or a load is tested with it, and so is every farm of a waiting load that has failed. A sample goes to the analyzer that would answer first, counting the controls that are due on the way, and on a tie to the more sensitive one.
 - Further tests are started on an unconfirmed result, though no milk moves on it.
-- An analyzer runs its control early only when it has nothing else to read, and starts no sample that a control couldn't confirm by closing time. If an early control would take a silo's time, the batch waits for the control after that silo's test.
+- A waiting load or a sealed silo needs a clean reading of its own sample, of a farm in it that has screened positive, and of one that is too small a share for a mixture that has read clean or is being read. It needs none while it, or a farm in it, has a reading over the limit, even an unconfirmed one.
+- An analyzer runs its control early only when it has nothing else to read, or has such a reading and only tracing to do. It starts no sample that a control couldn't confirm by closing time. If an early control would take a silo's time, the batch waits for the control after that silo's test.
 - A tanker's wait for a control has no limit.
 - A silo's last minute is the last in which it could be read, and that reading confirmed, by closing time. That counts the runs in progress, the controls that are due and the other silos that need a test, and supposes that the controls to come are good and the silo reads clean. No other sample may take that time, nor may a silo that got its first milk later.
 - When several silos are waiting, the one that got its milk first may wait longest, if it has a load that needs the time. A later silo gets the latest turn that is left, and doesn't wait for a load that would miss it. If two got milk in the same minute, the first is the one whose first tanker came first, whatever the list's order. A spare's first tanker is the one that brought that milk, and if that load was also the first bound for the other silo, the other silo goes first.

@@ -136,6 +136,7 @@ pub fn plan(dairy: Dairy, stations: [Station], now: Minute) -> List<Run> {
     if place is :unloaded(_, _) | :rejected(_) { planner.request_for_farms(LoadId(at)) }
   }
 
+  if not planner.to_trace.is_empty() { planner.request_controls_for_clean_milk() }
   for farm in planner.to_trace.keys() { planner.request(:farm(farm)) }
 
   // An analyzer with nothing more to read runs its control at once, since milk is waiting for it.
@@ -473,7 +474,60 @@ fn Planner.request_control(edit self, id: AnalyzerId) {
   costs_turn = min(in_time, @turns_after_control(id, readings: 0) else in_time) < @turns_left(id)
   if costs_turn and not @can_spare(id, readings: 0, minute: ends) { return }
   @start(id, :control, analyzer.minutes)
-  if costs_turn { @use_turn(id) }
+  if costs_turn {
+    @unbooked_turns -= 1
+    @use_turn(id)
+  }
+}
+
+// Requests a control on each idle analyzer with a clean reading that a waiting load or a sealed
+// silo still needs. One that can't spare the turn for it can't spare that turn for a farm either.
+fn Planner.request_controls_for_clean_milk(edit self) {
+  if not @has_idle_analyzer() { return }
+  var needed = Set<Sample>()
+  for at, place in @dairy.places {
+    if place is :waiting { needed.extend(@needs(:load(LoadId(at)), [LoadId(at)])) }
+  }
+
+  for at, state in @dairy.silos {
+    if state is :sealed {
+      needed.extend(@needs(:silo(SiloId(at)), @dairy.contents(SiloId(at))))
+    }
+  }
+
+  for at, station in @stations {
+    if @free_at[at] != @now or station.batch.is_empty() { continue }
+    if station.batch.any(sample => needed.has(sample) and @has_read_clean(AnalyzerId(at), sample)) {
+      @request_control(AnalyzerId(at))
+    }
+  }
+}
+
+// The samples that have to pass for a mixture of these loads to move: its own, and those of farms
+// that have screened positive or are too small a share. Milk that has read over the limit has none.
+fn Planner.needs(self, mixture: Sample, loads: [LoadId]) -> List<Sample> {
+  if @finding(mixture) is :over(_) { return [] }
+  var samples: List<Sample> = [mixture]
+  for id in loads {
+    load = @dairy.day.loads[id]
+    total = load.liters()
+    found = @finding(:load(id))
+    for pickup in load.pickups {
+      farm: Sample = :farm(pickup.farm)
+      if @finding(farm) is :over(_) { return [] }
+      is_too_small = found is :within(ceiling)
+        and not evidence.is_share_large_enough(pickup.liters, total, ceiling, @dairy.day.limit)
+      if is_too_small or @has_failed(farm) { samples.push(farm) }
+    }
+  }
+
+  samples
+}
+
+// The analyzer's latest reading of the sample is within the limit.
+fn Planner.has_read_clean(self, id: AnalyzerId, sample: Sample) -> Bool {
+  entry = @dairy.book.entries_for(sample).last_where(each => each.analyzer == id)
+  entry?.reading.ceiling() is some(level) and level <= @dairy.day.limit
 }
 
 // How long the silo has to stay open, at the least, for the last load that would fit and could

@@ -158,6 +158,57 @@ test "a slow analyzer takes a sample once the queue for a quick one is longer th
   expect first_jobs(crowded_dairy(day), 2) == [:check(north), :check(last)]
 }
 
+// Whether the analyzer runs its control, rather than trace Walsh, once it has these readings. Strip
+// has confirmed the `earlier` ones, and the other analyzers are busy with the silo and the loads.
+// The load that is next has a small share from Daly.
+fn is_control_first(
+  at: Int,
+  readings: [(Sample, Reading)],
+  earlier: [(Sample, Reading)] = [],
+) -> Bool {
+  var day = crowded_day()
+  day.loads[2].pickups[0].liters = 9
+  day.loads[2].pickups.extend(copy day.loads[3].pickups)
+  var dairy = crowded_dairy(day)
+  for (sample, reading) in earlier { dairy.record_reading(AnalyzerId(4), sample, reading) }
+  dairy.record_control(AnalyzerId(4), true)
+  for (sample, reading) in readings { dairy.record_reading(AnalyzerId(at), sample, reading) }
+
+  var stations = List.filled(5, faulty), free: List<Int> = [3, 2, 1]
+  stations[at] = Station { batch: readings.map(each => each.0) }
+  for sample in [north, next, last].filter(each => not readings.any(read => read.0 == each)) {
+    other = free.pop() else panic("there's one for each")
+    stations[other] = Station {
+      run: Run { analyzer: AnalyzerId(other), job: :check(sample), ends: 400 },
+    }
+  }
+
+  job = plan(dairy, stations, 370).first_where(run => Int(run.analyzer) == at)?.job
+  expect job == Job.control or job == Job.check(walsh)
+  job == Job.control
+}
+
+const kelly: Sample = :farm(FarmId(2))
+const daly: Sample = :farm(FarmId(3))
+const daly_passed: List<(Sample, Reading)> = [(daly, :negative(1))]
+
+test "a clean reading that a waiting load or a sealed silo needs is confirmed before any tracing" {
+  clean = each(Reading.undetected(1), Reading.measured(4))
+  expect is_control_first(0, [(each(north, last), clean)], daly_passed)
+  expect is_control_first(0, [(daly, clean)])
+  expect is_control_first(0, [(byrne, clean)], daly_passed + [(byrne, :positive)])
+}
+
+test "a reading of a farm that its mixture clears brings no control forward" {
+  expect not is_control_first(0, [(each(byrne, kelly), :undetected(1))], daly_passed)
+}
+
+test "nor does a positive screen, a reading over the limit, or the clean part of a bad load" {
+  expect not is_control_first(4, [(last, :positive)], daly_passed)
+  expect not is_control_first(0, [(last, :measured(4.01))], daly_passed)
+  expect not is_control_first(0, [(next, :undetected(1)), (daly, :measured(9))])
+}
+
 // Whether N, which has milk and a load waiting, is sealed at 08:20 while a slow analyzer is reading
 // this sample. A quick one is idle, so its last minute is 08:50.
 fn is_sealed_while_reading(sample: Sample, ends: Minute) -> Bool {
