@@ -1046,3 +1046,102 @@ test "a clean load's control is run before more farms are traced" with scenarios
     """
   expect_result(source, CommandResult { exit_code: 1, stdout })
 }
+
+test "an analyzer's last kits settle a positive silo, if another can test the open one"
+    with scenarios {
+  source = `
+    {
+      "opens": "06:00", "closes": "09:00", "limit": 4,
+      "analyzers": [
+        {"name": "Strip", "kind": "quick", "detects": 1, "minutes": 5},
+        {"name": "LC-MS", "kind": "conclusive", "detects": 0.1, "minutes": 20, "kits": 3}],
+      "tankers": [
+        {"name": "Mallow", "arrives": "06:00", "compartments": [
+          {"silo": "North", "farms": {"Byrne": 5000}}]},
+        {"name": "Fermoy", "arrives": "08:00", "compartments": [
+          {"silo": "South", "farms": {"Kelly": 20000}}]},
+        {"name": "Kanturk", "arrives": "08:30", "compartments": [
+          {"silo": "North", "farms": {"Ryan": 5000}}]}],
+      "simulation": {"silos": {"South": 2}}
+    }
+    `
+  stdout = """
+    The morning's milk at 08:55, against a limit of 4 µg/kg
+
+    Released loads
+      Mallow/1: unloaded into silo North at 06:10
+        (mixture)  5,000 L  has at most 1 µg/kg
+        Byrne      5,000 L  cleared by the mixture
+      Fermoy/1: unloaded into silo South at 08:10
+        (mixture)  20,000 L  has at most 1 µg/kg
+        Kelly      20,000 L  cleared: its own sample has at most 1 µg/kg
+      Kanturk/1: unloaded into silo North at 08:40
+        (mixture)  5,000 L  has at most 1 µg/kg
+        Ryan       5,000 L  cleared by the mixture
+
+    Silos
+      North: released at 08:50
+        10,000 L from Mallow/1, Kanturk/1
+        Its sample has at most 1 µg/kg
+      South: released at 08:55
+        20,000 L from Fermoy/1
+        Its sample has at most 2 µg/kg
+
+    Kits
+      LC-MS: 2 of 3 used
+
+    Totals
+      Released   30,000 L
+      Rejected        0 L
+      Held            0 L
+      Collected  30,000 L
+
+    """
+  expect_result(source, CommandResult { exit_code: 0, stdout })
+}
+
+test "an analyzer's last kits reject a bad load, if another can test the open silo" with scenarios {
+  source = `
+    {
+      "opens": "06:00", "closes": "09:00", "limit": 4,
+      "analyzers": [
+        {"name": "Strip", "kind": "quick", "detects": 1, "minutes": 5},
+        {"name": "LC-MS", "kind": "conclusive", "detects": 0.1, "minutes": 20, "kits": 2}],
+      "tankers": [
+        {"name": "Mallow", "arrives": "06:00", "compartments": [
+          {"silo": "North", "farms": {"Byrne": 5000}}]},
+        {"name": "Fermoy", "arrives": "08:10", "compartments": [
+          {"silo": "North", "farms": {"Kelly": 20000}}]}],
+      "simulation": {"farms": {"Kelly": 30}}
+    }
+    `
+  stdout = """
+    The morning's milk at 08:55, against a limit of 4 µg/kg
+
+    Released loads
+      Mallow/1: unloaded into silo North at 06:10
+        (mixture)  5,000 L  has at most 1 µg/kg
+        Byrne      5,000 L  cleared by the mixture
+
+    Rejected loads
+      Fermoy/1: rejected at 08:55, not yet traced, pending Kelly
+        (mixture)  20,000 L  is OVER THE LIMIT at 30 µg/kg
+        Kelly      20,000 L  screened positive, and needs a conclusive test
+
+    Silos
+      North: released at 08:35
+        5,000 L from Mallow/1
+        Its sample has at most 1 µg/kg
+
+    Kits
+      LC-MS: 2 of 2 used
+
+    Totals
+      Released    5,000 L
+      Rejected   20,000 L
+      Held            0 L
+      Collected  25,000 L
+
+    """
+  expect_result(source, CommandResult { exit_code: 1, stdout })
+}
