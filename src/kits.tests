@@ -1,11 +1,12 @@
 // What the lab does as its analyzers run out of kits.
 import random
 import ./dairy { Dairy }
-import ./helpers { Crowd, Machine, Sketch, Yard, all_day, opens, run_lab, run_text }
-import ./hindsight { used_kit }
+import ./evidence
+import ./helpers { Crowd, Machine, Sketch, Yard, all_day, dirty_mornings, opens, run_lab, run_text }
+import ./hindsight { History, flat_out, used_kit }
 import ./input
 import ./lab { expect_failures_traced, expect_no_harm }
-import ./morning { AnalyzerId, LoadId, Morning, SiloId, clock_time }
+import ./morning { AnalyzerId, LoadId, Minute, Morning, Sample, SiloId, clock_time, minutes_in_day }
 import ./report
 import ./sealing { expect_no_test_lost, morning_of, outcome }
 import ./simulator { Truth }
@@ -228,4 +229,77 @@ test "two batches of loads don't each count on the other's last kits for their s
   expect rerun_with_kits_used(day).0.tally().held == 0
   source = morning_of([5, 5], two_loads + [("07:00", "N")])
   expect outcome(with_kits(source, [5, 3])) == "loads 06:10 07:15 07:15, silos 07:25, ends 07:25"
+}
+
+// The waiting loads and sealed silos that have screened positive, and have no conclusive reading.
+fn History.suspects(self, now: Minute) -> List<Sample> {
+  var samples = @waiting_at(now).map(id => Sample.load(id))
+  for id: SiloId, _ in @day.silos {
+    if @state_at(id, now) is :sealed { samples.push(:silo(id)) }
+  }
+
+  book = @book_at(now)
+  samples.filter(sample => evidence.finding(book.not_void(sample), @day.limit) is :suspect)
+}
+
+// The analyzer is idle with nothing to confirm, and has the time and the kits for a sample. If it
+// ran one, every silo with milk could still be tested.
+fn History.has_kits_to_spare(self, id: AnalyzerId, now: Minute) -> Bool {
+  analyzer = @day.analyzers[id]
+  runs = @events.filter(((ends, event)) => used_kit(event, id) and ends - analyzer.minutes <= now)
+  if runs.last() is some((ends, event)) and (ends > now or event is not :control_passed(_, _)) {
+    return false
+  }
+
+  if flat_out(analyzer, now, 0, @day.closes, used: runs.size) == 0 { return false }
+  silos = Set.of(@unloadings(now).map(each => each.2))
+    .count(silo => not @checks().any(check => check.sample == :silo(silo) and check.starts <= now))
+
+  // Either this analyzer has time for them all, or the others do after its own has run out.
+  has_time = flat_out(analyzer, now, 0, @day.closes, used: -minutes_in_day) > silos
+    or @room(now + 1, from: @day.closes - 2 * analyzer.minutes + 1) >= silos
+  has_time and @room(now + 1, from: now + 1) > silos
+}
+
+// The conclusive analyzer is the last one.
+fn expect_no_idle_kits(source: Str) {
+  (result, events) = run_text(source)
+  history = History { day: result.day, events }
+  if events.any(((_, event)) => event is :control_failed(_, _)) { return }
+  for now in Set.of(events.map(each => each.0)) {
+    if history.has_kits_to_spare(AnalyzerId(result.day.analyzers.size - 1), now) {
+      expect history.suspects(now) == []
+    }
+  }
+}
+
+test "no conclusive test goes unrun for kits that no silo needs, and no silo loses its test" (
+  seed: u64,
+  slack: u8,
+) {
+  for source in dirty_mornings(seed) {
+    (result, events) = run_text(source)
+    day = result.day
+
+    conclusive = day.analyzers.filter(each => each.kind is :conclusive)
+    var closings = Set.of([day.closes])
+
+    // The lab also closes just late enough to settle each mixture that screened positive.
+    for (minute, event) in events {
+      if event is :has_read(_, :load(_) | :silo(_), :positive) {
+        closings.add(minute + 2 * conclusive[0].minutes + Int(slack) % 10)
+      }
+    }
+
+    for closes in closings {
+      changed = source.replace(
+        "\"closes\": \"{clock_time(day.closes)}",
+        "\"closes\": \"{clock_time(closes)}",
+      )
+      expect_no_test_lost(changed)
+
+      // With a second conclusive analyzer, a sample might be waiting for that one.
+      if conclusive.size == 1 { expect_no_idle_kits(changed) }
+    }
+  }
 }
