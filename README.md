@@ -37,7 +37,7 @@ An analyzer may have `kits`, the number that it starts with. Each sample and eac
       Strip: 5 of 1,000 used
 
 - An analyzer starts no sample without a kit for the control that would confirm it, so **it can stop with one kit unused.** The others then take its work as far as they can, and milk that is still undecided is held.
-- Kits are kept for the test of each silo that has milk. A load gets them only if another analyzer could still test that silo, and a silo doesn't wait for a load that there are no kits to spare for.
+- Kits are held back for a silo with milk only if using them would cost it its test. If a slower analyzer has to take that test on, the silo may be sealed sooner. A silo doesn't wait for a load that there are no kits to spare for.
 - **No kits are saved for a silo that is still empty, or for a later tanker or positive screen.** So a queue of loads can use them all and unload into a silo that is then held, although another order would have released some milk.
 
 ## The morning's file
@@ -65,7 +65,7 @@ These rules are proved for every morning. The proofs cover the lab's own records
 - **Final decisions.** An unloading, a release or a rejection is never taken back, and no silo is opened again.
 - **Liters.** Each liter is counted once, under its load's fate, so released, rejected and held liters add up to the liters collected.
 - **Blame.** A trace blames exactly the farms in that milk whose own samples have a confirmed measurement over the limit. So if time or kits run out, it can name one farm and miss another that was never measured. It blames the tank exactly when every farm is cleared by its own sample. Which loads the report traces is only tested.
-- **Kits.** The lab never starts more samples and controls on an analyzer than it has kits, and always leaves it one for the control of what it has read. The lab's count is exactly the samples and controls that it has started. Nothing proves that the kits get used: near closing time, milk can be held although there were enough to test it (see [REVIEWS.md](REVIEWS.md)).
+- **Kits.** The lab never starts more samples and controls on an analyzer than it has kits, and always leaves it one for the control of what it has read. The lab's count is exactly the samples and controls that it has started. That the kits get used is only tested.
 - **Time and kits left.** The formula for how many more samples an analyzer can read and confirm, in so much time or with so many kits, is exact. That the schedule gives it the right time and kits, and keeps enough of both for the silos, is only tested.
 - **Names.** No accepted morning has two farms, two silos or two analyzers whose names match, and no names are refused as matching unless they do. That matching ignores just case and how accents are encoded is only tested, and so is the check on tankers. Names that differ by a curly apostrophe or an invisible character don't match, so they count as two.
 

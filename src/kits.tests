@@ -177,6 +177,10 @@ test "no silo loses its test when time and kits run out together" (seed: u64, ki
   expect_kits_counted(source)
 }
 
+test "a sealed silo doesn't queue for kits whose stand-in will have run out of time by then" {
+  expect_no_test_lost(with_kits(busy_morning(7734509174334), few_kits(7734509174333)))
+}
+
 test "given all day, the lab goes on until the kits run out, and waits for nothing after that" (
   seed: u64,
   kits_seed: u64,

@@ -257,14 +257,19 @@ fn Planner.turns_after_control(self, id: AnalyzerId, readings: Int) -> Int? {
   turns.readings_in(@dairy.day.analyzers[id], (try @kits[Int(id)]) - readings - controls, 0)
 }
 
-// Whether the kits for those readings and that control, which would be done at `minute`, can go
-// without costing any of so many silos its test. Another analyzer may have to take a silo on.
+// How many of the analyzer's turns can start at `from` or later.
+fn Planner.turns_from(self, id: AnalyzerId, from: Int) -> Int {
+  min(@turns_left(id), turns.count(@dairy.day.analyzers[id], from, 0, @dairy.day.closes))
+}
+
+// Whether the kits for those readings and that control can go, and so many silos still be tested if
+// they stay open until `minute`. Another analyzer may have to take a silo on.
 fn Planner.can_afford(self, id: AnalyzerId, readings: Int, minute: Int, silos: Int) -> Bool {
   var left = @turns_after_control(id, readings) else return true
   if left >= min(silos, @turns_left(id)) { return true }
-  for other: AnalyzerId, analyzer in @dairy.day.analyzers {
+  for other: AnalyzerId, _ in @dairy.day.analyzers {
     if other == id { continue }
-    late = min(@turns_left(other), turns.count(analyzer, minute, 0, @dairy.day.closes))
+    late = @turns_from(other, minute)
 
     // A new reading doesn't count on the kit that another batch is waiting for.
     left += if readings == 0 { late } else { min(late, @turns_after_control(other, 0) else late) }
@@ -274,11 +279,21 @@ fn Planner.can_afford(self, id: AnalyzerId, readings: Int, minute: Int, silos: I
   false
 }
 
+// The first minute in which a silo could be sealed because the analyzer's next job took its kits.
+// They aren't gone until that job starts, and by then that minute's silos have been sealed.
+fn Planner.next_sealing(self, id: AnalyzerId) -> Int {
+  (@free_at[Int(id)] else panic("it's in service")) + 1
+}
+
+// Whether those kits can go without costing an open silo its test.
+fn Planner.can_spare_kits(self, id: AnalyzerId, readings: Int) -> Bool {
+  @can_afford(id, readings, @next_sealing(id), @turns.kept.size)
+}
+
 // Whether the analyzer can use a turn without taking the time that is kept for a silo. One that is
-// short of kits has time to spare, so there it's enough that it can afford them.
-fn Planner.can_spare(self, id: AnalyzerId, readings: Int, minute: Int) -> Bool {
-  @turns.can_spare(id)
-    or (@is_short_of_kits(id) and @can_afford(id, readings, minute, @turns.kept.size))
+// short of kits has time to spare, so there it's enough that it can spare those.
+fn Planner.can_spare(self, id: AnalyzerId, readings: Int) -> Bool {
+  @turns.can_spare(id) or (@is_short_of_kits(id) and @can_spare_kits(id, readings))
 }
 
 // Accounts for a job that the analyzer has just been given. If that took the kits for a kept turn,
@@ -440,10 +455,10 @@ fn Planner.request(edit self, sample: Sample) {
   for id: AnalyzerId, analyzer in day.analyzers {
     if needs_conclusive and analyzer.kind is :quick { continue }
     minute = @confirmed_by(id, analyzer, @now) else continue
-    if not @can_spare(id, readings: 1, minute: minute) { continue }
+    if not @can_spare(id, readings: 1) { continue }
 
     // A batch that had to share a silo's control would be confirmed too late to unload into it.
-    if is_booked or @can_afford(id, 1, minute, @turns.kept.size) { choices.push((minute, id)) }
+    if is_booked or @can_spare_kits(id, readings: 1) { choices.push((minute, id)) }
   }
 
   (_, best) = choices.min_by(((minute, id)) => (minute, day.analyzers[id].detects)) else return
@@ -472,7 +487,7 @@ fn Planner.request_control(edit self, id: AnalyzerId) {
   ends = @now + analyzer.minutes
   in_time = turns.count(analyzer, ends, 0, @dairy.day.closes)
   costs_turn = min(in_time, @turns_after_control(id, readings: 0) else in_time) < @turns_left(id)
-  if costs_turn and not @can_spare(id, readings: 0, minute: ends) { return }
+  if costs_turn and not @can_spare(id, readings: 0) { return }
   @start(id, :control, analyzer.minutes)
   if costs_turn {
     @unbooked_turns -= 1
