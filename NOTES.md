@@ -4,6 +4,7 @@
 SPEC.md is a brief, so these were decided here. Where there was a choice, the safer one was taken.
 - **May a sample use an analyzer's last kit?** No, since no control could confirm it. So an analyzer can stop with one kit unused.
 - **Who gets the last kits, a silo with milk or a load?** The silo, or it would lose its test by waiting (rule 9). A load may have them if another analyzer could still test the silo afterward.
+- **May a screening have the kit that an earlier batch needs for its control?** No, even if that batch could share the control after a silo's test, since its loads would then pass too late to unload there. The screening gets what is left once the silo is sealed.
 - **Are kits saved for work that hasn't come up yet?** No: not for a silo that is still empty, a later tanker, or a positive screen to come. So a queue of loads can use every kit and unload into a silo that is then held, and tracing and early controls use kits as they always did.
 - **Is a farm only needed for tracing if it's also in a waiting load that can pass without it?** No, since the owner said that any farm in a load in the yard is tested as before. So a failed silo's farm goes ahead of the loads if it's in one of them.
 - **May milk move on a result that a control could still void?** No. A result counts only once the same analyzer has passed its next control. That costs a tanker a few minutes, and no milk ever has to be recalled.
@@ -44,7 +45,7 @@ SPEC.md is a brief, so these were decided here. Where there was a choice, the sa
 - No time is kept for a silo's second test, after a positive screen. It goes ahead of the loads, but can't take the time of another silo's first test.
 - A silo doesn't wait for a load that no longer fits in it, one with a farm that is known to be over the limit, one that needs a test which no analyzer could confirm by `seal_by`, or one that couldn't pass by the silo's last minute. Each test is judged alone, as if there were no queue.
 - A sample or a control uses one of its analyzer's kits as it starts, whatever comes of it, so a run that Ctrl-C cuts short is counted. Kits are never shared or topped up. Running out voids nothing, and a repair goes ahead even with none left.
-- Kits are kept for the first test of each silo with milk, and for the controls that those tests need. If there are too few, the silos that got milk first have them. Any other sample may have them if every open silo could still be tested, on some analyzer, with a kit set aside for its control and for each batch in progress. That can bring a silo's last minute forward, if a slower analyzer has to take it on. An early control that would cost a silo its test waits for that test.
+- Kits are kept for the first test of each silo with milk, and for the controls that those tests need. If there are too few, the silos that got milk first have them. Any other sample may have them if every open silo could still be tested, on some analyzer, with a kit set aside for its control and for each batch in progress. That can bring a silo's last minute forward, if a slower analyzer has to take it on. As a last resort, a conclusive test that milk is waiting for may have them if those batches could share the controls after the silos' tests. An early control that would cost a silo its test waits for that test.
 - A silo doesn't wait for a load that there are no kits to pass, or whose test or control would leave too few for that silo and the ones waiting ahead of it.
 - A silo that no analyzer has the time and the kits to test anyway takes loads until `seal_by` or closing time, so that tankers can empty.
 - A spare is a listed silo that no compartment names. One with milk waits for any load that could still pass and would fit, wherever that load is bound. `seal_by` doesn't apply to it, and the rules about closing time do.

@@ -37,7 +37,7 @@ An analyzer may have `kits`, the number that it starts with. Each sample and eac
       Strip: 5 of 1,000 used
 
 - An analyzer starts no sample without a kit for the control that would confirm it, so **it can stop with one kit unused.** The others then take its work as far as they can, and milk that is still undecided is held.
-- Kits are held back for a silo with milk only if using them would cost it its test. If a slower analyzer has to take that test on, the silo may be sealed sooner. A silo doesn't wait for a load that there are no kits to spare for.
+- Kits are held back for a silo with milk only if using them would cost it its test. If a slower analyzer has to take that test on, the silo may be sealed sooner. A screening also leaves a kit for its own control and for each batch in progress. A silo doesn't wait for a load that there are no kits to spare for.
 - **No kits are saved for a silo that is still empty, or for a later tanker or positive screen.** So a queue of loads can use them all and unload into a silo that is then held, although another order would have released some milk.
 
 ## The morning's file
@@ -74,7 +74,7 @@ Only tested, by examples and on generated mornings that are compared with their 
 - That, given a conclusive analyzer with enough time and no limit on its kits, only milk that missed `seal_by` or found no room is held, and every farm in a failed mixture is checked.
 - When tankers are let in and silos are sealed: unless a control fails, a silo never loses its test by waiting. It doesn't wait for a late tanker that has no chance, and shuts out no load that passes in time. The first and last of these are also tried on clean mornings with up to 40 tankers and 8 silos.
 - With a list, where each load goes and when each silo is sealed, against a replay of the log. That's also tried on clean mornings with up to 24 tankers and 8 silos.
-- With few kits, that no silo loses its test by waiting, and that the report's counts match the log. On clean mornings with up to 20 tankers and time to spare, that a load is left untested only when no analyzer has two kits.
+- With few kits, that no silo loses its test by waiting, and that the report's counts match the log. On clean mornings with up to 20 tankers and time to spare, that a load is left untested only when no analyzer has two kits. With one conclusive analyzer and no failed control, that it doesn't stand idle on kits that no silo needs while a positive load or silo waits for it.
 - On short mornings with many failures and few kits, that the quickest analyzer traces no farm while a waiting load is untested, and that none does while it owes a control that clean milk is waiting for.
 - The order in which samples are run. A queue of clean loads is read as early as the analyzers allow, but the schedule is a rule of thumb, and may not be the fastest.
 - That the order and timing of the analyzers' tasks don't change the outcome, and that Ctrl-C never leaves a minute half done.

@@ -84,6 +84,15 @@ test "two silos share the last control, and neither waits" {
     == "loads 06:15 06:15 held held, silos 06:30 06:30, ends 07:00"
 }
 
+test "a positive screen is settled if the open silo can share the control of another batch" {
+  // When N screens positive, each analyzer has two kits, and S is waiting for its second load.
+  loads = [("06:00", "N"), ("06:00", "S"), ("06:55", "N"), ("08:00", "S")]
+  source = morning_of([5, 20], loads, `"simulation": {"silos": {"N": 2}}, `)
+    .replace(`"A1", "kind": "quick"`, `"A1", "kind": "conclusive"`)
+  expect outcome(with_kits(source, [8, 2]))
+    == "loads 06:15 06:15 07:05 held, silos 07:50 07:40, ends 08:00"
+}
+
 test "no kits are saved for a silo that is still empty" {
   source = morning_of([5], [("06:00", "N"), ("06:00", "N")])
   expect outcome(with_kits(source, [4])) == "loads 06:15 06:15, silos held, ends 06:15"

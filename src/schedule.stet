@@ -137,7 +137,7 @@ pub fn plan(dairy: Dairy, stations: [Station], now: Minute) -> List<Run> {
   }
 
   if not planner.to_trace.is_empty() { planner.request_controls_for_clean_milk() }
-  for farm in planner.to_trace.keys() { planner.request(:farm(farm)) }
+  for farm in planner.to_trace.keys() { planner.request(:farm(farm), is_tracing: true) }
 
   // An analyzer with nothing more to read runs its control at once, since milk is waiting for it.
   for at, station in stations {
@@ -296,6 +296,19 @@ fn Planner.can_spare(self, id: AnalyzerId, readings: Int) -> Bool {
   @turns.can_spare(id) or (@is_short_of_kits(id) and @can_spare_kits(id, readings))
 }
 
+// Whether the analyzer could start a batch and leave each open silo its test, if batches waited to
+// share the controls after those tests.
+fn Planner.can_share_controls(self, id: AnalyzerId) -> Bool {
+  if @batch_sizes[Int(id)] > 0 { return false }
+  if not @turns.can_spare(id) and not @is_short_of_kits(id) { return false }
+  var left = @turns_left(id) - 1
+  for other: AnalyzerId, _ in @dairy.day.analyzers {
+    if other != id { left += @turns_from(other, @next_sealing(id)) }
+  }
+
+  left >= @turns.kept.size
+}
+
 // Accounts for a job that the analyzer has just been given. If that took the kits for a kept turn,
 // the next latest turn is kept in its place.
 fn Planner.use_turn(edit self, id: AnalyzerId) {
@@ -439,7 +452,7 @@ fn Planner.confirmed_by(self, id: AnalyzerId, analyzer: Analyzer, from: Minute) 
 
 // If the sample needs a test, gives it to the analyzer that would answer first, even a busy one. So
 // a slow analyzer screens a sample only when the queue for the quick ones is longer than its run.
-fn Planner.request(edit self, sample: Sample) {
+fn Planner.request(edit self, sample: Sample, is_tracing: Bool = false) {
   if not @has_idle_analyzer() or @queued.has(sample) { return }
   needs_conclusive = match @finding(sample) {
     :unknown => false
@@ -455,10 +468,14 @@ fn Planner.request(edit self, sample: Sample) {
   for id: AnalyzerId, analyzer in day.analyzers {
     if needs_conclusive and analyzer.kind is :quick { continue }
     minute = @confirmed_by(id, analyzer, @now) else continue
-    if not @can_spare(id, readings: 1) { continue }
 
-    // A batch that had to share a silo's control would be confirmed too late to unload into it.
-    if is_booked or @can_spare_kits(id, readings: 1) { choices.push((minute, id)) }
+    // A batch that had to share a silo's control would be confirmed too late to unload into it. So
+    // that's a last resort, to settle a positive screen that is holding milk.
+    if @can_spare(id, readings: 1) and (is_booked or @can_spare_kits(id, readings: 1)) {
+      choices.push((minute, id))
+    } else if needs_conclusive and not is_tracing and @can_share_controls(id) {
+      choices.push((day.closes + 1, id))
+    }
   }
 
   (_, best) = choices.min_by(((minute, id)) => (minute, day.analyzers[id].detects)) else return
