@@ -1145,3 +1145,42 @@ test "an analyzer's last kits reject a bad load, if another can test the open si
     """
   expect_result(source, CommandResult { exit_code: 1, stdout })
 }
+
+test "a name with a zero-width space exits with 2, and its code is given" with scenarios {
+  source = `
+    {
+      "opens": "06:00", "closes": "09:00", "limit": 4,
+      "analyzers": [
+        {"name": "Strip", "kind": "quick", "detects": 1, "minutes": 5},
+        {"name": "LC-MS", "kind": "conclusive", "detects": 0.1, "minutes": 20}],
+      "tankers": [
+        {"name": "Mallow", "arrives": "06:00", "compartments": [
+          {"silo": "North", "farms": {"Byrne": 5000}}]},
+        {"name": "Fermoy", "arrives": "08:00", "compartments": [
+          {"silo": "South", "farms": {"Byrne\u200b": 20000}}]}],
+      "simulation": {"farms": {"Byrne": 30}}
+    }
+    `
+  stderr = "milk: the name of a farm has an invisible character, U+200B: \"Byrne\u{200b}\"\n"
+  expect_result(source, CommandResult { exit_code: 2, stderr })
+}
+
+test "names that differ only in their apostrophe exit with 2" with scenarios {
+  source = `
+    {
+      "opens": "06:00", "closes": "09:00", "limit": 4,
+      "analyzers": [
+        {"name": "Strip", "kind": "quick", "detects": 1, "minutes": 5},
+        {"name": "LC-MS", "kind": "conclusive", "detects": 0.1, "minutes": 20}],
+      "tankers": [
+        {"name": "Mallow", "arrives": "06:00", "compartments": [
+          {"silo": "North", "farms": {"O'Brien": 5000}}]},
+        {"name": "Fermoy", "arrives": "08:00", "compartments": [
+          {"silo": "South", "farms": {"O\u2019Brien": 20000}}]}],
+      "simulation": {"farms": {"O'Brien": 30}}
+    }
+    `
+  stderr = "milk: two farms have names that differ only in spaces, apostrophes, case or how an "
+    + "accent is encoded: \"O'Brien\" and \"O’Brien\"\n"
+  expect_result(source, CommandResult { exit_code: 2, stderr })
+}
