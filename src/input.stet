@@ -79,6 +79,12 @@ spec fn are_distinct(names: [Text]) -> Bool {
   }
 }
 
+spec fn are_visible(names: [Text]) -> Bool {
+  every name in names {
+    every c in name.char_list() { not unicode.is_default_ignorable(c) }
+  }
+}
+
 fn check_unique(what: Str, names: [Text]) {
   claim succeeds == are_distinct(names)
 
@@ -222,6 +228,13 @@ pub fn parse(source: [u8]) -> (Morning, Truth) {
     are_distinct(result.0.farms)
       and are_distinct(result.0.silos.map(silo => silo.name))
       and are_distinct(result.0.analyzers.map(analyzer => analyzer.name))
+  }
+
+  // Nor does any hide a character.
+  claim if succeeds {
+    are_visible(result.0.farms)
+      and are_visible(result.0.silos.map(silo => silo.name))
+      and are_visible(result.0.analyzers.map(analyzer => analyzer.name))
   }
 
   file = json.decode_strict<MorningFile>(source) catch e { refuse("{e}") }
