@@ -41,7 +41,9 @@ An analyzer may have `kits`, the number that it starts with. Each sample and eac
 - **No kits are saved for a silo that is still empty, or for a later tanker or positive screen.** So a queue of loads can use them all and unload into a silo that is then held, although another order would have released some milk.
 
 ## The morning's file
-It's JSON, like [examples/tuesday.json](examples/tuesday.json). Times are `HH:MM` on one day, volumes are whole liters, and levels are µg/kg with up to two decimal places. A file is refused if two farms, silos, tankers or analyzers have names that differ only in case or in how an accent is encoded.
+It's JSON, like [examples/tuesday.json](examples/tuesday.json). Times are `HH:MM` on one day, volumes are whole liters, and levels are µg/kg with up to two decimal places.
+
+A file is refused if the name of a farm, silo, tanker or analyzer has an invisible character (one of Unicode's default ignorable ones), and the message gives its code, such as `U+200B`. It's also refused if two of one kind have names that differ only in case, in how an accent is encoded, in the kind or number of spaces between words, or in which of ' ‘ ’ they use. **Other lookalikes remain two names,** such as a Latin O and a Cyrillic О, O'Brien and OʼBrien, or Mc Grath and McGrath.
 
 | Field | What it holds |
 |-|-|
@@ -67,7 +69,7 @@ These rules are proved for every morning. The proofs cover the lab's own records
 - **Blame.** A trace blames exactly the farms in that milk whose own samples have a confirmed measurement over the limit. So if time or kits run out, it can name one farm and miss another that was never measured. It blames the tank exactly when every farm is cleared by its own sample. Which loads the report traces is only tested.
 - **Kits.** The lab never starts more samples and controls on an analyzer than it has kits, and always leaves it one for the control of what it has read. The lab's count is exactly the samples and controls that it has started. That the kits get used is only tested.
 - **Time and kits left.** The formula for how many more samples an analyzer can read and confirm, in so much time or with so many kits, is exact. That the schedule gives it the right time and kits, and keeps enough of both for the silos, is only tested.
-- **Names.** No accepted morning has two farms, two silos or two analyzers whose names match, and no names are refused as matching unless they do. That matching ignores just case and how accents are encoded is only tested, and so is the check on tankers. Names that differ by a curly apostrophe or an invisible character don't match, so they count as two.
+- **Names.** No accepted morning has two farms, two silos or two analyzers whose names match, and no names are refused as matching unless they do. None of those names has an invisible character. That matching ignores just the differences listed above is only tested, and so are the checks on tankers.
 
 Only tested, by examples and on generated mornings that are compared with their true residues. Those have up to six loads and six farms, three different limits, shared tankers, early arrivals, `seal_by`, and lists with spares.
 - Reading the file, the simulated milk and faults, the wording and figures of the log and the report, and the exit code.

@@ -25,7 +25,9 @@ ClockTime is FromText {
   }
 }
 
+// A name with an invisible character is left for `check_visible`, which can say what it is.
 fn is_name(text: Str) -> Bool {
+  if text.char_list().any(c => unicode.is_default_ignorable(c)) { return true }
   not text.is_empty()
     and text == unicode.trim(text)
     and not text.char_list().any(c => c.is_unsafe_to_print())
@@ -70,12 +72,15 @@ fn check_name(what: Str, name: Str) {
   if not is_name(name) { refuse("{json.quote(name)} can't be the name of {what}") }
 }
 
-// No two of the names are the same, apart from case and how their accents are encoded.
+// What is left of a name without its case, its accents' encoding, and its choice of apostrophes and
+// of spaces between words.
+fn spelling_key(name: Str) -> Text {
+  unicode.words(unicode.name_key(name)).join(" ").replace("‘", "'").replace("’", "'")
+}
+
 spec fn are_distinct(names: [Text]) -> Bool {
   every later in 0..names.size {
-    every earlier in 0..later {
-      unicode.name_key(names[earlier]) != unicode.name_key(names[later])
-    }
+    every earlier in 0..later { spelling_key(names[earlier]) != spelling_key(names[later]) }
   }
 }
 
@@ -85,20 +90,32 @@ spec fn are_visible(names: [Text]) -> Bool {
   }
 }
 
+fn check_visible(what: Str, names: [Text]) {
+  claim succeeds == are_visible(names)
+
+  for name in names {
+    c = name.char_list().first_where(each => unicode.is_default_ignorable(each)) else continue
+    code = Int(c).hex(4).upper_ascii()
+    refuse("the name of {what} has an invisible character, U+{code}: {json.quote(name)}")
+  }
+}
+
 fn check_unique(what: Str, names: [Text]) {
   claim succeeds == are_distinct(names)
 
   var spellings = Map<Text, Text>()
   for at, name in names {
     invariant every key, _ in spellings {
-      any earlier in 0..at { unicode.name_key(names[earlier]) == key }
+      any earlier in 0..at { spelling_key(names[earlier]) == key }
     }
 
-    key = unicode.name_key(name)
+    key = spelling_key(name)
     if spellings.get(key) is some(first) {
       if first == name { refuse("two {what} are named {name}") }
+      is_same_text = unicode.name_key(first) == unicode.name_key(name)
+      ways = if is_same_text { "case or in" } else { "spaces, apostrophes, case or" }
       refuse(
-        "two {what} have names that differ only in case or in how an accent is encoded: "
+        "two {what} have names that differ only in {ways} how an accent is encoded: "
           + "\"{first}\" and \"{name}\""
       )
     }
@@ -108,6 +125,7 @@ fn check_unique(what: Str, names: [Text]) {
 }
 
 fn check_analyzers(analyzers: [Analyzer], limit: Level) {
+  check_visible("an analyzer", analyzers.map(analyzer => analyzer.name))
   for analyzer in analyzers {
     check_name("an analyzer", analyzer.name)
     if analyzer.detects > limit {
@@ -190,6 +208,7 @@ fn positions(names: [Text]) -> Map<Text, Int> {
 }
 
 fn find(what: Str, name: Str, by_name: Map<Text, Int>) -> Int {
+  check_visible("a simulated {what}", [name])
   by_name.get(name) else refuse("the simulation names an unknown {what}, {json.quote(name)}")
 }
 
@@ -240,6 +259,7 @@ pub fn parse(source: [u8]) -> (Morning, Truth) {
   file = json.decode_strict<MorningFile>(source) catch e { refuse("{e}") }
   if file.closes.minute <= file.opens.minute { refuse("the lab has to close after it opens") }
   check_analyzers(file.analyzers, file.limit)
+  check_visible("a tanker", file.tankers.map(tanker => tanker.name))
   check_unique("tankers", file.tankers.map(tanker => tanker.name))
 
   var builder = Builder {
@@ -263,6 +283,8 @@ pub fn parse(source: [u8]) -> (Morning, Truth) {
   }
 
   if file.silos is some(entries) { builder.list_silos(entries) }
+  check_visible("a farm", builder.day.farms)
+  check_visible("a silo", builder.day.silos.map(silo => silo.name))
   check_unique("farms", builder.day.farms)
   check_unique("silos", builder.day.silos.map(silo => silo.name))
   if file.silos is not none { check_listed(builder.day) }
