@@ -1184,3 +1184,58 @@ test "names that differ only in their apostrophe exit with 2" with scenarios {
     + "accent is encoded: \"O'Brien\" and \"O’Brien\"\n"
   expect_result(source, CommandResult { exit_code: 2, stderr })
 }
+
+test "a compartment is blamed beside its farms only if they can't explain the mixture"
+    with scenarios {
+  source = `
+    {
+      "opens": "06:00", "closes": "12:00", "limit": 4,
+      "analyzers": [
+        {"name": "Lab-1", "kind": "conclusive", "detects": 1, "minutes": 5}],
+      "tankers": [
+        {"name": "Mallow", "arrives": "06:00", "compartments": [
+          {"silo": "North", "farms": {"Byrne": 9700, "Kelly": 300}}]},
+        {"name": "Fermoy", "arrives": "07:00", "compartments": [
+          {"silo": "North", "farms": {"Doyle": 2000, "Lynch": 1000}}]},
+        {"name": "Kanturk", "arrives": "08:00", "compartments": [
+          {"silo": "North", "farms": {"Healy": 2000, "Nolan": 1000}}]},
+        {"name": "Macroom", "arrives": "09:00", "compartments": [
+          {"silo": "North", "farms": {"Daly": 9000, "Foley": 1000}}]}],
+      "simulation": {
+        "farms": {"Kelly": 5, "Doyle": 2, "Lynch": 20.01, "Healy": 2, "Nolan": 20.01, "Foley": 50},
+        "loads": {"Mallow/1": 50, "Kanturk/1": 0.01, "Macroom/1": 0.9}}
+    }
+    `
+  stdout = """
+    The morning's milk at 09:20, against a limit of 4 µg/kg
+
+    Rejected loads
+      Mallow/1: rejected at 06:20, traced to Kelly, and to the compartment itself, since its farms can't explain the mixture
+        (mixture)  10,000 L  is OVER THE LIMIT at 50.15 µg/kg
+        Byrne       9,700 L  cleared: its own sample has at most 1 µg/kg
+        Kelly         300 L  is OVER THE LIMIT at 5 µg/kg
+      Fermoy/1: rejected at 07:20, traced to Lynch
+        (mixture)  3,000 L  is OVER THE LIMIT at 8.01 µg/kg
+        Doyle      2,000 L  cleared: its own sample has at most 2 µg/kg
+        Lynch      1,000 L  is OVER THE LIMIT at 20.01 µg/kg
+      Kanturk/1: rejected at 08:20, traced to Nolan, and to the compartment itself, since its farms can't explain the mixture
+        (mixture)  3,000 L  is OVER THE LIMIT at 8.02 µg/kg
+        Healy      2,000 L  cleared: its own sample has at most 2 µg/kg
+        Nolan      1,000 L  is OVER THE LIMIT at 20.01 µg/kg
+      Macroom/1: rejected at 09:20, traced to Foley
+        (mixture)  10,000 L  is OVER THE LIMIT at 5.9 µg/kg
+        Daly        9,000 L  cleared: its own sample has at most 1 µg/kg
+        Foley       1,000 L  is OVER THE LIMIT at 50 µg/kg
+
+    Silos
+      North: empty
+
+    Totals
+      Released        0 L
+      Rejected   26,000 L
+      Held            0 L
+      Collected  26,000 L
+
+    """
+  expect_result(source, CommandResult { exit_code: 1, stdout })
+}
