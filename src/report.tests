@@ -1,4 +1,4 @@
-import ./helpers { Machine, Sketch, all_day, run_text }
+import ./helpers { Crowd, Machine, Sketch, all_day, run_text }
 import ./input
 import ./morning { AnalyzerId }
 
@@ -136,6 +136,9 @@ test "the farms listed under each heading add up to its total, and those to what
   expect printed["Collected"] == collected and listed.values().sum() == collected
 }
 
+const also_compartment =
+  ", and to the compartment itself, since its farms can't explain the mixture"
+
 // The line of the report that says what became of a load or a silo.
 fn status_of(name: Str, report: Str) -> Text {
   report.lines().first_where(line => line.starts_with("  {name}: ")) else panic("all are listed")
@@ -153,18 +156,57 @@ test "given time, rejected milk is traced to exactly the farms that are really o
     culprits = load.farms()
       .keys()
       .filter(farm => sketch.hundredths(sketch.farms[farm]) > sketch.limit.hundredths)
-    expect status_of(result.day.loads[id].name, report).ends_with(
-      if culprits.is_empty() {
-        ", traced to the compartment itself, since every farm is within the limit"
-      } else {
-        ", traced to {culprits.map(farm => "F{farm}").join(", ")}"
-      }
-    )
+    expect status_of(result.day.loads[id].name, report)
+      .trim_suffix(also_compartment)
+      .ends_with(
+        if culprits.is_empty() {
+          ", traced to the compartment itself, since every farm is within the limit"
+        } else {
+          ", traced to {culprits.map(farm => "F{farm}").join(", ")}"
+        }
+      )
   }
 
   // No bad milk gets into a silo, so one that fails is dirty itself.
   for id: SiloId, silo in result.day.silos {
     expect status_of(silo.name, report).contains("traced to the silo itself")
       == (result.silo(id) is :rejected(_))
+  }
+}
+
+// The level at the end of a row of the report, in hundredths, if it has one.
+fn printed_level(row: Str) -> Int? {
+  number = try (try row.strip_suffix(" µg/kg")).words().last()
+  ((try number.to_float()) * 100).round().to_int()
+}
+
+// Whether the figures in a load's rows show more residue than its farms could have given it.
+fn do_rows_show_dirt(mixture: Str, farms: [Str]) -> Bool {
+  if not mixture.contains("OVER THE LIMIT") { return false }
+  var residue = 0
+  for row in farms {
+    residue += first_liters(row) * (printed_level(row) else return false)
+  }
+
+  printed_level(mixture) is some(level) and level > residue.ceil_div(first_liters(mixture))
+}
+
+test "a compartment is blamed beside a farm just when the figures show dirt, and never if it's clean" (
+  given: Sketch,
+  crowd: Crowd,
+  last_resort: Machine,
+  open_for: u8,
+) {
+  sketch = each(given, given.crowded(crowd)).with_conclusive(last_resort)
+  result = run_text(sketch.json(each(1 + Int(open_for), all_day))).0
+  report = text(result, [], result.day.closes)
+  lines = report.lines()
+  for (id, load) in sketch.loads(result.day) {
+    status = status_of(result.day.loads[id].name, report)
+    at = lines.find(status) else panic("it's one of them")
+    farms = lines[at + 2..at + 2 + load.farms().size]
+    expect status.ends_with(also_compartment)
+      == (status.contains("traced to F") and do_rows_show_dirt(lines[at + 1], farms))
+    if status.contains("the compartment itself") { expect sketch.hundredths(load.dirt) > 0 }
   }
 }
