@@ -29,6 +29,7 @@ SPEC.md is a brief, so these were decided here. Where there was a choice, the sa
 14. No analyzer starts more samples and controls than it has kits.
 15. The report's count for an analyzer is exactly the samples and controls that it started.
 16. No analyzer starts a farm that's only needed for tracing while it owes a control that clean milk is waiting for.
+17. A trace never blames a compartment that added nothing.
 
 ## Other rules
 - Milk that is exactly at the limit passes.

@@ -19,6 +19,7 @@ It exits with 0 if all the milk was released, 1 if any was rejected or is held, 
 - A **silo** is sealed and sampled once no more of the loads bound for it can unload in time. Its milk is released when that sample passes.
 - A silo with milk waits for more only while it could still be tested by closing time, and no other sample may take that time from it. A load that passes later is held on its tanker, unless a spare can take it. A failed control or a positive screen near closing time can still leave a silo held, and so can first milk that comes too late for a test.
 - When a load or a silo fails, each of its farms is tested. Those that are only needed for this **tracing** come after every waiting load, and after the control of any clean reading that a waiting load or a sealed silo needs from that analyzer. If all its farms are within the limit, the tank itself is the source.
+- A trace that blames farms also blames the compartment, if the load measured over the limit and above what its farms could give. That's the average of their own confirmed results by liters, with each "at most" taken in full, rounded up to 0.01. It takes such a level for every farm.
 
 ## Capacities and spares
 The file may list the dairy's silos. A listed silo that no compartment names is a **spare**.
@@ -66,7 +67,7 @@ These rules are proved for every morning. The proofs cover the lab's own records
 - **Controls.** The lab takes in each answer once, as it's given. A reading is entered unconfirmed, for its own sample and no other. A good control confirms that analyzer's unconfirmed results, a failed one voids them, and neither touches any other result. Moving milk and planning tests never change a result. That controls come as often as `control_every` says, and that an analyzer reads nothing between a failed control and its repair, are only tested.
 - **Final decisions.** An unloading, a release or a rejection is never taken back, and no silo is opened again.
 - **Liters.** Each liter is counted once, under its load's fate, so released, rejected and held liters add up to the liters collected.
-- **Blame.** A trace blames exactly the farms in that milk whose own samples have a confirmed measurement over the limit. So if time or kits run out, it can name one farm and miss another that was never measured. It blames the tank exactly when every farm is cleared by its own sample. Which loads the report traces is only tested.
+- **Blame.** A trace blames exactly the farms in that milk whose own samples have a confirmed measurement over the limit. So if time or kits run out, it can name one farm and miss another that was never measured. It blames the tank alone exactly when every farm is cleared by its own sample. A load counts as unexplained by its farms exactly as described above, and if the confirmed results are true, never when its compartment added nothing. Which loads the report traces, and that it then names the compartment beside the farms, are only tested.
 - **Kits.** The lab never starts more samples and controls on an analyzer than it has kits, and always leaves it one for the control of what it has read. The lab's count is exactly the samples and controls that it has started. That the kits get used is only tested.
 - **Time and kits left.** The formula for how many more samples an analyzer can read and confirm, in so much time or with so many kits, is exact. That the schedule gives it the right time and kits, and keeps enough of both for the silos, is only tested.
 - **Names.** No accepted morning has two farms, two silos or two analyzers whose names match, and no names are refused as matching unless they do. None of those names has an invisible character. That matching ignores just the differences listed above is only tested, and so are the checks on tankers.

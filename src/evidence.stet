@@ -32,10 +32,17 @@ pub type Finding =
   | within(Level)  // It has at most this much, which is within the limit.
   | over(Level)    // It was measured at this much, which is over the limit.
 
+// The most residue that the sample can have, if the finding says.
+pub fn Finding.ceiling(self) -> Level? {
+  if self is :within(level) | :over(level) { level } else { none }
+}
+
 pub fn finding(readings: [Reading], limit: Level) -> Finding {
   // A sample is over the limit exactly when a conclusive test says so.
   claim (result is :over(_))
     == any reading in readings { reading is :measured(level) and level > limit }
+
+  claim if result is :over(level) { readings.has(:measured(level)) }
 
   // A pass rests on a reading.
   claim if result is :within(level) {

@@ -66,8 +66,10 @@ fn find_source(dairy: Dairy, loads: [LoadId]) -> Source {
   if open.is_empty() { :tank } else { :pending(open) }
 }
 
-fn trace_back(dairy: Dairy, loads: [LoadId], tank: Str) -> Text {
+fn trace_back(dairy: Dairy, loads: [LoadId], tank: Str, is_unexplained: Bool = false) -> Text {
   match find_source(dairy, loads) {
+    :farms(culprits) if is_unexplained => "traced to {farm_names(dairy, culprits)}, "
+      + "and to the {tank} itself, since its farms can't explain the mixture"
     :farms(culprits) => "traced to {farm_names(dairy, culprits)}"
     :pending(open) => "not yet traced, pending {farm_names(dairy, open)}"
     :tank => "traced to the {tank} itself, since every farm is within the limit"
@@ -94,8 +96,10 @@ fn load_status(dairy: Dairy, id: LoadId) -> Text {
     :unloaded(minute, silo) =>
       "unloaded into silo {dairy.day.silos[silo].name} at {clock_time(minute)}"
         + instead_text(load, silo, dairy.day)
-    :rejected(minute) =>
-      "rejected at {clock_time(minute)}, {trace_back(dairy, [id], "compartment")}"
+    :rejected(minute) => {
+      is_unexplained = verdict.is_unexplained(dairy.book, id, load, dairy.day.limit)
+      "rejected at {clock_time(minute)}, {trace_back(dairy, [id], "compartment", is_unexplained)}"
+    }
   }
 }
 

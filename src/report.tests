@@ -47,6 +47,19 @@ test "no tank is blamed while one of its farms has an unsettled positive screen"
     .contains("T1/1: rejected at 06:45, not yet traced, pending Walsh\n")
 }
 
+test "a compartment isn't blamed beside a farm while another farm has no level" {
+  dirty = `{"farms": {"Byrne": 9, "Walsh": 2}, "loads": {"T1/1": 50}}`
+  expect report_for(dirty).contains("traced to Byrne{also_compartment}\n")
+
+  // The lab closes before Walsh's positive screen is settled.
+  expect report_for(dirty, [("12:00", "07:05")]).contains("""
+    traced to Byrne
+        (mixture)  10,000 L  is OVER THE LIMIT at 58.3 µg/kg
+        Byrne       9,000 L  is OVER THE LIMIT at 9 µg/kg
+        Walsh       1,000 L  screened positive, and needs a conclusive test
+    """)
+}
+
 test "every farm that is over the limit is named" {
   expect report_for(`{"farms": {"Byrne": 9, "Walsh": 9}}`).contains("traced to Byrne, Walsh\n")
 }

@@ -1,7 +1,7 @@
 // Decides a load or a silo from the trusted readings in the logbook.
 import ./evidence { Finding, Standing }
 import ./logbook { Logbook }
-import ./morning { Level, Load, LoadId, Morning, Sample, SiloId }
+import ./morning { Level, Load, LoadId, Morning, Pickup, Sample, SiloId }
 
 pub type Verdict = pass | reject | wait
 
@@ -71,6 +71,12 @@ pub spec fn may_unload(book: Logbook, id: LoadId, load: Load, limit: Level) -> B
 
 pub fn finding(book: Logbook, sample: Sample, limit: Level) -> Finding {
   claim (result is :over(_)) == is_shown_over(book, sample, limit)
+  claim if result is :over(level) {
+    any entry in book.entries_for(sample) {
+      book.status(entry) is :trusted and entry.reading == :measured(level)
+    }
+  }
+
   claim (result is :suspect) == is_in_doubt(book, sample)
   claim if result is :unknown { not is_shown_clean(book, sample, limit) }
   claim if result is :within(level) {
@@ -129,6 +135,74 @@ pub fn for_silo(book: Logbook, id: SiloId, contents: [LoadId], day: Morning) -> 
   loads = contents.map(load => for_load(book, load, day.loads[load], day.limit))
   if mixture is :over(_) or loads.has(:reject) { return :reject }
   if mixture is :within(_) and not loads.has(:wait) { :pass } else { :wait }
+}
+
+// The liters from a farm times the most residue that its own sample allows, in hundredths.
+spec fn most_from(book: Logbook, pickup: Pickup, limit: Level) -> Int {
+  (finding(book, :farm(pickup.farm), limit).ceiling()?.units else 0) * pickup.liters
+}
+
+// Whether the load measured over the limit, and above the most that its farms could have given it.
+pub fn is_unexplained(book: Logbook, id: LoadId, load: Load, limit: Level) -> Bool {
+  require not load.pickups.is_empty()
+  claim result
+    == (finding(book, :load(id), limit) is :over(level)
+      and (every pickup in load.pickups {
+        finding(book, :farm(pickup.farm), limit) is :within(_) | :over(_)
+      })
+      and level.units > load.pickups
+        .sum(pickup => most_from(book, pickup, limit))
+        .ceil_div(load.pickups.sum(pickup => pickup.liters)))
+
+  :over(measured) = finding(book, :load(id), limit) else return false
+  var residue = i128(0)
+  for at, pickup in load.pickups {
+    invariant residue == load.pickups[..at].sum(each => most_from(book, each, limit))
+
+    ceiling = finding(book, :farm(pickup.farm), limit).ceiling() else return false
+    residue += i128(ceiling.units) * i128(pickup.liters)
+  }
+
+  total = i128(load.liters())
+  i128(measured.units) > (residue + total - 1) / total
+}
+
+// If the trusted readings are true, and the mixture has only its farms' residue, rounded up, then
+// they explain it.
+pub proof fn no_clean_compartment_is_blamed(
+  book: Logbook,
+  id: LoadId,
+  load: Load,
+  limit: Level,
+  residues: [Level],
+) {
+  require not load.pickups.is_empty()
+  require every pickup in load.pickups {
+    every entry in book.entries_for(:farm(pickup.farm)) {
+      if book.status(entry) is :trusted and entry.reading.ceiling() is some(ceiling) {
+        (residues.get(Int(pickup.farm))?.units else 0) <= ceiling.units
+      }
+    }
+  }
+
+  require every entry in book.entries_for(:load(id)) {
+    if book.status(entry) is :trusted and entry.reading is :measured(level) {
+      level.units
+        <= load.pickups
+          .sum(pickup => (residues.get(Int(pickup.farm))?.units else 0) * pickup.liters)
+          .ceil_div(load.pickups.sum(pickup => pickup.liters))
+    }
+  }
+
+  claim not is_unexplained(book, id, load, limit)
+
+  // No farm gave more than its own sample allows.
+  prove if is_unexplained(book, id, load, limit) {
+    every pickup in load.pickups {
+      (residues.get(Int(pickup.farm))?.units else 0) * pickup.liters
+        <= most_from(book, pickup, limit)
+    }
+  }
 }
 
 // The harm that all this is for. Whatever residue each farm really has, if the trusted readings
