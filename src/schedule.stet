@@ -74,7 +74,7 @@ type Planner {
   queued: Set<Sample> = Set(),  // These are left for an analyzer that is busy now.
   started: List<Run> = [],
   in_yard: Set<FarmId> = Set(),   // These have milk in a waiting load.
-  to_trace: Set<FarmId> = Set(),  // These are left until all else has been requested.
+  to_trace: Set<LoadId> = Set(),  // Their other farms wait until all else has been requested.
   booked: Set<SiloId> = Set(),    // In order of their first milk.
   turns: Turns,                   // It keeps one for each booked silo that is still open.
   unbooked_turns: Int = 0,
@@ -137,7 +137,7 @@ pub fn plan(dairy: Dairy, stations: [Station], now: Minute) -> List<Run> {
   }
 
   if not planner.to_trace.is_empty() { planner.request_controls_for_clean_milk() }
-  for farm in planner.to_trace.keys() { planner.request(:farm(farm), is_tracing: true) }
+  for id in planner.to_trace.keys() { planner.request_for_farms(id, is_tracing: true) }
 
   // An analyzer with nothing more to read runs its control at once, since milk is waiting for it.
   for at, station in stations {
@@ -414,30 +414,36 @@ fn Planner.request_for_load(edit self, id: LoadId) {
   if @finding(:load(id)) is not :unknown { @request_for_farms(id) }
 }
 
-// Requests every farm of a mixture that failed, and otherwise those that it doesn't clear. Those
-// that are only needed for tracing are put off.
-fn Planner.request_for_farms(edit self, id: LoadId) {
+// Requests every farm of a mixture that failed, and otherwise those that it doesn't clear. Until it
+// `is_tracing`, the farms that are only needed for that are put off.
+fn Planner.request_for_farms(edit self, id: LoadId, is_tracing: Bool = false) {
   if not @has_idle_analyzer() { return }
+  place = @dairy.place(id)
+  state: SiloState? = if place is :unloaded(_, silo) { @dairy.silo(silo) } else { none }
+  is_decided = place is :rejected(_) or state is some(:released(_) | :rejected(_))
+  if is_decided and not is_tracing and not @to_trace.is_empty() {
+    @to_trace.add(id)
+    return
+  }
+
   load = @dairy.day.loads[id]
   total = load.liters()
   mixture = @finding(:load(id))
-  is_traced =
-    @has_failed(:load(id)) or (@dairy.place(id) is :unloaded(_, silo) and @has_failed(:silo(silo)))
-  state: SiloState? = if @dairy.place(id) is :unloaded(_, silo) { @dairy.silo(silo) } else { none }
-  is_ahead_of_tracing = @dairy.place(id) is :waiting or state is some(:sealed)
+  is_traced = @has_failed(:load(id)) or (place is :unloaded(_, silo) and @has_failed(:silo(silo)))
   for pickup in load.pickups {
     own = @finding(:farm(pickup.farm))
     if own is :within(_) | :over(_) { continue }
     standing = evidence.standing(own, mixture, pickup.liters, total, @dairy.day.limit)
     if standing.is_cleared() and not is_traced { continue }
-    holds_up_silo = state is some(:filling | :sealed) and not standing.is_cleared()
+    holds_up_milk = not is_decided and not standing.is_cleared()
 
     // A farm that is also in the yard isn't put off, but nor does it overtake one that has been.
-    keeps_place = @in_yard.has(pickup.farm) and (is_ahead_of_tracing or @to_trace.is_empty())
-    if holds_up_silo or keeps_place {
-      @request(:farm(pickup.farm))
+    keeps_place = @in_yard.has(pickup.farm)
+      and (place is :waiting or state is some(:sealed) or @to_trace.is_empty())
+    if is_tracing or holds_up_milk or keeps_place {
+      @request(:farm(pickup.farm), is_tracing)
     } else {
-      @to_trace.add(pickup.farm)
+      @to_trace.add(id)
     }
   }
 }
