@@ -85,3 +85,12 @@ awk '
   $5 == "used" { analyzers++; if ($2 != runs[$1] + 0 || $2 > $4) wrong++ }
   END { exit wrong || analyzers != 250 }
 ' out
+
+# If every silo screens positive, so that its farms are traced, the same milk is still released.
+silos=$(awk 'BEGIN { for (s = 0; s < 30; s++) printf "%s\"S%d\": 2", (s ? "," : ""), s }')
+sed "s/\"simulation\": {/&\"silos\": {$silos}, /" large.json > traced.json
+code=0
+"$PROGRAM" --quiet traced.json > out || code=$?
+[ "$code" = 1 ] || { echo "expected exit code 1, but got $code"; exit 1; }
+[ "$(grep -c '^    Its sample has at most 2 ' out)" = 30 ]
+tail -n 4 out | tr -d , | awk '{ print $1, $2, $3 }' | diff expected -
