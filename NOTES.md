@@ -61,6 +61,6 @@ SPEC.md is a brief, so these were decided here. Where there was a choice, the sa
 - A simulated mixture's residue is rounded up to 0.01 µg/kg, once.
 - A file is refused if it has an unknown field, a name with a space of any kind at either end, a name in `simulation` that isn't in the morning, an empty tanker or compartment, two tankers or analyzers with one name, or an analyzer that can't detect residue at the limit.
 - A file is refused if its list has a silo twice or lacks one that a compartment names, or if a compartment has no `silo` and there's no spare.
-- A file is also refused if two farms, two silos, two tankers or two analyzers have names that differ only in case, in how an accent is encoded, in the kind or number of spaces between words, or in which of ' ‘ ’ they use, and the message gives both spellings. "Mc Grath" and "McGrath" or "Sean" and "Seán" are two names, a farm may share its name with a tanker or a silo, and names print as they were written.
+- A file is also refused if two farms, two silos, two tankers or two analyzers have names that differ only in case, in how an accent is encoded, in the kind or number of spaces between words, or in which of ' ‘ ’ they use, and the message gives both spellings. "Sean" and "Seán" are two names, a farm may share its name with a tanker or a silo, and names print as they were written.
 - The message for a name with an invisible character gives the code of the first one, and does so for a name in `simulation` too. Joiners and variation selectors count, so a name that needs one, as some emoji and Persian words do, is refused.
 - Case follows Unicode's default rules. So "Weiß" and "Weiss" are refused together, since both are "WEISS", while the Turkish "İpek" and "ipek" are two names.

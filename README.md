@@ -18,7 +18,8 @@ It exits with 0 if all the milk was released, 1 if any was rejected or is held, 
 - A clean mixture **clears a farm** only if that farm would be within the limit even if all the residue that the test could have missed were its own. With a limit of 4 and a test that detects 1, that takes a quarter of the load. A smaller farm has its own sample tested.
 - A **silo** is sealed and sampled once no more of the loads bound for it can unload in time. Its milk is released when that sample passes.
 - A silo with milk waits for more only while it could still be tested by closing time, and no other sample may take that time from it. A load that passes later is held on its tanker, unless a spare can take it. A failed control or a positive screen near closing time can still leave a silo held, and so can first milk that comes too late for a test.
-- When a load or a silo fails, each of its farms is tested. Those that are only needed for this **tracing** come after every waiting load, and after the control of any clean reading that a waiting load or a sealed silo needs from that analyzer. If all its farms are within the limit, the tank itself is the source.
+- When a load or a silo fails, each of its farms is tested. If they're all within the limit, the tank itself is the source.
+- A farm that's only needed for such **tracing** comes after every waiting load. An analyzer with a clean reading that a waiting load or a sealed silo still needs runs its control before it starts one.
 - A trace that blames farms also blames the compartment, if the load measured over the limit and above what its farms could give. That's the average of their own confirmed results by liters, with each "at most" taken in full, rounded up to 0.01. It takes such a level for every farm.
 
 ## Capacities and spares
@@ -44,7 +45,7 @@ An analyzer may have `kits`, the number that it starts with. Each sample and eac
 ## The morning's file
 It's JSON, like [examples/tuesday.json](examples/tuesday.json). Times are `HH:MM` on one day, volumes are whole liters, and levels are µg/kg with up to two decimal places.
 
-A file is refused if the name of a farm, silo, tanker or analyzer has an invisible character (one of Unicode's default ignorable ones), and the message gives its code, such as `U+200B`. It's also refused if two of one kind have names that differ only in case, in how an accent is encoded, in the kind or number of spaces between words, or in which of ' ‘ ’ they use. **Other lookalikes remain two names,** such as a Latin O and a Cyrillic О, O'Brien and OʼBrien, or Mc Grath and McGrath.
+A file is refused if the name of a farm, silo, tanker or analyzer has an invisible character (one of Unicode's default ignorable ones), and the message gives its code, such as `U+200B`. It's also refused if two of one kind have names that differ only in case, in how an accent is encoded, in the kind or number of spaces between words, or in which of ' ‘ ’ they use. **Other lookalikes remain two names,** such as a Latin O and a Cyrillic О, an apostrophe and a backtick, or Mc Grath and McGrath.
 
 | Field | What it holds |
 |-|-|
@@ -78,7 +79,7 @@ Only tested, by examples and on generated mornings that are compared with their 
 - When tankers are let in and silos are sealed: unless a control fails, a silo never loses its test by waiting. It doesn't wait for a late tanker that has no chance, and shuts out no load that passes in time. The first and last of these are also tried on clean mornings with up to 40 tankers and 8 silos.
 - With a list, where each load goes and when each silo is sealed, against a replay of the log. That's also tried on clean mornings with up to 24 tankers and 8 silos.
 - With few kits, that no silo loses its test by waiting, and that the report's counts match the log. On clean mornings with up to 20 tankers and time to spare, that a load is left untested only when no analyzer has two kits. With one conclusive analyzer and no failed control, that it doesn't stand idle on kits that no silo needs while a positive load or silo waits for it.
-- On short mornings with many failures and few kits, that the quickest analyzer traces no farm while a waiting load is untested, and that none does while it owes a control that clean milk is waiting for.
+- On short mornings with many failures and few kits, that the quickest analyzer starts no farm that's only needed for tracing while a waiting load is untested, and that no analyzer does while it owes a control that clean milk is waiting for.
 - The order in which samples are run. A queue of clean loads is read as early as the analyzers allow, but the schedule is a rule of thumb, and may not be the fastest.
 - That the order and timing of the analyzers' tasks don't change the outcome, and that Ctrl-C never leaves a minute half done.
 - A day with 90,000 farms and 250 analyzers, which takes a few seconds, with or without 300 spares or kits. It can take a minute or more if most of the milk screens positive, or if thousands of loads fit none of thousands of spares.

@@ -139,7 +139,10 @@ pub fn for_silo(book: Logbook, id: SiloId, contents: [LoadId], day: Morning) -> 
 
 // The liters from a farm times the most residue that its own sample allows, in hundredths.
 spec fn most_from(book: Logbook, pickup: Pickup, limit: Level) -> Int {
-  (finding(book, :farm(pickup.farm), limit).ceiling()?.units else 0) * pickup.liters
+  match finding(book, :farm(pickup.farm), limit) {
+    :within(level) | :over(level) => level.units * pickup.liters
+    :unknown | :suspect => 0
+  }
 }
 
 // Whether the load measured over the limit, and above the most that its farms could have given it.
