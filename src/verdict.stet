@@ -167,7 +167,11 @@ pub fn is_unexplained(book: Logbook, id: LoadId, load: Load, limit: Level) -> Bo
   }
 
   total = i128(load.liters())
-  i128(measured.units) > (residue + total - 1) / total
+  average = (residue + total - 1) / total
+  prove average == load.pickups
+    .sum(pickup => most_from(book, pickup, limit))
+    .ceil_div(load.pickups.sum(pickup => pickup.liters))
+  i128(measured.units) > average
 }
 
 // If the trusted readings are true, and the mixture has only its farms' residue, rounded up, then
