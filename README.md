@@ -1,91 +1,142 @@
 # Release the Morning's Milk
 
-Runs one morning in a dairy's residue lab. Tankers arrive with milk from several farms in each compartment. Simulated analyzers, all working at once, test samples from compartments, farms and silos. Clean milk unloads and is released, and a failed mixture is traced back to its source. The command prints a running log, and then a report of what was released, rejected or held, whose milk it was, and why.
+This command runs one morning in a dairy's residue lab. Tankers arrive with milk from several farms in each compartment, and none may unload until it has passed a check. The command schedules those checks on simulated analyzers, releases the clean milk, and traces a failed mixture back to its source. It then reports what was released, rejected or held, whose milk it was, and why.
 
-    stet build
-    tmp/main examples/tuesday.json               # the log and the report, at once
-    tmp/main examples/tuesday.json --pace 100ms  # watch it: a lab minute takes 100 ms
-    tmp/main --quiet < examples/tuesday.json     # only the report
+## Run a morning
+In [examples/monday.json](examples/monday.json), one tanker comes, and Walsh's milk is over the limit.
 
-That report is in [examples/tuesday.report](examples/tuesday.report). The pace never changes the outcome. Ctrl-C stops the morning and prints the report as it stands.
+```json
+{
+  "opens": "06:00", "closes": "09:00", "limit": 4,
+  "analyzers": [
+    {"name": "Strip", "kind": "quick", "detects": 1, "minutes": 5},
+    {"name": "LC-MS", "kind": "conclusive", "detects": 0.1, "minutes": 20}
+  ],
+  "tankers": [
+    {"name": "Mallow", "arrives": "06:00", "compartments": [
+      {"silo": "North", "farms": {"Byrne": 5000}},
+      {"silo": "North", "farms": {"Kelly": 3000, "Walsh": 1000}}
+    ]}
+  ],
+  "simulation": {"farms": {"Walsh": 30}}
+}
+```
 
-It exits with 0 if all the milk was released, 1 if any was rejected or is held, 2 for bad input, and 3 if the output couldn't be written.
+Build the command, and give it that file.
 
-## How milk is decided
-- A **quick** analyzer says only whether it detects residue. A **conclusive** one measures it. A positive screen holds milk, and only a measurement over the limit rejects it.
-- A result counts once its analyzer has passed the next **control**. A failed control voids the results since the last good one, and those samples are run again. With a steady queue, a tanker waits for its analyzer's whole batch, and a lower `control_every` shortens that wait.
-- A **load** is one compartment. It unloads when its own sample has passed and every farm in it is cleared. It's rejected if it, or any farm in it, is over the limit.
-- A clean mixture **clears a farm** only if that farm would be within the limit even if all the residue that the test could have missed were its own. With a limit of 4 and a test that detects 1, that takes a quarter of the load. A smaller farm has its own sample tested.
-- A **silo** is sealed and sampled once no more of the loads bound for it can unload in time. Its milk is released when that sample passes.
-- A silo with milk waits for more only while it could still be tested by closing time, and no other sample may take that time from it. A load that passes later is held on its tanker, unless a spare can take it. A failed control or a positive screen near closing time can still leave a silo held, and so can first milk that comes too late for a test.
-- When a load or a silo fails, each of its farms is tested. If they're all within the limit, the tank itself is the source.
-- A farm that's only needed for such **tracing** comes after every waiting load. An analyzer with a clean reading that a waiting load or a sealed silo still needs runs its control before it starts one.
-- A trace that blames farms also blames the compartment, if the load measured over the limit and above what its farms could give. That's the average of their own confirmed results by liters, with each "at most" taken in full, rounded up to 0.01. It takes such a level for every farm.
+```sh
+stet build
+tmp/main examples/monday.json
+```
 
-## Capacities and spares
-The file may list the dairy's silos. A listed silo that no compartment names is a **spare**.
+It prints a log and then the report.
 
-    "silos": [{"name": "North", "capacity": 20000}, {"name": "Spare", "capacity": 30000}]
+```
+06:00  Load Mallow/1 is in the yard with 5,000 L
+06:00  Load Mallow/2 is in the yard with 4,000 L
+06:05    Strip reads load Mallow/1: below 1 µg/kg
+06:10    Strip reads load Mallow/2: positive
+06:15    Strip reads farm Kelly: below 1 µg/kg
+06:20    Strip reads farm Walsh: positive
+06:25    Strip passes its control, confirming load Mallow/1, load Mallow/2, farm Kelly, farm Walsh
+06:25  Load Mallow/1 unloads into silo North
+06:30    LC-MS reads load Mallow/2: 7.5 µg/kg
+06:50    LC-MS reads farm Walsh: 30 µg/kg
+07:10    LC-MS passes its control, confirming load Mallow/2, farm Walsh
+07:10  Load Mallow/2 is REJECTED
+07:10  Silo North is sealed and sampled
+07:15    Strip reads silo North: below 1 µg/kg
+07:20    Strip passes its control, confirming silo North
+07:20  Silo North is RELEASED
 
-- In the minute that a load passes, it unloads into its own silo, if that's unsealed and the whole load fits. Otherwise it goes to the first spare in the list that's unsealed and where it fits, and the log and the report add `, instead of North`. With nowhere to go, it's held on its tanker.
-- Loads that pass in the same minute choose in order of arrival, and then in the file's order. No room is kept for a load that hasn't passed, and no load is split. **This is first come, first served, so a load can be held although another packing had room for it.**
-- No silo waits for a load that no longer fits in it. A spare with milk waits for any load that could still pass and would fit, wherever that load is bound. `seal_by` doesn't apply to spares, but the rules about closing time do.
-- When a load goes into a spare, each earlier spare in the list that has milk is sealed, once that minute's loads have unloaded. A silo is never filled twice in a morning.
+The morning's milk at 07:20, against a limit of 4 µg/kg
 
-## Kits
-An analyzer may have `kits`, the number that it starts with. Each sample and each control uses one as it starts, and a repair uses none. The report then has a line for it, just before the totals:
+Released loads
+  Mallow/1: unloaded into silo North at 06:25
+    (mixture)  5,000 L  has at most 1 µg/kg
+    Byrne      5,000 L  cleared by the mixture
 
-    Kits
-      Strip: 5 of 1,000 used
+Rejected loads
+  Mallow/2: rejected at 07:10, traced to Walsh
+    (mixture)  4,000 L  is OVER THE LIMIT at 7.5 µg/kg
+    Kelly      3,000 L  cleared: its own sample has at most 1 µg/kg
+    Walsh      1,000 L  is OVER THE LIMIT at 30 µg/kg
 
-- An analyzer starts no sample without a kit for the control that would confirm it, so **it can stop with one kit unused.** The others then take its work as far as they can, and milk that is still undecided is held.
-- Kits are held back for a silo with milk only if using them would cost it its test. If a slower analyzer has to take that test on, the silo may be sealed sooner. A screening also leaves a kit for its own control and for each batch in progress. A silo doesn't wait for a load that there are no kits to spare for.
-- **No kits are saved for a silo that is still empty, or for a later tanker or positive screen.** So a queue of loads can use them all and unload into a silo that is then held, although another order would have released some milk.
+Silos
+  North: released at 07:20
+    5,000 L from Mallow/1
+    Its sample has at most 1 µg/kg
 
-## The morning's file
-It's JSON, like [examples/tuesday.json](examples/tuesday.json). Times are `HH:MM` on one day, volumes are whole liters, and levels are µg/kg with up to two decimal places.
+Totals
+  Released   5,000 L
+  Rejected   4,000 L
+  Held           0 L
+  Collected  9,000 L
+```
 
-A file is refused if the name of a farm, silo, tanker or analyzer has an invisible character (one of Unicode's default ignorable ones), and the message gives its code, such as `U+200B`. It's also refused if two of one kind have names that differ only in case, in how an accent is encoded, in the kind or number of spaces between words, or in which of ' ‘ ’ they use. **Other lookalikes remain two names,** such as a Latin O and a Cyrillic О, an apostrophe and a backtick, or Mc Grath and McGrath.
+With no file, it reads standard input. `--quiet` prints only the report. `--pace 100ms` lets you watch, by making each lab minute take 100 ms, and never changes the outcome. Ctrl-C stops the morning and prints the report as it stands. For a busier morning, try [examples/tuesday.json](examples/tuesday.json).
+
+The command exits with 0 if all the milk was released, 1 if any was rejected or is held, 2 for bad input, and 3 if the output couldn't be written.
+
+## What goes in the file
+Times are `HH:MM` on one day, volumes are whole liters, and levels are µg/kg with up to two decimal places.
 
 | Field | What it holds |
 |-|-|
-| `opens`, `closes` | The lab's hours. Milk that isn't decided by closing time is held. |
-| `limit` | The most residue that milk may have. |
-| `seal_by` (optional) | A silo with milk in it waits no longer than this for more, unless it's a spare. It can only seal a silo sooner than closing time would. Set it if a late tanker or a long queue shouldn't delay the rest. |
-| `analyzers` | Each has a `name`, a `kind` (`quick` or `conclusive`), the level that it `detects`, and the `minutes` that a sample or a control takes. It runs at most `control_every` samples between controls (4 by default). After a failed control it's back in `repair_minutes`, or never if that's left out. Its `kits` are a whole number, 0 or more, with no limit if that's left out or null. |
-| `silos` (optional) | Each has a `name`, and a `capacity` of at least 1 L. The list has to have every silo that a compartment names, and none twice. The report follows its order. Without it, silos have no limit. |
-| `tankers` | Each has a `name`, the time that it `arrives`, and `compartments`. A compartment has the `silo` that it's bound for, and the liters from each of its `farms`. If there's a spare, it may leave out `silo`, to take whichever spare has room. Mallow's second compartment is the load `Mallow/2`. |
-| `simulation` (optional) | What the lab has to find out. `farms` gives the residue in a farm's milk, by name. `loads` and `silos` give what a dirty tank adds, which may be a spare. Each of the `faults` names an `analyzer` that `reads` `low` or `high`, `from` a time until it's repaired. |
+| `opens`, `closes` | These are the lab's hours. Milk that isn't decided by closing time is held. |
+| `limit` | This is the most residue that milk may have. |
+| `analyzers` | Each has a `name`, a `kind` (`quick` or `conclusive`), the level that it `detects`, and the `minutes` that a sample or a control takes. It may also have `control_every`, the most samples between controls (4 by default), `repair_minutes` after a failed control (by default it's never repaired), and a number of `kits` (no limit by default). Each sample and control uses a kit, and the report counts them. |
+| `tankers` | Each has a `name`, the time that it `arrives`, and `compartments`. A compartment has the `silo` that it's bound for, and the liters from each of its `farms`. It may leave out `silo` if there's a spare. |
+| `silos` (optional) | Each has a `name` and a `capacity`, and the report follows their order. The list must have every silo that a compartment names, and any other in it is a **spare**. Without a list, silos have no limit. |
+| `seal_by` (optional) | A silo with milk waits no later than this for more, unless it's a spare. |
+| `simulation` (optional) | This is what the lab has to find out. `farms` gives the residue in a farm's milk, by name. `loads` and `silos` give what a dirty tank adds. Each of the `faults` names an `analyzer` that `reads` `low` or `high`, `from` a time until it's repaired. |
 
-## What's proved, and what's tested
-These rules are proved for every morning. The proofs cover the lab's own records and decisions. Reading the file (apart from the check on names), passing jobs and answers between the lab and its analyzers, and printing the log and the report are only tested.
-- **Unloading and release.** No load unloads without confirmed results that clear its own sample and each of its farms. A mixture's result counts for a farm only if the farm's share is large enough. No milk is released unless the silo that it went into has a confirmed clean result too, and nothing is added to a sealed silo.
-- **Capacities and spares.** No silo ever holds more than its capacity. A load goes into its own silo if that's unsealed and has room, or else into the first listed spare that is and has, and never into any other. A silo's contents are exactly the loads that went into it, and they share its fate. The order in which one minute's loads choose is only tested.
-- **Dilution.** If the confirmed results are true, no load that unloads has milk from a farm that is over the limit. That they're true is only tested.
-- **Positive screens.** While a farm has a confirmed positive screen and no confirmed conclusive result, no load with its milk unloads and no silo with its milk is released, however clean the mixture.
-- **Rejection.** No load or silo is rejected without a confirmed measurement over the limit, of it or of a load or a farm in it. That it came from a conclusive analyzer is checked at run time, as below.
-- **No needless wait.** Whenever the lab acts, it lets in every tanker that has come, rejects every waiting load that the results condemn, and releases every sealed silo that they clear. It unloads every load that they clear, if a silo that the load may use is unsealed and has room. That the tests get run, that the lab acts in the right minutes, and when it seals a silo are only tested.
-- **Controls.** The lab takes in each answer once, as it's given. A reading is entered unconfirmed, for its own sample and no other. A good control confirms that analyzer's unconfirmed results, a failed one voids them, and neither touches any other result. Moving milk and planning tests never change a result. That controls come as often as `control_every` says, and that an analyzer reads nothing between a failed control and its repair, are only tested.
-- **Final decisions.** An unloading, a release or a rejection is never taken back, and no silo is opened again.
-- **Liters.** Each liter is counted once, under its load's fate, so released, rejected and held liters add up to the liters collected.
-- **Blame.** A trace blames exactly the farms in that milk whose own samples have a confirmed measurement over the limit. So if time or kits run out, it can name one farm and miss another that was never measured. It blames the tank alone exactly when every farm is cleared by its own sample. A load counts as unexplained by its farms exactly as described above, and if the confirmed results are true, never when its compartment added nothing. Which loads the report traces, and that it then names the compartment beside the farms, are only tested.
-- **Kits.** The lab never starts more samples and controls on an analyzer than it has kits, and always leaves it one for the control of what it has read. The lab's count is exactly the samples and controls that it has started. That the kits get used is only tested.
-- **Time and kits left.** The formula for how many more samples an analyzer can read and confirm, in so much time or with so many kits, is exact. That the schedule gives it the right time and kits, and keeps enough of both for the silos, is only tested.
-- **Names.** No accepted morning has two farms, two silos or two analyzers whose names match, and no names are refused as matching unless they do. None of those names has an invisible character. That matching ignores just the differences listed above is only tested, and so are the checks on tankers.
+## How milk is decided
+- A **quick** analyzer says only whether it detects residue, and a **conclusive** one measures it. A positive screen holds milk, and only a measurement over the limit rejects it.
+- A result counts once its analyzer has passed its next **control**. A failed control voids the results since the last good one, and those samples are run again.
+- A **load** is one compartment, such as `Mallow/2`, and doesn't wait for the rest of its tanker. It passes when its own sample is clean and every farm in it is cleared. It's rejected if it, or any farm in it, is over the limit.
+- A clean mixture **clears a farm** only if the farm's share is large enough. With a limit of 4 and a test that detects 1, that takes a quarter of the load. A smaller farm has its own sample tested.
+- A load that passes unloads into its own silo, if that's unsealed and has room for all of it. Otherwise it goes to the first spare in the list that can take it, or is held on its tanker.
+- A **silo** is sealed and sampled once no more loads can unload in time for its test. Its milk is held until that sample passes, and is then **released**.
+- When a load or a silo fails, each of its farms is tested. The report blames the farms that are over the limit, and the tank itself if the farms can't explain the residue.
 
-Only tested, by examples and on generated mornings that are compared with their true residues. Those have up to six loads and six farms, three different limits, shared tankers, early arrivals, `seal_by`, and lists with spares.
-- Reading the file, the simulated milk and faults, the wording and figures of the log and the report, and the exit code.
-- That, given a conclusive analyzer with enough time and no limit on its kits, only milk that missed `seal_by` or found no room is held, and every farm in a failed mixture is checked.
-- When tankers are let in and silos are sealed: unless a control fails, a silo never loses its test by waiting. It doesn't wait for a late tanker that has no chance, and shuts out no load that passes in time. The first and last of these are also tried on clean mornings with up to 40 tankers and 8 silos.
-- With a list, where each load goes and when each silo is sealed, against a replay of the log. That's also tried on clean mornings with up to 24 tankers and 8 silos.
-- With few kits, that no silo loses its test by waiting, and that the report's counts match the log. On clean mornings with up to 20 tankers and time to spare, that a load is left untested only when no analyzer has two kits. With one conclusive analyzer and no failed control, that it doesn't stand idle on kits that no silo needs while a positive load or silo waits for it.
-- On short mornings with many failures and few kits, that the quickest analyzer starts no farm that's only needed for tracing while a waiting load is untested, and that no analyzer does while it owes a control that clean milk is waiting for.
-- The order in which samples are run. A queue of clean loads is read as early as the analyzers allow, but the schedule is a rule of thumb, and may not be the fastest.
-- That the order and timing of the analyzers' tasks don't change the outcome, and that Ctrl-C never leaves a minute half done.
-- A day with 90,000 farms and 250 analyzers, which takes a few seconds, with or without 300 spares or kits. It can take a minute or more if most of the milk screens positive, or if thousands of loads fit none of thousands of spares.
+[NOTES.md](NOTES.md) has the finer rules.
 
-Checked at run time, so that a slip would stop the program:
-- Every reading fits its analyzer: only a conclusive one measures or settles a positive screen, and none reads below the level that it detects. It's proved that no reading gets into the logbook without this check, and that a simulated analyzer's readings fit it.
-- An analyzer is given a job only when it's idle.
-- A silo's result is recorded only after the silo is sealed.
-- The answers at each minute are those that are due, and each fits its job.
+## Limits
+- The schedule is a rule of thumb, and may not be the fastest. A tanker can wait for its analyzer's whole batch, however long that is. A lower `control_every` shortens the wait.
+- Near closing time, a failed control, a positive screen or late first milk can leave a silo held. Setting `seal_by` makes silos stop waiting sooner.
+- A sample that waits for a quicker analyzer can lose its turn near closing time.
+- Silos are filled first come, first served. No load is split and no room is kept, so a load can be held although another packing had room for it.
+- A load with nowhere to go is still tested, which uses time and kits.
+- No kits are saved for an empty silo, a later tanker or a positive screen to come. So routine screens may use a conclusive analyzer's last kits, and loads may use every kit and unload into a silo that is then held.
+- No sample takes an analyzer's last kit, since no control could confirm it. So one kit can go unused.
+- If time or kits run out, a trace can name one farm and miss another.
+- Two spellings of one name are refused, but other lookalikes count as two names, such as Mc Grath and McGrath, or a Latin O and a Cyrillic О. Invisible characters are refused, even the joiners and variation selectors that some emoji and Persian names need.
+- A day with 90,000 farms and 250 analyzers takes a few seconds. It can take a minute or more if most of the milk screens positive, or if thousands of loads fit none of thousands of spares.
+
+## What is proved
+`stet prove` shows that these hold of the lab's records and decisions, on every morning.
+- No load unloads without confirmed results that clear it and each of its farms. If those results are true, it has no milk from a farm that is over the limit.
+- No milk is released until its silo has a confirmed clean result too. No milk unloads or is released while one of its farms has a confirmed positive screen that is unsettled.
+- No milk is rejected without a confirmed measurement over the limit, of it or of a load or a farm in it.
+- Whenever the lab acts, it lets in every tanker that has come, rejects every waiting load that the results condemn, unloads every cleared load that a silo can take, and releases every sealed silo that is cleared. No decision is taken back.
+- A load goes into its own silo or else the first spare that can take it, and shares that silo's fate. No silo is overfilled, added to after sealing, or opened again.
+- Each reading is entered once, unconfirmed, for its own sample. Only its analyzer's next control confirms or voids it.
+- Released, rejected and held liters add up to the liters collected.
+- A trace blames exactly the farms whose own samples have a confirmed measurement over the limit, and blames the tank alone exactly when every farm's own sample is clean. If the confirmed results are true, a load in a clean compartment never counts as unexplained by its farms.
+- No analyzer starts more samples and controls than it has kits, and it keeps one for any control that it owes. The lab counts them exactly, and its formula for how many more samples fit in the time or the kits is exact.
+- No two farms, silos or analyzers in an accepted morning have matching names, and none of their names has an invisible character. Names are refused as matching only if they do match.
+
+## What is only tested
+`stet test --scripts` tries these on examples, and on generated mornings that it compares with their true residues and their logs.
+- The file is read correctly, names match in just the ways that NOTES.md lists, and tankers' names are checked like the others.
+- The simulated milk and analyzers give true results until a fault begins.
+- Samples are run in the right order, controls come as often as `control_every` says, and a failed analyzer reads nothing until it's repaired.
+- Given a conclusive analyzer with enough time and kits, every failure is traced, and only milk that missed `seal_by` or found no room is held.
+- The lab acts in the right minutes, and loads that pass together choose their silos in order.
+- Silos are sealed at the right time, and none loses its test by waiting unless a control fails.
+- Kits don't stand idle while milk needs them, and tracing doesn't hold up other milk.
+- The log, the report and the exit code say what the lab decided.
+- The timing of the analyzers' tasks doesn't change the outcome, and Ctrl-C never leaves a minute half done.
+
+A few rules are checked as the program runs, so a slip would stop it. Only a conclusive analyzer measures or settles a positive screen, and none reads below the level that it detects. Only an idle analyzer is given a job, each answer fits its job and comes when it's due, and a silo is read only after it's sealed.

@@ -56,6 +56,16 @@ test "any morning exits with 0 exactly when every load is released" (sketch: Ske
   })
 }
 
+const readme: [u8] = embed "../README.md"
+const monday: [u8] = embed "../examples/monday.json"
+
+test "README.md's morning runs as shown" with scenarios {
+  with_tool(() => {
+    expect readme.contains("```json\n{monday.utf8_lossy()}```")
+    expect readme.contains("```\n{run_command("", input: monday).stdout}```")
+  })
+}
+
 const tuesday: [u8] = embed "../examples/tuesday.json"
 const tuesday_report: [u8] = embed "../examples/tuesday.report"
 
