@@ -4,7 +4,8 @@ import ./dairy { Dairy, Place, SiloState }
 import ./evidence { Reading }
 import ./logbook { Status }
 import ./morning { AnalyzerId, LoadId, Minute, Morning, Sample, SiloId }
-import ./schedule { Job, Run, Station }
+import ./schedule
+import ./station { Job, Run, Station, are_within_kits }
 import ./verdict { is_condemned, may_unload }
 
 pub type Answer = reading(Reading) | control(is_good: Bool) | repaired
@@ -25,7 +26,7 @@ pub type Lab {
   events: List<Event> = [],
 }
   // No analyzer starts more samples and controls than it has kits.
-  claim schedule.are_within_kits(@dairy.day.analyzers, @stations)
+  claim are_within_kits(@dairy.day.analyzers, @stations)
 
 pub fn Lab.new(take day: Morning) -> Lab {
   proved require day.are_silos_linked()

@@ -8,60 +8,12 @@
 // kept for the end of the day, and a sealed one's is run as soon as it can be. A test takes kits
 // as well as time, so an analyzer has only as many turns as it has both for.
 import ./dairy { Dairy, SiloState }
-import ./evidence { Reading }
+import ./evidence
 import ./morning { Analyzer, AnalyzerId, FarmId, LoadId, Minute, Minutes, Sample, SiloId }
+import ./outlook { Outlook }
+import ./station { Job, Run, Station, are_within_kits, can_all_start, has_kits_for }
 import ./turns { Turns }
 import ./verdict
-
-pub type Job = check(Sample) | control | repair
-
-pub data Run { analyzer: AnalyzerId, job: Job, ends: Minute }
-
-// What the lab knows of one analyzer.
-pub data Station {
-  run: Run? = none,
-  batch: List<Sample> = [],  // What it has read since its last control.
-  is_faulty: Bool = false,   // Its last control failed, and it hasn't been repaired.
-  kits_used: Size = 0,       // This counts the run in progress.
-}
-
-// The analyzer has the kits to start the job, and for a sample, to run a control after it.
-pub spec fn has_kits_for(analyzer: Analyzer, used: Int, job: Job) -> Bool {
-  kits = analyzer.kits else return true
-  match job {
-    :check(_) => used + 2 <= kits
-    :control => used + 1 <= kits
-    :repair => used <= kits
-  }
-}
-
-// No analyzer has used more kits than it has, and each has one left for any control that it owes.
-pub spec fn are_within_kits(analyzers: [Analyzer], stations: [Station]) -> Bool {
-  stations.size == analyzers.size and every at, station in stations {
-    if analyzers[at].kits is some(kits) {
-      station.kits_used <= kits and if station.owes_control() { station.kits_used < kits }
-    }
-  }
-}
-
-pub spec fn Station.owes_control(self) -> Bool {
-  match @run?.job {
-    some(:check(_)) => true
-    some(:control) => false
-    else => not @batch.is_empty()
-  }
-}
-
-// Each run is for an idle analyzer that has the kits for it, and no two are for the same one.
-pub spec fn can_all_start(runs: [Run], analyzers: [Analyzer], stations: [Station]) -> Bool {
-  every at, run in runs {
-    analyzers.get(Int(run.analyzer)) is some(analyzer)
-      and stations.get(Int(run.analyzer)) is some(station)
-      and station.run is none
-      and has_kits_for(analyzer, station.kits_used, run.job)
-      and every earlier in 0..at { runs[earlier].analyzer != run.analyzer }
-  }
-}
 
 type Planner {
   dairy: read Dairy,
@@ -70,7 +22,7 @@ type Planner {
   free_at: List<Int?>,     // When each analyzer could take another sample, if ever.
   batch_sizes: List<Int>,  // How many samples it would then have read since its last control.
   kits: List<Int?>,        // How many it would then have left, if it has a limit.
-  running: Map<Sample, AnalyzerId> = Map(),
+  outlook: Outlook,
   queued: Set<Sample> = Set(),  // These are left for an analyzer that is busy now.
   started: List<Run> = [],
   in_yard: Set<FarmId> = Set(),   // These have milk in a waiting load.
@@ -106,6 +58,7 @@ fn Planner.new(dairy: Dairy, stations: [Station], now: Minute) -> Planner {
       stations.size,
       at => dairy.day.analyzers[at].kits.map(kits => kits - stations[at].kits_used),
     ),
+    outlook: Outlook.new(dairy, stations),
     turns: Turns.new(dairy.day, [], 0),
   }
 
@@ -218,7 +171,6 @@ fn Planner.prepare(edit self, id: AnalyzerId, station: Station) {
   analyzer = @dairy.day.analyzers[id]
   if station.run is some(run) {
     @reserve(id, run.job, run.ends)
-    if run.job is :check(sample) { @running[sample] = id }
   } else if station.is_faulty {
     if analyzer.repair_minutes is some(minutes) and @now + minutes <= @dairy.day.closes {
       @start(id, :repair, minutes)
@@ -337,7 +289,7 @@ fn Planner.book_silos(edit self) {
   for id: SiloId, _ in @dairy.day.silos {
     if @dairy.silo(id) is :released(_) | :rejected(_) { continue }
     rank = first_milk(@dairy, id) else continue
-    if @finding(:silo(id)) is :unknown { untested.push((rank, id)) }
+    if @outlook.finding(:silo(id)) is :unknown { untested.push((rank, id)) }
   }
 
   left = List.filled_by(@stations.size, at => @turns_left(AnalyzerId(at)))
@@ -373,34 +325,12 @@ fn Planner.start(edit self, analyzer: AnalyzerId, job: Job, minutes: Minutes) {
 
   if job is not :repair { @spend_kit(analyzer) }
   @reserve(analyzer, job, @now + minutes)
-  @started.push(Run { analyzer, job, ends: @now + minutes })
-  if job is :check(sample) { @running[sample] = analyzer }
+  run = Run { analyzer, job, ends: @now + minutes }
+  @started.push(run)
+  @outlook.add(run)
 }
 
 fn Planner.has_idle_analyzer(self) -> Bool { @free_at.has(@now) }
-
-// The sample's readings, supposing that the controls to come are good, and that a run in progress
-// finds nothing. Planning on that lets a small farm be tested side by side with its mixture.
-fn Planner.expected(self, sample: Sample) -> List<Reading> {
-  var readings = @dairy.book.not_void(sample)
-  if @running.get(sample) is some(id) {
-    analyzer = @dairy.day.analyzers[id]
-    readings.push(match analyzer.kind {
-      :quick => :negative(analyzer.detects)
-      :conclusive => :undetected(analyzer.detects)
-    })
-  }
-
-  readings
-}
-
-fn Planner.finding(self, sample: Sample) -> evidence.Finding {
-  evidence.finding(@expected(sample), @dairy.day.limit)
-}
-
-fn Planner.has_failed(self, sample: Sample) -> Bool {
-  evidence.has_failed(@expected(sample), @dairy.day.limit)
-}
 
 fn Planner.request_for_silo(edit self, id: SiloId) {
   @request(:silo(id))
@@ -411,7 +341,7 @@ fn Planner.request_for_load(edit self, id: LoadId) {
   @request(:load(id))
 
   // Until the mixture is on an analyzer, there's no telling which farms it will clear.
-  if @finding(:load(id)) is not :unknown { @request_for_farms(id) }
+  if @outlook.finding(:load(id)) is not :unknown { @request_for_farms(id) }
 }
 
 // Requests every farm of a mixture that failed, and otherwise those that it doesn't clear. Until it
@@ -428,10 +358,11 @@ fn Planner.request_for_farms(edit self, id: LoadId, is_tracing: Bool = false) {
 
   load = @dairy.day.loads[id]
   total = load.liters()
-  mixture = @finding(:load(id))
-  is_traced = @has_failed(:load(id)) or (place is :unloaded(_, silo) and @has_failed(:silo(silo)))
+  mixture = @outlook.finding(:load(id))
+  is_traced = @outlook.has_failed(:load(id))
+    or (place is :unloaded(_, silo) and @outlook.has_failed(:silo(silo)))
   for pickup in load.pickups {
-    own = @finding(:farm(pickup.farm))
+    own = @outlook.finding(:farm(pickup.farm))
     if own is :within(_) | :over(_) { continue }
     standing = evidence.standing(own, mixture, pickup.liters, total, @dairy.day.limit)
     if standing.is_cleared() and not is_traced { continue }
@@ -460,7 +391,7 @@ fn Planner.confirmed_by(self, id: AnalyzerId, analyzer: Analyzer, from: Minute) 
 // a slow analyzer screens a sample only when the queue for the quick ones is longer than its run.
 fn Planner.request(edit self, sample: Sample, is_tracing: Bool = false) {
   if not @has_idle_analyzer() or @queued.has(sample) { return }
-  needs_conclusive = match @finding(sample) {
+  needs_conclusive = match @outlook.finding(sample) {
     :unknown => false
     :suspect => true
     :within(_) | :over(_) => return
@@ -535,7 +466,9 @@ fn Planner.request_controls_for_clean_milk(edit self) {
 
   for at, station in @stations {
     if @free_at[at] != @now or station.batch.is_empty() { continue }
-    if station.batch.any(sample => needed.has(sample) and @has_read_clean(AnalyzerId(at), sample)) {
+    if station.batch.any(
+      sample => needed.has(sample) and @outlook.has_read_clean(AnalyzerId(at), sample)
+    ) {
       @request_control(AnalyzerId(at))
     }
   }
@@ -544,28 +477,22 @@ fn Planner.request_controls_for_clean_milk(edit self) {
 // The samples that have to pass for a mixture of these loads to move: its own, and those of farms
 // that have screened positive or are too small a share. Milk that has read over the limit has none.
 fn Planner.needs(self, mixture: Sample, loads: [LoadId]) -> List<Sample> {
-  if @finding(mixture) is :over(_) { return [] }
+  if @outlook.finding(mixture) is :over(_) { return [] }
   var samples: List<Sample> = [mixture]
   for id in loads {
     load = @dairy.day.loads[id]
     total = load.liters()
-    found = @finding(:load(id))
+    found = @outlook.finding(:load(id))
     for pickup in load.pickups {
       farm: Sample = :farm(pickup.farm)
-      if @finding(farm) is :over(_) { return [] }
+      if @outlook.finding(farm) is :over(_) { return [] }
       is_too_small = found is :within(ceiling)
         and not evidence.is_share_large_enough(pickup.liters, total, ceiling, @dairy.day.limit)
-      if is_too_small or @has_failed(farm) { samples.push(farm) }
+      if is_too_small or @outlook.has_failed(farm) { samples.push(farm) }
     }
   }
 
   samples
-}
-
-// The analyzer's latest reading of the sample is within the limit.
-fn Planner.has_read_clean(self, id: AnalyzerId, sample: Sample) -> Bool {
-  entry = @dairy.book.entries_for(sample).last_where(each => each.analyzer == id)
-  entry?.reading.ceiling() is some(level) and level <= @dairy.day.limit
 }
 
 // How long the silo has to stay open, at the least, for the last load that would fit and could
@@ -603,7 +530,7 @@ fn Planner.earliest_unloading(self, id: LoadId, seal_by: Minute, silos: Int) -> 
 
   limit = @dairy.day.limit
   total = load.liters()
-  mixture = @finding(:load(id))
+  mixture = @outlook.finding(:load(id))
   for pickup in load.pickups {
     own = verdict.finding(@dairy.book, :farm(pickup.farm), limit)
 
@@ -622,8 +549,8 @@ fn Planner.earliest_pass(self, sample: Sample, from: Minute, seal_by: Minute, si
   confirmed = verdict.finding(@dairy.book, sample, @dairy.day.limit)
   if confirmed is :over(_) { return none }
   if confirmed is :within(_) { return @now }
-  if @finding(sample) is :within(_) {
-    return @awaited(sample)
+  if @outlook.finding(sample) is :within(_) {
+    return @outlook.awaited(sample)
       .filter(id => @can_afford(id, 0, @next_control(id), silos))
       .map(id => @next_control(id))
       .min()
@@ -638,16 +565,6 @@ fn Planner.earliest_pass(self, sample: Sample, from: Minute, seal_by: Minute, si
   }
 
   if earliest <= seal_by { earliest } else { none }
-}
-
-// The analyzers that are reading the sample, or have a reading of it to confirm.
-fn Planner.awaited(self, sample: Sample) -> List<AnalyzerId> {
-  book = @dairy.book
-  var analyzers = book.entries_for(sample)
-    .filter(entry => book.status(entry) is :pending)
-    .map(entry => entry.analyzer)
-  if @running.get(sample) is some(id) { analyzers.push(id) }
-  analyzers
 }
 
 // The soonest that the analyzer could finish a control.

@@ -1,3 +1,4 @@
+import ./evidence { Reading }
 import ./helpers { Machine, Sketch, all_day, opens, run_in_turn }
 import ./input
 import ./morning { FarmId, Morning }

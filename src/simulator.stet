@@ -3,7 +3,7 @@ import ./dairy { Dairy }
 import ./evidence { Reading }
 import ./lab { Answer }
 import ./morning { Analyzer, AnalyzerId, Level, LoadId, Minute, Morning, Sample }
-import ./schedule { Job }
+import ./station { Job }
 
 // A faulty analyzer sees nothing at all, or sees residue in everything.
 pub type Drift = low | high
