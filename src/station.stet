@@ -1,5 +1,5 @@
 // What each analyzer is doing, as far as the lab knows, and which jobs it may start.
-import ./morning { Analyzer, AnalyzerId, Minute, Sample }
+import ./morning { Analyzer, AnalyzerId, Minute, Morning, Sample }
 
 pub type Job = check(Sample) | control | repair
 
@@ -11,6 +11,20 @@ pub data Station {
   batch: List<Sample> = [],  // What it has read since its last control.
   is_faulty: Bool = false,   // Its last control failed, and it hasn't been repaired.
   kits_used: Size = 0,       // This counts the run in progress.
+}
+
+// The repair or the control that an idle analyzer has to run before it can read another sample.
+pub fn Station.due_run(self, id: AnalyzerId, day: Morning, now: Minute) -> Run? {
+  if @run is not none { return none }
+  analyzer = day.analyzers[id]
+  if @is_faulty {
+    ends = now + (try analyzer.repair_minutes)
+    if ends <= day.closes { Run { analyzer: id, job: :repair, ends } } else { none }
+  } else if @batch.size >= analyzer.control_every {
+    Run { analyzer: id, job: :control, ends: now + analyzer.minutes }
+  } else {
+    none
+  }
 }
 
 // The analyzer has the kits to start the job, and for a sample, to run a control after it.
