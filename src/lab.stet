@@ -5,6 +5,7 @@ import ./evidence { Reading }
 import ./logbook { Status }
 import ./morning { AnalyzerId, LoadId, Minute, Morning, Sample, SiloId }
 import ./schedule
+import ./sealing
 import ./station { Job, Run, Station, are_within_kits }
 import ./verdict { is_condemned, may_unload }
 
@@ -112,7 +113,7 @@ fn Lab.move_silos(edit self) {
     if is_load_overdue(@dairy, id, @now) { is_load_overdue(old @dairy, id, old @now) }
   }
 
-  to_seal = schedule.silos_to_seal(@dairy, @stations, @now)
+  to_seal = sealing.silos_to_seal(@dairy, @stations, @now)
   for at in 0..@dairy.silos.size {
     invariant every done: SiloId {
       if Int(done) < at { not is_release_overdue(@dairy, done) }
@@ -143,7 +144,7 @@ fn Lab.start_runs(edit self) -> List<Run> {
     if run.job is not :repair { station.kits_used += 1 }
   }
 
-  @last_call = schedule.last_call(@dairy, @stations, @now)
+  @last_call = sealing.last_call(@dairy, @stations, @now)
   runs
 }
 

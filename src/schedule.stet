@@ -1,15 +1,13 @@
-// Chooses what each idle analyzer does next, and when a silo has waited long enough. A poor choice
-// can delay milk, but can't release any.
+// Chooses what each idle analyzer does next. A poor choice can delay milk, but can't release any.
 //
 // The plan is made afresh each time, from the logbook. So a void reading needs no special care:
 // its sample looks untested again.
 import ./budget { Budget }
 import ./dairy { Dairy, SiloState }
 import ./evidence
-import ./morning { Analyzer, AnalyzerId, FarmId, LoadId, Minute, Minutes, Sample, SiloId }
+import ./morning { AnalyzerId, FarmId, LoadId, Minute, Sample, SiloId }
 import ./outlook { Outlook }
 import ./station { Job, Run, Station, are_within_kits, can_all_start, has_kits_for }
-import ./verdict
 
 type Planner {
   dairy: read Dairy,
@@ -89,57 +87,6 @@ fn farms_in_yard(dairy: Dairy) -> Set<FarmId> {
   }
 
   farms
-}
-
-// The open silos that have milk, and can't get any more by `seal_by` or in time for their own test,
-// and the spares with milk that the dairy has just turned away from.
-pub fn silos_to_seal(dairy: Dairy, stations: [Station], now: Minute) -> Set<SiloId> {
-  proved require are_within_kits(dairy.day.analyzers, stations)
-
-  planner = Planner.new(dairy, stations, now)
-  var silos = Set.of(overtaken_spares(dairy, now))
-
-  // A silo may wait until the latest turn that no earlier silo needs. It takes the earliest one
-  // that will do, to leave the later silos as long as it can.
-  var starts = copy planner.budget.kept_turns()
-  for id in planner.budget.booked {
-    if dairy.silo(id) is not :filling or silos.has(id) { continue }
-    waiting = planner.budget.kept_turns().size - starts.size + 1
-    if planner.waits_until(id, deadline: starts[0], silos: waiting) is some(minute) {
-      starts.remove(starts.partition_point(start => start >= minute) - 1)
-    } else {
-      silos.add(id)
-    }
-  }
-
-  // A silo that can't be tested in time anyway stays open, so that tankers can empty.
-  for id: SiloId, _ in dairy.day.silos {
-    if dairy.silo(id) is not :filling or planner.budget.booked.has(id) { continue }
-    if dairy.contents(id).is_empty() { continue }
-    if planner.waits_until(id, deadline: dairy.day.closes, silos: 0) is none { silos.add(id) }
-  }
-
-  silos
-}
-
-// The open spares with milk that are listed before one that has taken a load in this minute.
-fn overtaken_spares(dairy: Dairy, now: Minute) -> List<SiloId> {
-  spares = dairy.day.listed.filter(
-    id => dairy.day.silos[id].is_spare()
-      and dairy.silo(id) is :filling
-      and not dairy.contents(id).is_empty()
-  )
-  last = spares.find_last_where(
-    id => dairy.contents(id).any(load => dairy.place(load) == :unloaded(now, id))
-  )
-  spares[..last else 0]
-}
-
-// The minute by which one of the open silos has to be sealed, or lose its test.
-pub fn last_call(dairy: Dairy, stations: [Station], now: Minute) -> Minute? {
-  proved require are_within_kits(dairy.day.analyzers, stations)
-
-  Budget.new(dairy, Outlook.new(dairy, stations), stations, now).kept_turns().last()
 }
 
 // The budget has already been spent on the job.
@@ -290,83 +237,4 @@ fn Planner.needs(self, mixture: Sample, loads: [LoadId]) -> List<Sample> {
   }
 
   samples
-}
-
-// How long the silo has to stay open, at the least, for the last load that would fit and could
-// unload by the deadline. It's none if there's nothing to wait for. A spare waits for loads that
-// are bound anywhere, and `seal_by` doesn't apply to it. The load has to leave the kits to test so
-// many `silos`.
-fn Planner.waits_until(self, id: SiloId, deadline: Minute, silos: Int) -> Int? {
-  day = @dairy.day
-  silo = day.silos[id]
-  seal_by = if silo.is_spare() { day.closes } else { day.seal_by else day.closes }
-  if @now >= seal_by { return none }
-  loads = if silo.is_spare() {
-    List.filled_by(day.loads.size, at => LoadId(at))
-  } else {
-    silo.loads
-  }
-
-  for load in reverse loads {
-    if day.loads[load].arrives >= min(deadline, seal_by) { continue }
-    if not @dairy.has_room(id, day.loads[load].liters()) { continue }
-    if @earliest_unloading(load, seal_by, silos) is some(minute) and minute <= deadline {
-      return minute
-    }
-  }
-
-  none
-}
-
-// When the load could unload, if it had the analyzers to itself and every result that isn't yet
-// confirmed went its way.
-fn Planner.earliest_unloading(self, id: LoadId, seal_by: Minute, silos: Int) -> Int? {
-  load = @dairy.day.loads[id]
-  if @dairy.place(id) is :unloaded(_, _) | :rejected(_) { return none }
-  var minute = max(@now + 1, try @earliest_pass(:load(id), load.arrives, seal_by, silos))
-
-  limit = @dairy.day.limit
-  total = load.liters()
-  mixture = @outlook.finding(:load(id))
-  for pickup in load.pickups {
-    own = verdict.finding(@dairy.book, :farm(pickup.farm), limit)
-
-    // A mixture that has yet to pass may turn out to clear the farm.
-    if own is :unknown and mixture is not :within(_) { continue }
-    if evidence.standing(own, mixture, pickup.liters, total, limit).is_cleared() { continue }
-    minute = max(minute, try @earliest_pass(:farm(pickup.farm), @now, seal_by, silos))
-  }
-
-  minute
-}
-
-// When the sample could have a confirmed pass. It's none if that takes a test which no analyzer
-// could confirm by `seal_by` and closing time, or kits that so many `silos` need.
-fn Planner.earliest_pass(self, sample: Sample, from: Minute, seal_by: Minute, silos: Int) -> Int? {
-  confirmed = verdict.finding(@dairy.book, sample, @dairy.day.limit)
-  if confirmed is :over(_) { return none }
-  if confirmed is :within(_) { return @now }
-  if @outlook.finding(sample) is :within(_) {
-    return @outlook.awaited(sample)
-      .filter(id => @budget.can_afford(id, 0, @next_control(id), silos))
-      .map(id => @next_control(id))
-      .min()
-  }
-
-  var earliest = seal_by + 1
-  for id: AnalyzerId, analyzer in @dairy.day.analyzers {
-    if confirmed is :suspect and analyzer.kind is :quick { continue }
-    if @budget.is_fully_booked() and @budget.is_short_of_kits(id) { continue }
-    minute = @budget.confirmed_by(id, from) else continue
-    if minute < earliest and @budget.can_afford(id, 1, minute, silos) { earliest = minute }
-  }
-
-  if earliest <= seal_by { earliest } else { none }
-}
-
-// The soonest that the analyzer could finish a control.
-fn Planner.next_control(self, id: AnalyzerId) -> Int {
-  minutes = @dairy.day.analyzers[id].minutes
-  run = @stations[Int(id)].run else return @now + minutes
-  if run.job is :control { run.ends } else { run.ends + minutes }
 }

@@ -1,7 +1,8 @@
 import ./evidence { Reading }
 import ./helpers { Machine, Sketch, all_day, opens, run_in_turn }
 import ./input
-import ./morning { FarmId, Morning }
+import ./morning { Analyzer, FarmId, Morning }
+import ./sealing
 import ./simulator { Truth }
 
 const source = `
@@ -222,7 +223,7 @@ fn is_sealed_while_reading(sample: Sample, ends: Minute) -> Bool {
   dairy.settle_load(LoadId(0), 370)
   dairy.admit(LoadId(1))
   busy = Station { run: Run { analyzer: AnalyzerId(1), job: :check(sample), ends } }
-  silos_to_seal(dairy, [idle, busy, faulty, faulty, faulty], 500).has(SiloId(0))
+  sealing.silos_to_seal(dairy, [idle, busy, faulty, faulty, faulty], 500).has(SiloId(0))
 }
 
 test "a silo waits for a load that is being read only if its control could be done in time" {

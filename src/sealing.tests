@@ -2,8 +2,7 @@
 import random
 import ./helpers { Crowd, Sketch, Yard, all_day, opens, run_text }
 import ./hindsight { History }
-import ./verdict
-import ./morning { LoadId, SiloId, clock_time }
+import ./morning { clock_time }
 
 // A clean morning from 06:00 to 09:00. It has a quick analyzer for each of `minutes`, and a load
 // for each time and silo, which has one farm.
