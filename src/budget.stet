@@ -3,11 +3,20 @@
 // Each silo with milk is booked for a test, for as long as there's time. An open silo's test is
 // kept for the end of the day, and a sealed one's is run as soon as it can be. A test takes kits
 // as well as time, so an analyzer has only as many turns as it has both for.
+//
+// Each `allows_` method says whether an analyzer may start one kind of job. They rest on the
+// `leaves_` methods, each of which guards one thing that the open silos need.
 import ./dairy { Dairy }
 import ./morning { AnalyzerId, Minute, Morning, Sample, SiloId }
 import ./outlook { Outlook }
 import ./station { Job, Station }
 import ./turns { Turns }
+
+// What an analyzer would spend kits on: a control for its batch, or one more sample and then that.
+pub table Outlay     | samples: Int {
+  control            | 0
+  sample_and_control | 1
+}
 
 pub type Budget {
   pub readonly day: read Morning,
@@ -123,33 +132,15 @@ pub fn Budget.is_short_of_kits(self, id: AnalyzerId) -> Bool {
   @turns_in_kits(id) is some(left) and left < @turns_in_time(id)
 }
 
-// How many turns the analyzer would have the kits for, once it had read `readings` more samples and
-// confirmed its batch.
-fn Budget.turns_after_control(self, id: AnalyzerId, readings: Int) -> Int? {
-  controls = min(@batch_sizes[Int(id)] + readings, 1)
-  turns.readings_in(@day.analyzers[id], (try @kits[Int(id)]) - readings - controls, 0)
+// How many turns the analyzer would have the kits for after the outlay, if it has a limit.
+fn Budget.turns_after(self, id: AnalyzerId, outlay: Outlay) -> Int? {
+  controls = min(@batch_sizes[Int(id)] + outlay.samples, 1)
+  turns.readings_in(@day.analyzers[id], (try @kits[Int(id)]) - outlay.samples - controls, 0)
 }
 
 // How many of the analyzer's turns can start at `from` or later.
 fn Budget.turns_from(self, id: AnalyzerId, from: Int) -> Int {
   min(@turns_left(id), turns.count(@day.analyzers[id], from, 0, @day.closes))
-}
-
-// Whether the kits for those readings and that control can go, and so many silos still be tested if
-// they stay open until `minute`. Another analyzer may have to take a silo on.
-pub fn Budget.can_afford(self, id: AnalyzerId, readings: Int, minute: Int, silos: Int) -> Bool {
-  var left = @turns_after_control(id, readings) else return true
-  if left >= min(silos, @turns_left(id)) { return true }
-  for other: AnalyzerId, _ in @day.analyzers {
-    if other == id { continue }
-    late = @turns_from(other, minute)
-
-    // A new reading doesn't count on the kit that another batch is waiting for.
-    left += if readings == 0 { late } else { min(late, @turns_after_control(other, 0) else late) }
-    if left >= silos { return true }
-  }
-
-  false
 }
 
 // The first minute in which a silo could be sealed because the analyzer's next job took its kits.
@@ -158,22 +149,55 @@ fn Budget.next_sealing(self, id: AnalyzerId) -> Int {
   (@free_at[Int(id)] else panic("it's in service")) + 1
 }
 
-// Whether those kits can go without costing an open silo its test.
-pub fn Budget.can_spare_kits(self, id: AnalyzerId, readings: Int) -> Bool {
-  @can_afford(id, readings, @next_sealing(id), @turns.kept.size)
+// Whether so many silos, which stay open until that minute, would have the kits for their tests
+// after the outlay. Another analyzer may have to take a silo on.
+pub fn Budget.leaves_kits_for(
+  self,
+  id: AnalyzerId,
+  outlay: Outlay,
+  silos: Int,
+  open_until: Int,
+) -> Bool {
+  var left = @turns_after(id, outlay) else return true
+  if left >= min(silos, @turns_left(id)) { return true }
+  for other: AnalyzerId, _ in @day.analyzers {
+    if other == id { continue }
+    late = @turns_from(other, open_until)
+    left += match outlay {
+      :control => late
+      // A new reading doesn't count on the kit that another batch is waiting for.
+      :sample_and_control => min(late, @turns_after(other, :control) else late)
+    }
+
+    if left >= silos { return true }
+  }
+
+  false
+}
+
+// Whether every open silo would have the kits for its test, if it were sealed as soon as it can be.
+fn Budget.leaves_kits_for_open_silos(self, id: AnalyzerId, outlay: Outlay) -> Bool {
+  @leaves_kits_for(id, outlay, silos: @turns.kept.size, open_until: @next_sealing(id))
 }
 
 // Whether the analyzer can use a turn without taking the time that is kept for a silo. One that is
-// short of kits has time to spare, so there it's enough that it can spare those.
-pub fn Budget.can_spare(self, id: AnalyzerId, readings: Int) -> Bool {
-  @turns.can_spare(id) or (@is_short_of_kits(id) and @can_spare_kits(id, readings))
+// short of kits has time to spare, so there it's enough that it leaves those.
+fn Budget.leaves_time_for_open_silos(self, id: AnalyzerId, outlay: Outlay) -> Bool {
+  @turns.has_unkept(id) or (@is_short_of_kits(id) and @leaves_kits_for_open_silos(id, outlay))
+}
+
+// Whether the analyzer can read the sample and confirm it, without costing an open silo its test.
+// The kits for a booked silo's sample are its own.
+pub fn Budget.allows_sample(self, id: AnalyzerId, sample: Sample) -> Bool {
+  @leaves_time_for_open_silos(id, :sample_and_control)
+    and (@is_booked(sample) or @leaves_kits_for_open_silos(id, :sample_and_control))
 }
 
 // Whether the analyzer could start a batch and leave each open silo its test, if batches waited to
-// share the controls after those tests.
-pub fn Budget.can_share_controls(self, id: AnalyzerId) -> Bool {
+// share the controls after those tests. They would then be confirmed too late to unload there.
+pub fn Budget.allows_last_resort(self, id: AnalyzerId) -> Bool {
   if @batch_sizes[Int(id)] > 0 { return false }
-  if not @turns.can_spare(id) and not @is_short_of_kits(id) { return false }
+  if not @turns.has_unkept(id) and not @is_short_of_kits(id) { return false }
   var left = @turns_left(id) - 1
   for other: AnalyzerId, _ in @day.analyzers {
     if other != id { left += @turns_from(other, @next_sealing(id)) }
@@ -182,20 +206,19 @@ pub fn Budget.can_share_controls(self, id: AnalyzerId) -> Bool {
   left >= @turns.kept.size
 }
 
-// Whether the analyzer would have a turn fewer if it ran a control now, before one is due.
-fn Budget.would_control_cost_turn(self, id: AnalyzerId) -> Bool {
-  analyzer = @day.analyzers[id]
-  in_time = turns.count(analyzer, @now + analyzer.minutes, 0, @day.closes)
-  min(in_time, @turns_after_control(id, readings: 0) else in_time) < @turns_left(id)
+// Whether the analyzer can run a control before it's due, without costing an open silo its test.
+pub fn Budget.allows_early_control(self, id: AnalyzerId) -> Bool {
+  not @does_early_control_cost_turn(id) or @leaves_time_for_open_silos(id, :control)
 }
 
-// Whether the analyzer can run a control before it's due, without costing a silo its turn.
-pub fn Budget.allows_early_control(self, id: AnalyzerId) -> Bool {
-  not @would_control_cost_turn(id) or @can_spare(id, readings: 0)
+fn Budget.does_early_control_cost_turn(self, id: AnalyzerId) -> Bool {
+  analyzer = @day.analyzers[id]
+  in_time = turns.count(analyzer, @now + analyzer.minutes, 0, @day.closes)
+  min(in_time, @turns_after(id, :control) else in_time) < @turns_left(id)
 }
 
 pub fn Budget.spend_on_early_control(edit self, id: AnalyzerId) {
-  costs_turn = @would_control_cost_turn(id)
+  costs_turn = @does_early_control_cost_turn(id)
   @spend(id, :control, @now + @day.analyzers[id].minutes)
   if costs_turn {
     @unbooked_turns -= 1
@@ -234,7 +257,7 @@ fn Budget.spend_kit(edit self, id: AnalyzerId) {
 // Accounts for a job that the analyzer has just been given. If that took the kits for a kept turn,
 // the next latest turn is kept in its place.
 fn Budget.use_turn(edit self, id: AnalyzerId) {
-  if @turns.can_spare(id) {
+  if @turns.has_unkept(id) {
     @turns.use(id)
   } else {
     @turns = Turns.new(@day, @all_turns_left(), @turns.kept.size)

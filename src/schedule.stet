@@ -157,26 +157,24 @@ fn Planner.request(edit self, sample: Sample, is_tracing: Bool = false) {
     :within(_) | :over(_) => return
   }
 
-  is_booked = @budget.is_booked(sample)
-  if not is_booked and @budget.is_fully_booked() { return }
+  if @budget.is_fully_booked() and not @budget.is_booked(sample) { return }
 
-  day = @dairy.day
-  var choices = List<(Int, AnalyzerId)>()
+  day = @budget.day
+  var choices = List<(Int, AnalyzerId)>(), last_resorts = List<AnalyzerId>()
   for id: AnalyzerId, analyzer in day.analyzers {
     if needs_conclusive and analyzer.kind is :quick { continue }
     minute = @budget.confirmed_by(id, @now) else continue
 
-    // A batch that had to share a silo's control would be confirmed too late to unload into it. So
-    // that's a last resort, to settle a positive screen that is holding milk.
-    if @budget.can_spare(id, readings: 1)
-        and (is_booked or @budget.can_spare_kits(id, readings: 1)) {
+    // A last resort is only for settling a positive screen that is holding milk.
+    if @budget.allows_sample(id, sample) {
       choices.push((minute, id))
-    } else if needs_conclusive and not is_tracing and @budget.can_share_controls(id) {
-      choices.push((day.closes + 1, id))
+    } else if needs_conclusive and not is_tracing and @budget.allows_last_resort(id) {
+      last_resorts.push(id)
     }
   }
 
-  (_, best) = choices.min_by(((minute, id)) => (minute, day.analyzers[id].detects)) else return
+  first = choices.min_by(((minute, id)) => (minute, day.analyzers[id].detects))?.1
+  best = first else last_resorts.min_by(id => day.analyzers[id].detects) else return
   is_idle = @budget.is_idle(best)
   @budget.spend_on_sample(best, sample)
   if is_idle { @start(best, :check(sample)) } else { @queued.add(sample) }

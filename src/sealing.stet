@@ -121,20 +121,23 @@ fn Forecast.earliest_pass(self, sample: Sample, from: Minute, seal_by: Minute, s
   if confirmed is :within(_) { return @budget.now }
   if @outlook.finding(sample) is :within(_) {
     return @outlook.awaited(sample)
-      .filter(id => @budget.can_afford(id, 0, @next_control(id), silos))
+      .filter(id => @budget.leaves_kits_for(id, :control, silos, open_until: @next_control(id)))
       .map(id => @next_control(id))
       .min()
   }
 
-  var earliest = seal_by + 1
+  var earliest: Int? = none
   for id: AnalyzerId, analyzer in @dairy.day.analyzers {
     if confirmed is :suspect and analyzer.kind is :quick { continue }
     if @budget.is_fully_booked() and @budget.is_short_of_kits(id) { continue }
     minute = @budget.confirmed_by(id, from) else continue
-    if minute < earliest and @budget.can_afford(id, 1, minute, silos) { earliest = minute }
+    if minute > seal_by or (earliest is some(best) and best <= minute) { continue }
+    if @budget.leaves_kits_for(id, :sample_and_control, silos, open_until: minute) {
+      earliest = minute
+    }
   }
 
-  if earliest <= seal_by { earliest } else { none }
+  earliest
 }
 
 // The soonest that the analyzer could finish a control.

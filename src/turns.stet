@@ -76,13 +76,13 @@ pub fn Turns.new(day: Morning, left: [Int], wanted: Int) -> Turns {
 }
 
 // Whether the analyzer has a turn that can be used without making a kept one any earlier.
-pub fn Turns.can_spare(self, id: AnalyzerId) -> Bool {
+pub fn Turns.has_unkept(self, id: AnalyzerId) -> Bool {
   spare = @spare[Int(id)]
   spare.earlier > 0 or (spare.has_tie and @spare_ties > 0)
 }
 
 pub fn Turns.use(edit self, id: AnalyzerId) {
-  require @can_spare(id)
+  require @has_unkept(id)
 
   edit spare = @spare[Int(id)]
   if spare.earlier > 0 {

@@ -48,7 +48,7 @@ test "the latest turns are kept, and any other can be used, even in the same min
     var after = copy left
     after[at] -= 1
     is_harmless = after[at] >= 0 and starts(day, after).first_items(wanted) == turns.kept
-    expect turns.can_spare(AnalyzerId(at)) == is_harmless
+    expect turns.has_unkept(AnalyzerId(at)) == is_harmless
     if is_harmless {
       turns.use(AnalyzerId(at))
       left = after
