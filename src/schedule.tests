@@ -4,6 +4,7 @@ import ./input
 import ./morning { Analyzer, FarmId, Morning }
 import ./sealing
 import ./simulator { Truth }
+import ./station { Job }
 
 const source = `
   {
