@@ -21,17 +21,38 @@ pub table Outlay     | samples: Int {
 pub type Budget {
   pub readonly day: read Morning,
   pub readonly now: Minute,
-  pub readonly free_at: List<Int?>,  // When each analyzer could take another sample, if ever.
+  free_at: List<Int?>,  // When each analyzer could take another sample, if ever.
   batch_sizes: List<Int>,  // How many it would then have read since its last control.
-  pub readonly kits: List<Int?>,  // How many it would then have left, if it has a limit.
+  kits: List<Int?>,  // How many it would then have left, if it has a limit.
   pub readonly booked: Set<SiloId> = Set(),  // In order of their first milk.
   turns: Turns,  // It keeps one for each booked silo that is open.
   unbooked_turns: Int = 0,
 }
 
-// It allows for the runs in progress, and for the repairs and controls that are due.
+// It never counts on more kits than there are.
+pub spec fn Budget.is_within_kits(self, stations: [Station]) -> Bool {
+  @free_at.size == stations.size and @kits.size == stations.size and every at, station in stations {
+    if @day.analyzers.get(at)?.kits is some(kits) {
+      @kits[at] is some(left) and left <= kits - station.kits_used
+    }
+  }
+}
+
+pub spec fn Budget.is_busy(self, id: AnalyzerId) -> Bool {
+  @free_at.get(Int(id)) is some(some(minute)) and minute > @now
+}
+
+pub spec fn Budget.counts_due_runs(self, stations: [Station]) -> Bool {
+  every at, station in stations {
+    if station.due_run(AnalyzerId(at), @day, @now) is not none { @is_busy(AnalyzerId(at)) }
+  }
+}
+
+// It accounts for the runs in progress, and for the repairs and controls that are due.
 pub fn Budget.new(dairy: Dairy, outlook: Outlook, stations: [Station], now: Minute) -> Budget {
   from dairy
+  claim identical(result.day, dairy.day) and result.is_within_kits(stations)
+  claim result.counts_due_runs(stations)
 
   day = dairy.day
   var budget = Budget {
@@ -46,13 +67,18 @@ pub fn Budget.new(dairy: Dairy, outlook: Outlook, stations: [Station], now: Minu
     turns: Turns.new(day, [], 0),
   }
 
-  for at, station in stations { budget.allow_for(AnalyzerId(at), station) }
+  for at, station in stations {
+    invariant budget.counts_due_runs(stations[..at])
+
+    budget.account_for(AnalyzerId(at), station)
+  }
+
   budget.book_silos(outlook)
   budget
 }
 
 // Works out when the analyzer is free.
-fn Budget.allow_for(edit self, id: AnalyzerId, station: Station) {
+fn Budget.account_for(edit self, id: AnalyzerId, station: Station) {
   if station.run is some(run) {
     @reserve(id, run.job, run.ends)
   } else if station.due_run(id, @day, @now) is some(run) {

@@ -15,23 +15,14 @@ pub type Dispatcher {
   pub readonly started: List<Run>,
   queued: Set<Sample> = Set(),  // These are left for an analyzer that is busy now.
 }
-  claim @budget.free_at.size == @stations.size and @budget.kits.size == @stations.size
-  claim are_within_kits(@budget.day.analyzers, @stations)
+  claim are_within_kits(@budget.day.analyzers, @stations) and @budget.is_within_kits(@stations)
   claim can_all_start(@started, @budget.day.analyzers, @stations)
-  claim every run in @started {
-    @budget.free_at.get(Int(run.analyzer)) is some(some(minute)) and minute > @budget.now
-  }
-
-  // It never counts on more kits than there are.
-  claim every at, station in @stations {
-    if @budget.day.analyzers[at].kits is some(kits) {
-      @budget.kits[at] is some(left) and left <= kits - station.kits_used
-    }
-  }
+  claim every run in @started { @budget.is_busy(run.analyzer) }
 
 // It begins by starting the repairs and controls that are due.
 pub fn Dispatcher.new(dairy: Dairy, stations: [Station], now: Minute) -> Dispatcher {
   proved require are_within_kits(dairy.day.analyzers, stations)
+  claim identical(result.stations, stations) and identical(result.budget.day, dairy.day)
 
   outlook = Outlook.new(dairy, stations)
   budget = Budget.new(dairy, outlook, stations, now)
@@ -58,6 +49,10 @@ pub fn Dispatcher.request(edit self, sample: Sample, purpose: Purpose = :decidin
 // The analyzer that would answer first, even a busy one. So a slow analyzer screens a sample only
 // when the queue for the quick ones is longer than its run.
 fn Dispatcher.choose_analyzer(self, sample: Sample, purpose: Purpose) -> AnalyzerId? {
+  claim if result is some(id) {
+    has_kits_for(@budget.day.analyzers[id], @stations[Int(id)].kits_used, :check(sample))
+  }
+
   needs_conclusive = match @outlook.finding(sample) {
     :unknown => false
     :suspect => true
@@ -102,7 +97,7 @@ pub fn Dispatcher.request_control(edit self, id: AnalyzerId) {
 // The budget has already been spent on the job.
 fn Dispatcher.start(edit self, id: AnalyzerId, job: Job) {
   require @stations[Int(id)].run is none
-  proved require @budget.free_at[Int(id)] is some(minute) and minute > @budget.now
+  proved require @budget.is_busy(id)
   proved require every run in @started { run.analyzer != id }
   proved require has_kits_for(@budget.day.analyzers[id], @stations[Int(id)].kits_used, job)
 
