@@ -125,11 +125,11 @@ Times are `HH:MM` on one day, volumes are whole liters, and levels are µg/kg wi
 - Released, rejected and held liters add up to the liters collected.
 - A trace blames exactly the farms whose own samples have a confirmed measurement over the limit, and blames the tank alone exactly when every farm's own sample is clean. If the confirmed results are true, a load in a clean compartment never counts as unexplained by its farms.
 - No analyzer starts more samples and controls than it has kits, and it keeps one for any control that it owes. The lab counts them exactly, and its formula for how many more samples fit in the time or the kits is exact.
-- No two farms, silos or analyzers in an accepted morning have matching names, and none of their names has an invisible character. Names are refused as matching only if they do match.
+- No two farms, silos, tankers or analyzers in an accepted file have matching names, and none of their names has an invisible character. Names are refused as matching only if they do match.
 
 ## What is only tested
 `stet test --scripts` tries these on examples, and on generated mornings that it compares with their true residues and their logs.
-- The file is read correctly, names match in just the ways that NOTES.md lists, and tankers' names are checked like the others.
+- The file is read correctly, and names match in just the ways that NOTES.md lists.
 - The simulated milk and analyzers give true results until a fault begins.
 - Samples are run in the right order, controls come as often as `control_every` says, and a failed analyzer reads nothing until it's repaired.
 - Given a conclusive analyzer with enough time and kits, every failure is traced, and only milk that missed `seal_by` or found no room is held.

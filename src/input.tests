@@ -1,3 +1,5 @@
+import ./refusal { Invalid }
+
 const valid = `
   {
     "opens": "06:00", "closes": "09:00", "limit": 4,

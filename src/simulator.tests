@@ -1,6 +1,7 @@
 import ./helpers { Crowd, Machine, Sketch, all_day, run_in_turn }
 import ./input
 import ./morning { FarmId, SiloId }
+import ./refusal { Invalid }
 
 const source = `
   {
@@ -104,19 +105,19 @@ test "a repair mends a fault that began in its last minute" {
 }
 
 test "a slip in the simulation's names is refused, and isn't taken for clean milk" {
-  expect input.parse(source.replace(`"Walsh": 1}`, `"Welsh": 1}`)) fails input.Invalid {
+  expect input.parse(source.replace(`"Walsh": 1}`, `"Welsh": 1}`)) fails Invalid {
     message: `the simulation names an unknown farm, "Welsh"`,
   }
 
-  expect input.parse(source.replace("T1/2", "T1/3")) fails input.Invalid {
+  expect input.parse(source.replace("T1/2", "T1/3")) fails Invalid {
     message: `the simulation names an unknown load, "T1/3"`,
   }
 
-  expect input.parse(source.replace(`"North": 2`, `"South": 2`)) fails input.Invalid {
+  expect input.parse(source.replace(`"North": 2`, `"South": 2`)) fails Invalid {
     message: `the simulation names an unknown silo, "South"`,
   }
 
-  expect input.parse(source.replace(`"analyzer": "Strip"`, `"analyzer": "X"`)) fails input.Invalid {
+  expect input.parse(source.replace(`"analyzer": "Strip"`, `"analyzer": "X"`)) fails Invalid {
     message: `the simulation names an unknown analyzer, "X"`,
   }
 }
