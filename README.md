@@ -123,7 +123,7 @@ Times are `HH:MM` on one day, volumes are whole liters, and levels are µg/kg wi
 - A load goes into its own silo or else the first spare that can take it, and shares that silo's fate. No silo is overfilled, added to after sealing, or opened again.
 - Each reading is entered once, unconfirmed, for its own sample. Only its analyzer's next control confirms or voids it.
 - Released, rejected and held liters add up to the liters collected.
-- A trace blames exactly the farms whose own samples have a confirmed measurement over the limit, and blames the tank alone exactly when every farm's own sample is clean. If the confirmed results are true, a load in a clean compartment never counts as unexplained by its farms.
+- A trace blames exactly the farms whose own samples have a confirmed measurement over the limit, and blames the tank alone exactly when every farm's own sample is clean. It blames a compartment beside its farms exactly when their results can't explain the mixture, and if the confirmed results are true, never a clean one.
 - No analyzer starts more samples and controls than it has kits, and it keeps one for any control that it owes. The lab counts them exactly, and its formula for how many more samples fit in the time or the kits is exact.
 - No two farms, silos, tankers or analyzers in an accepted file have matching names, and none of their names has an invisible character. Names are refused as matching only if they do match.
 

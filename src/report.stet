@@ -23,8 +23,22 @@ fn farm_names(dairy: Dairy, farms: [FarmId]) -> Text {
   farms.map(farm => dairy.day.farms[farm]).join(", ")
 }
 
+// What held some rejected milk.
+type Tank = compartment(LoadId) | silo(SiloId)
+
+fn Tank.loads(self, dairy: Dairy) -> List<LoadId> {
+  match self {
+    :compartment(id) => [id]
+    :silo(id) => dairy.contents(id)
+  }
+}
+
 // Where the residue in rejected milk came from.
-type Source = farms(List<FarmId>) | pending(List<FarmId>) | tank
+type Source =
+  | farms(List<FarmId>)
+  | farms_and_tank(List<FarmId>)  // Those farms can't explain all of it.
+  | tank_alone
+  | pending(List<FarmId>)  // These farms have yet to be blamed or cleared.
 
 spec fn has_milk_from(dairy: Dairy, loads: [LoadId], farm: FarmId) -> Bool {
   any id in loads {
@@ -46,33 +60,52 @@ fn farms_in(dairy: Dairy, loads: [LoadId]) -> List<FarmId> {
   farms.keys()
 }
 
-fn find_source(dairy: Dairy, loads: [LoadId]) -> Source {
+fn find_source(dairy: Dairy, tank: Tank) -> Source {
   // A farm is blamed exactly when its milk is there and its own sample measured over the limit.
   claim every farm: FarmId {
-    (result is :farms(blamed) and blamed.has(farm))
-      == (has_milk_from(dairy, loads, farm)
+    (result is :farms(blamed) | :farms_and_tank(blamed) and blamed.has(farm))
+      == (has_milk_from(dairy, tank.loads(dairy), farm)
         and is_shown_over(dairy.book, :farm(farm), dairy.day.limit))
   }
 
-  // The tank that held it is blamed exactly when every farm has been cleared by its own sample.
-  claim (result is :tank) == every farm: FarmId {
-    if has_milk_from(dairy, loads, farm) { is_clear(dairy.book, :farm(farm), dairy.day.limit) }
+  // The tank is blamed alone exactly when every farm has been cleared by its own sample.
+  claim (result is :tank_alone) == every farm: FarmId {
+    if has_milk_from(dairy, tank.loads(dairy), farm) {
+      is_clear(dairy.book, :farm(farm), dairy.day.limit)
+    }
   }
 
-  farms = farms_in(dairy, loads)
+  // It's blamed beside some farms exactly when it's a compartment whose load they can't explain.
+  claim if result is :farms(_) | :farms_and_tank(_) {
+    (result is :farms_and_tank(_))
+      == (tank is :compartment(id)
+        and verdict.is_unexplained(dairy.book, id, dairy.day.loads[id], dairy.day.limit))
+  }
+
+  farms = farms_in(dairy, tank.loads(dairy))
   culprits = farms.filter(farm => finding(dairy, :farm(farm)) is :over(_))
-  if not culprits.is_empty() { return :farms(culprits) }
-  open = farms.filter(farm => finding(dairy, :farm(farm)) is not :within(_))
-  if open.is_empty() { :tank } else { :pending(open) }
+  if culprits.is_empty() {
+    open = farms.filter(farm => finding(dairy, :farm(farm)) is not :within(_))
+    return if open.is_empty() { :tank_alone } else { :pending(open) }
+  }
+
+  is_unexplained = tank is :compartment(id)
+    and verdict.is_unexplained(dairy.book, id, dairy.day.loads[id], dairy.day.limit)
+  if is_unexplained { :farms_and_tank(culprits) } else { :farms(culprits) }
 }
 
-fn trace_back(dairy: Dairy, loads: [LoadId], tank: Str, is_unexplained: Bool = false) -> Text {
-  match find_source(dairy, loads) {
-    :farms(culprits) if is_unexplained => "traced to {farm_names(dairy, culprits)}, "
-      + "and to the {tank} itself, since its farms can't explain the mixture"
+fn trace_back(dairy: Dairy, tank: Tank) -> Text {
+  itself = match tank {
+    :compartment(_) => "the compartment itself"
+    :silo(_) => "the silo itself"
+  }
+
+  match find_source(dairy, tank) {
     :farms(culprits) => "traced to {farm_names(dairy, culprits)}"
+    :farms_and_tank(culprits) => "traced to {farm_names(dairy, culprits)}, "
+      + "and to {itself}, since its farms can't explain the mixture"
+    :tank_alone => "traced to {itself}, since every farm is within the limit"
     :pending(open) => "not yet traced, pending {farm_names(dairy, open)}"
-    :tank => "traced to the {tank} itself, since every farm is within the limit"
   }
 }
 
@@ -96,10 +129,7 @@ fn load_status(dairy: Dairy, id: LoadId) -> Text {
     :unloaded(minute, silo) =>
       "unloaded into silo {dairy.day.silos[silo].name} at {clock_time(minute)}"
         + instead_text(load, silo, dairy.day)
-    :rejected(minute) => {
-      is_unexplained = verdict.is_unexplained(dairy.book, id, load, dairy.day.limit)
-      "rejected at {clock_time(minute)}, {trace_back(dairy, [id], "compartment", is_unexplained)}"
-    }
+    :rejected(minute) => "rejected at {clock_time(minute)}, {trace_back(dairy, :compartment(id))}"
   }
 }
 
@@ -148,7 +178,7 @@ fn silo_section(dairy: Dairy, id: SiloId) -> Text {
     :filling => "held, not yet sealed"
     :sealed => "held{doubts(dairy, contents)}"
     :released(minute) => "released at {clock_time(minute)}"
-    :rejected(minute) => "rejected at {clock_time(minute)}, {trace_back(dairy, contents, "silo")}"
+    :rejected(minute) => "rejected at {clock_time(minute)}, {trace_back(dairy, :silo(id))}"
   }
 
   loads = contents.map(load => dairy.day.loads[load])
