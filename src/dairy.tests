@@ -1,18 +1,14 @@
-import ./input
+import ./drafts { Draft, lc_ms, tanker }
 import ./morning { FarmId }
 
-const source = `
-  {
-    "opens": "06:00", "closes": "09:00", "limit": 4,
-    "analyzers": [
-      {"name": "Strip", "kind": "quick", "detects": 1, "minutes": 5},
-      {"name": "LC", "kind": "conclusive", "detects": 0.1, "minutes": 20}],
-    "tankers": [{"name": "T1", "arrives": "06:00", "compartments": [
-      {"silo": "North", "farms": {"Byrne": 100}},
-      {"silo": "North", "farms": {"Walsh": 20}},
-      {"silo": "North", "farms": {"Kelly": 3}}]}]
-  }
-  `
+const three_loads = Draft {
+  analyzers: [drafts.strip, lc_ms],
+  tankers: [
+    tanker("T1", "06:00", "North", [("Byrne", 100)])
+      .plus("North", [("Walsh", 20)])
+      .plus("North", [("Kelly", 3)]),
+  ],
+}
 
 const north = SiloId(0)
 const strip = AnalyzerId(0)
@@ -26,7 +22,7 @@ fn Dairy.confirm(edit self, sample: Sample, reading: Reading) {
 
 // The first load is in the silo, which is sealed. The second is rejected, and the third is waiting.
 fn half_done() -> Dairy {
-  var dairy = Dairy.new(input.parse(source).0)
+  var dairy = Dairy.new(three_loads.parse().0)
   dairy.confirm(:load(LoadId(0)), :negative(1))
   dairy.confirm(:load(LoadId(1)), :measured(9))
   for at in 0..3 {

@@ -1,3 +1,4 @@
+import ./drafts { Draft, conclusive, lc_ms, quick, tanker }
 import ./evidence { Reading }
 import ./helpers { Machine, Sketch, all_day, opens, run_in_turn }
 import ./input
@@ -6,17 +7,14 @@ import ./sealing
 import ./simulator { Truth }
 import ./station { Job }
 
-const source = `
-  {
-    "opens": "06:00", "closes": "09:00", "limit": 4,
-    "analyzers": [
-      {"name": "A", "kind": "quick", "detects": 1, "minutes": 5, "control_every": 2},
-      {"name": "B", "kind": "quick", "detects": 1, "minutes": 5, "repair_minutes": 60},
-      {"name": "LC", "kind": "conclusive", "detects": 0.1, "minutes": 20}],
-    "tankers": [{"name": "T1", "arrives": "06:00", "compartments": [
-      {"silo": "North", "farms": {"Large": 9000, "Small": 1000}}]}]
-  }
-  `
+const one_load = Draft {
+  analyzers: [
+    Analyzer { ..quick("A", 5), control_every: 2 },
+    Analyzer { ..quick("B", 5), repair_minutes: 60 },
+    lc_ms,
+  ],
+  tankers: [tanker("T1", "06:00", "North", [("Large", 9000), ("Small", 1000)])],
+}
 
 const large: Sample = :farm(FarmId(0))
 const small: Sample = :farm(FarmId(1))
@@ -24,9 +22,9 @@ const mixed: Sample = :load(LoadId(0))
 const idle = Station {}
 const faulty = Station { is_faulty: true }
 
-// The jobs that A, B and LC start, given these pending readings.
+// The jobs that A, B and LC-MS start, given these pending readings.
 fn jobs(readings: [(Sample, Reading)], stations: [Station], now: Minute = 360) -> List<Job?> {
-  var dairy = Dairy.new(input.parse(source).0)
+  var dairy = Dairy.new(one_load.parse().0)
   dairy.admit(LoadId(0))
   for (sample, reading) in readings { dairy.record_reading(AnalyzerId(0), sample, reading) }
   runs = plan(dairy, stations, now)
@@ -72,22 +70,15 @@ test "no farm is tested while its mixture is still queued" {
   expect jobs([], [busy, faulty, idle]) == [none, :repair, none]
 }
 
-const crowded = `
-  {
-    "opens": "06:00", "closes": "09:00", "limit": 4,
-    "analyzers": [
-      {"name": "A", "kind": "conclusive", "detects": 1, "minutes": 5},
-      {"name": "B", "kind": "conclusive", "detects": 1, "minutes": 5},
-      {"name": "C", "kind": "conclusive", "detects": 1, "minutes": 5},
-      {"name": "D", "kind": "conclusive", "detects": 1, "minutes": 5},
-      {"name": "Strip", "kind": "quick", "detects": 1, "minutes": 5}],
-    "tankers": [
-      {"name": "Last", "arrives": "06:03", "compartments": [{"silo": "S", "farms": {"Daly": 1}}]},
-      {"name": "Next", "arrives": "06:02", "compartments": [{"silo": "S", "farms": {"Kelly": 1}}]},
-      {"name": "Good", "arrives": "06:01", "compartments": [{"silo": "N", "farms": {"Byrne": 1}}]},
-      {"name": "Bad", "arrives": "06:00", "compartments": [{"silo": "N", "farms": {"Walsh": 1}}]}]
-  }
-  `
+const crowded = Draft {
+  analyzers: ["A", "B", "C", "D"].map(name => conclusive(name, 5)) + [drafts.strip],
+  tankers: [
+    tanker("Last", "06:03", "S", [("Daly", 1)]),
+    tanker("Next", "06:02", "S", [("Kelly", 1)]),
+    tanker("Good", "06:01", "N", [("Byrne", 1)]),
+    tanker("Bad", "06:00", "N", [("Walsh", 1)]),
+  ],
+}
 
 const walsh: Sample = :farm(FarmId(0))
 const byrne: Sample = :farm(FarmId(1))
@@ -95,7 +86,7 @@ const north: Sample = :silo(SiloId(0))
 const next: Sample = :load(LoadId(2))
 const last: Sample = :load(LoadId(3))
 
-fn crowded_day() -> Morning { input.parse(crowded).0 }
+fn crowded_day() -> Morning { crowded.parse().0 }
 
 // The first load has been rejected, the second is in a sealed silo, and two more are waiting.
 fn crowded_dairy(day: Morning) -> Dairy {
@@ -239,10 +230,7 @@ test "a silo still waits for a load whose mixture could clear a farm sooner than
 // A is busy until 06:05, and B is idle. Three mixtures have failed, and two of them are Kelly's.
 fn jobs_for_shared_farm(minutes_on_b: Int) -> List<Job> {
   var day = crowded_day()
-  day.analyzers = [
-    Analyzer { name: "A", kind: :quick, detects: 1, minutes: 5 },
-    Analyzer { name: "B", kind: :quick, detects: 1, minutes: minutes_on_b },
-  ]
+  day.analyzers = [quick("A", 5), quick("B", minutes_on_b)]
   day.loads[1].pickups = copy day.loads[2].pickups
   var dairy = Dairy.new(day)
   for at in 1..4 {
@@ -262,17 +250,12 @@ test "a farm that is in two loads takes one place in the queue" {
 
 test "a failed silo has only the farms that went into it tested" {
   // Walsh has the second load rejected, so Kelly's milk never gets there.
-  compartments = `{"Byrne": 100}}, {"silo": "North", "farms": {"Kelly": 900, "Walsh": 1}`
-  (day, truth) = input.parse(
-    source
-      .replace(`{"Large": 9000, "Small": 1000}`, compartments)
-      .replace(
-        `"tankers"`,
-        `"simulation": {"farms": {"Walsh": 9}, "silos": {"North": 9}}, "tankers"`,
-      )
-  )
-  result = run_in_turn(day, truth).0
-  expect result.silos[0] is :rejected(_) and day.farms == ["Byrne", "Kelly", "Walsh"]
+  tankers = [
+    tanker("T1", "06:00", "North", [("Byrne", 100)]).plus("North", [("Kelly", 900), ("Walsh", 1)]),
+  ]
+  draft = Draft { ..one_load, tankers }.with_residue("Walsh", 9).with_dirty_silo("North", 9)
+  result = draft.run().dairy
+  expect result.silos[0] is :rejected(_) and result.day.farms == ["Byrne", "Kelly", "Walsh"]
   expect List.filled_by(3, at => result.book.entries_for(:farm(FarmId(at))).is_empty())
     == [false, true, false]
 }
@@ -284,13 +267,9 @@ test "a queue of loads is answered as early as the analyzers and their controls 
   machine: Machine,
   size: QueueSize,
 ) {
-  compartments = List.filled_by(size, at => "\{\"silo\": \"S\", \"farms\": \{\"F{at}\": 1}}")
-  var day = input.parse(
-    source.replace(
-      `{"silo": "North", "farms": {"Large": 9000, "Small": 1000}}`,
-      compartments.join(", "),
-    )
-  ).0
+  compartments = List.filled_by(size, at => drafts.milk_for("S", [("F{at}", 1)]))
+  tankers = [drafts.TankerDraft { name: "T1", arrives: "06:00", compartments }]
+  var day = Draft { ..one_load, tankers }.parse().0
   bench = input.parse(sketch.with_conclusive(machine).json(all_day)).0
   day = Morning { ..day, analyzers: bench.analyzers, limit: bench.limit, closes: bench.closes }
 

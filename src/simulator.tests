@@ -1,28 +1,23 @@
+import ./drafts { Draft, lc_ms, tanker }
 import ./helpers { Crowd, Machine, Sketch, all_day, run_in_turn }
 import ./input
 import ./morning { FarmId, SiloId }
 import ./refusal { Invalid }
 
-const source = `
-  {
-    "opens": "06:00", "closes": "09:00", "limit": 4,
-    "analyzers": [
-      {"name": "Strip", "kind": "quick", "detects": 1, "minutes": 5},
-      {"name": "LC", "kind": "conclusive", "detects": 0.1, "minutes": 20}],
-    "tankers": [{"name": "T1", "arrives": "06:00", "compartments": [
-      {"silo": "North", "farms": {"Byrne": 2000, "Walsh": 1000}},
-      {"silo": "North", "farms": {"Kelly": 1000}}]}],
-    "simulation": {
-      "farms": {"Walsh": 1}, "loads": {"T1/2": 8}, "silos": {"North": 2},
-      "faults": [
-        {"analyzer": "Strip", "from": "08:00", "reads": "high"},
-        {"analyzer": "Strip", "from": "07:00", "reads": "low"}]
-    }
-  }
-  `
+const tainted = Draft {
+  analyzers: [drafts.strip, lc_ms],
+  tankers: [
+    tanker("T1", "06:00", "North", [("Byrne", 2000), ("Walsh", 1000)])
+      .plus("North", [("Kelly", 1000)]),
+  ],
+}.with_residue("Walsh", 1)
+  .with_dirty_load("T1/2", 8)
+  .with_dirty_silo("North", 2)
+  .with_fault("Strip", "08:00", :high)
+  .with_fault("Strip", "07:00", :low)
 
 test "residue is diluted by volume, and a dirty tank adds its own" {
-  (day, truth) = input.parse(source)
+  (day, truth) = tainted.parse()
   var dairy = Dairy.new(day)
   expect truth.level(:farm(FarmId(1)), dairy) == 1
   expect truth.level(:load(LoadId(0)), dairy) == 0.34
@@ -77,7 +72,7 @@ test "a mixture reads over any level exactly when it is, however it was poured t
 }
 
 test "a working analyzer notices exactly its detection level" {
-  (day, truth) = input.parse(source)
+  (day, truth) = tainted.parse()
   var devices = truth.devices(day)
   expect devices[0].perform(:check(0.99), 400) == :reading(:negative(1))
   expect devices[0].perform(:check(1), 400) == :reading(:positive)
@@ -86,7 +81,7 @@ test "a working analyzer notices exactly its detection level" {
 }
 
 test "a fault spoils readings and controls until it's repaired" {
-  (day, truth) = input.parse(source)
+  (day, truth) = tainted.parse()
   var strip = copy truth.devices(day)[0]
   expect strip.perform(:control, 419) == :control(true)
   expect strip.perform(:check(99), 420) == :reading(:negative(1))
@@ -98,26 +93,26 @@ test "a fault spoils readings and controls until it's repaired" {
 }
 
 test "a repair mends a fault that began in its last minute" {
-  (day, truth) = input.parse(source)
+  (day, truth) = tainted.parse()
   var strip = copy truth.devices(day)[0]
   expect strip.perform(:repair, 480) == :repaired
   expect strip.perform(:control, 485) == :control(true)
 }
 
 test "a slip in the simulation's names is refused, and isn't taken for clean milk" {
-  expect input.parse(source.replace(`"Walsh": 1}`, `"Welsh": 1}`)) fails Invalid {
+  expect tainted.with_residue("Welsh", 1).parse() fails Invalid {
     message: `the simulation names an unknown farm, "Welsh"`,
   }
 
-  expect input.parse(source.replace("T1/2", "T1/3")) fails Invalid {
+  expect tainted.with_dirty_load("T1/3", 8).parse() fails Invalid {
     message: `the simulation names an unknown load, "T1/3"`,
   }
 
-  expect input.parse(source.replace(`"North": 2`, `"South": 2`)) fails Invalid {
+  expect tainted.with_dirty_silo("South", 2).parse() fails Invalid {
     message: `the simulation names an unknown silo, "South"`,
   }
 
-  expect input.parse(source.replace(`"analyzer": "Strip"`, `"analyzer": "X"`)) fails Invalid {
+  expect tainted.with_fault("X", "08:00", :high).parse() fails Invalid {
     message: `the simulation names an unknown analyzer, "X"`,
   }
 }

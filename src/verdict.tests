@@ -1,14 +1,11 @@
+import ./drafts { Draft, tanker }
 import ./evidence { Reading }
-import ./input
 import ./morning { AnalyzerId, FarmId }
 
-const source = `
-  {
-    "opens": "06:00", "closes": "09:00", "limit": 4, "analyzers": [],
-    "tankers": [{"name": "T1", "arrives": "06:00", "compartments": [
-      {"silo": "North", "farms": {"Large": 9000, "Small": 1000}}]}]
-  }
-  `
+const one_load = Draft {
+  analyzers: [],
+  tankers: [tanker("T1", "06:00", "North", [("Large", 9000), ("Small", 1000)])],
+}
 
 const large: Sample = :farm(FarmId(0))
 const small: Sample = :farm(FarmId(1))
@@ -17,7 +14,7 @@ const silo: Sample = :silo(SiloId(0))
 
 // The verdicts on the load and on its silo, after these readings and then a control, if any.
 fn verdicts(readings: [(Sample, Reading)], control: Bool? = true) -> (Verdict, Verdict) {
-  (day, _) = input.parse(source)
+  (day, _) = one_load.parse()
   var book = Logbook.new()
   for (sample, reading) in readings { book.record_reading(AnalyzerId(0), sample, reading) }
   if control is some(is_good) { book.record_control(AnalyzerId(0), is_good) }
