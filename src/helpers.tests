@@ -1,9 +1,10 @@
 // Builds mornings for tests, and runs them one step after another, with no tasks.
 import random
 import ./dairy { Dairy }
+import ./drafts { Draft, LoadDraft, SiloDraft, TankerDraft }
 import ./input
 import ./lab { Event, Lab }
-import ./morning { Kind, LoadId, Minute, Morning }
+import ./morning { Analyzer, Kind, Level, LoadId, Micrograms, Minute, Morning, clock_time }
 import ./simulator { Drift, Truth }
 
 pub fn run_in_turn(day: Morning, truth: Truth) -> (Dairy, List<(Minute, Event)>) {
@@ -217,6 +218,63 @@ pub fn Sketch.json(self, open_for: Int, yard: Yard? = none) -> Text {
   ])
 }
 
+fn time_after(minutes: Int) -> Text { clock_time(opens + minutes) }
+
+fn Sketch.level(self, residue: Residue?) -> Level { Micrograms.units(@hundredths(residue)) }
+
+pub fn Sketch.draft(self, open_for: Int, yard: Yard? = none) -> Draft {
+  var draft = Draft {
+    closes: time_after(open_for),
+    seal_by: @seal_by.map(minutes => time_after(minutes)),
+    limit: Micrograms.units(@limit.hundredths),
+    analyzers: [],
+    tankers: [],
+  }
+
+  for at, slot in @machines {
+    machine = slot else continue
+    draft.analyzers.push(Analyzer {
+      name: "A{at}",
+      kind: machine.kind,
+      detects: Micrograms.units(@limit.hundredths / machine.detects.parts),
+      minutes: 1 + machine.slowness * 3,
+      control_every: 1 + machine.batch,
+      repair_minutes: if machine.is_repairable { 15 } else { none },
+    })
+
+    for (from, reads) in machine.faults.filter_map(fault => fault) {
+      draft = draft.with_fault("A{at}", time_after(from), reads)
+    }
+  }
+
+  for number, loads in @tankers() {
+    var compartments = List<LoadDraft>()
+    for at, load in loads {
+      is_unbound = yard is some(given) and given.silos[load.silo].is_spare
+      compartments.push(LoadDraft {
+        silo: if is_unbound { none } else { "S{load.silo}" },
+        farms: Map.of_pairs(load.farms().map((farm, liters) => ("F{farm}", liters))),
+      })
+
+      for farm, _ in load.farms() { draft.simulation.farms["F{farm}"] = @level(@farms[farm]) }
+      draft.simulation.loads["T{number}/{at + 1}"] = @level(load.dirt)
+      draft.simulation.silos["S{load.silo}"] = @level(@silos[load.silo])
+    }
+
+    arrives = time_after(loads[0].arrives)
+    draft.tankers.push(TankerDraft { name: "T{number}", arrives, compartments })
+  }
+
+  if yard is some(given) {
+    numbers = [0, 1, 2, 3].sorted_by(at => given.silos[at].position)
+    draft.silos =
+      numbers.map(at => SiloDraft { name: "S{at}", capacity: given.silos[at].capacity.liters })
+    for at in numbers { draft.simulation.silos["S{at}"] = @level(@silos[at]) }
+  }
+
+  draft
+}
+
 pub fn run_text(source: Str) -> (Dairy, List<(Minute, Event)>) {
   (day, truth) = input.parse(source)
   run_in_turn(day, truth)
@@ -238,39 +296,44 @@ pub fn Sketch.loads(self, day: Morning) -> List<(LoadId, Compartment)> {
 fn pick(edit rng: random.Rng, choices: [Int]) -> Int { choices[rng.below(choices.size)] }
 
 // Gives one name in `odds` a residue, which is either within the limit of 4 or over it.
-fn taint(edit rng: random.Rng, names: [Text], odds: Int) -> Text {
-  var members = List<Text>()
+fn taint(edit rng: random.Rng, names: [Text], odds: Int) -> Map<Text, Level> {
+  var levels = Map<Text, Level>()
   for name in names {
-    if rng.below(odds) == 0 { members.push("\"{name}\": {pick(edit rng, [2, 30])}") }
+    if rng.below(odds) == 0 {
+      levels[name] = if rng.below(2) == 0 { 2 } else { 30 }
+    }
   }
 
-  object(members)
+  levels
 }
 
 // A short morning with much to trace, whose farms are seldom in two loads, as a sketch's mostly
 // are. It has up to three analyzers, of which the last is conclusive, and most have few kits.
-fn dirty_morning(edit rng: random.Rng) -> Text {
+fn dirty_morning(edit rng: random.Rng) -> Draft {
   open_for = pick(edit rng, [60, 90, 120, 180, 240])
-  var analyzers = List<Text>(), faults = List<Text>(), tankers = List<Text>()
+  var draft = Draft { closes: time_after(open_for), analyzers: [], tankers: [] }
   count = 1 + rng.below(3)
   for at in 0..count {
     is_quick = at < count - 1 and rng.below(4) > 0
     minutes = pick(edit rng, if is_quick { [3, 5, 8] } else { [5, 10, 20] })
     most_kits = if is_quick or count == 1 { 24 } else { 4 }
-    kits = if rng.below(3) == 0 { "null" } else { "{2 + rng.below(most_kits)}" }
-    analyzers.push(object([
-      "\"name\": \"A{at}\", \"kind\": \"{if is_quick { "quick" } else { "conclusive" }}\"",
-      "\"detects\": 1, \"minutes\": {minutes}, \"control_every\": {pick(edit rng, [1, 2, 4, 4])}",
-      "\"repair_minutes\": 10, \"kits\": {kits}",
-    ]))
+    draft.analyzers.push(Analyzer {
+      name: "A{at}",
+      kind: if is_quick { :quick } else { :conclusive },
+      detects: 1,
+      minutes,
+      kits: if rng.below(3) == 0 { none } else { 2 + rng.below(most_kits) },
+      control_every: pick(edit rng, [1, 2, 4, 4]),
+      repair_minutes: 10,
+    })
+
     if rng.below(8) == 0 {
-      from = after_opening(rng.below(open_for))
-      reads = if rng.below(2) == 0 { "low" } else { "high" }
-      faults.push(object(["\"analyzer\": \"A{at}\", \"from\": {from}, \"reads\": \"{reads}\""]))
+      from = time_after(rng.below(open_for))
+      draft = draft.with_fault("A{at}", from, if rng.below(2) == 0 { :low } else { :high })
     }
   }
 
-  var farms = Set<Text>(), loads = List<Text>(), silos = Set<Text>()
+  var farms = Set<Text>(), silos = Set<Text>()
   for number in 0..2 + rng.below(5) {
     var pickups = Map<Text, Int>()
     for _ in 0..pick(edit rng, [1, 2, 4, 6]) {
@@ -279,32 +342,23 @@ fn dirty_morning(edit rng: random.Rng) -> Text {
     }
 
     silo = "S{rng.below(3)}"
-    members = object(pickups.map((farm, liters) => "\"{farm}\": {liters}"))
-    arrives = after_opening(if number == 0 { 0 } else { rng.below(open_for) })
-    tankers.push(object([
-      "\"name\": \"T{number}\", \"arrives\": {arrives}",
-      "\"compartments\": [{object(["\"silo\": \"{silo}\", \"farms\": {members}"])}]",
-    ]))
     farms.extend(pickups.keys())
-    loads.push("T{number}/1")
     silos.add(silo)
+    draft.tankers.push(TankerDraft {
+      name: "T{number}",
+      arrives: time_after(if number == 0 { 0 } else { rng.below(open_for) }),
+      compartments: [LoadDraft { silo, farms: pickups }],
+    })
   }
 
-  simulation = object([
-    "\"farms\": {taint(edit rng, farms.keys(), 10)}",
-    "\"loads\": {taint(edit rng, loads, 5)}",
-    "\"silos\": {taint(edit rng, silos.keys(), 2)}",
-    "\"faults\": [{faults.join(", ")}]",
-  ])
-  object([
-    "\"opens\": \"06:00\", \"closes\": {after_opening(open_for)}, \"limit\": 4",
-    "\"analyzers\": [{analyzers.join(", ")}], \"tankers\": [{tankers.join(", ")}]",
-    "\"simulation\": {simulation}",
-  ])
+  draft.simulation.farms = taint(edit rng, farms.keys(), 10)
+  draft.simulation.loads = taint(edit rng, draft.tankers.map(tanker => "{tanker.name}/1"), 5)
+  draft.simulation.silos = taint(edit rng, silos.keys(), 2)
+  draft
 }
 
 // Few of them have the same two things competing for an analyzer, so each seed gives several.
-pub fn dirty_mornings(seed: u64) -> List<Text> {
+pub fn dirty_mornings(seed: u64) -> List<Draft> {
   var rng = random.new(seed)
   List.filled_by(10, _ => dirty_morning(edit rng))
 }

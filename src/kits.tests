@@ -1,6 +1,7 @@
 // What the lab does as its analyzers run out of kits.
 import random
 import ./dairy { Dairy }
+import ./drafts { Draft }
 import ./evidence
 import ./helpers { Crowd, Machine, Sketch, Yard, all_day, dirty_mornings, opens, run_lab, run_text }
 import ./hindsight { History, flat_out, used_kit }
@@ -290,10 +291,8 @@ test "no conclusive test goes unrun for kits that no silo needs, and no silo los
   seed: u64,
   slack: u8,
 ) {
-  for source in dirty_mornings(seed) {
-    (result, events) = run_text(source)
-    day = result.day
-
+  for draft in dirty_mornings(seed) {
+    History { day, events } = draft.run().history
     conclusive = day.analyzers.filter(each => each.kind is :conclusive)
     var closings = Set.of([day.closes])
 
@@ -305,10 +304,7 @@ test "no conclusive test goes unrun for kits that no silo needs, and no silo los
     }
 
     for closes in closings {
-      changed = source.replace(
-        "\"closes\": \"{clock_time(day.closes)}",
-        "\"closes\": \"{clock_time(closes)}",
-      )
+      changed = Draft { ..draft, closes: clock_time(closes) }.json()
       expect_no_test_lost(changed)
 
       // With a second conclusive analyzer, a sample might be waiting for that one.

@@ -1,14 +1,9 @@
 // Tracing a failure doesn't hold up other milk.
-import ./helpers { dirty_mornings, run_text }
+import ./helpers { dirty_mornings }
 import ./hindsight { Check, History }
 import ./logbook { Logbook }
 import ./morning { AnalyzerId, FarmId, LoadId, Minute, Sample, SiloId }
 import ./verdict { Verdict }
-
-fn history_of(source: Str) -> History {
-  (result, events) = run_text(source)
-  History { day: result.day, events }
-}
 
 fn History.has_farm(self, load: LoadId, farm: FarmId) -> Bool {
   @day.loads[load].pickups.any(pickup => pickup.farm == farm)
@@ -33,8 +28,8 @@ fn History.is_under_way(self, sample: Sample, now: Minute) -> Bool {
 }
 
 test "the quickest analyzer traces no farm while a load in the yard is untested" (seed: u64) {
-  for source in dirty_mornings(seed) {
-    history = history_of(source)
+  for draft in dirty_mornings(seed) {
+    history = draft.run().history
     day = history.day
     for check in history.tracing() {
       // A slower one may, since the load could be waiting for an earlier answer.
@@ -88,8 +83,8 @@ fn History.is_control_awaited(self, id: AnalyzerId, now: Minute) -> Bool {
 test "no analyzer traces a farm while it owes a control that clean milk is waiting for" (
   seed: u64,
 ) {
-  for source in dirty_mornings(seed) {
-    history = history_of(source)
+  for draft in dirty_mornings(seed) {
+    history = draft.run().history
     for check in history.tracing() {
       expect not history.is_control_awaited(check.analyzer, check.starts)
     }
