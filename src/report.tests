@@ -1,58 +1,54 @@
-import ./helpers { Crowd, Machine, Sketch, all_day, run_text }
-import ./input
+import ./drafts { Draft, conclusive, lc_ms, quick, strip, tanker }
+import ./helpers { Crowd, Machine, Sketch, all_day }
 import ./morning { AnalyzerId }
 
-const source = `
-  {
-    "opens": "06:00", "closes": "12:00", "limit": 4,
-    "analyzers": [
-      {"name": "Strip", "kind": "quick", "detects": 1, "minutes": 5},
-      {"name": "LC", "kind": "conclusive", "detects": 0.1, "minutes": 20}],
-    "tankers": [
-      {"name": "T1", "arrives": "06:00", "compartments": [
-        {"silo": "North", "farms": {"Byrne": 9000, "Walsh": 1000}}]},
-      {"name": "T2", "arrives": "07:00", "compartments": [
-        {"silo": "South", "farms": {"Byrne": 500}}]}],
-    "simulation": {}
-  }
-  `
+const two_loads = Draft {
+  closes: "12:00",
+  analyzers: [strip, lc_ms],
+  tankers: [
+    tanker("T1", "06:00", "North", [("Byrne", 9000), ("Walsh", 1000)]),
+    tanker("T2", "07:00", "South", [("Byrne", 500)]),
+  ],
+}
 
-// The report for the morning above, with this simulation and these other changes.
-fn report_for(simulation: Str, changes: [(Str, Str)] = []) -> Text {
-  var changed = source.replace(`{}`, simulation)
-  for (from, to) in changes { changed = changed.replace(from, to) }
-  result = run_text(changed).0
+// That morning, with the second load bound for North as well, and from this farm.
+fn both_for_north(farm: Str) -> Draft {
+  Draft {
+    ..two_loads,
+    tankers: [two_loads.tankers[0], tanker("T2", "07:00", "North", [(farm, 500)])],
+  }
+}
+
+fn report_for(draft: Draft) -> Text {
+  result = draft.run().dairy
   text(result, [], result.day.closes)
 }
 
 test "a farm that is over the limit is named in every load that it went into" {
-  report = report_for(`{"farms": {"Byrne": 9}}`)
+  report = report_for(two_loads.with_residue("Byrne", 9))
   expect report.count("traced to Byrne\n") == 2
   expect report.contains("  North: empty\n  South: empty\n")
 }
 
 test "a dirty compartment is blamed only after its farms are cleared" {
-  dirty = `{"loads": {"T1/1": 9}}`
+  dirty = two_loads.with_dirty_load("T1/1", 9)
   expect report_for(dirty).contains("T1/1: rejected at 06:45, traced to the compartment itself")
-  expect report_for(dirty, [
-    ("12:00", "06:40"),
-    (`"quick"`, `"conclusive"`),
-    (`"minutes": 5`, `"minutes": 20`),
-  ]).contains("T1/1: rejected at 06:40, not yet traced, pending Byrne, Walsh\n")
+  expect report_for(Draft { ..dirty, closes: "06:40", analyzers: [conclusive("Slow", 20), lc_ms] })
+    .contains("T1/1: rejected at 06:40, not yet traced, pending Byrne, Walsh\n")
 }
 
 test "no tank is blamed while one of its farms has an unsettled positive screen" {
   // The lab closes before the conclusive analyzer has confirmed a result for Walsh.
-  expect report_for(`{"farms": {"Walsh": 90}}`, [("12:00", "06:50")])
+  expect report_for(Draft { ..two_loads, closes: "06:50" }.with_residue("Walsh", 90))
     .contains("T1/1: rejected at 06:45, not yet traced, pending Walsh\n")
 }
 
 test "a compartment isn't blamed beside a farm while another farm has no level" {
-  dirty = `{"farms": {"Byrne": 9, "Walsh": 2}, "loads": {"T1/1": 50}}`
+  dirty = two_loads.with_residue("Byrne", 9).with_residue("Walsh", 2).with_dirty_load("T1/1", 50)
   expect report_for(dirty).contains("traced to Byrne{also_compartment}\n")
 
   // The lab closes before Walsh's positive screen is settled.
-  expect report_for(dirty, [("12:00", "07:05")]).contains("""
+  expect report_for(Draft { ..dirty, closes: "07:05" }).contains("""
     traced to Byrne
         (mixture)  10,000 L  is OVER THE LIMIT at 58.3 µg/kg
         Byrne       9,000 L  is OVER THE LIMIT at 9 µg/kg
@@ -61,11 +57,12 @@ test "a compartment isn't blamed beside a farm while another farm has no level" 
 }
 
 test "every farm that is over the limit is named" {
-  expect report_for(`{"farms": {"Byrne": 9, "Walsh": 9}}`).contains("traced to Byrne, Walsh\n")
+  expect report_for(two_loads.with_residue("Byrne", 9).with_residue("Walsh", 9))
+    .contains("traced to Byrne, Walsh\n")
 }
 
 test "a failed silo is traced back through its loads to their farms" {
-  report = report_for(`{"silos": {"North": 9}}`)
+  report = report_for(two_loads.with_dirty_silo("North", 9))
   expect report.contains("""
     Rejected loads
       T1/1: unloaded into silo North at 06:15
@@ -81,9 +78,7 @@ test "a failed silo is traced back through its loads to their farms" {
 }
 
 test "a failed silo isn't traced to a farm whose load never reached it" {
-  report = report_for(`{"farms": {"Kelly": 9}, "silos": {"North": 9}}`, [
-    (`"South", "farms": {"Byrne"`, `"North", "farms": {"Kelly"`),
-  ])
+  report = report_for(both_for_north("Kelly").with_residue("Kelly", 9).with_dirty_silo("North", 9))
   expect report.contains("traced to Kelly\n    (mixture)")
   expect report.contains(
     "traced to the silo itself, since every farm is within the limit\n    10,000 L from T1/1\n"
@@ -91,7 +86,7 @@ test "a failed silo isn't traced to a farm whose load never reached it" {
 }
 
 test "held milk is listed with what it's waiting for" {
-  expect report_for(`{}`, [("12:00", "06:10")]).contains("""
+  expect report_for(Draft { ..two_loads, closes: "06:10" }).contains("""
     Held loads
       T1/1: on its tanker since 06:00
         (mixture)  10,000 L  has at most 1 µg/kg
@@ -99,12 +94,12 @@ test "held milk is listed with what it's waiting for" {
         Walsh       1,000 L  not cleared: too small a share for the mixture to tell
       T2/1: on the road, due at 07:00
     """)
-  expect report_for(`{}`, [("South", "North"), (`"limit"`, `"seal_by": "06:30", "limit"`)])
+  expect report_for(Draft { ..both_for_north("Byrne"), seal_by: "06:30" })
     .contains("T2/1: on its tanker, having passed after silo North was sealed\n")
 }
 
 test "a morning that is stopped early can leave milk in a silo that isn't sealed" {
-  var dairy = Dairy.new(input.parse(source).0)
+  var dairy = Dairy.new(two_loads.parse().0)
   dairy.admit(LoadId(1))
   dairy.record_reading(AnalyzerId(0), :load(LoadId(1)), :negative(1))
   dairy.record_control(AnalyzerId(0), true)
@@ -113,11 +108,8 @@ test "a morning that is stopped early can leave milk in a silo that isn't sealed
 }
 
 test "a silo is held when a farm in it screens positive through another load" {
-  report = report_for(`{"farms": {"Byrne": 1.05}}`, [
-    (`"conclusive"`, `"quick"`),
-    ("0.1", "1"),
-    ("South", "North"),
-  ])
+  draft = Draft { ..both_for_north("Byrne"), analyzers: [strip, quick("Slow", 20)] }
+  report = report_for(draft.with_residue("Byrne", 1.05))
   expect report.contains("North: held, with a farm in doubt in T1/1\n")
 }
 
@@ -130,7 +122,7 @@ test "the farms listed under each heading add up to its total, and those to what
   sketch: Sketch,
   open_for: u8,
 ) {
-  result = run_text(sketch.json(1 + Int(open_for))).0
+  result = sketch.draft(1 + Int(open_for)).run().dairy
   var listed = Map<Text, Int>(), printed = Map<Text, Int>(), heading = ""
   for line in text(result, [], result.day.closes).lines() {
     word = line.words().first() else continue
@@ -162,7 +154,7 @@ test "given time, rejected milk is traced to exactly the farms that are really o
   last_resort: Machine,
 ) {
   sketch = given.with_conclusive(last_resort)
-  result = run_text(sketch.json(all_day)).0
+  result = sketch.draft(all_day).run().dairy
   report = text(result, [], result.day.closes)
   for (id, load) in sketch.loads(result.day) {
     if result.place(id) is not :rejected(_) { continue }
@@ -211,7 +203,7 @@ test "a compartment is blamed beside a farm just when the figures show dirt, and
   open_for: u8,
 ) {
   sketch = each(given, given.crowded(crowd)).with_conclusive(last_resort)
-  result = run_text(sketch.json(each(1 + Int(open_for), all_day))).0
+  result = sketch.draft(each(1 + Int(open_for), all_day)).run().dairy
   report = text(result, [], result.day.closes)
   lines = report.lines()
   for (id, load) in sketch.loads(result.day) {

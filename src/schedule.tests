@@ -1,10 +1,8 @@
-import ./drafts { Draft, conclusive, lc_ms, quick, tanker }
+import ./drafts { Draft, TankerDraft, conclusive, lc_ms, milk_for, quick, tanker }
 import ./evidence { Reading }
-import ./helpers { Machine, Sketch, all_day, opens, run_in_turn }
-import ./input
+import ./helpers { Machine, Sketch, all_day, opens }
 import ./morning { Analyzer, FarmId, Morning }
 import ./sealing
-import ./simulator { Truth }
 import ./station { Job }
 
 const one_load = Draft {
@@ -267,11 +265,17 @@ test "a queue of loads is answered as early as the analyzers and their controls 
   machine: Machine,
   size: QueueSize,
 ) {
-  compartments = List.filled_by(size, at => drafts.milk_for("S", [("F{at}", 1)]))
-  tankers = [drafts.TankerDraft { name: "T1", arrives: "06:00", compartments }]
-  var day = Draft { ..one_load, tankers }.parse().0
-  bench = input.parse(sketch.with_conclusive(machine).json(all_day)).0
-  day = Morning { ..day, analyzers: bench.analyzers, limit: bench.limit, closes: bench.closes }
+  compartments = List.filled_by(size, at => milk_for("S", [("F{at}", 1)]))
+  bench = sketch.with_conclusive(machine).draft(all_day)
+  draft = Draft {
+    closes: bench.closes,
+    limit: bench.limit,
+    analyzers: bench.analyzers,
+    tankers: [TankerDraft { name: "T1", arrives: "06:00", compartments }],
+  }
+
+  history = draft.run().history
+  day = history.day
 
   // An answer is a reading and one control. These are all that each analyzer could give, flat out.
   possible = day.analyzers.flat_map(
@@ -282,7 +286,7 @@ test "a queue of loads is answered as early as the analyzers and their controls 
   )
 
   var answers = List<Int>()
-  for (minute, event) in run_in_turn(day, Truth {}).1 {
+  for (minute, event) in history.events {
     if event is :has_read(id, :load(_), _) { answers.push(minute + day.analyzers[id].minutes) }
   }
 

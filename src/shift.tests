@@ -1,36 +1,34 @@
 import sim
 import ./dairy
-import ./helpers { Sketch, run_in_turn }
-import ./input
+import ./drafts { Draft, conclusive, quick, tanker }
+import ./helpers { Sketch }
+import ./morning { Analyzer }
 import ./report
 
 // All three analyzers start at 06:00, two of them finish together, and one of those is blind.
-const busy = `
-  {
-    "opens": "06:00", "closes": "09:00", "limit": 4,
-    "analyzers": [
-      {"name": "A", "kind": "quick", "detects": 1, "minutes": 5},
-      {"name": "B", "kind": "quick", "detects": 1, "minutes": 5, "repair_minutes": 10},
-      {"name": "LC", "kind": "conclusive", "detects": 0.1, "minutes": 6}],
-    "tankers": [{"name": "T1", "arrives": "06:00", "compartments": [
-      {"silo": "N", "farms": {"Byrne": 100}},
-      {"silo": "N", "farms": {"Walsh": 20}},
-      {"silo": "N", "farms": {"Kelly": 3}}]}],
-    "simulation": {
-      "farms": {"Walsh": 50}, "faults": [{"analyzer": "B", "from": "06:00", "reads": "low"}]}
-  }
-  `
+const busy = Draft {
+  analyzers: [
+    quick("A", 5),
+    Analyzer { ..quick("B", 5), repair_minutes: 10 },
+    conclusive("LC", 6, detects: 0.1),
+  ],
+  tankers: [
+    tanker("T1", "06:00", "N", [("Byrne", 100)])
+      .plus("N", [("Walsh", 20)])
+      .plus("N", [("Kelly", 3)]),
+  ],
+}.with_residue("Walsh", 50).with_fault("B", "06:00", :low)
 
-fn expect_same_as_in_turn(source: Str, pace: Duration) {
-  (day, truth) = input.parse(source)
-  (expected, expected_events) = run_in_turn(day, truth)
+fn expect_same_as_in_turn(draft: Draft, pace: Duration) {
+  (day, truth) = draft.parse()
+  expected = draft.run()
   var told = List<(Minute, Event)>()
   result = run(day, truth, pace, (state, events) => {
     for event in events { told.push((state.now, event)) }
   })
 
-  expect told == expected_events
-  expect result.dairy.places == expected.places and result.dairy.silos == expected.silos
+  expect told == expected.history.events
+  expect result.dairy.places == expected.dairy.places and result.dairy.silos == expected.dairy.silos
 }
 
 test "the outcome is the same however the tasks are ordered or delayed" {
@@ -38,12 +36,12 @@ test "the outcome is the same however the tasks are ordered or delayed" {
 }
 
 test "any morning ends as it would with no tasks" (sketch: Sketch) {
-  expect_same_as_in_turn(sketch.json(300), 1s)
+  expect_same_as_in_turn(sketch.draft(300), 1s)
 }
 
 test "the analyzers work side by side, so the morning takes no longer than its clock says" {
   sim.set_max_delay(0ms)
-  (day, truth) = input.parse(busy)
+  (day, truth) = busy.parse()
   started = Clock.monotonic()
   result = run(day, truth, 1s, (_, _) => {})
   expect result.dairy.tally() == dairy.Tally { released: 103, rejected: 20 }
@@ -52,7 +50,7 @@ test "the analyzers work side by side, so the morning takes no longer than its c
 
 test "a morning that is cut short leaves the undecided milk held" {
   sim.set_max_delay(0ms)
-  (day, truth) = input.parse(busy)
+  (day, truth) = busy.parse()
   result = tasks.limit_waits(10500ms, () => run(day, truth, 1s, (_, _) => {}))
   expect result.dairy.places == [:unloaded(370, morning.SiloId(0)), :waiting, :waiting]
   expect result.dairy.tally() == dairy.Tally { held: 123 }
@@ -71,7 +69,7 @@ fn reports_by_minute(day: Morning, truth: Truth) -> List<Text> {
 }
 
 test "a morning that is cut short ends between two minutes, and never partway through one" {
-  (day, truth) = input.parse(busy)
+  (day, truth) = busy.parse()
   reports = reports_by_minute(day, truth)
   simulate(() => {
     // This is when answers are due, so some of them may be in and others not.

@@ -1,6 +1,5 @@
-import ./drafts { Draft, lc_ms, tanker }
-import ./helpers { Crowd, Machine, Sketch, all_day, run_in_turn }
-import ./input
+import ./drafts { Draft, SimulationDraft, lc_ms, tanker }
+import ./helpers { Crowd, Machine, Sketch, all_day }
 import ./morning { FarmId, SiloId }
 import ./refusal { Invalid }
 
@@ -38,8 +37,9 @@ test "a mixture reads over any level exactly when it is, however it was poured t
   hundredths: [u8; 16],
 ) {
   // Clean milk fills the silos, and only then is each farm and tank given a residue.
-  day = input.parse(given.crowded(crowd).with_conclusive(last_resort).json(all_day)).0
-  dairy = run_in_turn(day, Truth {}).0
+  draft = given.crowded(crowd).with_conclusive(last_resort).draft(all_day)
+  dairy = Draft { ..draft, simulation: SimulationDraft {} }.run().dairy
+  day = dairy.day
   samples = List.filled_by(day.farms.size, at => Sample.farm(FarmId(at)))
     + List.filled_by(day.loads.size, at => Sample.load(LoadId(at)))
     + List.filled_by(day.silos.size, at => Sample.silo(SiloId(at)))

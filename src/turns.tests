@@ -1,8 +1,6 @@
+import ./drafts { strip }
 import ./helpers { Crowd, Sketch, opens }
 import ./hindsight { flat_out }
-import ./input
-
-const strip = Analyzer { name: "Strip", kind: :quick, detects: 1, minutes: 5 }
 
 test count {
   strip, 530, 0, 540 => 1
@@ -38,7 +36,7 @@ test "the latest turns are kept, and any other can be used, even in the same min
   share: u8,
   users: [u8; 24],
 ) {
-  day = input.parse(sketch.crowded(crowd).json(open_for)).0
+  day = sketch.crowded(crowd).draft(open_for).parse().0
   var left = day.analyzers.map(analyzer => flat_out(analyzer, opens, 0, day.closes))
   wanted = Int(share) % (left.sum() + 1)
   var turns = Turns.new(day, left, wanted)
