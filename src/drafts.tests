@@ -63,6 +63,21 @@ pub fn TankerDraft.plus(take self, silo: Str?, farms: [(Str, Int)]) -> TankerDra
   self
 }
 
+// Tankers T0, T1 and so on, with a farm each, F0, F1 and so on. A load has a time, a silo and its
+// liters.
+pub fn numbered_tankers(loads: [(Str, Str?, Int)]) -> List<TankerDraft> {
+  List.filled_by(loads.size, at => {
+    (arrives, silo, liters) = loads[at]
+    tanker("T{at}", arrives, silo, [("F{at}", liters)])
+  })
+}
+
+// Lists the silos, with their capacities.
+pub fn Draft.with_silos(take self, silos: [(Str, Int)]) -> Draft {
+  @silos = silos.map(((name, capacity)) => SiloDraft { name, capacity })
+  self
+}
+
 pub fn Draft.with_residue(take self, farm: Str, level: Level) -> Draft {
   @simulation.farms[farm] = level
   self
