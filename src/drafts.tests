@@ -72,6 +72,26 @@ pub fn numbered_tankers(loads: [(Str, Str?, Int)]) -> List<TankerDraft> {
   })
 }
 
+// A clean morning from 06:00 to 09:00. It has quick analyzers A0, A1 and so on, which take so many
+// `minutes`, and a numbered tanker with 1,000 L for each time and silo.
+pub fn clean_morning(minutes: [Int], loads: [(Str, Str)]) -> Draft {
+  Draft {
+    analyzers: List.filled_by(minutes.size, at => quick("A{at}", minutes[at])),
+    tankers: numbered_tankers(loads.map(((arrives, silo)) => (arrives, some(silo), 1000))),
+  }
+}
+
+// Gives kits to the first analyzers.
+pub fn Draft.with_kits(take self, kits: [Int?]) -> Draft {
+  for at, given in kits { @analyzers[at].kits = given }
+  self
+}
+
+pub fn Draft.with_control_every(take self, samples: Int) -> Draft {
+  for edit analyzer in @analyzers { analyzer.control_every = samples }
+  self
+}
+
 // Lists the silos, with their capacities.
 pub fn Draft.with_silos(take self, silos: [(Str, Int)]) -> Draft {
   @silos = silos.map(((name, capacity)) => SiloDraft { name, capacity })

@@ -362,3 +362,15 @@ pub fn dirty_mornings(seed: u64) -> List<Draft> {
   var rng = random.new(seed)
   List.filled_by(10, _ => dirty_morning(edit rng))
 }
+
+// A clean morning with up to four analyzers, and at most so many tankers and silos.
+pub fn busy_morning(edit rng: random.Rng, slowest: Int, tankers: Int, silos: Int) -> Draft {
+  minutes = List.filled_by(1 + rng.below(4), _ => 1 + rng.below(slowest))
+  in_use = 1 + rng.below(silos)
+  first = opens + rng.below(150)
+  loads = List.filled_by(
+    1 + rng.below(tankers),
+    _ => (clock_time(first + rng.below(9 * 60 - first)), "S{rng.below(in_use)}"),
+  )
+  drafts.clean_morning(minutes, loads.map(load => (load.0[..], load.1[..])))
+}

@@ -1,4 +1,5 @@
-import ./dairy { Fate, Tally }
+import ./checks { expect_failures_traced, expect_no_harm, is_bad }
+import ./dairy { Tally }
 import ./helpers { Compartment, Crowd, Machine, Sketch, Yard, all_day, opens, run_text }
 import ./hindsight { History }
 import ./input
@@ -143,48 +144,7 @@ test "a load doesn't wait behind another analyzer's control while one that is qu
   expect result.places == [:unloaded(370, north), :unloaded(376, SiloId(1))]
 }
 
-// The rest compares the lab with the true residues. This is a load's liters times its level, in
-// hundredths of a µg/kg, so nothing is rounded.
-fn Sketch.load_residue(self, load: Compartment) -> Int {
-  load.farms()
-    .map((farm, liters) => liters * (@hundredths(@farms[farm]) + @hundredths(load.dirt)))
-    .sum()
-}
-
-fn Sketch.is_bad(self, load: Compartment) -> Bool {
-  @load_residue(load) > load.farms().values().sum() * @limit.hundredths
-    or load.farms().any((farm, _) => @hundredths(@farms[farm]) > @limit.hundredths)
-}
-
-fn Sketch.is_silo_bad(self, silo: Int, contents: [Compartment]) -> Bool {
-  liters = contents.sum(load => load.farms().values().sum())
-  residue = contents.sum(load => @load_residue(load))
-  residue + liters * @hundredths(@silos[silo]) > liters * @limit.hundredths
-}
-
-// Each compartment, with where it ended up.
-fn Sketch.outcomes(self, result: Dairy) -> List<(Compartment, Place, Fate)> {
-  @loads(result.day).map(((id, load)) => (load, result.place(id), result.fate(id)))
-}
-
-pub fn expect_no_harm(sketch: Sketch, result: Dairy) {
-  outcomes = sketch.outcomes(result)
-  for (load, place, fate) in outcomes {
-    if place is :rejected(_) { expect sketch.is_bad(load) }
-    :unloaded(_, silo) = place else continue
-    number = result.day.silos[silo].name[1..].to_int() else panic("it's S and a number")
-    expect not sketch.is_bad(load) and (number == load.silo or result.day.silos[silo].is_spare())
-    contents = outcomes.filter(other => other.1 is :unloaded(_, into) and into == silo)
-    is_bad = sketch.is_silo_bad(number, contents.map(other => other.0))
-    if fate is not :held { expect (fate is :rejected) == is_bad }
-  }
-
-  liters = Fate.all.map(
-    fate => outcomes.filter(each => each.2 == fate).sum(each => each.0.farms().values().sum())
-  )
-  expect result.tally() == Tally { released: liters[0], rejected: liters[1], held: liters[2] }
-}
-
+// The rest tries generated mornings.
 test "whatever fails and however short the morning, no bad milk unloads and no good milk is rejected" (
   given: Sketch,
   crowd: Crowd,
@@ -212,7 +172,7 @@ test "with a conclusive analyzer and time, only milk that missed seal_by is held
 
     // It's good milk, which was cleared but found its silo sealed.
     milk = result.day.loads[id]
-    expect result.place(id) == :waiting and not sketch.is_bad(load)
+    expect result.place(id) == :waiting and not is_bad(sketch, load)
     expect verdict.for_load(result.book, id, milk, result.day.limit) == :pass
     expect milk.silo is some(own) and result.silo(own) is not :filling
     expect result.day.seal_by is some(minute)
@@ -242,24 +202,6 @@ test "with a list as well, milk is held only for lack of room, and failures are 
     liters = result.contents(own).sum(other => result.day.loads[other].liters()) + load.liters()
     if result.day.silos[own].capacity is some(capacity) and liters <= capacity {
       expect result.day.seal_by is some(minute) and not history.had_passed(id, minute)
-    }
-  }
-}
-
-pub fn expect_failures_traced(sketch: Sketch, result: Dairy, events: [(Minute, Event)]) {
-  for (_, event) in events {
-    :has_read(_, mixture, reading) = event else continue
-    is_failure = reading is :positive
-      or (reading is :measured(level) and level.units > sketch.limit.hundredths)
-    if not is_failure or not result.book.trusted(mixture).has(reading) { continue }
-    loads: List<LoadId> = match mixture {
-      :farm(_) => []
-      :load(id) => [id]
-      :silo(id) => result.contents(id)
-    }
-
-    for pickup in loads.flat_map(id => result.day.loads[id].pickups) {
-      expect result.book.trusted(:farm(pickup.farm)).any(own => own is not :positive)
     }
   }
 }
