@@ -2,7 +2,7 @@
 import random
 import ./dairy
 import ./drafts { Draft, Outcome, conclusive, numbered_tankers, quick, tanker }
-import ./helpers { Crowd, Sketch, Yard, all_day, opens }
+import ./generators { Crowd, Sketch, Yard, all_day, opens }
 import ./hindsight { History }
 import ./morning { LoadId, Minute, SiloId, clock_time }
 import ./narration

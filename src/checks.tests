@@ -1,7 +1,7 @@
 // What tests on several subjects ask of a morning that has been run.
 import ./dairy { Dairy, Fate, Place, Tally }
 import ./drafts { Draft, Outcome }
-import ./helpers { Compartment, Sketch, opens }
+import ./generators { Compartment, Sketch, opens }
 import ./lab { Event }
 import ./morning { LoadId, Minute, SiloId, clock_time }
 import ./verdict

@@ -13,13 +13,19 @@ const valid = `
   }
   `
 
+// These tests are about the file's text, so they change that, and fail if the piece isn't there.
+fn changed(source: Str, from: Str, to: Str) -> Text {
+  expect source.contains(from)
+  source.replace(from, to)
+}
+
 fn refusal_of(source: Str) -> Text {
   _ = parse(source) catch e { return e.message }
   "accepted"
 }
 
 // The message for the valid file with one piece changed.
-fn refusal(from: Str, to: Str) -> Text { refusal_of(valid.replace(from, to)) }
+fn refusal(from: Str, to: Str) -> Text { refusal_of(changed(valid, from, to)) }
 
 test "loads are in order of arrival, and share their farms and silos" {
   (day, _) = parse(valid)
@@ -34,6 +40,11 @@ test "loads are in order of arrival, and share their farms and silos" {
 test "by default, an analyzer runs four samples between controls and is never repaired" {
   strip = parse(valid).0.analyzers[0]
   expect strip.control_every == 4 and strip.repair_minutes is none
+}
+
+test "an optional field may be null" {
+  nulls = changed(valid, `"limit"`, `"seal_by": null, "silos": null, "limit"`)
+  expect parse(changed(nulls, "0.5", `0.5, "repair_minutes": null`)) == parse(valid)
 }
 
 test "a morning that doesn't make sense is refused" {
@@ -79,10 +90,8 @@ table Named | first: Str | second: Str {
 
 fn renamed(kind: Named, first: Str, second: Str) -> Text {
   spare = `{"name": "Spare", "kind": "quick", "detects": 1, "minutes": 5}`
-  valid
-    .replace(`"minutes": 5}`, "\"minutes\": 5}, {spare}")
-    .replace(kind.first, first)
-    .replace(kind.second, second)
+  source = changed(valid, `"minutes": 5}`, "\"minutes\": 5}, {spare}")
+  changed(changed(source, kind.first, first), kind.second, second)
 }
 
 test "two spellings of one name are refused with both, and different names are accepted" {
@@ -159,7 +168,7 @@ test "so it is in the list of silos, and in the simulation" {
 
 test "a farm may share its name with a tanker, a silo or an analyzer, and keeps its spelling" {
   name = each("Early", "EARLY", "North", "north", "strip", "Sea\u{301}n")
-  expect parse(valid.replace("Walsh", name)).0.farms[0] == name
+  expect parse(changed(valid, "Walsh", name)).0.farms[0] == name
 }
 
 test "a bad value is refused, with where it is" {
@@ -175,7 +184,7 @@ test "a bad value is refused, with where it is" {
 test "kits are a whole number, 0 or more, and without them there's no limit" {
   expect parse(valid).0.analyzers[0].kits is none
   kits = each("null", "0", "40", "9223372036854775807")
-  expect parse(valid.replace("0.5", "0.5, \"kits\": {kits}")).0.analyzers[0].kits == kits.to_int()
+  expect parse(changed(valid, "0.5", "0.5, \"kits\": {kits}")).0.analyzers[0].kits == kits.to_int()
 }
 
 test "any other number of kits is refused" {
@@ -210,15 +219,15 @@ test "a listed silo needs a name, and a capacity of at least one whole liter" {
 }
 
 test "a compartment may leave out its silo only if there's a spare" {
-  unbound = valid.replace(`"silo": "South", `, "")
+  unbound = changed(valid, `"silo": "South", `, "")
   north = `{"name": "North", "capacity": 1}`
   list = each("", "\"silos\": [{north}], ")
-  expect parse(unbound.replace(`"tankers"`, "{list}\"tankers\"")) fails Invalid {
+  expect parse(changed(unbound, `"tankers"`, "{list}\"tankers\"")) fails Invalid {
     message: "Early/1 has no silo, and there's no spare for it",
   }
 
   spare = `{"name": "Spare", "capacity": 1}`
-  day = parse(unbound.replace(`"tankers"`, "\"silos\": [{spare}, {north}], \"tankers\"")).0
+  day = parse(changed(unbound, `"tankers"`, "\"silos\": [{spare}, {north}], \"tankers\"")).0
   expect day.loads[0].silo is none
   expect day.listed.map(id => day.silos[id].is_spare()) == [true, false]
 }

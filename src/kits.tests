@@ -3,7 +3,7 @@ import random
 import ./checks { expect_failures_traced, expect_no_harm, expect_no_test_lost, timeline }
 import ./drafts { Draft, Outcome, clean_morning }
 import ./evidence
-import ./helpers { Crowd, Machine, Sketch, Yard, all_day, busy_morning, dirty_mornings }
+import ./generators { Crowd, Machine, Sketch, Yard, all_day, busy_morning, dirty_mornings }
 import ./hindsight { History, flat_out, used_kit }
 import ./morning { AnalyzerId, LoadId, Minute, Sample, SiloId, clock_time, minutes_in_day }
 import ./report

@@ -1,39 +1,36 @@
 import ./checks { expect_failures_traced, expect_no_harm, is_bad }
 import ./dairy { Tally }
-import ./helpers { Compartment, Crowd, Machine, Sketch, Yard, all_day, opens, run_text }
-import ./hindsight { History }
-import ./input
+import ./drafts { Draft, Outcome, conclusive, quick, tanker }
+import ./generators { Crowd, Machine, Sketch, Yard, all_day, opens }
+import ./morning { Analyzer, clock_time }
 
-const two_loads = `
-  {
-    "opens": "06:00", "closes": "09:00", "limit": 4,
-    "analyzers": [
-      {"name": "Strip", "kind": "quick", "detects": 1, "minutes": 5, "repair_minutes": 30}],
-    "tankers": [
-      {"name": "T1", "arrives": "06:00", "compartments": [{"silo": "N", "farms": {"Byrne": 100}}]},
-      {"name": "T2", "arrives": "07:00", "compartments": [{"silo": "N", "farms": {"Walsh": 20}}]}],
-    "simulation": {}
-  }
-  `
+const two_loads = Draft {
+  analyzers: [Analyzer { ..drafts.strip, repair_minutes: 30 }],
+  tankers: [
+    tanker("T1", "06:00", "N", [("Byrne", 100)]),
+    tanker("T2", "07:00", "N", [("Walsh", 20)]),
+  ],
+}
 
 const north = SiloId(0)
 
-fn simulating(simulation: Str) -> Text { two_loads.replace(`{}`, simulation) }
+fn sealing_by(time: Str) -> Draft { Draft { ..two_loads, seal_by: time } }
 
-fn sealing_by(time: Str) -> Text {
-  two_loads.replace(`"limit"`, "\"seal_by\": \"{time}\", \"limit\"")
+fn Draft.with_arrival(take self, number: Int, time: Str) -> Draft {
+  @tankers[number].arrives = time
+  self
 }
 
 test "a clean load unloads after one run and one control, and its silo follows the last load" {
-  (result, _) = run_text(two_loads)
+  result = two_loads.run().dairy
   expect result.places == [:unloaded(370, north), :unloaded(430, north)]
     and result.silos == [:released(440)]
 }
 
 test "a blind analyzer's pass is voided, and a load that can't be decided doesn't hold up its silo" {
-  (result, events) = run_text(simulating(`
-    {"farms": {"Walsh": 50}, "faults": [{"analyzer": "Strip", "from": "07:01", "reads": "low"}]}
-    `))
+  draft = two_loads.with_residue("Walsh", 50).with_fault("Strip", "07:01", :low)
+  Outcome { dairy: result, history, .. } = draft.run()
+  events = history.events
   expect events.has((425, :has_read(AnalyzerId(0), :load(LoadId(1)), :negative(1))))
   expect events.has((430, :control_failed(AnalyzerId(0), [:load(LoadId(1))])))
   expect events.has((465, :has_read(AnalyzerId(0), :load(LoadId(1)), :positive)))
@@ -41,43 +38,43 @@ test "a blind analyzer's pass is voided, and a load that can't be decided doesn'
 }
 
 test "a silo doesn't wait for a tanker that is due after closing time" {
-  (result, _) = run_text(two_loads.replace("07:00", "09:01"))
+  result = two_loads.with_arrival(1, "09:01").run().dairy
   expect result.places == [:unloaded(370, north), :on_road] and result.silos == [:released(380)]
 }
 
 test "a silo doesn't wait for a tanker that would leave no time for its test" {
-  late = each(two_loads, sealing_by("08:00")).replace("07:00", "08:50")
-  result = run_text(late).0
+  late = each(two_loads, sealing_by("08:00")).with_arrival(1, "08:50")
+  result = late.run().dairy
   expect result.silos == [:released(380)] and result.tally() == Tally { released: 100, held: 20 }
 }
 
 test "a load that passes at seal_by gets into its silo, and one that passes a minute later doesn't" {
-  expect run_text(sealing_by("07:10")).0.tally() == Tally { released: 120 }
-  (result, _) = run_text(sealing_by("07:09"))
+  expect sealing_by("07:10").run().dairy.tally() == Tally { released: 120 }
+  result = sealing_by("07:09").run().dairy
   expect result.places == [:unloaded(370, north), :waiting]
   expect result.tally() == Tally { released: 100, held: 20 }
 }
 
 test "a silo that is empty at seal_by is sealed as soon as it has milk" {
-  (result, _) = run_text(sealing_by(each("05:00", "06:00", "06:09")))
+  result = sealing_by(each("05:00", "06:00", "06:09")).run().dairy
   expect result.places == [:unloaded(370, north), :waiting] and result.silos == [:released(380)]
 }
 
 test "a tanker that comes before opening is tested at opening" {
-  (result, _) = run_text(two_loads.replace(`"arrives": "06:00"`, `"arrives": "00:00"`))
+  result = two_loads.with_arrival(0, "00:00").run().dairy
   expect result.places == [:unloaded(370, north), :unloaded(430, north)]
 }
 
 test "a tanker that is due too late to be tested is let in, but its silo doesn't wait for it" {
-  (result, _) = run_text(two_loads.replace("07:00", each("08:51", "08:55", "09:00")))
+  result = two_loads.with_arrival(1, each("08:51", "08:55", "09:00")).run().dairy
   expect result.places == [:unloaded(370, north), :waiting] and result.silos == [:released(380)]
 }
 
 test "a silo is sealed in its last minute even if nothing else happens then" {
   // A slow analyzer's control, which ends at 08:55, could still void a positive screen of T2's
   // load.
-  var day = input.parse(two_loads).0
-  day.analyzers.push(morning.Analyzer { name: "Slow", kind: :quick, detects: 1, minutes: 20 })
+  var day = two_loads.parse().0
+  day.analyzers.push(quick("Slow", 20))
   (strip, slow) = (AnalyzerId(0), AnalyzerId(1))
   var state = Lab.new(day)
   state.now = 515
@@ -93,54 +90,50 @@ test "a silo is sealed in its last minute even if nothing else happens then" {
 }
 
 // Walsh is over the limit, and has a load beside Byrne's. Another tanker comes much later.
-const one_bad_farm = `
-  {
-    "opens": "06:00", "closes": "09:00", "limit": 4,
-    "analyzers": [{"name": "A", "kind": "conclusive", "detects": 1, "minutes": 5}],
-    "tankers": [
-      {"name": "T1", "arrives": "06:00", "compartments": [
-        {"silo": "N", "farms": {"Byrne": 100}}, {"silo": "N", "farms": {"Walsh": 20}}]},
-      {"name": "T2", "arrives": "08:50", "compartments": [{"silo": "S", "farms": {"Kelly": 3}}]}],
-    "simulation": {"farms": {"Walsh": 9}}
-  }
-  `
+const one_bad_farm = Draft {
+  analyzers: [conclusive("A", 5)],
+  tankers: [
+    tanker("T1", "06:00", "N", [("Byrne", 100)]).plus("N", [("Walsh", 20)]),
+    tanker("T2", "08:50", "S", [("Kelly", 3)]),
+  ],
+}.with_residue("Walsh", 9)
 
 test "a silo doesn't wait for a positive screen that no analyzer can settle" {
-  expect run_text(one_bad_farm.replace("conclusive", "quick")).0.silos[0] == :released(390)
+  draft = Draft { ..one_bad_farm, analyzers: [quick("A", 5)] }
+  expect draft.run().dairy.silos[0] == :released(390)
 }
 
 test "a silo doesn't wait for a tanker that is sure to be rejected" {
-  source = one_bad_farm.replace(`"S", "farms": {"Kelly"`, `"N", "farms": {"Walsh"`)
-  expect run_text(source).0.silos == [:released(390)]
+  var draft = one_bad_farm
+  draft.tankers[1] = tanker("T2", "08:50", "N", [("Walsh", 3)])
+  expect draft.run().dairy.silos == [:released(390)]
 }
 
 test "a silo that is a hair under the limit is released" {
   // The loads have 0.001 and 0.011 µg/kg, so the silo has 3.996.
-  (result, _) = run_text(`
-    {
-      "opens": "06:00", "closes": "09:00", "limit": 4,
-      "analyzers": [{"name": "LC", "kind": "conclusive", "detects": 0.01, "minutes": 1}],
-      "tankers": [{"name": "T1", "arrives": "06:00", "compartments": [
-        {"silo": "N", "farms": {"Byrne": 100, "Kelly": 900}},
-        {"silo": "N", "farms": {"Walsh": 100, "Daly": 900}}]}],
-      "simulation": {"farms": {"Byrne": 0.01, "Walsh": 0.11}, "silos": {"N": 3.99}}
-    }
-    `)
+  draft = Draft {
+    analyzers: [conclusive("LC", 1, detects: 0.01)],
+    tankers: [
+      tanker("T1", "06:00", "N", [("Byrne", 100), ("Kelly", 900)])
+        .plus("N", [("Walsh", 100), ("Daly", 900)]),
+    ],
+  }
+    .with_residue("Byrne", 0.01)
+    .with_residue("Walsh", 0.11)
+    .with_dirty_silo("N", 3.99)
+  result = draft.run().dairy
   expect result.tally() == Tally { released: 2000 }
 }
 
 test "a load doesn't wait behind another analyzer's control while one that is quicker stands idle" {
   // A can't confirm a second load before 06:20, since it runs a control after each sample.
-  (result, _) = run_text(`
-    {
-      "opens": "06:00", "closes": "06:18", "limit": 4,
-      "analyzers": [
-        {"name": "A", "kind": "quick", "detects": 1, "minutes": 5, "control_every": 1},
-        {"name": "B", "kind": "quick", "detects": 1, "minutes": 8}],
-      "tankers": [{"name": "T1", "arrives": "06:00", "compartments": [
-        {"silo": "N", "farms": {"Byrne": 100}}, {"silo": "S", "farms": {"Walsh": 20}}]}]
-    }
-    `)
+  draft = Draft {
+    closes: "06:18",
+    analyzers: [Analyzer { ..quick("A", 5), control_every: 1 }, quick("B", 8)],
+    tankers: [tanker("T1", "06:00", "N", [("Byrne", 100)]).plus("S", [("Walsh", 20)])],
+  }
+
+  result = draft.run().dairy
   expect result.places == [:unloaded(370, north), :unloaded(376, SiloId(1))]
 }
 
@@ -152,9 +145,10 @@ test "whatever fails and however short the morning, no bad milk unloads and no g
   open_for: u8,
 ) {
   sketch = each(given, given.crowded(crowd))
-  (result, events) = run_text(sketch.json(each(1 + Int(open_for), all_day), each(none, yard)))
+  Outcome { dairy: result, history, .. } =
+    sketch.draft(each(1 + Int(open_for), all_day), each(none, yard)).run()
   expect_no_harm(sketch, result)
-  expect events.all(((minute, _)) => minute <= result.day.closes)
+  expect history.events.all(((minute, _)) => minute <= result.day.closes)
 }
 
 test "with a conclusive analyzer and time, only milk that missed seal_by is held, and failures are traced" (
@@ -164,7 +158,7 @@ test "with a conclusive analyzer and time, only milk that missed seal_by is held
 ) {
   var sketch = each(given, given.crowded(crowd)).with_conclusive(last_resort)
   sketch.seal_by = each(none, given.seal_by)
-  (result, events) = run_text(sketch.json(all_day))
+  Outcome { dairy: result, history, .. } = sketch.draft(all_day).run()
   expect_no_harm(sketch, result)
   if sketch.seal_by is none { expect result.tally().held == 0 }
   for (id, load) in sketch.loads(result.day) {
@@ -175,11 +169,10 @@ test "with a conclusive analyzer and time, only milk that missed seal_by is held
     expect result.place(id) == :waiting and not is_bad(sketch, load)
     expect verdict.for_load(result.book, id, milk, result.day.limit) == :pass
     expect milk.silo is some(own) and result.silo(own) is not :filling
-    expect result.day.seal_by is some(minute)
-      and not History { day: result.day, events }.had_passed(id, minute)
+    expect result.day.seal_by is some(minute) and not history.had_passed(id, minute)
   }
 
-  expect_failures_traced(sketch, result, events)
+  expect_failures_traced(sketch, result, history.events)
 }
 
 test "with a list as well, milk is held only for lack of room, and failures are traced" (
@@ -189,10 +182,9 @@ test "with a list as well, milk is held only for lack of room, and failures are 
   last_resort: Machine,
 ) {
   sketch = each(given, given.crowded(crowd)).with_conclusive(last_resort)
-  (result, events) = run_text(sketch.json(all_day, yard))
+  Outcome { dairy: result, history, .. } = sketch.draft(all_day, yard).run()
   expect_no_harm(sketch, result)
-  expect_failures_traced(sketch, result, events)
-  history = History { day: result.day, events }
+  expect_failures_traced(sketch, result, history.events)
   for id: LoadId, load in result.day.loads {
     if result.fate(id) is not :held { continue }
     expect result.place(id) == :waiting and history.had_passed(id, result.day.closes)
@@ -232,15 +224,14 @@ test "tankers are let in on time, and a silo is sealed on time, or earlier if th
   open_for: u8,
 ) {
   sketch = each(given, given.crowded(crowd))
-  (result, events) = run_text(sketch.json(each(1 + Int(open_for), all_day)))
+  Outcome { dairy: result, history, .. } = sketch.draft(each(1 + Int(open_for), all_day)).run()
   day = result.day
   for (id, load) in sketch.loads(day) {
     arrives = opens + max(load.arrives, 0)
-    admissions = events.filter(((_, event)) => event == :moved(id, :waiting))
+    admissions = history.events.filter(((_, event)) => event == :moved(id, :waiting))
     expect admissions.map(each => Int(each.0)) == if arrives <= day.closes { [arrives] } else { [] }
   }
 
-  history = History { day, events }
   for silo: SiloId, _ in day.silos {
     sealed = history.sealed_at(silo)
     expect (sealed is none) == result.contents(silo).is_empty()
@@ -261,13 +252,6 @@ test "tankers are let in on time, and a silo is sealed on time, or earlier if th
 type FarmNumber = Int where 0 <= it <= 6
 type MinutesLeft = Int where 0 <= it <= 30
 
-// Adds a tanker with one farm's milk, which may be a farm that the lab has already tested.
-fn with_tanker(source: Str, arrives: Minute, silo: Int, farm: Int) -> Text {
-  compartment = "\{\"silo\": \"S{silo}\", \"farms\": \{\"F{farm}\": 1}}"
-  times = "\"name\": \"Late\", \"arrives\": \"{morning.clock_time(arrives)}\""
-  source.replace(`"tankers": [`, "\"tankers\": [\{{times}, \"compartments\": [{compartment}]}, ")
-}
-
 fn is_bad_news(event: Event) -> Bool {
   event is :control_failed(_, _) | :has_read(_, _, :positive | :measured(_))
 }
@@ -281,11 +265,12 @@ test "a silo waits for a late tanker only if it unloads, or the lab learns too l
   // It comes just before closing time or seal_by, when the rest of the day's work is long over.
   sketch = Sketch { ..given.crowded(crowd), seal_by: none }
   arrives = opens + all_day - left
-  source = each(
-    sketch.json(all_day),
-    sketch.json(all_day + 30).replace(`"seal_by": null`, `"seal_by": "23:00"`),
-  )
-  (result, events) = run_text(with_tanker(source, arrives, each(0..4), farm))
+  var draft = each(sketch.draft(all_day), Draft { ..sketch.draft(all_day + 30), seal_by: "23:00" })
+
+  // Its one farm may be one that the lab has already tested.
+  draft.tankers.push(tanker("Late", clock_time(arrives), "S{each(0..4)}", [("F{farm}", 1)]))
+  Outcome { dairy: result, history, .. } = draft.run()
+  events = history.events
   late = LoadId(result.day.loads.size - 1)
   had_a_chance = result.place(late) is :unloaded(_, _)
     or events.any(((minute, event)) => minute > arrives and is_bad_news(event))
@@ -299,13 +284,13 @@ test "a silo waits for a late tanker only if it unloads, or the lab learns too l
 test "an analyzer runs a control before its batch is too long, and nothing after a failed one" (
   sketch: Sketch,
 ) {
-  (result, events) = run_text(sketch.json(600))
-  var batches = List.filled(result.day.analyzers.size, 0), faulty = Set<AnalyzerId>()
-  for (_, event) in events {
+  history = sketch.draft(600).run().history
+  var batches = List.filled(history.day.analyzers.size, 0), faulty = Set<AnalyzerId>()
+  for (_, event) in history.events {
     match event {
       :has_read(id, _, _) => {
         batches[Int(id)] += 1
-        expect batches[Int(id)] <= result.day.analyzers[id].control_every and not faulty.has(id)
+        expect batches[Int(id)] <= history.day.analyzers[id].control_every and not faulty.has(id)
       }
       :control_passed(id, samples) | :control_failed(id, samples) => {
         expect samples.size == replace(edit batches[Int(id)], 0)

@@ -1,7 +1,7 @@
 // These tests run the real main on a simulated machine.
 import server/scenarios { CommandResult, run_command, start_command, wait }
 import ./dairy { Fate }
-import ./helpers { Sketch, run_text }
+import ./generators { Sketch }
 
 const one_load = `
   {
@@ -47,11 +47,11 @@ test "rejected milk exits with 1, though none is held" with scenarios {
 
 test "any morning exits with 0 exactly when every load is released" (sketch: Sketch, open_for: u8)
     with scenarios {
-  source = sketch.json(1 + Int(open_for) * 2)
-  outcome = run_text(source).0
+  draft = sketch.draft(1 + Int(open_for) * 2)
+  outcome = draft.run().dairy
   fates = List.filled_by(outcome.places.size, at => outcome.fate(morning.LoadId(at)))
   with_tool(() => {
-    expect run_command("-q", input: source).exit_code
+    expect run_command("-q", input: draft.json()).exit_code
       == if fates.all(fate => fate == Fate.released) { 0 } else { 1 }
   })
 }

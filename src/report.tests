@@ -1,5 +1,5 @@
 import ./drafts { Draft, conclusive, lc_ms, quick, strip, tanker }
-import ./helpers { Crowd, Machine, Sketch, all_day }
+import ./generators { Crowd, Machine, Sketch, all_day }
 import ./morning { AnalyzerId }
 
 const two_loads = Draft {

@@ -1,6 +1,6 @@
 import ./drafts { Draft, TankerDraft, conclusive, lc_ms, milk_for, quick, tanker }
 import ./evidence { Reading }
-import ./helpers { Machine, Sketch, all_day, opens }
+import ./generators { Machine, Sketch, all_day, opens }
 import ./morning { Analyzer, FarmId, Morning }
 import ./sealing
 import ./station { Job }

@@ -2,7 +2,7 @@
 import random
 import ./checks { expect_no_test_lost, timeline }
 import ./drafts { Draft, Outcome, clean_morning }
-import ./helpers { Crowd, Sketch, Yard, all_day, busy_morning, opens }
+import ./generators { Crowd, Sketch, Yard, all_day, busy_morning, opens }
 
 test "a load that passes in its silo's last minute still unloads" {
   expect timeline(clean_morning([5], [("06:00", "N"), ("08:40", "N")]))

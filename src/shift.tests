@@ -1,7 +1,7 @@
 import sim
 import ./dairy
 import ./drafts { Draft, conclusive, quick, tanker }
-import ./helpers { Sketch }
+import ./generators { Sketch }
 import ./morning { Analyzer }
 import ./report
 

@@ -1,5 +1,5 @@
 import ./drafts { Draft, SimulationDraft, lc_ms, tanker }
-import ./helpers { Crowd, Machine, Sketch, all_day }
+import ./generators { Crowd, Machine, Sketch, all_day }
 import ./morning { FarmId, SiloId }
 import ./refusal { Invalid }
 

@@ -1,5 +1,5 @@
 // Tracing a failure doesn't hold up other milk.
-import ./helpers { dirty_mornings }
+import ./generators { dirty_mornings }
 import ./hindsight { Check, History }
 import ./logbook { Logbook }
 import ./morning { AnalyzerId, FarmId, LoadId, Minute, Sample, SiloId }

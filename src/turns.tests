@@ -1,5 +1,5 @@
 import ./drafts { strip }
-import ./helpers { Crowd, Sketch, opens }
+import ./generators { Crowd, Sketch, opens }
 import ./hindsight { flat_out }
 
 test count {

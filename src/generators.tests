@@ -1,31 +1,8 @@
-// Builds mornings for tests, and runs them one step after another, with no tasks.
+// Generates mornings for tests, as drafts.
 import random
-import ./dairy { Dairy }
 import ./drafts { Draft, LoadDraft, SiloDraft, TankerDraft }
-import ./input
-import ./lab { Event, Lab }
-import ./morning { Analyzer, Kind, Level, LoadId, Micrograms, Minute, Morning, clock_time }
-import ./simulator { Drift, Truth }
-
-pub fn run_in_turn(day: Morning, truth: Truth) -> (Dairy, List<(Minute, Event)>) {
-  (state, events) = run_lab(day, truth)
-  (state.dairy, events)
-}
-
-pub fn run_lab(day: Morning, truth: Truth) -> (Lab, List<(Minute, Event)>) {
-  var state = Lab.new(day), devices = truth.devices(day), events = List<(Minute, Event)>()
-  var answers = List<lab.Answer?>.filled(devices.size, none)
-  loop {
-    for run in state.work() {
-      at = Int(run.analyzer)
-      answers[at] = devices[at].perform(truth.order(run.job, state.dairy), run.ends)
-    }
-
-    for event in state.take_events() { events.push((state.now, event)) }
-    if state.next_minute() is none { return (state, events) }
-    state.advance(state.due().map(id => (id, answers[Int(id)].take() else panic("it was started"))))
-  }
-}
+import ./morning { Analyzer, Kind, Level, LoadId, Micrograms, Morning, clock_time }
+import ./simulator { Drift }
 
 // A small world, in which farms share loads, and loads share tankers and silos. Its levels are in
 // hundredths of a µg/kg, and follow the limit, so that each means the same under any limit.
@@ -119,8 +96,6 @@ pub fn Compartment.farms(self) -> Map<Int, Int> {
   farms
 }
 
-fn after_opening(minutes: Int) -> Text { "\"{morning.clock_time(opens + minutes)}\"" }
-
 pub fn Sketch.hundredths(self, residue: Residue?) -> Int {
   limit = @limit.hundredths
   match residue else :clean {
@@ -152,70 +127,6 @@ pub fn Sketch.tankers(self) -> List<List<Compartment>> {
   }
 
   tankers
-}
-
-fn level(hundredths: Int) -> Text { "{morning.Micrograms.units(hundredths)}" }
-
-fn object(members: [Text]) -> Text { "\{{members.join(", ")}}" }
-
-// Writes the morning's file.
-pub fn Sketch.json(self, open_for: Int, yard: Yard? = none) -> Text {
-  var analyzers = List<Text>(), faults = List<Text>(), tankers = List<Text>()
-  var farms = Set<Text>(), loads = List<Text>(), silos = Set<Text>()
-  for at, slot in @machines {
-    machine = slot else continue
-    detects = level(@limit.hundredths / machine.detects.parts)
-    analyzers.push(object([
-      "\"name\": \"A{at}\", \"kind\": \"{machine.kind}\", \"detects\": {detects}",
-      "\"minutes\": {1 + machine.slowness * 3}, \"control_every\": {1 + machine.batch}",
-      "\"repair_minutes\": {if machine.is_repairable { "15" } else { "null" }}",
-    ]))
-    for (from, reads) in machine.faults.filter_map(fault => fault) {
-      faults.push(object([
-        "\"analyzer\": \"A{at}\", \"from\": {after_opening(from)}, \"reads\": \"{reads}\"",
-      ]))
-    }
-  }
-
-  for number, tanker in @tankers() {
-    var compartments = List<Text>()
-    for at, load in tanker {
-      pickups = object(load.farms().map((farm, liters) => "\"F{farm}\": {liters}"))
-      is_bound = not (yard is some(given) and given.silos[load.silo].is_spare)
-      own = if is_bound { "\"silo\": \"S{load.silo}\", " } else { "" }
-      compartments.push(object(["{own}\"farms\": {pickups}"]))
-      for farm, _ in load.farms() { farms.add("\"F{farm}\": {level(@hundredths(@farms[farm]))}") }
-      loads.push("\"T{number}/{at + 1}\": {level(@hundredths(load.dirt))}")
-      silos.add("\"S{load.silo}\": {level(@hundredths(@silos[load.silo]))}")
-    }
-
-    tankers.push(object([
-      "\"name\": \"T{number}\", \"arrives\": {after_opening(tanker[0].arrives)}",
-      "\"compartments\": [{compartments.join(", ")}]",
-    ]))
-  }
-
-  var list = "null"
-  if yard is some(given) {
-    numbers = [0, 1, 2, 3].sorted_by(at => given.silos[at].position)
-    entries = numbers.map(at => object([
-      "\"name\": \"S{at}\", \"capacity\": {given.silos[at].capacity.liters}",
-    ]))
-    list = "[{entries.join(", ")}]"
-    for at in numbers { silos.add("\"S{at}\": {level(@hundredths(@silos[at]))}") }
-  }
-
-  seal_by = @seal_by.map(minutes => after_opening(minutes)) else "null"
-  simulation = object([
-    "\"farms\": {object(farms.keys())}, \"loads\": {object(loads)}, \"silos\": {object(silos.keys())}",
-    "\"faults\": [{faults.join(", ")}]",
-  ])
-  object([
-    "\"opens\": \"06:00\", \"closes\": {after_opening(open_for)}, \"seal_by\": {seal_by}",
-    "\"limit\": {level(@limit.hundredths)}, \"silos\": {list}",
-    "\"analyzers\": [{analyzers.join(", ")}], \"tankers\": [{tankers.join(", ")}]",
-    "\"simulation\": {simulation}",
-  ])
 }
 
 fn time_after(minutes: Int) -> Text { clock_time(opens + minutes) }
@@ -273,11 +184,6 @@ pub fn Sketch.draft(self, open_for: Int, yard: Yard? = none) -> Draft {
   }
 
   draft
-}
-
-pub fn run_text(source: Str) -> (Dairy, List<(Minute, Event)>) {
-  (day, truth) = input.parse(source)
-  run_in_turn(day, truth)
 }
 
 // Each compartment, with the id that it was read as.
