@@ -1,7 +1,9 @@
 // Where a load goes when the silos are listed, and how long each waits for more.
 import random
+import server/scenarios
+import ./command { expect_output, expect_refusal }
 import ./dairy
-import ./drafts { Draft, Outcome, conclusive, numbered_tankers, quick, tanker }
+import ./drafts { Draft, Outcome, TankerDraft, conclusive, numbered_tankers, quick, tanker }
 import ./generators { Crowd, Sketch, Yard, all_day, opens }
 import ./hindsight { History }
 import ./morning { LoadId, Minute, SiloId, clock_time }
@@ -172,6 +174,279 @@ test "a farm in doubt holds the spare that has its milk, and not the silo that i
   report = report_of(draft.with_silos([("N", 10), ("X", 10)]).with_residue("F1", 1.5))
   expect report.contains("  N: released at")
   expect report.contains("  X: held, with a farm in doubt in T1/1\n")
+}
+
+// The whole command is run on these, in a lab with one analyzer.
+fn dairy_with(silos: [(Str, Int)], tankers: [TankerDraft]) -> Draft {
+  Draft { closes: "10:00", analyzers: [conclusive("Lab-1", 5)], tankers }.with_silos(silos)
+}
+
+test "a load that doesn't fit goes to a spare, and its silo still takes a smaller one"
+    with scenarios {
+  draft = dairy_with(
+    [("North", 20_000), ("Spare", 30_000)],
+    [
+      tanker("Mallow", "06:00", "North", [("Byrne", 15_000)]),
+      tanker("Fermoy", "07:00", "North", [("Doyle", 8000)]),
+      tanker("Kanturk", "07:30", "North", [("Healy", 5000)]),
+    ],
+  )
+  stdout = """
+    The morning's milk at 07:55, against a limit of 4 µg/kg
+
+    Released loads
+      Mallow/1: unloaded into silo North at 06:10
+        (mixture)  15,000 L  has at most 1 µg/kg
+        Byrne      15,000 L  cleared by the mixture
+      Fermoy/1: unloaded into silo Spare at 07:10, instead of North
+        (mixture)  8,000 L  has at most 1 µg/kg
+        Doyle      8,000 L  cleared by the mixture
+      Kanturk/1: unloaded into silo North at 07:40
+        (mixture)  5,000 L  has at most 1 µg/kg
+        Healy      5,000 L  cleared by the mixture
+
+    Silos
+      North: released at 07:55
+        20,000 L of 20,000 L from Mallow/1, Kanturk/1
+        Its sample has at most 1 µg/kg
+      Spare: released at 07:55
+        8,000 L of 30,000 L from Fermoy/1
+        Its sample has at most 1 µg/kg
+
+    Totals
+      Released   28,000 L
+      Rejected        0 L
+      Held            0 L
+      Collected  28,000 L
+
+    """
+  expect_output(draft, exit_code: 0, stdout: stdout)
+}
+
+test "loads that miss seal_by go to a spare" with scenarios {
+  var draft = dairy_with(
+    [("Spare", 20_000), ("North", 50_000)],
+    [
+      tanker("Mallow", "06:00", "North", [("Byrne", 20_000)]),
+      tanker("Fermoy", "07:00", "North", [("Doyle", 6000)]),
+      tanker("Kanturk", "08:00", "North", [("Healy", 7000)]),
+    ],
+  )
+  draft.seal_by = "06:30"
+  stdout = """
+    The morning's milk at 08:20, against a limit of 4 µg/kg
+
+    Released loads
+      Mallow/1: unloaded into silo North at 06:10
+        (mixture)  20,000 L  has at most 1 µg/kg
+        Byrne      20,000 L  cleared by the mixture
+      Fermoy/1: unloaded into silo Spare at 07:10, instead of North
+        (mixture)  6,000 L  has at most 1 µg/kg
+        Doyle      6,000 L  cleared by the mixture
+      Kanturk/1: unloaded into silo Spare at 08:10, instead of North
+        (mixture)  7,000 L  has at most 1 µg/kg
+        Healy      7,000 L  cleared by the mixture
+
+    Silos
+      Spare: released at 08:20
+        13,000 L of 20,000 L from Fermoy/1, Kanturk/1
+        Its sample has at most 1 µg/kg
+      North: released at 06:20
+        20,000 L of 50,000 L from Mallow/1
+        Its sample has at most 1 µg/kg
+
+    Totals
+      Released   33,000 L
+      Rejected        0 L
+      Held            0 L
+      Collected  33,000 L
+
+    """
+  expect_output(draft, exit_code: 0, stdout: stdout)
+}
+
+test "loads with no silo fill the spares in turn" with scenarios {
+  draft = dairy_with(
+    [("West", 20_000), ("East", 20_000), ("South", 20_000)],
+    [
+      tanker("Mallow", "06:00", none, [("Byrne", 12_000)]),
+      tanker("Fermoy", "06:30", none, [("Doyle", 9000)]),
+      tanker("Kanturk", "07:00", none, [("Healy", 8000)]),
+    ],
+  )
+  stdout = """
+    The morning's milk at 07:20, against a limit of 4 µg/kg
+
+    Released loads
+      Mallow/1: unloaded into silo West at 06:10
+        (mixture)  12,000 L  has at most 1 µg/kg
+        Byrne      12,000 L  cleared by the mixture
+      Fermoy/1: unloaded into silo East at 06:40
+        (mixture)  9,000 L  has at most 1 µg/kg
+        Doyle      9,000 L  cleared by the mixture
+      Kanturk/1: unloaded into silo East at 07:10
+        (mixture)  8,000 L  has at most 1 µg/kg
+        Healy      8,000 L  cleared by the mixture
+
+    Silos
+      West: released at 06:50
+        12,000 L of 20,000 L from Mallow/1
+        Its sample has at most 1 µg/kg
+      East: released at 07:20
+        17,000 L of 20,000 L from Fermoy/1, Kanturk/1
+        Its sample has at most 1 µg/kg
+      South: empty
+
+    Totals
+      Released   29,000 L
+      Rejected        0 L
+      Held            0 L
+      Collected  29,000 L
+
+    """
+  expect_output(draft, exit_code: 0, stdout: stdout)
+}
+
+test "a dirty spare rejects only the milk that went into it" with scenarios {
+  draft = dairy_with(
+    [("North", 10_000), ("Spare", 20_000)],
+    [
+      tanker("Mallow", "06:00", "North", [("Byrne", 9000)]),
+      tanker("Fermoy", "07:00", "North", [("Doyle", 4000)]),
+    ],
+  ).with_dirty_silo("Spare", 9)
+  stdout = """
+    The morning's milk at 07:25, against a limit of 4 µg/kg
+
+    Released loads
+      Mallow/1: unloaded into silo North at 06:10
+        (mixture)  9,000 L  has at most 1 µg/kg
+        Byrne      9,000 L  cleared by the mixture
+
+    Rejected loads
+      Fermoy/1: unloaded into silo Spare at 07:10, instead of North
+        (mixture)  4,000 L  has at most 1 µg/kg
+        Doyle      4,000 L  cleared: its own sample has at most 1 µg/kg
+
+    Silos
+      North: released at 06:20
+        9,000 L of 10,000 L from Mallow/1
+        Its sample has at most 1 µg/kg
+      Spare: rejected at 07:25, traced to the silo itself, since every farm is within the limit
+        4,000 L of 20,000 L from Fermoy/1
+        Its sample is OVER THE LIMIT at 9 µg/kg
+
+    Totals
+      Released    9,000 L
+      Rejected    4,000 L
+      Held            0 L
+      Collected  13,000 L
+
+    """
+  expect_output(draft, exit_code: 1, stdout: stdout)
+}
+
+test "a load that no silo can take is held, though another's silo has room" with scenarios {
+  draft = dairy_with(
+    [("North", 10_000), ("South", 50_000), ("Spare", 5999)],
+    [
+      tanker("Mallow", "06:00", "North", [("Byrne", 9000)]),
+      tanker("Fermoy", "07:00", "North", [("Doyle", 6000)]),
+      tanker("Kanturk", "08:00", "South", [("Healy", 3000)]),
+    ],
+  )
+  stdout = """
+    The morning's milk at 08:20, against a limit of 4 µg/kg
+
+    Released loads
+      Mallow/1: unloaded into silo North at 06:10
+        (mixture)  9,000 L  has at most 1 µg/kg
+        Byrne      9,000 L  cleared by the mixture
+      Kanturk/1: unloaded into silo South at 08:10
+        (mixture)  3,000 L  has at most 1 µg/kg
+        Healy      3,000 L  cleared by the mixture
+
+    Held loads
+      Fermoy/1: on its tanker, having passed when no silo could take it
+        (mixture)  6,000 L  has at most 1 µg/kg
+        Doyle      6,000 L  cleared by the mixture
+
+    Silos
+      North: released at 06:20
+        9,000 L of 10,000 L from Mallow/1
+        Its sample has at most 1 µg/kg
+      South: released at 08:20
+        3,000 L of 50,000 L from Kanturk/1
+        Its sample has at most 1 µg/kg
+      Spare: empty
+
+    Totals
+      Released   12,000 L
+      Rejected        0 L
+      Held        6,000 L
+      Collected  18,000 L
+
+    """
+  expect_output(draft, exit_code: 1, stdout: stdout)
+}
+
+test "a spare doesn't lose its test by waiting for a late load" with scenarios {
+  var draft = dairy_with(
+    [("West", 50_000), ("East", 50_000)],
+    [
+      tanker("Mallow", "06:00", none, [("Byrne", 20_000)]),
+      tanker("Fermoy", "08:50", none, [("Doyle", 1000)]),
+    ],
+  )
+  draft.closes = "09:00"
+  stdout = """
+    The morning's milk at 09:00, against a limit of 4 µg/kg
+
+    Released loads
+      Mallow/1: unloaded into silo West at 06:10
+        (mixture)  20,000 L  has at most 1 µg/kg
+        Byrne      20,000 L  cleared by the mixture
+
+    Held loads
+      Fermoy/1: unloaded into silo East at 09:00
+        (mixture)  1,000 L  has at most 1 µg/kg
+        Doyle      1,000 L  cleared by the mixture
+
+    Silos
+      West: released at 06:20
+        20,000 L of 50,000 L from Mallow/1
+        Its sample has at most 1 µg/kg
+      East: held
+        1,000 L of 50,000 L from Fermoy/1
+        Its sample has no confirmed result
+
+    Totals
+      Released   20,000 L
+      Rejected        0 L
+      Held        1,000 L
+      Collected  21,000 L
+
+    """
+  expect_output(draft, exit_code: 1, stdout: stdout)
+}
+
+test "a silo that isn't in the list exits with 2" with scenarios {
+  draft = dairy_with(
+    [("North", 20_000), ("Spare", 30_000)],
+    [tanker("Mallow", "06:00", "Noth", [("Byrne", 9000)])],
+  )
+  expect_refusal(draft, "a compartment names silo Noth, which isn't in the list of silos")
+}
+
+test "a load with no silo and no spare exits with 2" with scenarios {
+  draft = dairy_with(
+    [("North", 20_000)],
+    [
+      tanker("Mallow", "06:00", "North", [("Byrne", 9000)]),
+      tanker("Fermoy", "07:00", none, [("Doyle", 4000)]),
+    ],
+  )
+  expect_refusal(draft, "Fermoy/1 has no silo, and there's no spare for it")
 }
 
 // The rest replays a morning's log against the rules, with none of the dairy's own bookkeeping.

@@ -46,7 +46,7 @@ fn run(day: Morning, truth: Truth, options: Options) -> u8 {
   if result.dairy.tally().released == day.collected() { all_released } else { not_all_released }
 }
 
-fn main() -> u8 {
+pub fn main() -> u8 {
   options = cli.read<Options>("milk") catch e { return cli.report(e) }
   source = io.reader_or_stdin(options.file?.path()).read_all() catch e {
     return io.report(bad_input, "milk: {e}")

@@ -79,48 +79,6 @@ test "the example's report is the same at any pace, and not all of its milk is r
   })
 }
 
-test "a load that comes too late for its silo's test is held on its tanker" with scenarios {
-  source = `
-    {
-      "opens": "06:00", "closes": "09:00", "limit": 4,
-      "analyzers": [{"name": "Strip", "kind": "quick", "detects": 1, "minutes": 5}],
-      "tankers": [
-        {"name": "Mallow", "arrives": "06:00", "compartments": [
-          {"silo": "North", "farms": {"Byrne": 20000}}]},
-        {"name": "Fermoy", "arrives": "08:50", "compartments": [
-          {"silo": "North", "farms": {"Doyle": 1000}}]}]
-    }
-    `
-  stdout = """
-    The morning's milk at 09:00, against a limit of 4 µg/kg
-
-    Released loads
-      Mallow/1: unloaded into silo North at 06:10
-        (mixture)  20,000 L  has at most 1 µg/kg
-        Byrne      20,000 L  cleared by the mixture
-
-    Held loads
-      Fermoy/1: on its tanker, having passed after silo North was sealed
-        (mixture)  1,000 L  has at most 1 µg/kg
-        Doyle      1,000 L  cleared by the mixture
-
-    Silos
-      North: released at 06:20
-        20,000 L from Mallow/1
-        Its sample has at most 1 µg/kg
-
-    Totals
-      Released   20,000 L
-      Rejected        0 L
-      Held        1,000 L
-      Collected  21,000 L
-
-    """
-  with_tool(() => {
-    expect run_command("-q", input: source) == CommandResult { exit_code: 1, stdout }
-  })
-}
-
 test "the log follows a load through a failed control to its release" with scenarios {
   faulty = one_load
     .replace(`"minutes": 5`, `"minutes": 5, "repair_minutes": 10`)
@@ -238,326 +196,6 @@ test "two spellings of one name exit with 2, and both are given as written" with
 
 fn expect_result(source: Str, expected: CommandResult) {
   with_tool(() => { expect run_command("-q", input: source) == expected })
-}
-
-test "a load that doesn't fit goes to a spare, and its silo still takes a smaller one"
-    with scenarios {
-  source = `
-    {
-      "opens": "06:00", "closes": "10:00", "limit": 4,
-      "analyzers": [{"name": "Lab-1", "kind": "conclusive", "detects": 1, "minutes": 5}],
-      "silos": [{"name": "North", "capacity": 20000}, {"name": "Spare", "capacity": 30000}],
-      "tankers": [
-        {"name": "Mallow", "arrives": "06:00", "compartments": [
-          {"silo": "North", "farms": {"Byrne": 15000}}]},
-        {"name": "Fermoy", "arrives": "07:00", "compartments": [
-          {"silo": "North", "farms": {"Doyle": 8000}}]},
-        {"name": "Kanturk", "arrives": "07:30", "compartments": [
-          {"silo": "North", "farms": {"Healy": 5000}}]}]
-    }
-    `
-  stdout = """
-    The morning's milk at 07:55, against a limit of 4 µg/kg
-
-    Released loads
-      Mallow/1: unloaded into silo North at 06:10
-        (mixture)  15,000 L  has at most 1 µg/kg
-        Byrne      15,000 L  cleared by the mixture
-      Fermoy/1: unloaded into silo Spare at 07:10, instead of North
-        (mixture)  8,000 L  has at most 1 µg/kg
-        Doyle      8,000 L  cleared by the mixture
-      Kanturk/1: unloaded into silo North at 07:40
-        (mixture)  5,000 L  has at most 1 µg/kg
-        Healy      5,000 L  cleared by the mixture
-
-    Silos
-      North: released at 07:55
-        20,000 L of 20,000 L from Mallow/1, Kanturk/1
-        Its sample has at most 1 µg/kg
-      Spare: released at 07:55
-        8,000 L of 30,000 L from Fermoy/1
-        Its sample has at most 1 µg/kg
-
-    Totals
-      Released   28,000 L
-      Rejected        0 L
-      Held            0 L
-      Collected  28,000 L
-
-    """
-  expect_result(source, CommandResult { exit_code: 0, stdout })
-}
-
-test "loads that miss seal_by go to a spare" with scenarios {
-  source = `
-    {
-      "opens": "06:00", "closes": "10:00", "limit": 4, "seal_by": "06:30",
-      "analyzers": [{"name": "Lab-1", "kind": "conclusive", "detects": 1, "minutes": 5}],
-      "silos": [{"name": "Spare", "capacity": 20000}, {"name": "North", "capacity": 50000}],
-      "tankers": [
-        {"name": "Mallow", "arrives": "06:00", "compartments": [
-          {"silo": "North", "farms": {"Byrne": 20000}}]},
-        {"name": "Fermoy", "arrives": "07:00", "compartments": [
-          {"silo": "North", "farms": {"Doyle": 6000}}]},
-        {"name": "Kanturk", "arrives": "08:00", "compartments": [
-          {"silo": "North", "farms": {"Healy": 7000}}]}]
-    }
-    `
-  stdout = """
-    The morning's milk at 08:20, against a limit of 4 µg/kg
-
-    Released loads
-      Mallow/1: unloaded into silo North at 06:10
-        (mixture)  20,000 L  has at most 1 µg/kg
-        Byrne      20,000 L  cleared by the mixture
-      Fermoy/1: unloaded into silo Spare at 07:10, instead of North
-        (mixture)  6,000 L  has at most 1 µg/kg
-        Doyle      6,000 L  cleared by the mixture
-      Kanturk/1: unloaded into silo Spare at 08:10, instead of North
-        (mixture)  7,000 L  has at most 1 µg/kg
-        Healy      7,000 L  cleared by the mixture
-
-    Silos
-      Spare: released at 08:20
-        13,000 L of 20,000 L from Fermoy/1, Kanturk/1
-        Its sample has at most 1 µg/kg
-      North: released at 06:20
-        20,000 L of 50,000 L from Mallow/1
-        Its sample has at most 1 µg/kg
-
-    Totals
-      Released   33,000 L
-      Rejected        0 L
-      Held            0 L
-      Collected  33,000 L
-
-    """
-  expect_result(source, CommandResult { exit_code: 0, stdout })
-}
-
-test "loads with no silo fill the spares in turn" with scenarios {
-  source = `
-    {
-      "opens": "06:00", "closes": "10:00", "limit": 4,
-      "analyzers": [{"name": "Lab-1", "kind": "conclusive", "detects": 1, "minutes": 5}],
-      "silos": [
-        {"name": "West", "capacity": 20000},
-        {"name": "East", "capacity": 20000},
-        {"name": "South", "capacity": 20000}],
-      "tankers": [
-        {"name": "Mallow", "arrives": "06:00", "compartments": [
-          {"farms": {"Byrne": 12000}}]},
-        {"name": "Fermoy", "arrives": "06:30", "compartments": [
-          {"farms": {"Doyle": 9000}}]},
-        {"name": "Kanturk", "arrives": "07:00", "compartments": [
-          {"farms": {"Healy": 8000}}]}]
-    }
-    `
-  stdout = """
-    The morning's milk at 07:20, against a limit of 4 µg/kg
-
-    Released loads
-      Mallow/1: unloaded into silo West at 06:10
-        (mixture)  12,000 L  has at most 1 µg/kg
-        Byrne      12,000 L  cleared by the mixture
-      Fermoy/1: unloaded into silo East at 06:40
-        (mixture)  9,000 L  has at most 1 µg/kg
-        Doyle      9,000 L  cleared by the mixture
-      Kanturk/1: unloaded into silo East at 07:10
-        (mixture)  8,000 L  has at most 1 µg/kg
-        Healy      8,000 L  cleared by the mixture
-
-    Silos
-      West: released at 06:50
-        12,000 L of 20,000 L from Mallow/1
-        Its sample has at most 1 µg/kg
-      East: released at 07:20
-        17,000 L of 20,000 L from Fermoy/1, Kanturk/1
-        Its sample has at most 1 µg/kg
-      South: empty
-
-    Totals
-      Released   29,000 L
-      Rejected        0 L
-      Held            0 L
-      Collected  29,000 L
-
-    """
-  expect_result(source, CommandResult { exit_code: 0, stdout })
-}
-
-test "a dirty spare rejects only the milk that went into it" with scenarios {
-  source = `
-    {
-      "opens": "06:00", "closes": "10:00", "limit": 4,
-      "analyzers": [{"name": "Lab-1", "kind": "conclusive", "detects": 1, "minutes": 5}],
-      "silos": [{"name": "North", "capacity": 10000}, {"name": "Spare", "capacity": 20000}],
-      "tankers": [
-        {"name": "Mallow", "arrives": "06:00", "compartments": [
-          {"silo": "North", "farms": {"Byrne": 9000}}]},
-        {"name": "Fermoy", "arrives": "07:00", "compartments": [
-          {"silo": "North", "farms": {"Doyle": 4000}}]}],
-      "simulation": {"silos": {"Spare": 9}}
-    }
-    `
-  stdout = """
-    The morning's milk at 07:25, against a limit of 4 µg/kg
-
-    Released loads
-      Mallow/1: unloaded into silo North at 06:10
-        (mixture)  9,000 L  has at most 1 µg/kg
-        Byrne      9,000 L  cleared by the mixture
-
-    Rejected loads
-      Fermoy/1: unloaded into silo Spare at 07:10, instead of North
-        (mixture)  4,000 L  has at most 1 µg/kg
-        Doyle      4,000 L  cleared: its own sample has at most 1 µg/kg
-
-    Silos
-      North: released at 06:20
-        9,000 L of 10,000 L from Mallow/1
-        Its sample has at most 1 µg/kg
-      Spare: rejected at 07:25, traced to the silo itself, since every farm is within the limit
-        4,000 L of 20,000 L from Fermoy/1
-        Its sample is OVER THE LIMIT at 9 µg/kg
-
-    Totals
-      Released    9,000 L
-      Rejected    4,000 L
-      Held            0 L
-      Collected  13,000 L
-
-    """
-  expect_result(source, CommandResult { exit_code: 1, stdout })
-}
-
-test "a load that no silo can take is held, though another's silo has room" with scenarios {
-  source = `
-    {
-      "opens": "06:00", "closes": "10:00", "limit": 4,
-      "analyzers": [{"name": "Lab-1", "kind": "conclusive", "detects": 1, "minutes": 5}],
-      "silos": [
-        {"name": "North", "capacity": 10000},
-        {"name": "South", "capacity": 50000},
-        {"name": "Spare", "capacity": 5999}],
-      "tankers": [
-        {"name": "Mallow", "arrives": "06:00", "compartments": [
-          {"silo": "North", "farms": {"Byrne": 9000}}]},
-        {"name": "Fermoy", "arrives": "07:00", "compartments": [
-          {"silo": "North", "farms": {"Doyle": 6000}}]},
-        {"name": "Kanturk", "arrives": "08:00", "compartments": [
-          {"silo": "South", "farms": {"Healy": 3000}}]}]
-    }
-    `
-  stdout = """
-    The morning's milk at 08:20, against a limit of 4 µg/kg
-
-    Released loads
-      Mallow/1: unloaded into silo North at 06:10
-        (mixture)  9,000 L  has at most 1 µg/kg
-        Byrne      9,000 L  cleared by the mixture
-      Kanturk/1: unloaded into silo South at 08:10
-        (mixture)  3,000 L  has at most 1 µg/kg
-        Healy      3,000 L  cleared by the mixture
-
-    Held loads
-      Fermoy/1: on its tanker, having passed when no silo could take it
-        (mixture)  6,000 L  has at most 1 µg/kg
-        Doyle      6,000 L  cleared by the mixture
-
-    Silos
-      North: released at 06:20
-        9,000 L of 10,000 L from Mallow/1
-        Its sample has at most 1 µg/kg
-      South: released at 08:20
-        3,000 L of 50,000 L from Kanturk/1
-        Its sample has at most 1 µg/kg
-      Spare: empty
-
-    Totals
-      Released   12,000 L
-      Rejected        0 L
-      Held        6,000 L
-      Collected  18,000 L
-
-    """
-  expect_result(source, CommandResult { exit_code: 1, stdout })
-}
-
-test "a spare doesn't lose its test by waiting for a late load" with scenarios {
-  source = `
-    {
-      "opens": "06:00", "closes": "09:00", "limit": 4,
-      "analyzers": [{"name": "Lab-1", "kind": "conclusive", "detects": 1, "minutes": 5}],
-      "silos": [{"name": "West", "capacity": 50000}, {"name": "East", "capacity": 50000}],
-      "tankers": [
-        {"name": "Mallow", "arrives": "06:00", "compartments": [
-          {"farms": {"Byrne": 20000}}]},
-        {"name": "Fermoy", "arrives": "08:50", "compartments": [
-          {"farms": {"Doyle": 1000}}]}]
-    }
-    `
-  stdout = """
-    The morning's milk at 09:00, against a limit of 4 µg/kg
-
-    Released loads
-      Mallow/1: unloaded into silo West at 06:10
-        (mixture)  20,000 L  has at most 1 µg/kg
-        Byrne      20,000 L  cleared by the mixture
-
-    Held loads
-      Fermoy/1: unloaded into silo East at 09:00
-        (mixture)  1,000 L  has at most 1 µg/kg
-        Doyle      1,000 L  cleared by the mixture
-
-    Silos
-      West: released at 06:20
-        20,000 L of 50,000 L from Mallow/1
-        Its sample has at most 1 µg/kg
-      East: held
-        1,000 L of 50,000 L from Fermoy/1
-        Its sample has no confirmed result
-
-    Totals
-      Released   20,000 L
-      Rejected        0 L
-      Held        1,000 L
-      Collected  21,000 L
-
-    """
-  expect_result(source, CommandResult { exit_code: 1, stdout })
-}
-
-test "a silo that isn't in the list exits with 2" with scenarios {
-  source = `
-    {
-      "opens": "06:00", "closes": "10:00", "limit": 4,
-      "analyzers": [{"name": "Lab-1", "kind": "conclusive", "detects": 1, "minutes": 5}],
-      "silos": [{"name": "North", "capacity": 20000}, {"name": "Spare", "capacity": 30000}],
-      "tankers": [
-        {"name": "Mallow", "arrives": "06:00", "compartments": [
-          {"silo": "Noth", "farms": {"Byrne": 9000}}]}]
-    }
-    `
-  stderr = "milk: a compartment names silo Noth, which isn't in the list of silos\n"
-  expect_result(source, CommandResult { exit_code: 2, stderr })
-}
-
-test "a load with no silo and no spare exits with 2" with scenarios {
-  source = `
-    {
-      "opens": "06:00", "closes": "10:00", "limit": 4,
-      "analyzers": [{"name": "Lab-1", "kind": "conclusive", "detects": 1, "minutes": 5}],
-      "silos": [{"name": "North", "capacity": 20000}],
-      "tankers": [
-        {"name": "Mallow", "arrives": "06:00", "compartments": [
-          {"silo": "North", "farms": {"Byrne": 9000}}]},
-        {"name": "Fermoy", "arrives": "07:00", "compartments": [
-          {"farms": {"Doyle": 4000}}]}]
-    }
-    `
-  stderr = "milk: Fermoy/1 has no silo, and there's no spare for it\n"
-  expect_result(source, CommandResult { exit_code: 2, stderr })
 }
 
 test "the report says how many kits each analyzer used" with scenarios {

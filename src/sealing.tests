@@ -1,7 +1,9 @@
 // When a silo stops waiting for milk, so that it can still be tested by closing time.
 import random
+import server/scenarios
 import ./checks { expect_no_test_lost, timeline }
-import ./drafts { Draft, Outcome, clean_morning }
+import ./command { expect_output }
+import ./drafts { Draft, Outcome, clean_morning, strip, tanker }
 import ./generators { Crowd, Sketch, Yard, all_day, busy_morning, opens }
 
 test "a load that passes in its silo's last minute still unloads" {
@@ -73,6 +75,43 @@ test "a failed control or a positive screen near closing time can still leave a 
   draft = clean_morning([5], [("06:00", "N"), ("08:40", "N")])
   expect timeline(each(draft.with_fault("A0", "08:51", :low), draft.with_dirty_silo("N", 2)))
     == "loads 06:10 08:50, silos held, ends 09:00"
+}
+
+test "a load that comes too late for its silo's test is held on its tanker" with scenarios {
+  draft = Draft {
+    analyzers: [strip],
+    tankers: [
+      tanker("Mallow", "06:00", "North", [("Byrne", 20_000)]),
+      tanker("Fermoy", "08:50", "North", [("Doyle", 1000)]),
+    ],
+  }
+
+  stdout = """
+    The morning's milk at 09:00, against a limit of 4 µg/kg
+
+    Released loads
+      Mallow/1: unloaded into silo North at 06:10
+        (mixture)  20,000 L  has at most 1 µg/kg
+        Byrne      20,000 L  cleared by the mixture
+
+    Held loads
+      Fermoy/1: on its tanker, having passed after silo North was sealed
+        (mixture)  1,000 L  has at most 1 µg/kg
+        Doyle      1,000 L  cleared by the mixture
+
+    Silos
+      North: released at 06:20
+        20,000 L from Mallow/1
+        Its sample has at most 1 µg/kg
+
+    Totals
+      Released   20,000 L
+      Rejected        0 L
+      Held        1,000 L
+      Collected  21,000 L
+
+    """
+  expect_output(draft, exit_code: 1, stdout: stdout)
 }
 
 type Slack = Int where 0 <= it <= 30
