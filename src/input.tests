@@ -1,3 +1,5 @@
+import server/scenarios { run_command }
+import ./command { with_tool }
 import ./refusal { Invalid }
 
 const valid = `
@@ -190,6 +192,13 @@ test "kits are a whole number, 0 or more, and without them there's no limit" {
 test "any other number of kits is refused" {
   kits = each("-1", "1.5", `"40"`, "true", "[]", "9223372036854775808")
   expect refusal("0.5", "0.5, \"kits\": {kits}").contains("analyzers[0].kits")
+}
+
+test "a negative number of kits exits with 2" with scenarios {
+  with_tool(() => {
+    result = run_command("-q", input: changed(valid, "0.5", `0.5, "kits": -1`))
+    expect result.exit_code == 2 and result.stdout == "" and result.stderr.contains("kits")
+  })
 }
 
 // The message for the valid file with a list of these silos.

@@ -1,11 +1,15 @@
 // What the lab does as its analyzers run out of kits.
 import random
+import server/scenarios
 import ./checks { expect_failures_traced, expect_no_harm, expect_no_test_lost, timeline }
-import ./drafts { Draft, Outcome, clean_morning }
+import ./command { expect_output }
+import ./drafts { Draft, Outcome, TankerDraft, clean_morning, lc_ms, strip, tanker }
 import ./evidence
 import ./generators { Crowd, Machine, Sketch, Yard, all_day, busy_morning, dirty_mornings }
 import ./hindsight { History, flat_out, used_kit }
-import ./morning { AnalyzerId, LoadId, Minute, Sample, SiloId, clock_time, minutes_in_day }
+import ./morning {
+  Analyzer, AnalyzerId, LoadId, Minute, Sample, SiloId, clock_time, minutes_in_day,
+}
 import ./report
 
 test "no sample takes the last kit, since nothing could confirm it" {
@@ -141,6 +145,314 @@ test "two batches of loads don't each count on the other's last kits for their s
 
   draft = clean_morning([5, 5], two_loads + [("07:00", "N")])
   expect timeline(draft.with_kits([5, 3])) == "loads 06:10 07:15 07:15, silos 07:25, ends 07:25"
+}
+
+// The whole command is run on these. Strip has so many kits, and one load comes at opening.
+fn one_load(kits: Int) -> Draft {
+  Draft {
+    closes: "12:00",
+    analyzers: [Analyzer { ..strip, kits }],
+    tankers: [tanker("Mallow", "06:00", "North", [("Byrne", 4000), ("Walsh", 3000)])],
+  }
+}
+
+fn Draft.with_lc_ms(take self, kits: Int? = none) -> Draft {
+  @analyzers.push(Analyzer { ..lc_ms, kits })
+  self
+}
+
+test "the report says how many kits each analyzer used" with scenarios {
+  var draft = one_load(kits: 1000).with_lc_ms(kits: 6)
+  draft.tankers[0] = tanker("Mallow", "06:00", "North", [("Byrne", 6500), ("Walsh", 500)])
+  stdout = """
+    The morning's milk at 06:25, against a limit of 4 µg/kg
+
+    Released loads
+      Mallow/1: unloaded into silo North at 06:15
+        (mixture)  7,000 L  has at most 1 µg/kg
+        Byrne      6,500 L  cleared by the mixture
+        Walsh        500 L  cleared: its own sample has at most 1 µg/kg
+
+    Silos
+      North: released at 06:25
+        7,000 L from Mallow/1
+        Its sample has at most 1 µg/kg
+
+    Kits
+      Strip: 5 of 1,000 used
+      LC-MS: 0 of 6 used
+
+    Totals
+      Released   7,000 L
+      Rejected       0 L
+      Held           0 L
+      Collected  7,000 L
+
+    """
+  expect_output(draft, exit_code: 0, stdout: stdout)
+}
+
+test "a failed control and a voided sample use kits, and a repair uses none" with scenarios {
+  var draft = one_load(kits: 10).with_fault("Strip", "06:00", :low)
+  draft.analyzers[0].repair_minutes = 10
+  stdout = """
+    The morning's milk at 06:40, against a limit of 4 µg/kg
+
+    Released loads
+      Mallow/1: unloaded into silo North at 06:30
+        (mixture)  7,000 L  has at most 1 µg/kg
+        Byrne      4,000 L  cleared by the mixture
+        Walsh      3,000 L  cleared by the mixture
+
+    Silos
+      North: released at 06:40
+        7,000 L from Mallow/1
+        Its sample has at most 1 µg/kg
+
+    Kits
+      Strip: 6 of 10 used
+
+    Totals
+      Released   7,000 L
+      Rejected       0 L
+      Held           0 L
+      Collected  7,000 L
+
+    """
+  expect_output(draft, exit_code: 0, stdout: stdout)
+}
+
+test "four kits are just enough for a load and its silo" with scenarios {
+  draft = one_load(kits: 4)
+  stdout = """
+    The morning's milk at 06:20, against a limit of 4 µg/kg
+
+    Released loads
+      Mallow/1: unloaded into silo North at 06:10
+        (mixture)  7,000 L  has at most 1 µg/kg
+        Byrne      4,000 L  cleared by the mixture
+        Walsh      3,000 L  cleared by the mixture
+
+    Silos
+      North: released at 06:20
+        7,000 L from Mallow/1
+        Its sample has at most 1 µg/kg
+
+    Kits
+      Strip: 4 of 4 used
+
+    Totals
+      Released   7,000 L
+      Rejected       0 L
+      Held           0 L
+      Collected  7,000 L
+
+    """
+  expect_output(draft, exit_code: 0, stdout: stdout)
+}
+
+test "a load that comes after the last kit is held" with scenarios {
+  var draft = one_load(kits: 4)
+  draft.tankers.push(tanker("Fermoy", "07:00", "South", [("Kelly", 5000)]))
+  stdout = """
+    The morning's milk at 07:00, against a limit of 4 µg/kg
+
+    Released loads
+      Mallow/1: unloaded into silo North at 06:10
+        (mixture)  7,000 L  has at most 1 µg/kg
+        Byrne      4,000 L  cleared by the mixture
+        Walsh      3,000 L  cleared by the mixture
+
+    Held loads
+      Fermoy/1: on its tanker since 07:00
+        (mixture)  5,000 L  has no confirmed result
+        Kelly      5,000 L  not cleared: its own sample has no confirmed result
+
+    Silos
+      North: released at 06:20
+        7,000 L from Mallow/1
+        Its sample has at most 1 µg/kg
+      South: empty
+
+    Kits
+      Strip: 4 of 4 used
+
+    Totals
+      Released    7,000 L
+      Rejected        0 L
+      Held        5,000 L
+      Collected  12,000 L
+
+    """
+  expect_output(draft, exit_code: 1, stdout: stdout)
+}
+
+test "another analyzer takes over from one that runs out" with scenarios {
+  draft = one_load(kits: 2).with_lc_ms()
+  stdout = """
+    The morning's milk at 06:50, against a limit of 4 µg/kg
+
+    Released loads
+      Mallow/1: unloaded into silo North at 06:10
+        (mixture)  7,000 L  has at most 1 µg/kg
+        Byrne      4,000 L  cleared by the mixture
+        Walsh      3,000 L  cleared by the mixture
+
+    Silos
+      North: released at 06:50
+        7,000 L from Mallow/1
+        Its sample has at most 0.1 µg/kg
+
+    Kits
+      Strip: 2 of 2 used
+
+    Totals
+      Released   7,000 L
+      Rejected       0 L
+      Held           0 L
+      Collected  7,000 L
+
+    """
+  expect_output(draft, exit_code: 0, stdout: stdout)
+}
+
+test "an analyzer that starts with no kits is passed over" with scenarios {
+  draft = one_load(kits: 0).with_lc_ms()
+  stdout = """
+    The morning's milk at 07:20, against a limit of 4 µg/kg
+
+    Released loads
+      Mallow/1: unloaded into silo North at 06:40
+        (mixture)  7,000 L  has at most 0.1 µg/kg
+        Byrne      4,000 L  cleared by the mixture
+        Walsh      3,000 L  cleared by the mixture
+
+    Silos
+      North: released at 07:20
+        7,000 L from Mallow/1
+        Its sample has at most 0.1 µg/kg
+
+    Kits
+      Strip: 0 of 0 used
+
+    Totals
+      Released   7,000 L
+      Rejected       0 L
+      Held           0 L
+      Collected  7,000 L
+
+    """
+  expect_output(draft, exit_code: 0, stdout: stdout)
+}
+
+test "a positive screen is held if the conclusive analyzer has no kits" with scenarios {
+  draft = one_load(kits: 20).with_lc_ms(kits: 0).with_residue("Walsh", 30)
+  stdout = """
+    The morning's milk at 06:20, against a limit of 4 µg/kg
+
+    Held loads
+      Mallow/1: on its tanker since 06:00
+        (mixture)  7,000 L  screened positive, and needs a conclusive test
+        Byrne      4,000 L  cleared: its own sample has at most 1 µg/kg
+        Walsh      3,000 L  screened positive, and needs a conclusive test
+
+    Silos
+      North: empty
+
+    Kits
+      Strip: 4 of 20 used
+      LC-MS: 0 of 0 used
+
+    Totals
+      Released       0 L
+      Rejected       0 L
+      Held       7,000 L
+      Collected  7,000 L
+
+    """
+  expect_output(draft, exit_code: 1, stdout: stdout)
+}
+
+// North is open from 06:10, and only LC-MS has a limit.
+fn north_and_then(later: [TankerDraft], kits: Int) -> Draft {
+  tankers = [tanker("Mallow", "06:00", "North", [("Byrne", 5000)])] + later
+  Draft { analyzers: [strip], tankers }.with_lc_ms(kits)
+}
+
+test "an analyzer's last kits settle a positive silo, if another can test the open one"
+    with scenarios {
+  later = [
+    tanker("Fermoy", "08:00", "South", [("Kelly", 20_000)]),
+    tanker("Kanturk", "08:30", "North", [("Ryan", 5000)]),
+  ]
+  draft = north_and_then(later, kits: 3).with_dirty_silo("South", 2)
+  stdout = """
+    The morning's milk at 08:55, against a limit of 4 µg/kg
+
+    Released loads
+      Mallow/1: unloaded into silo North at 06:10
+        (mixture)  5,000 L  has at most 1 µg/kg
+        Byrne      5,000 L  cleared by the mixture
+      Fermoy/1: unloaded into silo South at 08:10
+        (mixture)  20,000 L  has at most 1 µg/kg
+        Kelly      20,000 L  cleared: its own sample has at most 1 µg/kg
+      Kanturk/1: unloaded into silo North at 08:40
+        (mixture)  5,000 L  has at most 1 µg/kg
+        Ryan       5,000 L  cleared by the mixture
+
+    Silos
+      North: released at 08:50
+        10,000 L from Mallow/1, Kanturk/1
+        Its sample has at most 1 µg/kg
+      South: released at 08:55
+        20,000 L from Fermoy/1
+        Its sample has at most 2 µg/kg
+
+    Kits
+      LC-MS: 2 of 3 used
+
+    Totals
+      Released   30,000 L
+      Rejected        0 L
+      Held            0 L
+      Collected  30,000 L
+
+    """
+  expect_output(draft, exit_code: 0, stdout: stdout)
+}
+
+test "an analyzer's last kits reject a bad load, if another can test the open silo" with scenarios {
+  later = [tanker("Fermoy", "08:10", "North", [("Kelly", 20_000)])]
+  draft = north_and_then(later, kits: 2).with_residue("Kelly", 30)
+  stdout = """
+    The morning's milk at 08:55, against a limit of 4 µg/kg
+
+    Released loads
+      Mallow/1: unloaded into silo North at 06:10
+        (mixture)  5,000 L  has at most 1 µg/kg
+        Byrne      5,000 L  cleared by the mixture
+
+    Rejected loads
+      Fermoy/1: rejected at 08:55, not yet traced, pending Kelly
+        (mixture)  20,000 L  is OVER THE LIMIT at 30 µg/kg
+        Kelly      20,000 L  screened positive, and needs a conclusive test
+
+    Silos
+      North: released at 08:35
+        5,000 L from Mallow/1
+        Its sample has at most 1 µg/kg
+
+    Kits
+      LC-MS: 2 of 2 used
+
+    Totals
+      Released    5,000 L
+      Rejected   20,000 L
+      Held            0 L
+      Collected  25,000 L
+
+    """
+  expect_output(draft, exit_code: 1, stdout: stdout)
 }
 
 // The rest tries generated mornings. Three analyzers in four have a limit, of at most 24 kits.

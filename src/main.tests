@@ -198,304 +198,6 @@ fn expect_result(source: Str, expected: CommandResult) {
   with_tool(() => { expect run_command("-q", input: source) == expected })
 }
 
-test "the report says how many kits each analyzer used" with scenarios {
-  source = `
-    {
-      "opens": "06:00", "closes": "12:00", "limit": 4,
-      "analyzers": [
-        {"name": "Strip", "kind": "quick", "detects": 1, "minutes": 5, "kits": 1000},
-        {"name": "LC-MS", "kind": "conclusive", "detects": 0.1, "minutes": 20, "kits": 6}],
-      "tankers": [
-        {"name": "Mallow", "arrives": "06:00", "compartments": [
-          {"silo": "North", "farms": {"Byrne": 6500, "Walsh": 500}}]}]
-    }
-    `
-  stdout = """
-    The morning's milk at 06:25, against a limit of 4 µg/kg
-
-    Released loads
-      Mallow/1: unloaded into silo North at 06:15
-        (mixture)  7,000 L  has at most 1 µg/kg
-        Byrne      6,500 L  cleared by the mixture
-        Walsh        500 L  cleared: its own sample has at most 1 µg/kg
-
-    Silos
-      North: released at 06:25
-        7,000 L from Mallow/1
-        Its sample has at most 1 µg/kg
-
-    Kits
-      Strip: 5 of 1,000 used
-      LC-MS: 0 of 6 used
-
-    Totals
-      Released   7,000 L
-      Rejected       0 L
-      Held           0 L
-      Collected  7,000 L
-
-    """
-  expect_result(source, CommandResult { exit_code: 0, stdout })
-}
-
-test "a failed control and a voided sample use kits, and a repair uses none" with scenarios {
-  source = `
-    {
-      "opens": "06:00", "closes": "12:00", "limit": 4,
-      "analyzers": [
-        {"name": "Strip", "kind": "quick", "detects": 1, "minutes": 5,
-          "repair_minutes": 10, "kits": 10}],
-      "tankers": [
-        {"name": "Mallow", "arrives": "06:00", "compartments": [
-          {"silo": "North", "farms": {"Byrne": 4000, "Walsh": 3000}}]}],
-      "simulation": {"faults": [{"analyzer": "Strip", "reads": "low", "from": "06:00"}]}
-    }
-    `
-  stdout = """
-    The morning's milk at 06:40, against a limit of 4 µg/kg
-
-    Released loads
-      Mallow/1: unloaded into silo North at 06:30
-        (mixture)  7,000 L  has at most 1 µg/kg
-        Byrne      4,000 L  cleared by the mixture
-        Walsh      3,000 L  cleared by the mixture
-
-    Silos
-      North: released at 06:40
-        7,000 L from Mallow/1
-        Its sample has at most 1 µg/kg
-
-    Kits
-      Strip: 6 of 10 used
-
-    Totals
-      Released   7,000 L
-      Rejected       0 L
-      Held           0 L
-      Collected  7,000 L
-
-    """
-  expect_result(source, CommandResult { exit_code: 0, stdout })
-}
-
-test "a negative number of kits exits with 2" with scenarios {
-  source = `
-    {
-      "opens": "06:00", "closes": "12:00", "limit": 4,
-      "analyzers": [
-        {"name": "Strip", "kind": "quick", "detects": 1, "minutes": 5, "kits": -1}],
-      "tankers": [
-        {"name": "Mallow", "arrives": "06:00", "compartments": [
-          {"silo": "North", "farms": {"Byrne": 4000, "Walsh": 3000}}]}]
-    }
-    `
-  with_tool(() => {
-    result = run_command("-q", input: source)
-    expect result.exit_code == 2 and result.stdout == "" and result.stderr.contains("kits")
-  })
-}
-
-test "four kits are just enough for a load and its silo" with scenarios {
-  source = `
-    {
-      "opens": "06:00", "closes": "12:00", "limit": 4,
-      "analyzers": [
-        {"name": "Strip", "kind": "quick", "detects": 1, "minutes": 5, "kits": 4}],
-      "tankers": [
-        {"name": "Mallow", "arrives": "06:00", "compartments": [
-          {"silo": "North", "farms": {"Byrne": 4000, "Walsh": 3000}}]}]
-    }
-    `
-  stdout = """
-    The morning's milk at 06:20, against a limit of 4 µg/kg
-
-    Released loads
-      Mallow/1: unloaded into silo North at 06:10
-        (mixture)  7,000 L  has at most 1 µg/kg
-        Byrne      4,000 L  cleared by the mixture
-        Walsh      3,000 L  cleared by the mixture
-
-    Silos
-      North: released at 06:20
-        7,000 L from Mallow/1
-        Its sample has at most 1 µg/kg
-
-    Kits
-      Strip: 4 of 4 used
-
-    Totals
-      Released   7,000 L
-      Rejected       0 L
-      Held           0 L
-      Collected  7,000 L
-
-    """
-  expect_result(source, CommandResult { exit_code: 0, stdout })
-}
-
-test "another analyzer takes over from one that runs out" with scenarios {
-  source = `
-    {
-      "opens": "06:00", "closes": "12:00", "limit": 4,
-      "analyzers": [
-        {"name": "Strip", "kind": "quick", "detects": 1, "minutes": 5, "kits": 2},
-        {"name": "LC-MS", "kind": "conclusive", "detects": 0.1, "minutes": 20}],
-      "tankers": [
-        {"name": "Mallow", "arrives": "06:00", "compartments": [
-          {"silo": "North", "farms": {"Byrne": 4000, "Walsh": 3000}}]}]
-    }
-    `
-  stdout = """
-    The morning's milk at 06:50, against a limit of 4 µg/kg
-
-    Released loads
-      Mallow/1: unloaded into silo North at 06:10
-        (mixture)  7,000 L  has at most 1 µg/kg
-        Byrne      4,000 L  cleared by the mixture
-        Walsh      3,000 L  cleared by the mixture
-
-    Silos
-      North: released at 06:50
-        7,000 L from Mallow/1
-        Its sample has at most 0.1 µg/kg
-
-    Kits
-      Strip: 2 of 2 used
-
-    Totals
-      Released   7,000 L
-      Rejected       0 L
-      Held           0 L
-      Collected  7,000 L
-
-    """
-  expect_result(source, CommandResult { exit_code: 0, stdout })
-}
-
-test "a load that comes after the last kit is held" with scenarios {
-  source = `
-    {
-      "opens": "06:00", "closes": "12:00", "limit": 4,
-      "analyzers": [
-        {"name": "Strip", "kind": "quick", "detects": 1, "minutes": 5, "kits": 4}],
-      "tankers": [
-        {"name": "Mallow", "arrives": "06:00", "compartments": [
-          {"silo": "North", "farms": {"Byrne": 4000, "Walsh": 3000}}]},
-        {"name": "Fermoy", "arrives": "07:00", "compartments": [
-          {"silo": "South", "farms": {"Kelly": 5000}}]}]
-    }
-    `
-  stdout = """
-    The morning's milk at 07:00, against a limit of 4 µg/kg
-
-    Released loads
-      Mallow/1: unloaded into silo North at 06:10
-        (mixture)  7,000 L  has at most 1 µg/kg
-        Byrne      4,000 L  cleared by the mixture
-        Walsh      3,000 L  cleared by the mixture
-
-    Held loads
-      Fermoy/1: on its tanker since 07:00
-        (mixture)  5,000 L  has no confirmed result
-        Kelly      5,000 L  not cleared: its own sample has no confirmed result
-
-    Silos
-      North: released at 06:20
-        7,000 L from Mallow/1
-        Its sample has at most 1 µg/kg
-      South: empty
-
-    Kits
-      Strip: 4 of 4 used
-
-    Totals
-      Released    7,000 L
-      Rejected        0 L
-      Held        5,000 L
-      Collected  12,000 L
-
-    """
-  expect_result(source, CommandResult { exit_code: 1, stdout })
-}
-
-test "a positive screen is held if the conclusive analyzer has no kits" with scenarios {
-  source = `
-    {
-      "opens": "06:00", "closes": "12:00", "limit": 4,
-      "analyzers": [
-        {"name": "Strip", "kind": "quick", "detects": 1, "minutes": 5, "kits": 20},
-        {"name": "LC-MS", "kind": "conclusive", "detects": 0.1, "minutes": 20, "kits": 0}],
-      "tankers": [
-        {"name": "Mallow", "arrives": "06:00", "compartments": [
-          {"silo": "North", "farms": {"Byrne": 4000, "Walsh": 3000}}]}],
-      "simulation": {"farms": {"Walsh": 30}}
-    }
-    `
-  stdout = """
-    The morning's milk at 06:20, against a limit of 4 µg/kg
-
-    Held loads
-      Mallow/1: on its tanker since 06:00
-        (mixture)  7,000 L  screened positive, and needs a conclusive test
-        Byrne      4,000 L  cleared: its own sample has at most 1 µg/kg
-        Walsh      3,000 L  screened positive, and needs a conclusive test
-
-    Silos
-      North: empty
-
-    Kits
-      Strip: 4 of 20 used
-      LC-MS: 0 of 0 used
-
-    Totals
-      Released       0 L
-      Rejected       0 L
-      Held       7,000 L
-      Collected  7,000 L
-
-    """
-  expect_result(source, CommandResult { exit_code: 1, stdout })
-}
-
-test "an analyzer that starts with no kits is passed over" with scenarios {
-  source = `
-    {
-      "opens": "06:00", "closes": "12:00", "limit": 4,
-      "analyzers": [
-        {"name": "Strip", "kind": "quick", "detects": 1, "minutes": 5, "kits": 0},
-        {"name": "LC-MS", "kind": "conclusive", "detects": 0.1, "minutes": 20}],
-      "tankers": [
-        {"name": "Mallow", "arrives": "06:00", "compartments": [
-          {"silo": "North", "farms": {"Byrne": 4000, "Walsh": 3000}}]}]
-    }
-    `
-  stdout = """
-    The morning's milk at 07:20, against a limit of 4 µg/kg
-
-    Released loads
-      Mallow/1: unloaded into silo North at 06:40
-        (mixture)  7,000 L  has at most 0.1 µg/kg
-        Byrne      4,000 L  cleared by the mixture
-        Walsh      3,000 L  cleared by the mixture
-
-    Silos
-      North: released at 07:20
-        7,000 L from Mallow/1
-        Its sample has at most 0.1 µg/kg
-
-    Kits
-      Strip: 0 of 0 used
-
-    Totals
-      Released   7,000 L
-      Rejected       0 L
-      Held           0 L
-      Collected  7,000 L
-
-    """
-  expect_result(source, CommandResult { exit_code: 0, stdout })
-}
-
 test "the last kits go to a waiting tanker, and not to tracing a silo" with scenarios {
   source = `
     {
@@ -690,105 +392,6 @@ test "a clean load's control is run before more farms are traced" with scenarios
       Rejected    8,000 L
       Held            0 L
       Collected  28,000 L
-
-    """
-  expect_result(source, CommandResult { exit_code: 1, stdout })
-}
-
-test "an analyzer's last kits settle a positive silo, if another can test the open one"
-    with scenarios {
-  source = `
-    {
-      "opens": "06:00", "closes": "09:00", "limit": 4,
-      "analyzers": [
-        {"name": "Strip", "kind": "quick", "detects": 1, "minutes": 5},
-        {"name": "LC-MS", "kind": "conclusive", "detects": 0.1, "minutes": 20, "kits": 3}],
-      "tankers": [
-        {"name": "Mallow", "arrives": "06:00", "compartments": [
-          {"silo": "North", "farms": {"Byrne": 5000}}]},
-        {"name": "Fermoy", "arrives": "08:00", "compartments": [
-          {"silo": "South", "farms": {"Kelly": 20000}}]},
-        {"name": "Kanturk", "arrives": "08:30", "compartments": [
-          {"silo": "North", "farms": {"Ryan": 5000}}]}],
-      "simulation": {"silos": {"South": 2}}
-    }
-    `
-  stdout = """
-    The morning's milk at 08:55, against a limit of 4 µg/kg
-
-    Released loads
-      Mallow/1: unloaded into silo North at 06:10
-        (mixture)  5,000 L  has at most 1 µg/kg
-        Byrne      5,000 L  cleared by the mixture
-      Fermoy/1: unloaded into silo South at 08:10
-        (mixture)  20,000 L  has at most 1 µg/kg
-        Kelly      20,000 L  cleared: its own sample has at most 1 µg/kg
-      Kanturk/1: unloaded into silo North at 08:40
-        (mixture)  5,000 L  has at most 1 µg/kg
-        Ryan       5,000 L  cleared by the mixture
-
-    Silos
-      North: released at 08:50
-        10,000 L from Mallow/1, Kanturk/1
-        Its sample has at most 1 µg/kg
-      South: released at 08:55
-        20,000 L from Fermoy/1
-        Its sample has at most 2 µg/kg
-
-    Kits
-      LC-MS: 2 of 3 used
-
-    Totals
-      Released   30,000 L
-      Rejected        0 L
-      Held            0 L
-      Collected  30,000 L
-
-    """
-  expect_result(source, CommandResult { exit_code: 0, stdout })
-}
-
-test "an analyzer's last kits reject a bad load, if another can test the open silo" with scenarios {
-  source = `
-    {
-      "opens": "06:00", "closes": "09:00", "limit": 4,
-      "analyzers": [
-        {"name": "Strip", "kind": "quick", "detects": 1, "minutes": 5},
-        {"name": "LC-MS", "kind": "conclusive", "detects": 0.1, "minutes": 20, "kits": 2}],
-      "tankers": [
-        {"name": "Mallow", "arrives": "06:00", "compartments": [
-          {"silo": "North", "farms": {"Byrne": 5000}}]},
-        {"name": "Fermoy", "arrives": "08:10", "compartments": [
-          {"silo": "North", "farms": {"Kelly": 20000}}]}],
-      "simulation": {"farms": {"Kelly": 30}}
-    }
-    `
-  stdout = """
-    The morning's milk at 08:55, against a limit of 4 µg/kg
-
-    Released loads
-      Mallow/1: unloaded into silo North at 06:10
-        (mixture)  5,000 L  has at most 1 µg/kg
-        Byrne      5,000 L  cleared by the mixture
-
-    Rejected loads
-      Fermoy/1: rejected at 08:55, not yet traced, pending Kelly
-        (mixture)  20,000 L  is OVER THE LIMIT at 30 µg/kg
-        Kelly      20,000 L  screened positive, and needs a conclusive test
-
-    Silos
-      North: released at 08:35
-        5,000 L from Mallow/1
-        Its sample has at most 1 µg/kg
-
-    Kits
-      LC-MS: 2 of 2 used
-
-    Totals
-      Released    5,000 L
-      Rejected   20,000 L
-      Held            0 L
-      Collected  25,000 L
 
     """
   expect_result(source, CommandResult { exit_code: 1, stdout })
