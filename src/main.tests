@@ -198,205 +198,6 @@ fn expect_result(source: Str, expected: CommandResult) {
   with_tool(() => { expect run_command("-q", input: source) == expected })
 }
 
-test "the last kits go to a waiting tanker, and not to tracing a silo" with scenarios {
-  source = `
-    {
-      "opens": "06:00", "closes": "12:00", "limit": 4,
-      "analyzers": [
-        {"name": "Strip", "kind": "quick", "detects": 1, "minutes": 5, "kits": 16},
-        {"name": "LC-MS", "kind": "conclusive", "detects": 0.1, "minutes": 20, "kits": 2}],
-      "tankers": [
-        {"name": "Mallow", "arrives": "06:00", "compartments": [
-          {"silo": "North", "farms": {"A": 2000, "B": 2000, "C": 2000, "D": 2000}},
-          {"silo": "North", "farms": {"E": 2000, "F": 2000, "G": 2000, "H": 2000}},
-          {"silo": "North", "farms": {"I": 2000, "J": 2000, "K": 2000, "L": 2000}},
-          {"silo": "North", "farms": {"M": 2000, "N": 2000, "O": 2000, "P": 2000}}]},
-        {"name": "Fermoy", "arrives": "06:40", "compartments": [
-          {"silo": "South", "farms": {"Kelly": 20000}}]}],
-      "simulation": {"silos": {"North": 2}}
-    }
-    `
-  stdout = """
-    The morning's milk at 07:20, against a limit of 4 µg/kg
-
-    Released loads
-      Mallow/1: unloaded into silo North at 06:25
-        (mixture)  8,000 L  has at most 1 µg/kg
-        A          2,000 L  cleared: its own sample has at most 1 µg/kg
-        B          2,000 L  cleared: its own sample has at most 1 µg/kg
-        C          2,000 L  cleared: its own sample has at most 1 µg/kg
-        D          2,000 L  cleared: its own sample has at most 1 µg/kg
-      Mallow/2: unloaded into silo North at 06:25
-        (mixture)  8,000 L  has at most 1 µg/kg
-        E          2,000 L  cleared: its own sample has at most 1 µg/kg
-        F          2,000 L  cleared by the mixture
-        G          2,000 L  cleared by the mixture
-        H          2,000 L  cleared by the mixture
-      Mallow/3: unloaded into silo North at 06:25
-        (mixture)  8,000 L  has at most 1 µg/kg
-        I          2,000 L  cleared by the mixture
-        J          2,000 L  cleared by the mixture
-        K          2,000 L  cleared by the mixture
-        L          2,000 L  cleared by the mixture
-      Mallow/4: unloaded into silo North at 06:25
-        (mixture)  8,000 L  has at most 1 µg/kg
-        M          2,000 L  cleared by the mixture
-        N          2,000 L  cleared by the mixture
-        O          2,000 L  cleared by the mixture
-        P          2,000 L  cleared by the mixture
-      Fermoy/1: unloaded into silo South at 06:50
-        (mixture)  20,000 L  has at most 1 µg/kg
-        Kelly      20,000 L  cleared by the mixture
-
-    Silos
-      North: released at 07:10
-        32,000 L from Mallow/1, Mallow/2, Mallow/3, Mallow/4
-        Its sample has at most 2 µg/kg
-      South: released at 07:00
-        20,000 L from Fermoy/1
-        Its sample has at most 1 µg/kg
-
-    Kits
-      Strip: 16 of 16 used
-      LC-MS: 2 of 2 used
-
-    Totals
-      Released   52,000 L
-      Rejected        0 L
-      Held            0 L
-      Collected  52,000 L
-
-    """
-  expect_result(source, CommandResult { exit_code: 0, stdout })
-}
-
-test "a waiting tanker is tested before a failed silo is traced" with scenarios {
-  source = `
-    {
-      "opens": "06:00", "closes": "12:00", "limit": 4,
-      "analyzers": [
-        {"name": "Strip", "kind": "quick", "detects": 1, "minutes": 5},
-        {"name": "LC-MS", "kind": "conclusive", "detects": 1, "minutes": 20}],
-      "tankers": [
-        {"name": "Mallow", "arrives": "06:00", "compartments": [
-          {"silo": "North", "farms": {"A": 2000, "B": 2000, "C": 2000, "D": 2000}},
-          {"silo": "North", "farms": {"E": 2000, "F": 2000, "G": 2000, "H": 2000}},
-          {"silo": "North", "farms": {"I": 2000, "J": 2000, "K": 2000, "L": 2000}},
-          {"silo": "North", "farms": {"M": 2000, "N": 2000, "O": 2000, "P": 2000}}]},
-        {"name": "Fermoy", "arrives": "06:40", "compartments": [
-          {"silo": "South", "farms": {"Kelly": 20000}}]},
-        {"name": "Kanturk", "arrives": "10:00", "compartments": [
-          {"silo": "East", "farms": {"Ryan": 5000}}]}],
-      "simulation": {"silos": {"North": 2}}
-    }
-    `
-  stdout = """
-    The morning's milk at 10:20, against a limit of 4 µg/kg
-
-    Released loads
-      Mallow/1: unloaded into silo North at 06:25
-        (mixture)  8,000 L  has at most 1 µg/kg
-        A          2,000 L  cleared: its own sample has at most 1 µg/kg
-        B          2,000 L  cleared: its own sample has at most 1 µg/kg
-        C          2,000 L  cleared: its own sample has at most 1 µg/kg
-        D          2,000 L  cleared: its own sample has at most 1 µg/kg
-      Mallow/2: unloaded into silo North at 06:25
-        (mixture)  8,000 L  has at most 1 µg/kg
-        E          2,000 L  cleared: its own sample has at most 1 µg/kg
-        F          2,000 L  cleared: its own sample has at most 1 µg/kg
-        G          2,000 L  cleared: its own sample has at most 1 µg/kg
-        H          2,000 L  cleared: its own sample has at most 1 µg/kg
-      Mallow/3: unloaded into silo North at 06:25
-        (mixture)  8,000 L  has at most 1 µg/kg
-        I          2,000 L  cleared: its own sample has at most 1 µg/kg
-        J          2,000 L  cleared: its own sample has at most 1 µg/kg
-        K          2,000 L  cleared: its own sample has at most 1 µg/kg
-        L          2,000 L  cleared: its own sample has at most 1 µg/kg
-      Mallow/4: unloaded into silo North at 06:25
-        (mixture)  8,000 L  has at most 1 µg/kg
-        M          2,000 L  cleared: its own sample has at most 1 µg/kg
-        N          2,000 L  cleared: its own sample has at most 1 µg/kg
-        O          2,000 L  cleared: its own sample has at most 1 µg/kg
-        P          2,000 L  cleared: its own sample has at most 1 µg/kg
-      Fermoy/1: unloaded into silo South at 06:50
-        (mixture)  20,000 L  has at most 1 µg/kg
-        Kelly      20,000 L  cleared by the mixture
-      Kanturk/1: unloaded into silo East at 10:10
-        (mixture)  5,000 L  has at most 1 µg/kg
-        Ryan       5,000 L  cleared by the mixture
-
-    Silos
-      North: released at 07:10
-        32,000 L from Mallow/1, Mallow/2, Mallow/3, Mallow/4
-        Its sample has at most 2 µg/kg
-      South: released at 07:00
-        20,000 L from Fermoy/1
-        Its sample has at most 1 µg/kg
-      East: released at 10:20
-        5,000 L from Kanturk/1
-        Its sample has at most 1 µg/kg
-
-    Totals
-      Released   57,000 L
-      Rejected        0 L
-      Held            0 L
-      Collected  57,000 L
-
-    """
-  expect_result(source, CommandResult { exit_code: 0, stdout })
-}
-
-test "a clean load's control is run before more farms are traced" with scenarios {
-  source = `
-    {
-      "opens": "06:00", "closes": "07:30", "limit": 4,
-      "analyzers": [
-        {"name": "LC-MS", "kind": "conclusive", "detects": 0.1, "minutes": 10}],
-      "tankers": [
-        {"name": "Mallow", "arrives": "06:00", "compartments": [
-          {"silo": "North", "farms": {"A": 1000, "B": 1000, "C": 1000, "D": 1000,
-            "E": 1000, "F": 1000, "G": 1000, "H": 1000}}]},
-        {"name": "Fermoy", "arrives": "06:50", "compartments": [
-          {"silo": "South", "farms": {"Kelly": 20000}}]}],
-      "simulation": {"loads": {"Mallow/1": 9}}
-    }
-    `
-  stdout = """
-    The morning's milk at 07:30, against a limit of 4 µg/kg
-
-    Released loads
-      Fermoy/1: unloaded into silo South at 07:10
-        (mixture)  20,000 L  has at most 0.1 µg/kg
-        Kelly      20,000 L  cleared by the mixture
-
-    Rejected loads
-      Mallow/1: rejected at 06:50, not yet traced, pending D, E, F, G, H
-        (mixture)  8,000 L  is OVER THE LIMIT at 9 µg/kg
-        A          1,000 L  cleared: its own sample has at most 0.1 µg/kg
-        B          1,000 L  cleared: its own sample has at most 0.1 µg/kg
-        C          1,000 L  cleared: its own sample has at most 0.1 µg/kg
-        D          1,000 L  not cleared: its own sample has no confirmed result
-        E          1,000 L  not cleared: its own sample has no confirmed result
-        F          1,000 L  not cleared: its own sample has no confirmed result
-        G          1,000 L  not cleared: its own sample has no confirmed result
-        H          1,000 L  not cleared: its own sample has no confirmed result
-
-    Silos
-      North: empty
-      South: released at 07:30
-        20,000 L from Fermoy/1
-        Its sample has at most 0.1 µg/kg
-
-    Totals
-      Released   20,000 L
-      Rejected    8,000 L
-      Held            0 L
-      Collected  28,000 L
-
-    """
-  expect_result(source, CommandResult { exit_code: 1, stdout })
-}
-
 test "a name with a zero-width space exits with 2, and its code is given" with scenarios {
   source = `
     {
@@ -434,59 +235,4 @@ test "names that differ only in their apostrophe exit with 2" with scenarios {
   stderr = "milk: two farms have names that differ only in spaces, apostrophes, case or how an "
     + "accent is encoded: \"O'Brien\" and \"O’Brien\"\n"
   expect_result(source, CommandResult { exit_code: 2, stderr })
-}
-
-test "a compartment is blamed beside its farms only if they can't explain the mixture"
-    with scenarios {
-  source = `
-    {
-      "opens": "06:00", "closes": "12:00", "limit": 4,
-      "analyzers": [
-        {"name": "Lab-1", "kind": "conclusive", "detects": 1, "minutes": 5}],
-      "tankers": [
-        {"name": "Mallow", "arrives": "06:00", "compartments": [
-          {"silo": "North", "farms": {"Byrne": 9700, "Kelly": 300}}]},
-        {"name": "Fermoy", "arrives": "07:00", "compartments": [
-          {"silo": "North", "farms": {"Doyle": 2000, "Lynch": 1000}}]},
-        {"name": "Kanturk", "arrives": "08:00", "compartments": [
-          {"silo": "North", "farms": {"Healy": 2000, "Nolan": 1000}}]},
-        {"name": "Macroom", "arrives": "09:00", "compartments": [
-          {"silo": "North", "farms": {"Daly": 9000, "Foley": 1000}}]}],
-      "simulation": {
-        "farms": {"Kelly": 5, "Doyle": 2, "Lynch": 20.01, "Healy": 2, "Nolan": 20.01, "Foley": 50},
-        "loads": {"Mallow/1": 50, "Kanturk/1": 0.01, "Macroom/1": 0.9}}
-    }
-    `
-  stdout = """
-    The morning's milk at 09:20, against a limit of 4 µg/kg
-
-    Rejected loads
-      Mallow/1: rejected at 06:20, traced to Kelly, and to the compartment itself, since its farms can't explain the mixture
-        (mixture)  10,000 L  is OVER THE LIMIT at 50.15 µg/kg
-        Byrne       9,700 L  cleared: its own sample has at most 1 µg/kg
-        Kelly         300 L  is OVER THE LIMIT at 5 µg/kg
-      Fermoy/1: rejected at 07:20, traced to Lynch
-        (mixture)  3,000 L  is OVER THE LIMIT at 8.01 µg/kg
-        Doyle      2,000 L  cleared: its own sample has at most 2 µg/kg
-        Lynch      1,000 L  is OVER THE LIMIT at 20.01 µg/kg
-      Kanturk/1: rejected at 08:20, traced to Nolan, and to the compartment itself, since its farms can't explain the mixture
-        (mixture)  3,000 L  is OVER THE LIMIT at 8.02 µg/kg
-        Healy      2,000 L  cleared: its own sample has at most 2 µg/kg
-        Nolan      1,000 L  is OVER THE LIMIT at 20.01 µg/kg
-      Macroom/1: rejected at 09:20, traced to Foley
-        (mixture)  10,000 L  is OVER THE LIMIT at 5.9 µg/kg
-        Daly        9,000 L  cleared: its own sample has at most 1 µg/kg
-        Foley       1,000 L  is OVER THE LIMIT at 50 µg/kg
-
-    Silos
-      North: empty
-
-    Totals
-      Released        0 L
-      Rejected   26,000 L
-      Held            0 L
-      Collected  26,000 L
-
-    """
-  expect_result(source, CommandResult { exit_code: 1, stdout })
 }

@@ -1,3 +1,5 @@
+import server/scenarios
+import ./command { expect_output }
 import ./drafts { Draft, conclusive, lc_ms, quick, strip, tanker }
 import ./generators { Crowd, Machine, Sketch, all_day }
 import ./morning { AnalyzerId }
@@ -54,6 +56,61 @@ test "a compartment isn't blamed beside a farm while another farm has no level" 
         Byrne       9,000 L  is OVER THE LIMIT at 9 µg/kg
         Walsh       1,000 L  screened positive, and needs a conclusive test
     """)
+}
+
+test "a compartment is blamed beside its farms only if they can't explain the mixture"
+    with scenarios {
+  draft = Draft {
+    closes: "12:00",
+    analyzers: [conclusive("Lab-1", 5)],
+    tankers: [
+      tanker("Mallow", "06:00", "North", [("Byrne", 9700), ("Kelly", 300)]),
+      tanker("Fermoy", "07:00", "North", [("Doyle", 2000), ("Lynch", 1000)]),
+      tanker("Kanturk", "08:00", "North", [("Healy", 2000), ("Nolan", 1000)]),
+      tanker("Macroom", "09:00", "North", [("Daly", 9000), ("Foley", 1000)]),
+    ],
+  }
+    .with_residue("Kelly", 5)
+    .with_residue("Doyle", 2)
+    .with_residue("Lynch", 20.01)
+    .with_residue("Healy", 2)
+    .with_residue("Nolan", 20.01)
+    .with_residue("Foley", 50)
+    .with_dirty_load("Mallow/1", 50)
+    .with_dirty_load("Kanturk/1", 0.01)
+    .with_dirty_load("Macroom/1", 0.9)
+  stdout = """
+    The morning's milk at 09:20, against a limit of 4 µg/kg
+
+    Rejected loads
+      Mallow/1: rejected at 06:20, traced to Kelly, and to the compartment itself, since its farms can't explain the mixture
+        (mixture)  10,000 L  is OVER THE LIMIT at 50.15 µg/kg
+        Byrne       9,700 L  cleared: its own sample has at most 1 µg/kg
+        Kelly         300 L  is OVER THE LIMIT at 5 µg/kg
+      Fermoy/1: rejected at 07:20, traced to Lynch
+        (mixture)  3,000 L  is OVER THE LIMIT at 8.01 µg/kg
+        Doyle      2,000 L  cleared: its own sample has at most 2 µg/kg
+        Lynch      1,000 L  is OVER THE LIMIT at 20.01 µg/kg
+      Kanturk/1: rejected at 08:20, traced to Nolan, and to the compartment itself, since its farms can't explain the mixture
+        (mixture)  3,000 L  is OVER THE LIMIT at 8.02 µg/kg
+        Healy      2,000 L  cleared: its own sample has at most 2 µg/kg
+        Nolan      1,000 L  is OVER THE LIMIT at 20.01 µg/kg
+      Macroom/1: rejected at 09:20, traced to Foley
+        (mixture)  10,000 L  is OVER THE LIMIT at 5.9 µg/kg
+        Daly        9,000 L  cleared: its own sample has at most 1 µg/kg
+        Foley       1,000 L  is OVER THE LIMIT at 50 µg/kg
+
+    Silos
+      North: empty
+
+    Totals
+      Released        0 L
+      Rejected   26,000 L
+      Held            0 L
+      Collected  26,000 L
+
+    """
+  expect_output(draft, exit_code: 1, stdout: stdout)
 }
 
 test "every farm that is over the limit is named" {

@@ -1,10 +1,194 @@
 // Tracing a failure doesn't hold up other milk.
+import server/scenarios
+import ./command { expect_output }
+import ./drafts { Draft, conclusive, lc_ms, strip, tanker }
 import ./generators { dirty_mornings }
 import ./hindsight { Check, History }
 import ./logbook { Logbook }
 import ./morning { AnalyzerId, FarmId, LoadId, Minute, Sample, SiloId }
 import ./verdict { Verdict }
 
+// A farm for each letter, with the same liters.
+fn farms(letters: Str, liters: Int) -> List<(Str, Int)> {
+  letters.words().map(letter => (letter, liters))
+}
+
+// North will screen positive with 16 farms in it, as Fermoy arrives.
+const dirty_north = Draft {
+  closes: "12:00",
+  analyzers: [strip, lc_ms],
+  tankers: [
+    tanker("Mallow", "06:00", "North", farms("A B C D", 2000))
+      .plus("North", farms("E F G H", 2000))
+      .plus("North", farms("I J K L", 2000))
+      .plus("North", farms("M N O P", 2000)),
+    tanker("Fermoy", "06:40", "South", [("Kelly", 20_000)]),
+  ],
+}.with_dirty_silo("North", 2)
+
+test "a waiting tanker is tested before a failed silo is traced" with scenarios {
+  var draft = dirty_north
+  draft.analyzers[1].detects = 1
+  draft.tankers.push(tanker("Kanturk", "10:00", "East", [("Ryan", 5000)]))
+  stdout = """
+    The morning's milk at 10:20, against a limit of 4 µg/kg
+
+    Released loads
+      Mallow/1: unloaded into silo North at 06:25
+        (mixture)  8,000 L  has at most 1 µg/kg
+        A          2,000 L  cleared: its own sample has at most 1 µg/kg
+        B          2,000 L  cleared: its own sample has at most 1 µg/kg
+        C          2,000 L  cleared: its own sample has at most 1 µg/kg
+        D          2,000 L  cleared: its own sample has at most 1 µg/kg
+      Mallow/2: unloaded into silo North at 06:25
+        (mixture)  8,000 L  has at most 1 µg/kg
+        E          2,000 L  cleared: its own sample has at most 1 µg/kg
+        F          2,000 L  cleared: its own sample has at most 1 µg/kg
+        G          2,000 L  cleared: its own sample has at most 1 µg/kg
+        H          2,000 L  cleared: its own sample has at most 1 µg/kg
+      Mallow/3: unloaded into silo North at 06:25
+        (mixture)  8,000 L  has at most 1 µg/kg
+        I          2,000 L  cleared: its own sample has at most 1 µg/kg
+        J          2,000 L  cleared: its own sample has at most 1 µg/kg
+        K          2,000 L  cleared: its own sample has at most 1 µg/kg
+        L          2,000 L  cleared: its own sample has at most 1 µg/kg
+      Mallow/4: unloaded into silo North at 06:25
+        (mixture)  8,000 L  has at most 1 µg/kg
+        M          2,000 L  cleared: its own sample has at most 1 µg/kg
+        N          2,000 L  cleared: its own sample has at most 1 µg/kg
+        O          2,000 L  cleared: its own sample has at most 1 µg/kg
+        P          2,000 L  cleared: its own sample has at most 1 µg/kg
+      Fermoy/1: unloaded into silo South at 06:50
+        (mixture)  20,000 L  has at most 1 µg/kg
+        Kelly      20,000 L  cleared by the mixture
+      Kanturk/1: unloaded into silo East at 10:10
+        (mixture)  5,000 L  has at most 1 µg/kg
+        Ryan       5,000 L  cleared by the mixture
+
+    Silos
+      North: released at 07:10
+        32,000 L from Mallow/1, Mallow/2, Mallow/3, Mallow/4
+        Its sample has at most 2 µg/kg
+      South: released at 07:00
+        20,000 L from Fermoy/1
+        Its sample has at most 1 µg/kg
+      East: released at 10:20
+        5,000 L from Kanturk/1
+        Its sample has at most 1 µg/kg
+
+    Totals
+      Released   57,000 L
+      Rejected        0 L
+      Held            0 L
+      Collected  57,000 L
+
+    """
+  expect_output(draft, exit_code: 0, stdout: stdout)
+}
+
+test "the last kits go to a waiting tanker, and not to tracing a silo" with scenarios {
+  draft = dirty_north.with_kits([16, 2])
+  stdout = """
+    The morning's milk at 07:20, against a limit of 4 µg/kg
+
+    Released loads
+      Mallow/1: unloaded into silo North at 06:25
+        (mixture)  8,000 L  has at most 1 µg/kg
+        A          2,000 L  cleared: its own sample has at most 1 µg/kg
+        B          2,000 L  cleared: its own sample has at most 1 µg/kg
+        C          2,000 L  cleared: its own sample has at most 1 µg/kg
+        D          2,000 L  cleared: its own sample has at most 1 µg/kg
+      Mallow/2: unloaded into silo North at 06:25
+        (mixture)  8,000 L  has at most 1 µg/kg
+        E          2,000 L  cleared: its own sample has at most 1 µg/kg
+        F          2,000 L  cleared by the mixture
+        G          2,000 L  cleared by the mixture
+        H          2,000 L  cleared by the mixture
+      Mallow/3: unloaded into silo North at 06:25
+        (mixture)  8,000 L  has at most 1 µg/kg
+        I          2,000 L  cleared by the mixture
+        J          2,000 L  cleared by the mixture
+        K          2,000 L  cleared by the mixture
+        L          2,000 L  cleared by the mixture
+      Mallow/4: unloaded into silo North at 06:25
+        (mixture)  8,000 L  has at most 1 µg/kg
+        M          2,000 L  cleared by the mixture
+        N          2,000 L  cleared by the mixture
+        O          2,000 L  cleared by the mixture
+        P          2,000 L  cleared by the mixture
+      Fermoy/1: unloaded into silo South at 06:50
+        (mixture)  20,000 L  has at most 1 µg/kg
+        Kelly      20,000 L  cleared by the mixture
+
+    Silos
+      North: released at 07:10
+        32,000 L from Mallow/1, Mallow/2, Mallow/3, Mallow/4
+        Its sample has at most 2 µg/kg
+      South: released at 07:00
+        20,000 L from Fermoy/1
+        Its sample has at most 1 µg/kg
+
+    Kits
+      Strip: 16 of 16 used
+      LC-MS: 2 of 2 used
+
+    Totals
+      Released   52,000 L
+      Rejected        0 L
+      Held            0 L
+      Collected  52,000 L
+
+    """
+  expect_output(draft, exit_code: 0, stdout: stdout)
+}
+
+test "a clean load's control is run before more farms are traced" with scenarios {
+  draft = Draft {
+    closes: "07:30",
+    analyzers: [conclusive("LC-MS", 10, detects: 0.1)],
+    tankers: [
+      tanker("Mallow", "06:00", "North", farms("A B C D E F G H", 1000)),
+      tanker("Fermoy", "06:50", "South", [("Kelly", 20_000)]),
+    ],
+  }.with_dirty_load("Mallow/1", 9)
+
+  stdout = """
+    The morning's milk at 07:30, against a limit of 4 µg/kg
+
+    Released loads
+      Fermoy/1: unloaded into silo South at 07:10
+        (mixture)  20,000 L  has at most 0.1 µg/kg
+        Kelly      20,000 L  cleared by the mixture
+
+    Rejected loads
+      Mallow/1: rejected at 06:50, not yet traced, pending D, E, F, G, H
+        (mixture)  8,000 L  is OVER THE LIMIT at 9 µg/kg
+        A          1,000 L  cleared: its own sample has at most 0.1 µg/kg
+        B          1,000 L  cleared: its own sample has at most 0.1 µg/kg
+        C          1,000 L  cleared: its own sample has at most 0.1 µg/kg
+        D          1,000 L  not cleared: its own sample has no confirmed result
+        E          1,000 L  not cleared: its own sample has no confirmed result
+        F          1,000 L  not cleared: its own sample has no confirmed result
+        G          1,000 L  not cleared: its own sample has no confirmed result
+        H          1,000 L  not cleared: its own sample has no confirmed result
+
+    Silos
+      North: empty
+      South: released at 07:30
+        20,000 L from Fermoy/1
+        Its sample has at most 0.1 µg/kg
+
+    Totals
+      Released   20,000 L
+      Rejected    8,000 L
+      Held            0 L
+      Collected  28,000 L
+
+    """
+  expect_output(draft, exit_code: 1, stdout: stdout)
+}
+
+// The rest tries generated mornings against their logs.
 fn History.has_farm(self, load: LoadId, farm: FarmId) -> Bool {
   @day.loads[load].pickups.any(pickup => pickup.farm == farm)
 }
