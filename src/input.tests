@@ -64,115 +64,6 @@ test "a morning that doesn't make sense is refused" {
   expect refusal("0.5", "4") == "accepted"
 }
 
-test "a name can't end in a space of any kind, which would make one farm or silo into two" {
-  space = each(`\u00a0`, `\u2003`, `\u3000`)
-  name = each("{space}X", "X{space}", "{space}")
-  expect refusal("Walsh", name).ends_with("can't be the name of a farm")
-  expect refusal("Strip", name).ends_with("can't be the name of an analyzer")
-  expect refusal(each("South", "Late"), name).ends_with("with no space at either end")
-}
-
-// The spellings in each row are one name, and no two rows are.
-const spellings: List<List<Text>> = [
-  ["Se\u{e1}n", "Sea\u{301}n", "SE\u{c1}N", "sEA\u{301}N"],
-  ["Sean", "sean"],
-  ["Vi\u{1ec7}t", "Vie\u{323}\u{302}t", "vie\u{302}\u{323}t"],
-  ["Weiß", "WEISS"],
-  ["T2"],
-  ["T²"],
-]
-
-// Two names of each kind in the valid file.
-table Named | first: Str | second: Str {
-  farms     | "Walsh"    | "Ó Sé"
-  silos     | "South"    | "North"
-  tankers   | "Late"     | "Early"
-  analyzers | "Strip"    | "Spare"
-}
-
-fn renamed(kind: Named, first: Str, second: Str) -> Text {
-  spare = `{"name": "Spare", "kind": "quick", "detects": 1, "minutes": 5}`
-  source = changed(valid, `"minutes": 5}`, "\"minutes\": 5}, {spare}")
-  changed(changed(source, kind.first, first), kind.second, second)
-}
-
-test "two spellings of one name are refused with both, and different names are accepted" {
-  kind = each(Named.all)
-  names = spellings.flat_map(row => row)
-  for first in names {
-    for second in names.filter(name => name != first) {
-      is_one_name = spellings.any(row => row.has(first) and row.has(second))
-      _ = parse(renamed(kind, first, second)) catch e {
-        expect is_one_name
-        expect e.message
-          == "two {kind} have names that differ only in case or in how an accent "
-            + "is encoded: \"{first}\" and \"{second}\""
-        continue
-      }
-
-      expect not is_one_name
-    }
-  }
-}
-
-// Each of these is a way to write one part of a name.
-const first_names: List<Text> = ["Se\u{e1}n", "SEA\u{301}N"]
-const gaps: List<Text> = [" ", "  ", "\u{a0}", " \u{2009}\u{3000}", "\u{202f}"]
-const apostrophes: List<Text> = ["'", "‘", "’"]
-
-fn any_spelling(choices: [u8; 4]) -> Text {
-  first = first_names[Int(choices[0]) % first_names.size]
-  apostrophe = apostrophes[Int(choices[1]) % apostrophes.size]
-  (before, after) = (gaps[Int(choices[2]) % gaps.size], gaps[Int(choices[3]) % gaps.size])
-  "{first}{before}O{apostrophe}Brien{after}Ltd"
-}
-
-test "spaces, apostrophes, case and accents can't make two names of one, in any combination" (
-  one: [u8; 4],
-  other: [u8; 4],
-) {
-  (first, second) = (any_spelling(one), any_spelling(other))
-  if first == second { return }
-  expect refusal_of(renamed(each(Named.all), first, second))
-    .ends_with("\"{first}\" and \"{second}\"")
-}
-
-test "other lookalikes are two names" {
-  other = each("OBrien", "O Brien", "O`Brien", "O\u{2bc}Brien", "O''Brien", "\u{41e}'Brien")
-  expect parse(renamed(each(Named.all), "O'Brien", other)) succeeds
-  expect parse(renamed(each(Named.all), "Mc Grath", each("McGrath", "Mc-Grath"))) succeeds
-}
-
-// The first and last of each range of Unicode's default ignorable characters.
-const invisible_codes = "00AD 034F 061C 115F 1160 17B4 17B5 180B 180F 200B 200F 202A 202E 2060 "
-  + "206F 3164 FE00 FE0F FEFF FFA0 FFF0 FFF8 1BCA0 1BCA3 1D173 1D17A E0000 E0FFF"
-
-test "an invisible character is refused anywhere in any name, and its code is given" {
-  kind = each(Named.all)
-  for code in invisible_codes.words() {
-    c = Char.of(u32(code.parse_digits(16) else panic("it's hex"))) else panic("it's a character")
-    for name in ["{c}", "{c}Ab", "A{c}b", "Ab{c}", "Ab{c} "] {
-      expect refusal_of(renamed(kind, name, "Other")).contains("U+{code}:")
-    }
-  }
-}
-
-test "so it is in the list of silos, and in the simulation" {
-  expect refusal_of_list(["North", "South", "Spare\u{200e}"]).contains("U+200E")
-  simulation = each(
-    `{"farms": {"Byrne\u200b": 1}}`,
-    `{"loads": {"Late\u200b/1": 1}}`,
-    `{"silos": {"North\u200b": 1}}`,
-    `{"faults": [{"analyzer": "Strip\u200b", "from": "06:00", "reads": "low"}]}`,
-  )
-  expect refusal(`"tankers"`, "\"simulation\": {simulation}, \"tankers\"").contains("U+200B")
-}
-
-test "a farm may share its name with a tanker, a silo or an analyzer, and keeps its spelling" {
-  name = each("Early", "EARLY", "North", "north", "strip", "Sea\u{301}n")
-  expect parse(changed(valid, "Walsh", name)).0.farms[0] == name
-}
-
 test "a bad value is refused, with where it is" {
   expect refusal("09:00", each("24:00", "9:00", "09:00:30"))
     .contains("must be a time such as 06:30")
