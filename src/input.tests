@@ -1,5 +1,6 @@
 import server/scenarios { run_command }
-import ./command { with_tool }
+import ./command { expect_refusal, with_tool }
+import ./drafts { Draft, quick, tanker }
 import ./refusal { Invalid }
 
 const valid = `
@@ -62,6 +63,15 @@ test "a morning that doesn't make sense is refused" {
   expect refusal("0.5", "4.01")
     == "Strip can't detect residue at the limit, so it could clear no milk"
   expect refusal("0.5", "4") == "accepted"
+}
+
+test "an analyzer that can't detect residue at the limit exits with 2" with scenarios {
+  draft = Draft {
+    analyzers: [quick("Strip", 5, detects: 4.01)],
+    tankers: [tanker("Mallow", "06:00", "North", [("Byrne", 3000)])],
+  }
+
+  expect_refusal(draft, "Strip can't detect residue at the limit, so it could clear no milk")
 }
 
 test "a bad value is refused, with where it is" {

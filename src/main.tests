@@ -1,9 +1,10 @@
 // The command itself: its input, options, log, signals and exit codes.
 import server/scenarios { CommandResult, run_command, start_command, wait }
-import ./command { with_tool }
+import ./command { expect_output, with_tool }
 import ./dairy { Fate }
-import ./drafts { Draft, conclusive, strip, tanker }
+import ./drafts { Draft, conclusive, lc_ms, strip, tanker }
 import ./generators { Sketch }
+import ./morning { Analyzer }
 
 const one_load = Draft {
   analyzers: [strip],
@@ -124,6 +125,121 @@ test "the log gives each measurement, and each load or silo that is rejected" wi
       06:35  Silo North is REJECTED
       """
   })
+}
+
+test "an early tanker is logged at opening, and a voided clean reading is run again"
+    with scenarios {
+  draft = Draft {
+    analyzers: [Analyzer { ..strip, repair_minutes: 10 }],
+    tankers: [tanker("Mallow", "05:30", "North", [("Byrne", 3000), ("Walsh", 1000)])],
+  }.with_fault("Strip", "06:00", :low)
+
+  stdout = """
+    06:00  Load Mallow/1 is in the yard with 4,000 L
+    06:05    Strip reads load Mallow/1: below 1 µg/kg
+    06:10    Strip FAILS its control, voiding load Mallow/1
+    06:20    Strip is repaired
+    06:25    Strip reads load Mallow/1: below 1 µg/kg
+    06:30    Strip passes its control, confirming load Mallow/1
+    06:30  Load Mallow/1 unloads into silo North
+    06:30  Silo North is sealed and sampled
+    06:35    Strip reads silo North: below 1 µg/kg
+    06:40    Strip passes its control, confirming silo North
+    06:40  Silo North is RELEASED
+
+    The morning's milk at 06:40, against a limit of 4 µg/kg
+
+    Released loads
+      Mallow/1: unloaded into silo North at 06:30
+        (mixture)  4,000 L  has at most 1 µg/kg
+        Byrne      3,000 L  cleared by the mixture
+        Walsh      1,000 L  cleared by the mixture
+
+    Silos
+      North: released at 06:40
+        4,000 L from Mallow/1
+        Its sample has at most 1 µg/kg
+
+    Totals
+      Released   4,000 L
+      Rejected       0 L
+      Held           0 L
+      Collected  4,000 L
+
+    """
+  with_file(draft, () => { expect run_command("one.json") == CommandResult { stdout } })
+}
+
+test "the log shows another analyzer rejecting a load that a blind one read clean" with scenarios {
+  draft = Draft {
+    analyzers: [strip, lc_ms],
+    tankers: [tanker("Mallow", "06:00", "North", [("Byrne", 3000)])],
+  }.with_residue("Byrne", 30).with_fault("Strip", "06:00", :low)
+
+  stdout = """
+    06:00  Load Mallow/1 is in the yard with 3,000 L
+    06:05    Strip reads load Mallow/1: below 1 µg/kg
+    06:10    Strip FAILS its control, voiding load Mallow/1
+    06:30    LC-MS reads load Mallow/1: 30 µg/kg
+    06:50    LC-MS reads farm Byrne: 30 µg/kg
+    07:10    LC-MS passes its control, confirming load Mallow/1, farm Byrne
+    07:10  Load Mallow/1 is REJECTED
+
+    The morning's milk at 07:10, against a limit of 4 µg/kg
+
+    Rejected loads
+      Mallow/1: rejected at 07:10, traced to Byrne
+        (mixture)  3,000 L  is OVER THE LIMIT at 30 µg/kg
+        Byrne      3,000 L  is OVER THE LIMIT at 30 µg/kg
+
+    Silos
+      North: empty
+
+    Totals
+      Released       0 L
+      Rejected   3,000 L
+      Held           0 L
+      Collected  3,000 L
+
+    """
+  expect_output(draft, exit_code: 1, stdout: stdout, arguments: "")
+}
+
+test "--quiet prints only the report at a pace too, with the milk that is held at closing time"
+    with scenarios {
+  draft = Draft {
+    closes: "06:10",
+    analyzers: [strip],
+    tankers: [
+      tanker("Mallow", "06:00", "North", [("Byrne", 3001), ("Walsh", 1000)]),
+      tanker("Fermoy", "07:00", "South", [("Kelly", 5000)]),
+    ],
+  }
+
+  stdout = """
+    The morning's milk at 06:10, against a limit of 4 µg/kg
+
+    Held loads
+      Mallow/1: on its tanker since 06:00
+        (mixture)  4,001 L  has at most 1 µg/kg
+        Byrne      3,001 L  cleared by the mixture
+        Walsh      1,000 L  not cleared: too small a share for the mixture to tell
+      Fermoy/1: on the road, due at 07:00
+        (mixture)  5,000 L  has no confirmed result
+        Kelly      5,000 L  not cleared: its own sample has no confirmed result
+
+    Silos
+      North: empty
+      South: empty
+
+    Totals
+      Released       0 L
+      Rejected       0 L
+      Held       9,001 L
+      Collected  9,001 L
+
+    """
+  expect_output(draft, exit_code: 1, stdout: stdout, arguments: "--quiet --pace 1ms")
 }
 
 test "Ctrl-C stops the morning, and still reports every liter" with scenarios {

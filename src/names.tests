@@ -153,3 +153,34 @@ test "names that differ only in their apostrophe exit with 2" with scenarios {
       + "encoded: \"O'Brien\" and \"O’Brien\"",
   )
 }
+
+test "a name with an invisible character and a stray space exits with 2, and the code is given"
+    with scenarios {
+  expect_refusal(
+    Draft {
+      analyzers: [strip],
+      tankers: [tanker("Mal\u{ad}low ", "06:00", "North", [("Byrne", 3000)])],
+    },
+    "the name of a tanker has an invisible character, U+00AD: \"Mal\u{ad}low \"",
+  )
+}
+
+test "of several faults in the analyzers, an invisible character is reported first, and a repeat last" {
+  var draft = named(:analyzer, "A", "A")
+  draft.analyzers.append([quick("Blunt", 5, detects: 5), quick("B ", 5)])
+  expect refusal_of(draft).starts_with("Blunt can't detect")
+  draft.analyzers.swap(2, 3)
+  expect refusal_of(draft) == `"B " can't be the name of an analyzer`
+  draft.analyzers.push(quick("C\u{200b}", 5))
+  expect refusal_of(draft).contains("U+200B")
+}
+
+test "of several faults in the farms and silos, those met in reading the loads and the list come first" {
+  var draft = named(:farm, "Walsh", "WALSH")
+  draft.tankers.push(tanker("T1", "08:00", "East\u{200b}", [("Daly", 1)]))
+  expect refusal_of(draft).starts_with("the name of a silo has an invisible character")
+  draft = draft.with_silos([("North", 1), ("North", 1)])
+  expect refusal_of(draft) == "two silos are named North"
+  draft.tankers.push(tanker("T2", "08:00", "North", [("Daly ", 1)]))
+  expect refusal_of(draft) == `"Daly " can't be the name of a farm`
+}

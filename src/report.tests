@@ -39,6 +39,45 @@ test "a dirty compartment is blamed only after its farms are cleared" {
     .contains("T1/1: rejected at 06:40, not yet traced, pending Byrne, Walsh\n")
 }
 
+test "a compartment just over the limit is blamed alone, and milk at the limit is released"
+    with scenarios {
+  draft = Draft {
+    analyzers: [conclusive("Lab-1", 5)],
+    tankers: [
+      tanker("Mallow", "06:00", "North", [("Byrne", 2000), ("Kelly", 2000)]),
+      tanker("Fermoy", "07:00", "North", [("Doyle", 5000)]),
+    ],
+  }.with_residue("Doyle", 4).with_dirty_load("Mallow/1", 4.01)
+
+  stdout = """
+    The morning's milk at 07:20, against a limit of 4 µg/kg
+
+    Released loads
+      Fermoy/1: unloaded into silo North at 07:10
+        (mixture)  5,000 L  has at most 4 µg/kg
+        Doyle      5,000 L  cleared by the mixture
+
+    Rejected loads
+      Mallow/1: rejected at 06:20, traced to the compartment itself, since every farm is within the limit
+        (mixture)  4,000 L  is OVER THE LIMIT at 4.01 µg/kg
+        Byrne      2,000 L  cleared: its own sample has at most 1 µg/kg
+        Kelly      2,000 L  cleared: its own sample has at most 1 µg/kg
+
+    Silos
+      North: released at 07:20
+        5,000 L from Fermoy/1
+        Its sample has at most 4 µg/kg
+
+    Totals
+      Released   5,000 L
+      Rejected   4,000 L
+      Held           0 L
+      Collected  9,000 L
+
+    """
+  expect_output(draft, exit_code: 1, stdout: stdout)
+}
+
 test "no tank is blamed while one of its farms has an unsettled positive screen" {
   // The lab closes before the conclusive analyzer has confirmed a result for Walsh.
   expect report_for(Draft { ..two_loads, closes: "06:50" }.with_residue("Walsh", 90))
@@ -168,6 +207,43 @@ test "a silo is held when a farm in it screens positive through another load" {
   draft = Draft { ..both_for_north("Byrne"), analyzers: [strip, quick("Slow", 20)] }
   report = report_for(draft.with_residue("Byrne", 1.05))
   expect report.contains("North: held, with a farm in doubt in T1/1\n")
+}
+
+test "a farm in doubt is shown in both its loads, and holds the silo that has one of them"
+    with scenarios {
+  draft = Draft {
+    analyzers: [strip],
+    tankers: [
+      tanker("Mallow", "06:00", "North", [("Byrne", 2000), ("Kelly", 2000)]),
+      tanker("Fermoy", "07:00", "North", [("Byrne", 1000)]),
+    ],
+  }.with_residue("Byrne", 1.5)
+
+  stdout = """
+    The morning's milk at 07:25, against a limit of 4 µg/kg
+
+    Held loads
+      Mallow/1: unloaded into silo North at 06:10
+        (mixture)  4,000 L  has at most 1 µg/kg
+        Byrne      2,000 L  screened positive, and needs a conclusive test
+        Kelly      2,000 L  cleared by the mixture
+      Fermoy/1: on its tanker since 07:00
+        (mixture)  1,000 L  screened positive, and needs a conclusive test
+        Byrne      1,000 L  screened positive, and needs a conclusive test
+
+    Silos
+      North: held, with a farm in doubt in Mallow/1
+        4,000 L from Mallow/1
+        Its sample has at most 1 µg/kg
+
+    Totals
+      Released       0 L
+      Rejected       0 L
+      Held       5,000 L
+      Collected  5,000 L
+
+    """
+  expect_output(draft, exit_code: 1, stdout: stdout)
 }
 
 fn first_liters(line: Str) -> Int {

@@ -188,6 +188,67 @@ test "a clean load's control is run before more farms are traced" with scenarios
   expect_output(draft, exit_code: 1, stdout: stdout)
 }
 
+test "a failed silo's farm that is also in the yard is tested first, and its other farm last"
+    with scenarios {
+  draft = Draft {
+    analyzers: [strip, lc_ms],
+    tankers: [
+      tanker("Mallow", "06:00", "North", [("Byrne", 2000), ("Kelly", 2000)]),
+      tanker("Fermoy", "06:15", "South", [("Kelly", 3000)]),
+    ],
+  }.with_dirty_silo("North", 2)
+
+  stdout = """
+    06:00  Load Mallow/1 is in the yard with 4,000 L
+    06:05    Strip reads load Mallow/1: below 1 µg/kg
+    06:10    Strip passes its control, confirming load Mallow/1
+    06:10  Load Mallow/1 unloads into silo North
+    06:10  Silo North is sealed and sampled
+    06:15    Strip reads silo North: positive
+    06:15  Load Fermoy/1 is in the yard with 3,000 L
+    06:20    Strip reads farm Kelly: below 1 µg/kg
+    06:25    Strip reads load Fermoy/1: below 1 µg/kg
+    06:30    Strip passes its control, confirming silo North, farm Kelly, load Fermoy/1
+    06:30  Load Fermoy/1 unloads into silo South
+    06:30  Silo South is sealed and sampled
+    06:35    Strip reads silo South: below 1 µg/kg
+    06:35    LC-MS reads silo North: 2 µg/kg
+    06:40    Strip passes its control, confirming silo South
+    06:40  Silo South is RELEASED
+    06:45    Strip reads farm Byrne: below 1 µg/kg
+    06:50    Strip passes its control, confirming farm Byrne
+    06:55    LC-MS passes its control, confirming silo North
+    06:55  Silo North is RELEASED
+
+    The morning's milk at 06:55, against a limit of 4 µg/kg
+
+    Released loads
+      Mallow/1: unloaded into silo North at 06:10
+        (mixture)  4,000 L  has at most 1 µg/kg
+        Byrne      2,000 L  cleared: its own sample has at most 1 µg/kg
+        Kelly      2,000 L  cleared: its own sample has at most 1 µg/kg
+      Fermoy/1: unloaded into silo South at 06:30
+        (mixture)  3,000 L  has at most 1 µg/kg
+        Kelly      3,000 L  cleared: its own sample has at most 1 µg/kg
+
+    Silos
+      North: released at 06:55
+        4,000 L from Mallow/1
+        Its sample has at most 2 µg/kg
+      South: released at 06:40
+        3,000 L from Fermoy/1
+        Its sample has at most 1 µg/kg
+
+    Totals
+      Released   7,000 L
+      Rejected       0 L
+      Held           0 L
+      Collected  7,000 L
+
+    """
+  expect_output(draft, exit_code: 0, stdout: stdout, arguments: "")
+}
+
 // The rest tries generated mornings against their logs.
 fn History.has_farm(self, load: LoadId, farm: FarmId) -> Bool {
   @day.loads[load].pickups.any(pickup => pickup.farm == farm)
