@@ -540,7 +540,7 @@ test "loads go where the rules say, and each silo waits as long as they say" (
   expect_rules_kept(sketch.draft(each(1 + Int(open_for), all_day), yard))
 }
 
-test "so they do on a busy morning, with up to 24 tankers and 8 silos" (seed: u64) {
+test "with up to 24 tankers and 8 silos, loads go and silos wait as the rules say" (seed: u64) {
   var rng = random.new(seed)
   names = ["A", "B", "C", "D", "E", "F", "G", "H"].first_items(1 + rng.below(8))
   var silos = names.map(name => (name, 1 + rng.below(30)))

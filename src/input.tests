@@ -90,7 +90,7 @@ test "kits are a whole number, 0 or more, and without them there's no limit" {
   expect parse(changed(valid, "0.5", "0.5, \"kits\": {kits}")).0.analyzers[0].kits == kits.to_int()
 }
 
-test "any other number of kits is refused" {
+test "a number of kits that isn't a whole number from 0 up is refused" {
   kits = each("-1", "1.5", `"40"`, "true", "[]", "9223372036854775808")
   expect refusal("0.5", "0.5, \"kits\": {kits}").contains("analyzers[0].kits")
 }

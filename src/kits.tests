@@ -36,7 +36,7 @@ test "a load can have the last kits if another analyzer can test its silo" {
     == "loads 06:10 07:10, silos 07:50, ends 07:50"
 }
 
-test "but not if the other analyzer would then have no time for it" {
+test "a load can't have the last kits if no other analyzer would have time to test its silo" {
   draft = clean_morning([5, 20], [("06:00", "N"), (each("08:11", "08:20", "08:30"), "N")])
   result = draft.with_kits([4]).run().dairy
   expect result.places[1] == :waiting and result.silos[0] is :released(_)
@@ -55,7 +55,7 @@ test "a silo doesn't wait for a load that would take its kits" {
     == "loads 06:10 07:10, silos 07:20, ends 07:20"
 }
 
-test "it waits for one if another analyzer would just have time to test it afterward" {
+test "a silo waits for a load that takes its kits if another analyzer just has time to test it" {
   var draft = clean_morning([5, 20], [("06:00", "N"), ("08:10", "N")]).with_kits([4])
   expect timeline(draft) == "loads 06:10 08:20, silos 09:00, ends 09:00"
   draft.tankers[1].arrives = "08:11"
@@ -68,7 +68,7 @@ test "a silo doesn't wait for a control that would take its kits" {
   expect timeline(draft.with_kits([2, 3])) == "loads 06:10 late, silos 06:26, ends 06:26"
 }
 
-test "two silos share the last control, and neither waits" {
+test "two silos share the control that takes the last kit, and neither waits" {
   draft = clean_morning([5], two_loads + [("06:00", "S"), ("07:00", "S")])
   expect timeline(draft.with_kits([each(6, 7)]))
     == "loads 06:15 06:15 held held, silos 06:30 06:30, ends 07:00"
@@ -287,7 +287,7 @@ test "a load that comes after the last kit is held" with scenarios {
   expect_output(draft, exit_code: 1, stdout: stdout)
 }
 
-test "another analyzer takes over from one that runs out" with scenarios {
+test "another analyzer takes over from one that runs out of kits" with scenarios {
   draft = one_load(kits: 2).with_lc_ms()
   stdout = """
     The morning's milk at 06:50, against a limit of 4 µg/kg
@@ -562,7 +562,9 @@ test "kits that couldn't run out by closing time change nothing in the log" (
   expect draft.with_kits(kits).run().history.events == draft.run().history.events
 }
 
-test "given all day, nor does a lone analyzer's having just the kits that it used" (seed: u64) {
+test "given all day, a lone analyzer with just the kits that it needs writes the same log" (
+  seed: u64,
+) {
   var draft = Draft { ..rush(seed), closes: "23:00" }
   draft.analyzers.truncate(1)
   expect draft.with_just_enough_kits().run().history.events == draft.run().history.events

@@ -175,7 +175,7 @@ test "with a conclusive analyzer and time, only milk that missed seal_by is held
   expect_failures_traced(sketch, result, history.events)
 }
 
-test "with a list as well, milk is held only for lack of room, and failures are traced" (
+test "with listed silos and time, milk is held only for room or seal_by, and failures are traced" (
   given: Sketch,
   crowd: Crowd,
   yard: Yard,

@@ -80,7 +80,7 @@ test "spaces, apostrophes, case and accents can't make two names of one, in any 
   expect refusal_of(named(each(Kind.all), first, second)).ends_with("\"{first}\" and \"{second}\"")
 }
 
-test "other lookalikes are two names" {
+test "lookalikes that differ in more than spaces, apostrophes, case or encoding are two names" {
   other = each("OBrien", "O Brien", "O`Brien", "O\u{2bc}Brien", "O''Brien", "\u{41e}'Brien")
   expect named(each(Kind.all), "O'Brien", other).parse() succeeds
   expect named(each(Kind.all), "Mc Grath", each("McGrath", "Mc-Grath")).parse() succeeds

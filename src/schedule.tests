@@ -2,7 +2,6 @@ import ./drafts { Draft, TankerDraft, conclusive, lc_ms, milk_for, quick, tanker
 import ./evidence { Reading }
 import ./generators { Machine, Sketch, all_day, opens }
 import ./morning { Analyzer, FarmId, Morning }
-import ./sealing
 import ./station { Job }
 
 const one_load = Draft {
@@ -195,34 +194,10 @@ test "a reading of a farm that its mixture clears brings no control forward" {
   expect not is_control_first(0, [(each(byrne, kelly), :undetected(1))], daly_passed)
 }
 
-test "nor does a positive screen, a reading over the limit, or the clean part of a bad load" {
+test "a positive screen, a high reading or the clean part of a bad load brings no control forward" {
   expect not is_control_first(4, [(last, :positive)], daly_passed)
   expect not is_control_first(0, [(last, :measured(4.01))], daly_passed)
   expect not is_control_first(0, [(next, :undetected(1)), (daly, :measured(9))])
-}
-
-// Whether N, which has milk and a load waiting, is sealed at 08:20 while a slow analyzer is reading
-// this sample. A quick one is idle, so its last minute is 08:50.
-fn is_sealed_while_reading(sample: Sample, ends: Minute) -> Bool {
-  var day = crowded_day()
-  day.analyzers[1].minutes = 20
-  var dairy = Dairy.new(day)
-  dairy.record_reading(AnalyzerId(0), :load(LoadId(0)), :undetected(1))
-  dairy.record_control(AnalyzerId(0), true)
-  dairy.admit(LoadId(0))
-  dairy.settle_load(LoadId(0), 370)
-  dairy.admit(LoadId(1))
-  busy = Station { run: Run { analyzer: AnalyzerId(1), job: :check(sample), ends } }
-  sealing.silos_to_seal(dairy, [idle, busy, faulty, faulty, faulty], 500).has(SiloId(0))
-}
-
-test "a silo waits for a load that is being read only if its control could be done in time" {
-  expect not is_sealed_while_reading(:load(LoadId(1)), 510)
-  expect is_sealed_while_reading(:load(LoadId(1)), 511)
-}
-
-test "a silo still waits for a load whose mixture could clear a farm sooner than its own sample" {
-  expect not is_sealed_while_reading(byrne, 520)
 }
 
 // A is busy until 06:05, and B is idle. Three mixtures have failed, and two of them are Kelly's.

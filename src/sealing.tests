@@ -3,8 +3,10 @@ import random
 import server/scenarios
 import ./checks { expect_no_test_lost, timeline }
 import ./command { expect_output }
-import ./drafts { Draft, Outcome, clean_morning, strip, tanker }
+import ./drafts { Draft, Outcome, clean_morning, conclusive, strip, tanker }
 import ./generators { Crowd, Sketch, Yard, all_day, busy_morning, opens }
+import ./morning { FarmId }
+import ./station { Run }
 
 test "a load that passes in its silo's last minute still unloads" {
   expect timeline(clean_morning([5], [("06:00", "N"), ("08:40", "N")]))
@@ -75,6 +77,36 @@ test "a failed control or a positive screen near closing time can still leave a 
   draft = clean_morning([5], [("06:00", "N"), ("08:40", "N")])
   expect timeline(each(draft.with_fault("A0", "08:51", :low), draft.with_dirty_silo("N", 2)))
     == "loads 06:10 08:50, silos held, ends 09:00"
+}
+
+// Whether N, which has milk and a load waiting, is sealed at 08:20 while a slow analyzer is reading
+// this sample. A fast one is idle, so its last minute is 08:50.
+fn is_sealed_while_reading(sample: Sample, ends: Minute) -> Bool {
+  draft = Draft {
+    analyzers: [conclusive("Fast", 5), conclusive("Slow", 20)],
+    tankers: [
+      tanker("T1", "06:00", "N", [("Walsh", 1)]),
+      tanker("T2", "06:01", "N", [("Byrne", 1)]),
+    ],
+  }
+
+  var dairy = Dairy.new(draft.parse().0)
+  dairy.record_reading(AnalyzerId(0), :load(LoadId(0)), :undetected(1))
+  dairy.record_control(AnalyzerId(0), true)
+  dairy.admit(LoadId(0))
+  dairy.settle_load(LoadId(0), 370)
+  dairy.admit(LoadId(1))
+  busy = Station { run: Run { analyzer: AnalyzerId(1), job: :check(sample), ends } }
+  silos_to_seal(dairy, [Station {}, busy], 500).has(SiloId(0))
+}
+
+test "a silo waits for a load that is being read only if its control could be done in time" {
+  expect not is_sealed_while_reading(:load(LoadId(1)), 510)
+  expect is_sealed_while_reading(:load(LoadId(1)), 511)
+}
+
+test "a silo still waits for a load whose mixture could clear a farm sooner than its own sample" {
+  expect not is_sealed_while_reading(:farm(FarmId(1)), 520)
 }
 
 test "a load that comes too late for its silo's test is held on its tanker" with scenarios {
