@@ -1,8 +1,26 @@
 #!/bin/sh
-# Runs a day with 90,000 farms, 3,000 tankers and 250 analyzers, of which 50 go blind.
-# Every 97th farm is over the limit, so exactly the loads that have one have to be rejected.
+# Runs five days with 90,000 farms, 3,000 tankers and 250 analyzers, of which 50 go blind:
+# 1. a full day, with no list of silos and no limit on kits;
+# 2. one that closes while tankers are still coming;
+# 3. one whose silos overflow into spares;
+# 4. one whose analyzers run out of kits;
+# 5. one in which every silo screens positive.
 set -eu
 
+# Runs the program with these arguments, and saves what it prints in the file out. Each day has
+# milk that isn't released, so it has to exit with 1.
+run_day() {
+  code=0
+  "$PROGRAM" "$@" > out || code=$?
+  [ "$code" = 1 ] || { echo "$*: expected exit code 1, but got $code"; exit 1; }
+}
+
+# Exactly the loads with a farm over the limit were rejected, and the rest were released.
+expect_totals() {
+  tail -n 4 out | tr -d , | awk '{ print $1, $2, $3 }' | diff expected -
+}
+
+# 1. Every 97th farm is over the limit. The other days are made from this one.
 awk 'BEGIN {
   printf "{\"opens\": \"00:00\", \"closes\": \"23:59\", \"limit\": 4, \"analyzers\": ["
   for (a = 0; a < 250; a++) {
@@ -42,20 +60,17 @@ awk 'BEGIN {
     released, rejected, released + rejected > "expected"
 }' > large.json
 
-code=0
-"$PROGRAM" large.json > out || code=$?
-[ "$code" = 1 ] || { echo "expected exit code 1, but got $code"; exit 1; }
+run_day large.json
 grep -q 'FAILS its control' out
-tail -n 4 out | tr -d , | awk '{ print $1, $2, $3 }' | diff expected -
+expect_totals
 
-# If the lab closes while tankers are still coming, every silo that has milk is still released.
+# 2. If the lab closes while tankers are still coming, every silo that has milk is still released.
 sed 's/"23:59"/"04:50"/' large.json > short.json
-code=0
-"$PROGRAM" --quiet short.json > out || code=$?
-[ "$code" = 1 ] || { echo "expected exit code 1, but got $code"; exit 1; }
-[ "$(grep -c '^  S[0-9]*: released' out)" = 9 ] && [ "$(grep -c '^  S[0-9]*: empty' out)" = 21 ]
+run_day --quiet short.json
+[ "$(grep -c '^  S[0-9]*: released' out)" = 9 ]
+[ "$(grep -c '^  S[0-9]*: empty' out)" = 21 ]
 
-# With a list, and room for a third of each silo's milk, the rest fills some of 300 spares.
+# 3. With a list, and room for a third of each silo's milk, the rest fills some of 300 spares.
 awk 'BEGIN {
   printf "{\"silos\": ["
   for (s = 0; s < 330; s++) {
@@ -64,21 +79,17 @@ awk 'BEGIN {
   printf "],"
 }' > listed.json
 cut -c 2- large.json >> listed.json
-code=0
-"$PROGRAM" --quiet listed.json > out || code=$?
-[ "$code" = 1 ] || { echo "expected exit code 1, but got $code"; exit 1; }
+run_day --quiet listed.json
 grep -q ', instead of S29$' out
-tail -n 4 out | tr -d , | awk '{ print $1, $2, $3 }' | diff expected -
+expect_totals
 tr -d , < out | awk '$3 == "of" { silos++; if ($1 > $4) over++ } END { exit over || silos <= 30 }'
 
-# With 0 to 249 kits each, the analyzers run out, and the report counts the runs in the log.
+# 4. With 0 to 249 kits each, the analyzers run out, and the report counts the runs in the log.
 awk '{
   for (a = 0; a < 250; a++) sub("\"name\": \"A" a "\"", "&, \"kits\": " a)
   print
 }' large.json > kits.json
-code=0
-"$PROGRAM" kits.json > out || code=$?
-[ "$code" = 1 ] || { echo "expected exit code 1, but got $code"; exit 1; }
+run_day kits.json
 grep -q '^Held loads$' out
 awk '
   $3 == "reads" || $5 == "control," { runs[$2 ":"]++ }
@@ -86,11 +97,9 @@ awk '
   END { exit wrong || analyzers != 250 }
 ' out
 
-# If every silo screens positive, so that its farms are traced, the same milk is still released.
+# 5. If every silo screens positive, so that its farms are traced, the same milk is still released.
 silos=$(awk 'BEGIN { for (s = 0; s < 30; s++) printf "%s\"S%d\": 2", (s ? "," : ""), s }')
 sed "s/\"simulation\": {/&\"silos\": {$silos}, /" large.json > traced.json
-code=0
-"$PROGRAM" --quiet traced.json > out || code=$?
-[ "$code" = 1 ] || { echo "expected exit code 1, but got $code"; exit 1; }
+run_day --quiet traced.json
 [ "$(grep -c '^    Its sample has at most 2 ' out)" = 30 ]
-tail -n 4 out | tr -d , | awk '{ print $1, $2, $3 }' | diff expected -
+expect_totals
