@@ -124,7 +124,7 @@ fn Builder.list_silos(edit self, entries: [SiloEntry]) {
   }
 }
 
-fn build_morning(file: MorningFile) -> Morning {
+fn build_morning(take file: MorningFile) -> Morning {
   claim if succeeds {
     result.are_silos_linked() and identical(result.analyzers, file.analyzers)
   }
@@ -174,7 +174,7 @@ spec fn has_valid_names(day: Morning) -> Bool {
     and are_valid(day.silos.map(silo => silo.name))
 }
 
-fn read_morning(file: MorningFile) -> Morning {
+fn read_morning(take file: MorningFile) -> Morning {
   claim if succeeds { result.are_silos_linked() and has_valid_names(result) }
   claim if succeeds { are_valid(file.tankers.map(tanker => tanker.name)) }
 
@@ -183,12 +183,13 @@ fn read_morning(file: MorningFile) -> Morning {
   names.check([Group { kind: :analyzer, names: file.analyzers.map(analyzer => analyzer.name) }])
   names.check([Group { kind: :tanker, names: file.tankers.map(tanker => tanker.name) }])
 
+  has_list = file.silos is not none
   day = build_morning(file)
   names.check([
     Group { kind: :farm, names: day.farms },
     Group { kind: :silo, names: day.silos.map(silo => silo.name) },
   ])
-  if file.silos is not none { check_listed(day) }
+  if has_list { check_listed(day) }
   check_spare_exists(day)
   day
 }
@@ -235,7 +236,8 @@ pub fn parse(source: [u8]) -> (Morning, Truth) {
   claim if succeeds { result.0.are_silos_linked() and has_valid_names(result.0) }
 
   file = json.decode_strict<MorningFile>(source) catch e { refuse("{e}") }
+  simulation = copy file.simulation
   day = read_morning(file)
-  truth = read_truth(file.simulation, day)
+  truth = read_truth(simulation, day)
   (day, truth)
 }
