@@ -33,7 +33,7 @@
 - A waiting load or a sealed silo waits for a clean reading of its own sample, of a farm in it that has screened positive, and of one that is too small a share for a mixture that has read clean or is being read. It waits for none while it, or a farm in it, has a reading over the limit, even an unconfirmed one.
 
 ### Unloading and sealing
-- A load unloads in the minute that it passes, even if that's the minute of `seal_by` or its silo's last minute. Unloading takes no time, and a silo is never filled twice. Loads that pass in the same minute choose their silos in order of arrival, and then in the file's order.
+- A load unloads in the minute that it passes, even if that's the minute of `seal_by` or its silo's last minute. Unloading takes no time, and a silo is never filled twice. Loads that pass in the same minute choose their silos in order of arrival, and then in the file's order. When a spare takes the place of a load's own silo, the log and the report add `, instead of North`.
 - A silo's last minute is the last in which it could be read, and that reading confirmed, by closing time. That counts the runs in progress, the controls that are due and the other silos that need a test, and supposes that the controls to come are good and the silo reads clean. No other sample may take that time, nor may a silo that got its first milk later. No time is kept for a silo's second test, after a positive screen, though that goes ahead of the loads.
 - A silo with milk is sealed at `seal_by`, or once it has no load to wait for. So one that is empty at `seal_by` is sealed as soon as it has milk. Judging each test alone, as if there were no queue, it doesn't wait for a load that:
   - no longer fits in it, or has a farm that is known to be over the limit;

@@ -85,9 +85,9 @@ Times are `HH:MM` on one day, volumes are whole liters, and levels are µg/kg wi
 |-|-|
 | `opens`, `closes` | These are the lab's hours. Milk that isn't decided by closing time is held. |
 | `limit` | This is the most residue that milk may have. |
-| `analyzers` | Each has a `name`, a `kind` (`quick` or `conclusive`), the level that it `detects`, and the `minutes` that a sample or a control takes. It may also have `control_every`, the most samples between controls (4 by default), `repair_minutes` after a failed control (by default it's never repaired), and a number of `kits` (no limit by default). Each sample and control uses a kit, and the report counts them. |
-| `tankers` | Each has a `name`, the time that it `arrives`, and `compartments`. A compartment has the `silo` that it's bound for, and the liters from each of its `farms`. It may leave out `silo` if there's a spare. |
-| `silos` (optional) | Each has a `name` and a `capacity`, and the report follows their order. The list must have every silo that a compartment names, and any other in it is a **spare**. Without a list, silos have no limit. |
+| `analyzers` | Each has a `name`, a `kind` (`quick` or `conclusive`), the level that it `detects`, and the `minutes` that a sample or a control takes. It may also have `control_every`, the most samples between controls (4 by default), `repair_minutes` after a failed control (by default it's never repaired), and a whole number of `kits`, 0 or more (no limit by default). Each sample and control uses a kit, and the report counts them. |
+| `tankers` | Each has a `name`, the time that it `arrives`, and `compartments`. A compartment has the `silo` that it's bound for, and the liters from each of its `farms`. If there's a spare, it may leave out `silo` to take whichever spare has room. |
+| `silos` (optional) | Each has a `name` and a `capacity` of at least 1 L, and the report follows their order. The list must have every silo that a compartment names, and any other in it is a **spare**. Without a list, silos have no limit. |
 | `seal_by` (optional) | A silo with milk waits no later than this for more, unless it's a spare. |
 | `simulation` (optional) | This is what the lab has to find out. `farms` gives the residue in a farm's milk, by name. `loads` and `silos` give what a dirty tank adds. Each of the `faults` names an `analyzer` that `reads` `low` or `high`, `from` a time until it's repaired. |
 
@@ -119,11 +119,11 @@ Times are `HH:MM` on one day, volumes are whole liters, and levels are µg/kg wi
 - No load unloads without confirmed results that clear it and each of its farms. If those results are true, it has no milk from a farm that is over the limit.
 - No milk is released until its silo has a confirmed clean result too. No milk unloads or is released while one of its farms has a confirmed positive screen that is unsettled.
 - No milk is rejected without a confirmed measurement over the limit, of it or of a load or a farm in it.
-- Whenever the lab acts, it lets in every tanker that has come, rejects every waiting load that the results condemn, unloads every cleared load that a silo can take, and releases every sealed silo that is cleared. No decision is taken back.
+- Whenever the lab acts, it lets in every tanker that has come, rejects every waiting load that the results condemn, unloads every cleared load that has a silo to go to, and releases every sealed silo that is cleared. No decision is taken back.
 - A load goes into its own silo or else the first spare that can take it, and shares that silo's fate. No silo is overfilled, added to after sealing, or opened again.
 - Each reading is entered once, unconfirmed, for its own sample. Only its analyzer's next control confirms or voids it.
 - Released, rejected and held liters add up to the liters collected.
-- A trace blames exactly the farms whose own samples have a confirmed measurement over the limit, and blames the tank alone exactly when every farm's own sample is clean. It blames a compartment beside its farms exactly when their results can't explain the mixture, and if the confirmed results are true, never a clean one.
+- A trace blames exactly the farms in that milk whose own samples have a confirmed measurement over the limit, and blames the tank alone exactly when every farm's own sample is clean. It blames a compartment beside its farms exactly when their results can't explain the mixture. If the confirmed results are true, that never happens to a clean compartment.
 - No analyzer starts more samples and controls than it has kits, and it keeps one for any control that it owes. The lab counts them exactly, and its formula for how many more samples fit in the time or the kits is exact.
 - No two farms, silos, tankers or analyzers in an accepted file have matching names, and none of their names has an invisible character. Names are refused as matching only if they do match.
 
@@ -135,8 +135,8 @@ Times are `HH:MM` on one day, volumes are whole liters, and levels are µg/kg wi
 - Given a conclusive analyzer with enough time and kits, every failure is traced, and only milk that missed `seal_by` or found no room is held.
 - The lab acts in the right minutes, and loads that pass together choose their silos in order.
 - Silos are sealed at the right time, and none loses its test by waiting unless a control fails.
-- Kits don't stand idle while milk needs them, and tracing doesn't hold up other milk.
-- The log, the report and the exit code say what the lab decided.
+- Kits get used unless a silo needs them, and tracing gives way to waiting loads and to the controls that clean milk needs.
+- The log, the report and the exit code say what the lab decided, and the report traces the right milk.
 - The timing of the analyzers' tasks doesn't change the outcome, and Ctrl-C never leaves a minute half done.
 
 A few rules are checked as the program runs, so a slip would stop it. Only a conclusive analyzer measures or settles a positive screen, and none reads below the level that it detects. Only an idle analyzer is given a job, each answer fits its job and comes when it's due, and a silo is read only after it's sealed.

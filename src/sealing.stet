@@ -65,10 +65,10 @@ pub fn last_call(dairy: Dairy, stations: [Station], now: Minute) -> Minute? {
   Forecast.new(dairy, stations, now).budget.kept_turns().last()
 }
 
-// The earliest minute in which the silo could get the last load that would fit and could unload by
-// the deadline. It's none if there's nothing to wait for. A spare waits for loads that are bound
-// anywhere, and `seal_by` doesn't apply to it. The load has to leave the kits to test so many
-// `silos`.
+// The minute until which the silo has to stay open, at the least, for the last load that would fit
+// and could unload by the deadline. It's none if there's nothing to wait for. A spare waits for
+// loads that are bound anywhere, and `seal_by` doesn't apply to it. The load has to leave the kits
+// to test so many `silos`.
 fn Forecast.waits_until(self, id: SiloId, deadline: Minute, silos: Int) -> Int? {
   day = @dairy.day
   silo = day.silos[id]
